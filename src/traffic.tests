@@ -1,0 +1,44 @@
+fn first_slots(pattern: Pattern, slots: Size) -> List<List<Radio>> {
+  var traffic = Traffic.new(pattern, random.new(1)), arrivals = List<Radio>()
+  List.filled_by(slots, _ => {
+    traffic.next(edit arrivals)
+    copy arrivals
+  })
+}
+
+test "the trickle follows the Poisson distribution, and is spread evenly over the radios" {
+  slots = first_slots(Pattern { radios: 4, load: 0.5, rush: 0, rush_every: 1 }, 20_000)
+
+  // These are 20,000 times the textbook's chances, give or take four standard deviations.
+  for size, expected in [12_131, 6065, 1516, 253, 32] {
+    expect (slots.count(slot => slot.size == size) - expected).abs() <= 4 * expected.isqrt()
+  }
+
+  for radio in 0..4 {
+    expect (slots.sum(slot => slot.count(other => other == radio)) - 2500).abs() <= 200
+  }
+}
+
+test "a rush comes in slot 100, and then at even intervals" {
+  slots = first_slots(Pattern { radios: 3, load: 0.0, rush: 100, rush_every: 70 }, 300)
+  for slot, arrivals in slots {
+    expected: List<Radio> = if slot is 100 | 170 | 240 { [0, 1, 2] } else { [] }
+    expect arrivals == expected
+  }
+}
+
+test "a rush reaches its share of the radios" {
+  slots = first_slots(Pattern { radios: 1000, load: 0.0, rush: 30, rush_every: 1 }, 200)
+  expect (slots.sum(slot => slot.size) - 30_000).abs() <= 600
+}
+
+test "every load has a short table of falling chances" (load: Load) {
+  tails = poisson_tails(load)
+  expect tails.size < 16 and tails.reversed().is_sorted()
+}
+
+// Rounding can leave the last chance a hair below zero.
+test "round and tiny loads have a table too" {
+  for step in 0..=1000 { expect poisson_tails(F64(step) / 1000.0).size < 16 }
+  for power in 0..30 { expect poisson_tails(0.1.powi(power)).size < 16 }
+}
