@@ -1,0 +1,59 @@
+// Puts a finished race into words and tables.
+import unicode
+import ./race { Entrant, Race }
+import ./traffic { Pattern }
+
+const bar_width = 20
+
+pub fn text(pattern: Pattern, race: Race) -> Text {
+  [introduction(pattern, race), scoreboard(race)].join("\n")
+}
+
+fn introduction(pattern: Pattern, race: Race) -> Text {
+  rushes = if pattern.rush == 0 {
+    "no rushes"
+  } else {
+    "a rush at {pattern.rush}% of the radios every {counted(pattern.rush_every, "slot")}"
+  }
+
+  """
+    {counted(pattern.radios, "radio")}, {counted(race.slots, "slot")}.
+    A trickle of {pattern.load} messages a slot, and {rushes}.
+    Every method faced the same {counted(race.arrived, "message")}.
+
+    """
+}
+
+fn scoreboard(race: Race) -> Text {
+  var rows: List<List<Text>> = [["Method", "Work done", "Delivered", "Backlog", "Mean wait"]]
+  for entrant in race.entrants {
+    channel = entrant.channel
+    rows.push([
+      entrant.rule.title(),
+      bar(channel.delivered, channel.arrived),
+      channel.delivered.with_commas(),
+      channel.backlog().with_commas(),
+      mean(entrant.slots_waited, channel.arrived),
+    ])
+  }
+
+  unicode.format_table(rows, [:left, :left, :right, :right, :right])
+}
+
+// Draws the share of the messages that were delivered, to the nearest cell.
+fn bar(part: Int, whole: Int) -> Text {
+  if whole == 0 { return "-" }
+  filled = (2 * bar_width * part + whole) / (2 * whole)
+  "█".repeat(filled) + "░".repeat(bar_width - filled)
+}
+
+// Rounds to one decimal place.
+fn mean(total: i128, count: Int) -> Text {
+  if count == 0 { return "-" }
+  tenths = Int((20 * total + count) / (2 * i128(count)))
+  "{(tenths / 10).with_commas()}.{tenths % 10}"
+}
+
+fn counted(count: Int, noun: Str) -> Text {
+  "{count.with_commas()} {noun}{if count == 1 { "" } else { "s" }}"
+}
