@@ -9,6 +9,7 @@ import ./race { Race }
 import ./report
 import ./rule { Rule }
 import ./traffic { Load, Pattern, Percent, SlotCount }
+import ./tree { Tree }
 
 // Radios share time slots, and hear only whether each was empty, a success or a collision. This
 // compares ways for them to take turns, on identical arrivals.
@@ -27,7 +28,8 @@ Options is cli.Cli
 fn run(options: Options) -> Text {
   Options { radios, load, rush, rush_every, .. } = options
   pattern = Pattern { radios, load, rush, rush_every }
-  var race = Race.new(pattern, [Rule.fixed(options.retry)], options.seed)
+  rules: List<Rule> = [:fixed(options.retry), :tree(Tree.new())]
+  var race = Race.new(pattern, rules, options.seed)
   for _ in 0..options.slots { race.play_slot() }
 
   report.text(pattern, race)

@@ -12,8 +12,8 @@ test "two radios that always send get nothing through" with scenarios {
       A trickle of 0 messages a slot, and a rush at 100% of the radios every 1,000 slots.
       Every method faced the same 2 messages.
 
-      Method        Work done             Delivered  Backlog  Mean wait
-      Fixed 1 in 1  ░░░░░░░░░░░░░░░░░░░░          0        2       10.0
+      Method          Work done             Delivered  Backlog  Mean wait
+      Fixed 1 in 1    ░░░░░░░░░░░░░░░░░░░░          0        2       10.0
       """)
   })
 }

@@ -69,6 +69,7 @@ spec fn has_gained(before: Channel, after: Channel, arrivals: [Radio]) -> Bool {
 fn Entrant.play_slot(edit self, coins: Coins) {
   claim @channel.arrived == old @channel.arrived
 
-  _ = @channel.transmit(@rule.senders(@channel.waiting, coins))
+  outcome = @channel.transmit(@rule.senders(@channel.waiting, coins))
+  @rule.hear(outcome, coins)
   @slots_waited += @channel.backlog()
 }

@@ -10,7 +10,7 @@ check_accounts() {
     /^Method .* Delivered/ { in_table = 1; next }
     /^$/ { in_table = 0 }
     in_table { rows++; if ($(NF - 2) + $(NF - 1) != arrived) wrong = 1 }
-    END { exit wrong || rows != 1 }
+    END { exit wrong || rows != 2 }
   ' || { echo "the accounts are wrong for: $*"; cat report; exit 1; }
 }
 

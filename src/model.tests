@@ -1,0 +1,101 @@
+// A plain version, in which each radio is on its own. Its methods are given nothing but its own
+// coin and the public outcome, so a race that always agrees with it can't be peeking.
+import random
+import ./channel { Outcome, Radio }
+import ./coins { Coins, Odds }
+import ./race { Race }
+import ./rule { Rule }
+import ./traffic { Load, Pattern, Percent, Traffic }
+import ./tree { Tree }
+
+type Mind = fixed(Odds) | tree(Place)
+
+// A radio's own count of the groups in the round, and of those ahead of it if it's taking part.
+data Place { groups: Int = 0, ahead: Int? = none }
+
+data LoneRadio { number: Radio, queue: Int = 0, mind: Mind }
+
+fn LoneRadio.sends(edit self, coins: Coins) -> Bool {
+  match edit @mind {
+    :fixed(one_in) => @queue > 0 and coins.comes_up(@number, one_in)
+    :tree(place) => {
+      if place.groups == 0 {
+        place = Place { groups: 1, ahead: if @queue > 0 { 0 } else { none } }
+      }
+
+      place.ahead == 0
+    }
+  }
+}
+
+fn LoneRadio.hear(edit self, has_sent: Bool, outcome: Outcome, coins: Coins) {
+  if has_sent and outcome is :success { @queue -= 1 }
+  match edit @mind {
+    :fixed(_) => {}
+    :tree(place) => {
+      change = if outcome is :collision { 1 } else { -1 }
+      place.groups += change
+      place.ahead = if not has_sent {
+        place.ahead.map(groups => groups + change)
+      } else if outcome is :collision {
+        if coins.comes_up(@number, 2) { 0 } else { 1 }
+      } else {
+        none
+      }
+    }
+  }
+}
+
+fn play_slot(edit radios: List<LoneRadio>, arrivals: [Radio], coins: Coins) {
+  for radio in arrivals { radios[radio].queue += 1 }
+
+  var sent = List<Bool>()
+  for edit radio in radios { sent.push(radio.sends(coins)) }
+  outcome: Outcome = match sent.count(has_sent => has_sent) {
+    0 => :empty
+    1 => :success
+    else => :collision
+  }
+
+  for at, edit radio in radios { radio.hear(sent[at], outcome, coins) }
+}
+
+fn compare(pattern: Pattern, retry: Odds, seed: Int, slots: Int) {
+  rules: List<Rule> = [:fixed(retry), :tree(Tree.new())]
+  minds: List<Mind> = [:fixed(retry), :tree(Place {})]
+  var race = Race.new(pattern, rules, seed)
+  var crowds = minds.map(mind => {
+    List.filled_by(pattern.radios, number => LoneRadio { number: Radio(number), mind })
+  })
+
+  var traffic = Traffic.new(pattern, random.stream(seed, 0)), coin_rng = random.stream(seed, 1)
+  var arrivals = List<Radio>(), waits = List.filled(minds.size, 0)
+  for _ in 0..slots {
+    race.play_slot()
+    traffic.next(edit arrivals)
+    coins = Coins { key: u32.wrap(coin_rng.next()) }
+    for at, entrant in race.entrants {
+      play_slot(edit crowds[at], arrivals, coins)
+      queues = crowds[at].map(radio => radio.queue)
+      waits[at] += queues.sum()
+      expect entrant.channel.queues == queues
+      expect entrant.slots_waited == waits[at]
+    }
+  }
+}
+
+type Few = Int where 1 <= it <= 6
+
+test "a race plays out as lone radios would" (
+  radios: Few,
+  load: Load,
+  rush: Percent,
+  retry: Few,
+  seed: Int,
+) {
+  compare(Pattern { radios, load, rush, rush_every: 15 }, Odds(retry), seed, 130)
+}
+
+test "so does a race with a large crowd" {
+  compare(Pattern { radios: 70, load: 0.2, rush: 60, rush_every: 300 }, 20, 1, 700)
+}
