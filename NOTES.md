@@ -7,7 +7,7 @@
 - **May the Bayesian rule be told the load, or the number of radios?** We read the spec strictly,
   so it's told neither. It learns the load from the successes that it hears.
 - **How many radios can there be?** The spec gives no number, but asks for small tables. The table
-  of beliefs ends at a crowd of about 1,000, so more than 1,000 radios are refused.
+  of beliefs has room for a crowd of 1,000 and for doubt about it, so more radios are refused.
 
 ## Rules that must always hold
 1. No radio peeks. It decides from its own queue, its own coin flips and the public outcomes.

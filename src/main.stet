@@ -3,6 +3,7 @@
 // Races the methods on the same arrivals, and prints the report.
 import cli
 import io
+import ./belief { Belief }
 import ./channel { RadioCount }
 import ./coins { Odds }
 import ./race { Race }
@@ -28,7 +29,7 @@ Options is cli.Cli
 fn run(options: Options) -> Text {
   Options { radios, load, rush, rush_every, .. } = options
   pattern = Pattern { radios, load, rush, rush_every }
-  rules: List<Rule> = [:fixed(options.retry), :tree(Tree.new())]
+  rules: List<Rule> = [:fixed(options.retry), :tree(Tree.new()), :bayes(Belief.new())]
   var race = Race.new(pattern, rules, options.seed)
   for _ in 0..options.slots { race.play_slot() }
 

@@ -1,6 +1,7 @@
 // A plain version, in which each radio is on its own. Its methods are given nothing but its own
 // coin and the public outcome, so a race that always agrees with it can't be peeking.
 import random
+import ./belief { Belief }
 import ./channel { Outcome, Radio }
 import ./coins { Coins, Odds }
 import ./race { Race }
@@ -8,7 +9,7 @@ import ./rule { Rule }
 import ./traffic { Load, Pattern, Percent, Traffic }
 import ./tree { Tree }
 
-type Mind = fixed(Odds) | tree(Place)
+type Mind = fixed(Odds) | tree(Place) | bayes(Belief)
 
 // A radio's own count of the groups in the round, and of those ahead of it if it's taking part.
 data Place { groups: Int = 0, ahead: Int? = none }
@@ -18,6 +19,7 @@ data LoneRadio { number: Radio, queue: Int = 0, mind: Mind }
 fn LoneRadio.sends(edit self, coins: Coins) -> Bool {
   match edit @mind {
     :fixed(one_in) => @queue > 0 and coins.comes_up(@number, one_in)
+    :bayes(belief) => @queue > 0 and coins.comes_up(@number, belief.one_in())
     :tree(place) => {
       if place.groups == 0 {
         place = Place { groups: 1, ahead: if @queue > 0 { 0 } else { none } }
@@ -32,6 +34,7 @@ fn LoneRadio.hear(edit self, has_sent: Bool, outcome: Outcome, coins: Coins) {
   if has_sent and outcome is :success { @queue -= 1 }
   match edit @mind {
     :fixed(_) => {}
+    :bayes(belief) => belief.hear(outcome)
     :tree(place) => {
       change = if outcome is :collision { 1 } else { -1 }
       place.groups += change
@@ -61,8 +64,8 @@ fn play_slot(edit radios: List<LoneRadio>, arrivals: [Radio], coins: Coins) {
 }
 
 fn compare(pattern: Pattern, retry: Odds, seed: Int, slots: Int) {
-  rules: List<Rule> = [:fixed(retry), :tree(Tree.new())]
-  minds: List<Mind> = [:fixed(retry), :tree(Place {})]
+  rules: List<Rule> = [:fixed(retry), :tree(Tree.new()), :bayes(Belief.new())]
+  minds: List<Mind> = [:fixed(retry), :tree(Place {}), :bayes(Belief.new())]
   var race = Race.new(pattern, rules, seed)
   var crowds = minds.map(mind => {
     List.filled_by(pattern.radios, number => LoneRadio { number: Radio(number), mind })

@@ -1,16 +1,18 @@
 // The methods by which radios decide when to transmit. A rule can't reach the channel or the
 // traffic. It's given the waiting radios only to play each one's own part, and must never count
 // them to decide anything.
+import ./belief { Belief }
 import ./channel { Outcome, Radio, Senders }
 import ./coins { Coins, Odds }
 import ./tree { Tree }
 
-pub type Rule = fixed(Odds) | tree(Tree)
+pub type Rule = fixed(Odds) | tree(Tree) | bayes(Belief)
 
 pub fn Rule.senders(edit self, waiting: [Radio], coins: Coins) -> Senders {
   match edit self {
     :fixed(one_in) => coins.senders(waiting, one_in)
     :tree(tree) => tree.senders(waiting)
+    :bayes(belief) => coins.senders(waiting, belief.one_in())
   }
 }
 
@@ -18,6 +20,7 @@ pub fn Rule.hear(edit self, outcome: Outcome, coins: Coins) {
   match edit self {
     :fixed(_) => {}
     :tree(tree) => tree.hear(outcome, coins)
+    :bayes(belief) => belief.hear(outcome)
   }
 }
 
@@ -25,5 +28,6 @@ pub fn Rule.title(self) -> Text {
   match self {
     :fixed(one_in) => "Fixed 1 in {one_in}"
     :tree(_) => "Tree splitting"
+    :bayes(_) => "Bayesian"
   }
 }

@@ -10,10 +10,24 @@ check_accounts() {
     /^Method .* Delivered/ { in_table = 1; next }
     /^$/ { in_table = 0 }
     in_table { rows++; if ($(NF - 2) + $(NF - 1) != arrived) wrong = 1 }
-    END { exit wrong || rows != 2 }
+    END { exit wrong || rows != 3 }
   ' || { echo "the accounts are wrong for: $*"; cat report; exit 1; }
 }
 
 check_accounts
 check_accounts --radios 1 --load 1
 check_accounts --radios 1000 --load 1 --rush 100 --rush-every 100
+
+# With more messages than anyone can carry, theory says what share of the slots succeed: 1/e = 0.368
+# if the radios know the crowd's size, ln(2)/2 = 0.347 by tree splitting, and with 100 radios that
+# each send one time in 20, 5 * 0.95^99 = 0.031.
+expect_delivered() {
+  delivered=$(tr -d , < report | awk -v method="$1" '$1 == method { print $(NF - 2); exit }')
+  [ "$delivered" -ge "$2" ] && [ "$delivered" -le "$3" ] ||
+    { echo "$1 delivered $delivered, and not $2 to $3"; exit 1; }
+}
+
+check_accounts --load 1
+expect_delivered Fixed 30500 32000
+expect_delivered Tree 345000 350000
+expect_delivered Bayesian 364000 371000

@@ -1,0 +1,96 @@
+import random
+import ./channel { max_radios }
+
+expect crowds[..21] == [0, 1, 2, 3, 4, 5, 6, 7, 8, 9, 10, 11, 12, 13, 14, 15, 16, 17, 18, 20, 22]
+expect crowds[cells - 1] > max_radios
+
+// Two radios that each send half the time.
+expect likelihoods[2].map(row => row[2]) == [8192, 16_384, 8192]
+
+fn after_hearing(outcome: Outcome, times: Int, take belief: Belief = Belief.new()) -> Belief {
+  for _ in 0..times { belief.hear(outcome) }
+  belief
+}
+
+test "a collision at full blast means at least two radios" {
+  expect Belief.new().one_in() == 1
+  expect after_hearing(:collision, 1).estimate >= 2
+}
+
+test "after a long calm, a run of collisions soon suggests a crowd, and silence dispels it" {
+  crowded = after_hearing(:collision, 20, after_hearing(:empty, 500))
+  expect crowded.estimate > 100
+  expect after_hearing(:empty, 200, crowded).estimate == 0
+}
+
+test "no run of outcomes, however unlikely, breaks the weights" (runs: List<(Outcome, u8)>) {
+  var belief = Belief.new()
+  for (outcome, times) in runs.first_items(4) {
+    belief = after_hearing(outcome, times, belief)
+    expect belief.weights.all(weight => weight > 0)
+    expect (1 << 29) - cells <= belief.weights.sum(weight => Int(weight)) <= (1 << 30) + cells
+  }
+}
+
+// The textbook filter: floats, a probability for every crowd up to 59, and no tables.
+data PlainBelief { chances: List<F64>, slots: Int = 0, successes: Int = 0 }
+
+fn PlainBelief.let_radios_join(edit self) {
+  half = F64(@successes + 1) / F64(@slots + 2) / 2.0
+  for _ in 0..2 {
+    before = copy @chances
+    for crowd, edit chance in @chances {
+      chance = (1.0 - half) * before[crowd] + half * (before.get(crowd - 1) else 0.0)
+    }
+  }
+}
+
+fn PlainBelief.hear(edit self, outcome: Outcome, one_in: Odds) {
+  sends = 1.0 / F64(one_in)
+  var empty = 1.0, success = 0.0
+  for edit chance in @chances {
+    chance *= match outcome {
+      :empty => empty
+      :success => success
+      :collision => 1.0 - empty - success
+    }
+
+    (empty, success) = (empty * (1.0 - sends), success * (1.0 - sends) + empty * sends)
+  }
+
+  total = @chances.sum()
+  for edit chance in @chances { chance /= total }
+  if outcome is :success {
+    _ = @chances.remove(0)
+    @chances.push(0.0)
+    @successes += 1
+  }
+
+  @slots += 1
+  @let_radios_join()
+}
+
+test "while the crowd is small, the integer table agrees with the textbook filter" {
+  var rng = random.new(each(1, 2, 3)), crowd = 0, belief = Belief.new()
+  var plain = PlainBelief { chances: List.filled_by(60, size => F64(Int(size == 0))) }
+  plain.let_radios_join()
+
+  for _ in 0..1000 {
+    crowd += rng.below(8) / 7 + rng.below(8) / 7
+    var senders = 0
+    for _ in 0..crowd { senders += Int(rng.below(belief.one_in()) == 0) }
+    outcome = Outcome.all[min(senders, 2)]
+    crowd -= Int(senders == 1)
+
+    plain.hear(outcome, belief.one_in())
+    belief.hear(outcome)
+
+    total = belief.weights.sum(weight => F64(weight))
+    var mean = 0.0
+    for size, chance in plain.chances { mean += F64(size) * chance }
+    expect (F64(belief.estimate) - mean).abs() < 0.55
+    for size in 0..12 {
+      expect (F64(belief.weights[size]) / total - plain.chances[size]).abs() < 0.002
+    }
+  }
+}
