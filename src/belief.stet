@@ -15,6 +15,9 @@ const crowds: [u32; cells] = crowd_sizes()
 // The nearest cell to each crowd.
 const nearest_cells: List<u8> = List.filled_by(crowds[cells - 1] + 1, crowd => nearest_cell(crowd))
 
+// The smallest and largest crowds that are nearest to each cell.
+const spans: List<Range> = List.filled_by(cells, cell => span_of(cell))
+
 // Chances are counted in 32,768ths.
 const chance_bits = 15
 const certain = 1 << chance_bits
@@ -32,8 +35,12 @@ const shares_down: [Chance; cells] = step_shares(-1)
 // The weights add up to between 2^29 and a little over 2^30.
 type Weights = [u32; cells]
 
+// Crowds from low to high, including both.
+pub data Range { low: Int, high: Int }
+
 pub type Belief {
   weights: Weights,
+  total_weight: u64 = 0,
   slots: Int = 0,
   successes: Int = 0,
 
@@ -51,6 +58,24 @@ pub fn Belief.new() -> Belief {
 
 // A lone sender is likeliest when each of n radios sends with a chance of one in n.
 pub fn Belief.one_in(self) -> Odds { odds_at(@acting_cell()) }
+
+// Returns a range that the crowd is in with a chance of at least 90%. At most 5% is on either side.
+pub fn Belief.likely_range(self) -> Range {
+  tail = @total_weight / 20
+  var cell = 0, so_far = u64(@weights[0])
+  while so_far <= tail {
+    cell += 1
+    so_far += @weights[cell]
+  }
+
+  low = spans[cell].low
+  while so_far < @total_weight - tail {
+    cell += 1
+    so_far += @weights[cell]
+  }
+
+  Range { low, high: spans[cell].high }
+}
 
 fn Belief.acting_cell(self) -> Cell { nearest_cells[@estimate] }
 
@@ -86,6 +111,7 @@ inline fn Belief.begin_slot(edit self) {
     moment += u64(@weights[cell]) * crowds[cell]
   }
 
+  @total_weight = total
   @estimate = Int((moment + total / 2) / total)
 }
 
@@ -133,6 +159,13 @@ fn crowd_sizes() -> [u32; cells] {
 
 fn nearest_cell(crowd: Int) -> u8 {
   u8(crowds.find_min_by(size => (Int(size) - crowd).abs()) else panic("there are cells"))
+}
+
+fn span_of(cell: Cell) -> Range {
+  Range {
+    low: nearest_cells.partition_point(other => other < cell),
+    high: nearest_cells.partition_point(other => other <= cell) - 1,
+  }
 }
 
 fn likelihoods_at(acting_cell: Cell) -> [[Chance; cells]; 3] {

@@ -32,6 +32,14 @@ test "no run of outcomes, however unlikely, breaks the weights" (runs: List<(Out
   }
 }
 
+test "a likely range leaves out up to 5% on each side, and takes in all of its cells' crowds" {
+  var belief = Belief { weights: [0; cells], total_weight: 100 }
+  for at, weight in [5, 1, 88, 1, 5] { belief.weights[17 + at] = u32(weight) }
+
+  // Those cells are for 17, 18, 20, 22 and 24 radios, and a tie goes to the smaller crowd.
+  expect belief.likely_range() == Range { low: 18, high: 23 }
+}
+
 // The textbook filter: floats, a probability for every crowd up to 59, and no tables.
 data PlainBelief { chances: List<F64>, slots: Int = 0, successes: Int = 0 }
 

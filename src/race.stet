@@ -2,14 +2,18 @@
 import random
 import ./channel { Channel, Radio }
 import ./coins { Coins }
-import ./rule { Rule }
+import ./rule { Guess, Rule }
 import ./traffic { Pattern, Traffic }
 
 pub type Entrant {
   pub readonly rule: Rule,
   pub readonly channel: Channel,
   pub readonly slots_waited: i128 = 0,  // by all messages, including those that are still queued
+  pub readonly accuracy: Accuracy = Accuracy {},
 }
+
+// How a rule's guesses compared with the truth, added up over the slots.
+pub data Accuracy { radios_off: i128 = 0, slots_in_range: Int = 0 }
 
 pub type Race {
   pub readonly entrants: List<Entrant>,
@@ -69,7 +73,13 @@ spec fn has_gained(before: Channel, after: Channel, arrivals: [Radio]) -> Bool {
 fn Entrant.play_slot(edit self, coins: Coins) {
   claim @channel.arrived == old @channel.arrived
 
+  if @rule.guess() is some(guess) { @accuracy.add(guess, @channel.waiting.size) }
   outcome = @channel.transmit(@rule.senders(@channel.waiting, coins))
   @rule.hear(outcome, coins)
   @slots_waited += @channel.backlog()
+}
+
+fn Accuracy.add(edit self, guess: Guess, truth: Size) {
+  @radios_off += (guess.estimate - truth).abs()
+  if guess.range is some(range) { @slots_in_range += Int(range.low <= truth <= range.high) }
 }

@@ -6,7 +6,7 @@ import ./traffic { Pattern }
 const bar_width = 20
 
 pub fn text(pattern: Pattern, race: Race) -> Text {
-  [introduction(pattern, race), scoreboard(race)].join("\n")
+  [introduction(pattern, race), scoreboard(race), accuracy_table(race)].join("\n")
 }
 
 fn introduction(pattern: Pattern, race: Race) -> Text {
@@ -38,6 +38,21 @@ fn scoreboard(race: Race) -> Text {
   }
 
   unicode.format_table(rows, [:left, :left, :right, :right, :right])
+}
+
+fn accuracy_table(race: Race) -> Text {
+  var rows: List<List<Text>> = [["Belief", "Radios off, on average", "Truth in its 90% range"]]
+  for entrant in race.entrants {
+    guess = entrant.rule.guess() else continue
+    in_range = mean(100 * i128(entrant.accuracy.slots_in_range), race.slots)
+    rows.push([
+      entrant.rule.title(),
+      mean(entrant.accuracy.radios_off, race.slots),
+      if guess.range is none { "-" } else { "{in_range}% of slots" },
+    ])
+  }
+
+  unicode.format_table(rows, [:left, :right, :right])
 }
 
 // Draws the share of the messages that were delivered, to the nearest cell.
