@@ -5,6 +5,7 @@ import cli
 import io
 import ./belief { Belief }
 import ./channel { RadioCount }
+import ./chart
 import ./coins { Odds }
 import ./race { Race }
 import ./report
@@ -18,11 +19,15 @@ data Options {
   slots: SlotCount = 1_000_000,  // how many slots to run
   radios: RadioCount = 100,      // how many radios share them
   load: Load = 0.25,             // messages that trickle in per slot, on average, from 0 to 1
-  rush: Percent = 40,            // each radio's percent chance of getting a message in a rush
+  rush: Percent = 50,            // each radio's percent chance of getting a message in a rush
   rush_every: SlotCount = 1000,  // slots between rushes, of which the first is in slot 100
   retry: Odds = 20,              // the fixed rule sends with a chance of 1 in N
   seed: Int = 1,                 // another seed gives other arrivals and coin flips
-}
+  chart_from: SlotNumber = 0,    // the first slot that's charted
+  chart_slots: SlotCount = 640,  // how many slots are charted; 64 shows each one's outcome
+} where chart_from < slots, "--chart-from must be less than --slots"
+
+type SlotNumber = Int where it >= 0
 
 Options is cli.Cli
 
@@ -31,8 +36,14 @@ fn run(options: Options) -> Text {
   pattern = Pattern { radios, load, rush, rush_every }
   rules: List<Rule> = [:fixed(options.retry), :tree(Tree.new()), :bayes(Belief.new())]
   var race = Race.new(pattern, rules, options.seed)
-  for _ in 0..options.slots { race.play_slot() }
 
+  charted = min(options.chart_slots, options.slots - options.chart_from)
+  for slot in chart.slots_to_sample(options.chart_from, charted) {
+    race.play_until(slot)
+    race.play_slot(is_sampled: true)
+  }
+
+  race.play_until(options.slots)
   report.text(pattern, race)
 }
 

@@ -1,20 +1,15 @@
 // These tests run the real main on a simulated machine.
-import server/scenarios { run_command }
+import server/scenarios { CommandResult, run_command }
+
+const two_radios: [u8] = embed "../test/two-radios.txt"
 
 fn with_tool(scene: fn()) { scenarios.run(main, autostart: false, scene) }
 
-test "two radios that always send get nothing through" with scenarios {
+test "two radios that always send get nothing through, while the other methods part them"
+    with scenarios {
   with_tool(() => {
-    result = run_command("--radios 2 --load 0 --rush 100 --retry 1 --slots 110")
-    expect result.exit_code == 0 and result.stderr == ""
-    expect result.stdout.starts_with("""
-      2 radios, 110 slots.
-      A trickle of 0 messages a slot, and a rush at 100% of the radios every 1,000 slots.
-      Every method faced the same 2 messages.
-
-      Method          Work done             Delivered  Backlog  Mean wait
-      Fixed 1 in 1    ░░░░░░░░░░░░░░░░░░░░          0        2       10.0
-      """)
+    result = run_command("--radios 2 --load 0 --rush 100 --retry 1 --slots 118 --chart-from 98")
+    expect result == CommandResult { stdout: two_radios.utf8_lossy() }
   })
 }
 
@@ -38,6 +33,9 @@ test "a number that's out of range is refused, with its option's name" with scen
     ("--rush", "101"),
     ("--rush-every", "0"),
     ("--retry", "0"),
+    ("--chart-from", "-1"),
+    ("--chart-from", "1000000"),
+    ("--chart-slots", "0"),
   )
 
   with_tool(() => {

@@ -1,6 +1,6 @@
 // Runs several rules side by side, each on its own channel, with the same arrivals.
 import random
-import ./channel { Channel, Radio }
+import ./channel { Channel, Outcome, Radio }
 import ./coins { Coins }
 import ./rule { Guess, Rule }
 import ./traffic { Pattern, Traffic }
@@ -10,7 +10,11 @@ pub type Entrant {
   pub readonly channel: Channel,
   pub readonly slots_waited: i128 = 0,  // by all messages, including those that are still queued
   pub readonly accuracy: Accuracy = Accuracy {},
+  pub readonly samples: List<Sample> = [],
 }
+
+// One slot: how many radios were waiting as they decided, what they believed, and what came of it.
+pub data Sample { slot: Int, truth: Size, guess: Guess?, outcome: Outcome }
 
 // How a rule's guesses compared with the truth, added up over the slots.
 pub data Accuracy { radios_off: i128 = 0, slots_in_range: Int = 0 }
@@ -36,11 +40,16 @@ pub fn Race.new(pattern: Pattern, rules: [Rule], seed: Int) -> Race {
   }
 }
 
+// Plays on until this many slots have been played in all.
+pub fn Race.play_until(edit self, slots: Int) {
+  while @slots < slots { @play_slot() }
+}
+
 // A message can be sent in the slot in which it arrives.
-pub fn Race.play_slot(edit self) {
+pub fn Race.play_slot(edit self, is_sampled: Bool = false) {
   @admit_arrivals()
   coins = Coins { key: u32.wrap(@coin_rng.next()) }
-  for edit entrant in @entrants { entrant.play_slot(coins) }
+  for edit entrant in @entrants { entrant.play_slot(@slots, coins, is_sampled) }
   @slots += 1
 }
 
@@ -70,13 +79,17 @@ spec fn has_gained(before: Channel, after: Channel, arrivals: [Radio]) -> Bool {
     }
 }
 
-fn Entrant.play_slot(edit self, coins: Coins) {
+fn Entrant.play_slot(edit self, slot: Int, coins: Coins, is_sampled: Bool) {
   claim @channel.arrived == old @channel.arrived
 
-  if @rule.guess() is some(guess) { @accuracy.add(guess, @channel.waiting.size) }
+  truth = @channel.waiting.size
+  guess = @rule.guess()
   outcome = @channel.transmit(@rule.senders(@channel.waiting, coins))
   @rule.hear(outcome, coins)
+
   @slots_waited += @channel.backlog()
+  if guess is some(made) { @accuracy.add(made, truth) }
+  if is_sampled { @samples.push(Sample { slot, truth, guess, outcome }) }
 }
 
 fn Accuracy.add(edit self, guess: Guess, truth: Size) {

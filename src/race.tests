@@ -2,7 +2,7 @@ import ./belief { Belief, Range }
 
 fn play(pattern: Pattern, rules: [Rule], slots: Int) -> Race {
   var race = Race.new(pattern, rules, 1)
-  for _ in 0..slots { race.play_slot() }
+  race.play_until(slots)
   race
 }
 
@@ -44,4 +44,13 @@ test "under a steady load, the Bayesian 90% range is about as good as its word" 
   pattern = Pattern { radios: 1000, load: 0.33, rush: 0, rush_every: 1000 }
   accuracy = play(pattern, [:bayes(Belief.new())], 10_000).entrants[0].accuracy
   expect 9000 <= accuracy.slots_in_range <= 9800
+}
+
+test "a sample shows the crowd and the belief as the radios decided, and before they heard" {
+  var race = play(one_rush(3), [:bayes(Belief.new())], 100)
+  race.play_slot(is_sampled: true)
+  race.play_until(110)
+
+  guess = Guess { estimate: 0, range: Range { low: 0, high: 0 } }
+  expect race.entrants[0].samples == [Sample { slot: 100, truth: 3, guess, outcome: :collision }]
 }

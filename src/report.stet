@@ -1,12 +1,13 @@
 // Puts a finished race into words and tables.
 import unicode
-import ./race { Entrant, Race }
+import ./chart
+import ./race { Race }
 import ./traffic { Pattern }
 
 const bar_width = 20
 
 pub fn text(pattern: Pattern, race: Race) -> Text {
-  [introduction(pattern, race), scoreboard(race), accuracy_table(race)].join("\n")
+  [introduction(pattern, race), charts(race), scoreboard(race), accuracy_table(race)].join("\n")
 }
 
 fn introduction(pattern: Pattern, race: Race) -> Text {
@@ -22,6 +23,17 @@ fn introduction(pattern: Pattern, race: Race) -> Text {
     Every method faced the same {counted(race.arrived, "message")}.
 
     """
+}
+
+fn charts(race: Race) -> Text {
+  var text = "Radios waiting:   {chart.legend}\n"
+  if chart.shows_every_slot(race.entrants[0].samples) { text.add("{chart.outcome_legend}\n") }
+  for entrant in race.entrants {
+    remark = if entrant.rule.guess() is none { ", which holds no belief" } else { "" }
+    text.add("\n{entrant.rule.title()}{remark}\n{chart.draw(entrant.samples)}")
+  }
+
+  text
 }
 
 fn scoreboard(race: Race) -> Text {

@@ -1,17 +1,21 @@
 #!/bin/sh
-# Runs the built program, $PROGRAM, at full size.
+# Runs the built program, $PROGRAM, for a million slots at a time.
 set -e
 
-# Checks that each method's deliveries and backlog add up to the arrivals.
+# Runs a race, saves its scoreboard's rows in `scores`, and checks that each method's deliveries and
+# backlog add up to the arrivals.
 check_accounts() {
   "$PROGRAM" "$@" > report
-  tr -d , < report | awk '
-    /^Every method faced/ { arrived = $6 }
-    /^Method .* Delivered/ { in_table = 1; next }
-    /^$/ { in_table = 0 }
-    in_table { rows++; if ($(NF - 2) + $(NF - 1) != arrived) wrong = 1 }
-    END { exit wrong || rows != 3 }
-  ' || { echo "the accounts are wrong for: $*"; cat report; exit 1; }
+  tr -d , < report | grep -A 3 '^Method ' | tail -n 3 > scores
+  arrived=$(tr -d , < report | awk '/^Every method faced/ { print $6 }')
+  awk -v arrived="$arrived" '$(NF - 2) + $(NF - 1) == arrived { n++ } END { exit n != 3 }' scores ||
+    { echo "the accounts are wrong for: $*"; cat report; exit 1; }
+}
+
+expect_delivered() {
+  delivered=$(awk -v method="$1" '$1 == method { print $(NF - 2) }' scores)
+  [ "$delivered" -ge "$2" ] && [ "$delivered" -le "$3" ] ||
+    { echo "$1 delivered $delivered, and not $2 to $3"; exit 1; }
 }
 
 check_accounts
@@ -21,12 +25,6 @@ check_accounts --radios 1000 --load 1 --rush 100 --rush-every 100
 # With more messages than anyone can carry, theory says what share of the slots succeed: 1/e = 0.368
 # if the radios know the crowd's size, ln(2)/2 = 0.347 by tree splitting, and with 100 radios that
 # each send one time in 20, 5 * 0.95^99 = 0.031.
-expect_delivered() {
-  delivered=$(tr -d , < report | awk -v method="$1" '$1 == method { print $(NF - 2); exit }')
-  [ "$delivered" -ge "$2" ] && [ "$delivered" -le "$3" ] ||
-    { echo "$1 delivered $delivered, and not $2 to $3"; exit 1; }
-}
-
 check_accounts --load 1
 expect_delivered Fixed 30500 32000
 expect_delivered Tree 345000 350000
