@@ -1,7 +1,7 @@
 // Runs several rules side by side, each on its own channel, with the same arrivals.
 import random
 import ./channel { Channel, Outcome, Radio }
-import ./coins { Coins }
+import ./coins { Coins, Odds }
 import ./rule { Guess, Rule }
 import ./traffic { Pattern, Traffic }
 
@@ -31,6 +31,9 @@ pub type Race {
   claim every entrant in @entrants {
     @arrived == entrant.channel.delivered + entrant.channel.queues.sum()
   }
+
+  // No method is credited with more than a message a slot.
+  claim every entrant in @entrants { entrant.channel.delivered <= @slots }
 
 pub fn Race.new(pattern: Pattern, rules: [Rule], seed: Int) -> Race {
   Race {
@@ -81,6 +84,17 @@ spec fn has_gained(before: Channel, after: Channel, arrivals: [Radio]) -> Bool {
 
 fn Entrant.play_slot(edit self, slot: Int, coins: Coins, is_sampled: Bool) {
   claim @channel.arrived == old @channel.arrived
+  claim old @channel.delivered <= @channel.delivered <= old @channel.delivered + 1
+
+  // Under a retry rule, a message gets through just when one waiting radio's coin comes up.
+  claim if old @rule is :fixed(one_in) {
+    (@channel.delivered > old @channel.delivered) == has_lone_sender(old @channel, coins, one_in)
+  }
+
+  claim if old @rule is :bayes(belief) {
+    (@channel.delivered > old @channel.delivered)
+      == has_lone_sender(old @channel, coins, belief.one_in())
+  }
 
   truth = @channel.waiting.size
   guess = @rule.guess()
@@ -90,6 +104,10 @@ fn Entrant.play_slot(edit self, slot: Int, coins: Coins, is_sampled: Bool) {
   @slots_waited += @channel.backlog()
   if guess is some(made) { @accuracy.add(made, truth) }
   if is_sampled { @samples.push(Sample { slot, truth, guess, outcome }) }
+}
+
+spec fn has_lone_sender(channel: Channel, coins: Coins, one_in: Odds) -> Bool {
+  channel.waiting.count(radio => coins.comes_up(radio, one_in)) == 1
 }
 
 fn Accuracy.add(edit self, guess: Guess, truth: Size) {
