@@ -16,3 +16,15 @@
 4. No message is lost or made up. Arrivals always equal deliveries plus backlog.
 5. What's shown as a belief is what the radios believed, and what's shown as the truth is true.
 6. A lesson can be repeated. The same options always print the same report.
+
+## Other rules
+- Slots are numbered from 0. A message can be sent in the slot in which it arrives, and has then
+  waited 0 slots. The mean wait includes the messages that are still queued, for their time so far.
+- A queue has no limit. Each message of the trickle goes to a radio that's chosen evenly at random.
+- A radio that gets through under tree splitting sends its next message in the next round.
+- A chart's column is one slot, and not an average. It shows the crowd and the belief as the radios
+  decided, after that slot's arrivals and before its outcome. The scores cover every slot.
+- A chart stops where the run does. Its scale fits the truth and the estimate, and a range that goes
+  higher is cut off. Marks go in the nearest row, so `⊗` means close, and not always equal.
+- The "Work done" bar is the share of the arrivals that were delivered, to the nearest twentieth.
+- A bad option exits with 2, and a report that can't be written exits with 1.
