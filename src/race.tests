@@ -1,4 +1,7 @@
 import ./belief { Belief, Range }
+import ./plain/race as plain
+import ./traffic { Load, Percent }
+import ./tree { Tree }
 
 fn play(pattern: Pattern, rules: [Rule], slots: Int) -> Race {
   var race = Race.new(pattern, rules, 1)
@@ -53,4 +56,59 @@ test "a sample shows the crowd and the belief as the radios decided, and before 
 
   guess = Guess { estimate: 0, range: Range { low: 0, high: 0 } }
   expect race.entrants[0].samples == [Sample { slot: 100, truth: 3, guess, outcome: :collision }]
+}
+
+fn compare_with_plain(pattern: Pattern, retry: Odds, seed: Int, slots: Int) {
+  sampled = Set.of([0, slots / 7, slots / 7 + 1, slots / 2, slots - 1]).keys()
+  var race = Race.new(pattern, [:fixed(retry), :tree(Tree.new()), :bayes(Belief.new())], seed)
+  for slot in 0..slots { race.play_slot(is_sampled: sampled.has(slot)) }
+
+  for at, expected in plain.run(pattern, retry, seed, slots, sampled) {
+    entrant = race.entrants[at]
+    expect (race.arrived, race.slots) == (expected.arrived, slots)
+    expect entrant.channel.arrived == expected.arrived
+    expect entrant.channel.delivered == expected.delivered
+    expect entrant.channel.queues == expected.queues
+    expect entrant.slots_waited == expected.slots_waited
+    expect entrant.accuracy == expected.accuracy
+    expect entrant.samples == expected.samples
+  }
+}
+
+test "a lesson's races come out as the plain version's do" {
+  set_time_limit(120s)
+  (radios, load, rush, retry) = each(
+    (100, 0.25, 50, 20),
+    (100, 0.25, 50, 50),
+    (30, 0.3, 50, 20),
+    (100, 0.36, 0, 20),
+    (100, 1.0, 50, 20),
+    (1000, 0.25, 5, 20),
+  )
+
+  compare_with_plain(Pattern { radios, load, rush, rush_every: 1000 }, Odds(retry), 1, 20_000)
+}
+
+test "so do races at the limits of the options" {
+  set_time_limit(120s)
+  pattern = Pattern {
+    radios: each(1, 1000),
+    load: each(0.0, 1.0),
+    rush: each(0, 100),
+    rush_every: each(1, Int.max_value()),
+  }
+
+  compare_with_plain(pattern, each(1, u32.max_value()), -1, 400)
+}
+
+test "so do generated races" (
+  radios: u8,
+  load: Load,
+  rush: Percent,
+  rush_gap: u8,
+  retry: u8,
+  seed: Int,
+) {
+  pattern = Pattern { radios: Int(radios) + 1, load, rush, rush_every: Int(rush_gap) + 1 }
+  compare_with_plain(pattern, u32(retry) + 1, seed, 500)
 }

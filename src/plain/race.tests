@@ -1,0 +1,104 @@
+// The race as it was before it was tuned: every method plays each slot in turn, on one core.
+import random
+import ../channel { Outcome, Radio }
+import ../coins { Odds }
+import ../race { Accuracy, Sample }
+import ../rule { Guess }
+import ../traffic { Pattern }
+import ./belief as plain_belief { Belief }
+import ./traffic as plain_traffic { Traffic }
+
+// A tree's groups are a stack, with the one whose turn it is last.
+type Rule = fixed(Odds) | tree(List<List<Radio>>) | bayes(Belief)
+
+pub type Entrant {
+  rule: Rule,
+  waiting: List<Radio> = [],
+  pub readonly queues: List<Int>,
+  pub readonly arrived: Int = 0,
+  pub readonly delivered: Int = 0,
+  pub readonly slots_waited: i128 = 0,
+  pub readonly accuracy: Accuracy = Accuracy {},
+  pub readonly samples: List<Sample> = [],
+}
+
+// Returns how a fixed chance, tree splitting and the Bayesian rule did, in that order.
+pub fn run(pattern: Pattern, retry: Odds, seed: Int, slots: Int, sampled: [Int]) -> List<Entrant> {
+  rules: List<Rule> = [:fixed(retry), :tree([]), :bayes(Belief.new())]
+  var entrants = rules.map(rule => Entrant { rule, queues: List.filled(pattern.radios, 0) })
+  var traffic = Traffic.new(pattern, random.stream(seed, 0)), coin_rng = random.stream(seed, 1)
+  var arrivals = List<Radio>()
+  for slot in 0..slots {
+    traffic.next(edit arrivals)
+    key = u32.wrap(coin_rng.next())
+    is_sampled = sampled.has(slot)
+    for edit entrant in entrants {
+      sample = entrant.play_slot(slot, arrivals, key)
+      if is_sampled { entrant.samples.push(sample) }
+    }
+  }
+
+  entrants
+}
+
+pub fn comes_up(key: u32, radio: Radio, one_in: Odds) -> Bool {
+  var bits = key +% u32(radio) *% 0x9e37_79b9
+  bits = (bits ^ (bits >> 16)) *% 0x7feb_352d
+  bits = (bits ^ (bits >> 15)) *% 0x846c_a68b
+  (bits ^ (bits >> 16)) <= u32.max_value() / one_in
+}
+
+fn Entrant.play_slot(edit self, slot: Int, arrivals: [Radio], key: u32) -> Sample {
+  for radio in arrivals {
+    if @queues[radio] == 0 { @waiting.push(radio) }
+    @queues[radio] += 1
+    @arrived += 1
+  }
+
+  truth = @waiting.size
+  guess = @rule.guess()
+  senders = @rule.senders(@waiting, key)
+  if senders is [radio] {
+    @queues[radio] -= 1
+    @delivered += 1
+    if @queues[radio] == 0 { @waiting.retain(other => other != radio) }
+  }
+
+  outcome = Outcome.all[min(senders.size, 2)]
+  @rule.hear(outcome, senders, key)
+
+  @slots_waited += @arrived - @delivered
+  if guess is some(made) {
+    @accuracy.radios_off += (made.estimate - truth).abs()
+    @accuracy.slots_in_range += Int(made.range is some(range) and range.low <= truth <= range.high)
+  }
+
+  Sample { slot, truth, guess, outcome }
+}
+
+fn Rule.guess(self) -> Guess? {
+  match self {
+    :fixed(one_in) => Guess { estimate: one_in }
+    :tree(_) => none
+    :bayes(belief) => Guess { estimate: belief.estimate, range: belief.likely_range() }
+  }
+}
+
+fn Rule.senders(edit self, waiting: [Radio], key: u32) -> List<Radio> {
+  match edit self {
+    :fixed(one_in) => waiting.filter(radio => comes_up(key, radio, one_in))
+    :tree(groups) => groups.pop() else copy waiting
+    :bayes(belief) => waiting.filter(radio => comes_up(key, radio, belief.one_in()))
+  }
+}
+
+fn Rule.hear(edit self, outcome: Outcome, senders: [Radio], key: u32) {
+  match edit self {
+    :fixed(_) => {}
+    :tree(groups) => if outcome is :collision {
+      groups.push(senders.filter(radio => not comes_up(key, radio, 2)))
+      groups.push(senders.filter(radio => comes_up(key, radio, 2)))
+    }
+    :bayes(belief) => belief.hear(outcome)
+  }
+}
