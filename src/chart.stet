@@ -1,6 +1,6 @@
 // Draws a method's belief against the truth, with one sampled slot in each column.
 import ./channel { Outcome }
-import ./race { Sample }
+import ./entrant { Sample }
 
 const max_columns = 64
 const max_rows_above_zero = 12

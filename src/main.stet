@@ -7,7 +7,7 @@ import ./belief { Belief }
 import ./channel { RadioCount }
 import ./chart
 import ./coins { Odds }
-import ./race { Race }
+import ./race { Course }
 import ./report
 import ./rule { Rule }
 import ./traffic { Load, Pattern, Percent, SlotCount }
@@ -35,16 +35,10 @@ fn run(options: Options) -> Text {
   Options { radios, load, rush, rush_every, .. } = options
   pattern = Pattern { radios, load, rush, rush_every }
   rules: List<Rule> = [:fixed(options.retry), :tree(Tree.new()), :bayes(Belief.new())]
-  var race = Race.new(pattern, rules, options.seed)
-
   charted = min(options.chart_slots, options.slots - options.chart_from)
-  for slot in chart.slots_to_sample(options.chart_from, charted) {
-    race.play_until(slot)
-    race.play_slot(is_sampled: true)
-  }
-
-  race.play_until(options.slots)
-  report.text(pattern, race)
+  sampled = chart.slots_to_sample(options.chart_from, charted)
+  course = Course { pattern, seed: options.seed, slots: options.slots, sampled }
+  report.text(pattern, race.run(course, rules))
 }
 
 fn main() -> u8 {

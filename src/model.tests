@@ -4,9 +4,10 @@ import random
 import ./belief { Belief }
 import ./channel { Outcome, Radio }
 import ./coins { Coins, Odds }
-import ./race { Race }
+import ./entrant { Entrant }
+import ./plain/traffic as plain
 import ./rule { Rule }
-import ./traffic { Load, Pattern, Percent, Traffic }
+import ./traffic { Block, Load, Pattern, Percent, Traffic }
 import ./tree { Tree }
 
 type Mind = fixed(Odds) | tree(Place) | bayes(Belief)
@@ -63,25 +64,32 @@ fn play_slot(edit radios: List<LoneRadio>, arrivals: [Radio], coins: Coins) {
   for at, edit radio in radios { radio.hear(sent[at], outcome, coins) }
 }
 
-fn compare(pattern: Pattern, retry: Odds, seed: Int, slots: Int) {
+fn compare(pattern: Pattern, retry: Odds, seed: Int, slots: Int, block_slots: Int) {
   rules: List<Rule> = [:fixed(retry), :tree(Tree.new()), :bayes(Belief.new())]
   minds: List<Mind> = [:fixed(retry), :tree(Place {}), :bayes(Belief.new())]
-  var race = Race.new(pattern, rules, seed)
+  var entrants = rules.map(rule => Entrant.new(rule, pattern.radios))
   var crowds = minds.map(mind => {
     List.filled_by(pattern.radios, number => LoneRadio { number: Radio(number), mind })
   })
 
-  var traffic = Traffic.new(pattern, random.stream(seed, 0)), coin_rng = random.stream(seed, 1)
+  var traffic = Traffic.new(pattern, seed), block = Block.new()
+  var plain_traffic = plain.Traffic.new(pattern, random.stream(seed, 0))
+  var coin_rng = random.stream(seed, 1)
   var arrivals = List<Radio>(), waits = List.filled(minds.size, 0)
-  for _ in 0..slots {
-    race.play_slot()
-    traffic.next(edit arrivals)
-    coins = Coins { key: u32.wrap(coin_rng.next()) }
-    for at, entrant in race.entrants {
-      play_slot(edit crowds[at], arrivals, coins)
-      queues = crowds[at].map(radio => radio.queue)
-      waits[at] += queues.sum()
-      expect entrant.channel.queues == queues
+  while traffic.slot < slots {
+    traffic.deal(edit block, traffic.slot + block_slots)
+    for _ in 0..block.slots() {
+      plain_traffic.next(edit arrivals)
+      coins = Coins { key: u32.wrap(coin_rng.next()) }
+      for at, edit radios in crowds {
+        play_slot(edit radios, arrivals, coins)
+        waits[at] += radios.sum(radio => radio.queue)
+      }
+    }
+
+    for at, edit entrant in entrants {
+      entrant.play(block)
+      expect entrant.channel.queues == crowds[at].map(radio => radio.queue)
       expect entrant.slots_waited == waits[at]
     }
   }
@@ -96,9 +104,9 @@ test "a race plays out as lone radios would" (
   retry: Few,
   seed: Int,
 ) {
-  compare(Pattern { radios, load, rush, rush_every: 15 }, Odds(retry), seed, 130)
+  compare(Pattern { radios, load, rush, rush_every: 15 }, Odds(retry), seed, 130, each(1, 45))
 }
 
 test "so does a race with a large crowd" {
-  compare(Pattern { radios: 70, load: 0.2, rush: 60, rush_every: 300 }, 20, 1, 700)
+  compare(Pattern { radios: 70, load: 0.2, rush: 60, rush_every: 300 }, 20, 1, 700, each(1, 350))
 }

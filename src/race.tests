@@ -1,12 +1,13 @@
 import ./belief { Belief, Range }
+import ./coins { Odds }
+import ./rule { Guess }
+import ./entrant { Sample }
 import ./plain/race as plain
 import ./traffic { Load, Percent }
 import ./tree { Tree }
 
 fn play(pattern: Pattern, rules: [Rule], slots: Int) -> Race {
-  var race = Race.new(pattern, rules, 1)
-  race.play_until(slots)
-  race
+  run(Course { pattern, seed: 1, slots }, rules)
 }
 
 fn one_rush(radios: Int) -> Pattern {
@@ -36,13 +37,6 @@ test "a guess is scored against the crowd that it faced" {
   expect play(one_rush(3), [:fixed(1)], 110).entrants[0].accuracy.radios_off == 100 * 1 + 10 * 2
 }
 
-test "a range includes both of its ends" {
-  var accuracy = Accuracy {}
-  guess = Guess { estimate: 3, range: Range { low: 2, high: 4 } }
-  for truth in 0..7 { accuracy.add(guess, truth) }
-  expect accuracy == Accuracy { radios_off: 12, slots_in_range: 3 }
-}
-
 test "under a steady load, the Bayesian 90% range is about as good as its word" {
   pattern = Pattern { radios: 1000, load: 0.33, rush: 0, rush_every: 1000 }
   accuracy = play(pattern, [:bayes(Belief.new())], 10_000).entrants[0].accuracy
@@ -50,9 +44,8 @@ test "under a steady load, the Bayesian 90% range is about as good as its word" 
 }
 
 test "a sample shows the crowd and the belief as the radios decided, and before they heard" {
-  var race = play(one_rush(3), [:bayes(Belief.new())], 100)
-  race.play_slot(is_sampled: true)
-  race.play_until(110)
+  course = Course { pattern: one_rush(3), seed: 1, slots: 110, sampled: [100] }
+  race = run(course, [:bayes(Belief.new())])
 
   guess = Guess { estimate: 0, range: Range { low: 0, high: 0 } }
   expect race.entrants[0].samples == [Sample { slot: 100, truth: 3, guess, outcome: :collision }]
@@ -60,8 +53,8 @@ test "a sample shows the crowd and the belief as the radios decided, and before 
 
 fn compare_with_plain(pattern: Pattern, retry: Odds, seed: Int, slots: Int) {
   sampled = Set.of([0, slots / 7, slots / 7 + 1, slots / 2, slots - 1]).keys()
-  var race = Race.new(pattern, [:fixed(retry), :tree(Tree.new()), :bayes(Belief.new())], seed)
-  for slot in 0..slots { race.play_slot(is_sampled: sampled.has(slot)) }
+  course = Course { pattern, seed, slots, sampled }
+  race = run(course, [:fixed(retry), :tree(Tree.new()), :bayes(Belief.new())])
 
   for at, expected in plain.run(pattern, retry, seed, slots, sampled) {
     entrant = race.entrants[at]

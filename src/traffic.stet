@@ -1,4 +1,5 @@
-// The messages that arrive: a steady Poisson trickle, and now and then a rush.
+// The messages that arrive, which are a steady Poisson trickle and now and then a rush, and the
+// keys to the radios' coins. Both are dealt a block of slots at a time.
 import random
 import ./channel { Radio, RadioCount }
 
@@ -17,35 +18,153 @@ pub data Pattern {
   rush_every: SlotCount,
 }
 
+// A block is long enough to be worth handing to another core, and short enough to stay in its
+// cache.
+pub const max_block_slots = 4096
+
+// A block also ends early, at a rush that takes it past this many messages.
+const crowded_block = 8192
+
+// A message, and the slot of its block in which it arrives.
+pub data Arrival { slot: u16, radio: Radio }
+
+// All that chance decides in a run of slots. Within a block, slots are numbered from 0.
+pub type Block {
+  pub readonly first_slot: Int = 0,
+  pub readonly keys: List<u32> = [],          // each slot's key to the radios' coins
+  pub readonly arrivals: List<Arrival> = [],  // in order
+
+  // How many of those arrive before each slot, and then how many in all.
+  pub readonly arrived_before: List<u32> = [0],
+}
+
+pub fn Block.new() -> Block { Block {} }
+
+pub fn Block.slots(self) -> Size { @keys.size }
+
+pub fn Block.arrivals_in(self, slot: Size) -> [Arrival] {
+  @arrivals[@arrived_before[slot]..@arrived_before[slot + 1]]
+}
+
+// A copy goes on to deal the same blocks as the original.
 pub type Traffic {
+  pub readonly slot: Int = 0,     // the next one to be dealt
+  pub readonly arrived: Int = 0,  // before that slot
   pattern: Pattern,
+  poisson: Poisson,
   rng: random.Rng,
-  more_than: List<u64>,  // the chance, out of 2^64, that more than 0, 1, 2… messages trickle in
-  slots_to_rush: Int = first_rush,
+  coin_rng: random.Rng,
+  slots_to_rush: Int = first_rush + 1,  // including the rush's own
 }
 
-pub fn Traffic.new(pattern: Pattern, take rng: random.Rng) -> Traffic {
-  Traffic { pattern, rng, more_than: poisson_tails(pattern.load) }
-}
-
-// Replaces `arrivals` with the next slot's. A radio is listed once for each message that it gets.
-pub fn Traffic.next(edit self, edit arrivals: List<Radio>) {
-  arrivals.clear()
-
-  draw = @rng.next()
-  for chance in @more_than {
-    if draw >= chance { break }
-    arrivals.push(Radio(@rng.below(@pattern.radios)))
+pub fn Traffic.new(pattern: Pattern, seed: Int) -> Traffic {
+  Traffic {
+    pattern,
+    poisson: Poisson.new(pattern.load),
+    rng: random.stream(seed, 0),
+    coin_rng: random.stream(seed, 1),
   }
+}
 
-  if @slots_to_rush == 0 {
-    @slots_to_rush = @pattern.rush_every
-    for radio in 0..@pattern.radios {
-      if @rng.below(100) < @pattern.rush { arrivals.push(Radio(radio)) }
+// Refills a block with the next slots. There's at least one, and all are before `end`.
+pub fn Traffic.deal(edit self, edit block: Block, end: Int) {
+  require @slot < end
+
+  most = min(end - @slot, max_block_slots)
+  block.first_slot = @slot
+  block.arrived_before.grow_to(most + 1, 0)
+
+  var slots = 0
+  while slots < most and block.arrived_before[slots] < crowded_block {
+    stretch = min(most - slots, @slots_to_rush)
+    @trickle(edit block, slots, slots + stretch)
+    slots += stretch
+    @slots_to_rush -= stretch
+    if @slots_to_rush == 0 {
+      @rush(edit block, slots - 1)
+      @slots_to_rush = @pattern.rush_every
     }
   }
 
-  @slots_to_rush -= 1
+  block.arrived_before.truncate(slots + 1)
+  block.arrivals.truncate(block.arrived_before[slots])
+  block.keys.grow_to(slots, 0)
+  block.keys.truncate(slots)
+  @coin_rng = draw_keys(edit block.keys, @coin_rng)
+  @slot += slots
+  @arrived += block.arrivals.size
+}
+
+simd fn draw_keys(edit keys: [u32], take rng: random.Rng) -> random.Rng {
+  for edit key in keys { key = u32.wrap(rng.next()) }
+  rng
+}
+
+// A slot's first draw says how many messages arrive, and each of those takes a draw to choose its
+// radio. Which kind comes next can't be predicted, so every draw is read both ways, with no branch.
+// What's stored for the wrong kind is overwritten.
+simd fn Traffic.trickle(edit self, edit block: Block, from: Size, to: Size) {
+  require from < to <= max_block_slots
+
+  radios = u64(@pattern.radios)
+  var rng = @rng, begun = from, placed = Int(block.arrived_before[from]), counted = placed
+  while begun < to or placed < counted {
+    draws = (to - begun) + (counted - placed)
+    block.arrivals.grow_to(placed + draws, Arrival { slot: 0, radio: 0 })
+    edit arrivals = block.arrivals[..]
+    edit arrived_before = block.arrived_before[..]
+    for _ in 0..draws {
+      draw = rng.next()
+      picks_radio = placed < counted
+      if is_biased(draw, radios) and picks_radio { continue }
+
+      begun += Int(not picks_radio)
+      counted += @poisson.count(draw) * Int(not picks_radio)
+      arrived_before[begun] = u32(counted)
+      arrivals[placed] = Arrival { slot: u16(begun - 1), radio: Radio(draw.mul_high(radios)) }
+      placed += Int(picks_radio)
+    }
+  }
+
+  @rng = rng
+}
+
+// Whether `Rng.below(n)` would pass over this draw, to keep its choices even.
+inline fn is_biased(draw: u64, n: u64) -> Bool { draw *% n < n and draw *% n < (0 -% n) % n }
+
+simd fn Traffic.rush(edit self, edit block: Block, slot: Size) {
+  var rng = @rng, placed = Int(block.arrived_before[slot + 1])
+  block.arrivals.grow_to(placed + @pattern.radios, Arrival { slot: 0, radio: 0 })
+  edit arrivals = block.arrivals[..]
+  for radio in 0..@pattern.radios {
+    arrivals[placed] = Arrival { slot: u16(slot), radio: Radio(radio) }
+    placed += Int(rng.below(100) < @pattern.rush)
+  }
+
+  block.arrived_before[slot + 1] = u32(placed)
+  @rng = rng
+}
+
+// Turns a draw into a number of messages.
+type Poisson {
+  more_than: [u64; 16],  // the chance, out of 2^64, of more than 0, 1, 2… The last is 0.
+  at_least: [u8; 1024],  // the fewest that a draw can mean, by its top 10 bits
+}
+
+fn Poisson.new(mean: Load) -> Poisson {
+  var poisson = Poisson { more_than: [0; 16], at_least: [0; 1024] }
+  for count, chance in poisson_tails(mean) {
+    poisson.more_than[count] = chance
+    poisson.at_least[..Int(chance >> 54)].fill(u8(count + 1))
+  }
+
+  poisson
+}
+
+inline fn Poisson.count(self, draw: u64) -> Int {
+  var count = Int(@at_least[Int(draw >> 54)])
+  while draw < @more_than[count] { count += 1 }
+  count
 }
 
 // The table ends where the chances fall below 2^-40.

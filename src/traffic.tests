@@ -1,9 +1,32 @@
+import ./plain/traffic as plain
+
 fn first_slots(pattern: Pattern, slots: Size) -> List<List<Radio>> {
-  var traffic = Traffic.new(pattern, random.new(1)), arrivals = List<Radio>()
-  List.filled_by(slots, _ => {
-    traffic.next(edit arrivals)
-    copy arrivals
-  })
+  deal_slots(Traffic.new(pattern, 1), slots)
+}
+
+fn deal_slots(take traffic: Traffic, slots: Size) -> List<List<Radio>> {
+  var block = Block.new(), dealt = List<List<Radio>>()
+  while traffic.slot < slots {
+    traffic.deal(edit block, slots)
+    for slot in 0..block.slots() {
+      expect block.arrivals_in(slot).all(arrival => arrival.slot == slot)
+      dealt.push(block.arrivals_in(slot).map(arrival => arrival.radio))
+    }
+  }
+
+  dealt
+}
+
+// This generator's first two draws are 0. That's the most messages that a slot can have, and then a
+// draw that can't choose evenly among 7 radios. No seed is likely to give either.
+test "the rarest draws are read as the plain version reads them" {
+  rng = random.Rng.from_stand_in((1, 0, 1, 12_345)) else panic("it's a valid state")
+  pattern = Pattern { radios: 7, load: 1.0, rush: 50, rush_every: 3 }
+  var expected = plain.Traffic.new(pattern, rng), arrivals = List<Radio>()
+  for dealt in deal_slots(Traffic { ..Traffic.new(pattern, 1), rng }, 120) {
+    expected.next(edit arrivals)
+    expect dealt == arrivals
+  }
 }
 
 test "the trickle follows the Poisson distribution, and is spread evenly over the radios" {

@@ -2,7 +2,7 @@
 import random
 import ../channel { Outcome, Radio }
 import ../coins { Odds }
-import ../race { Accuracy, Sample }
+import ../entrant { Accuracy, Sample }
 import ../rule { Guess }
 import ../traffic { Pattern }
 import ./belief as plain_belief { Belief }
