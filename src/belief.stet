@@ -2,8 +2,10 @@
 //
 // It's worked out from the public outcomes alone. Every radio would therefore hold the same one,
 // and a single copy serves them all.
+import hint
 import ./channel { Outcome }
 import ./coins { Odds }
+import ./rows { Pairs, Row, lanes, minus, pairs, plus, row }
 
 const cells = 64
 
@@ -24,25 +26,28 @@ const certain = 1 << chance_bits
 
 type Chance = u16 where it <= certain
 
+// A number for each cell. Cell c is in row c % 4 and lane c / 4, so that a cell's neighbors are
+// mostly in its own lane.
+type Grid = [Row; 4]
+
 // For each cell that the radios may act on, and each outcome, the outcome's chance in each crowd.
-const likelihoods: List<[[Chance; cells]; 3]> = List.filled_by(cells, cell => likelihoods_at(cell))
+// Each chance is followed by its product with the crowd, and `likelihood_place` gives the order.
+const likelihoods = all_likelihoods()
+const likelihoods_size = 3 * cells * 2 * cells + 1  // One is spare, for the last row's load.
 
 // When a radio joins or leaves, this share of a cell's weight moves to the next cell up or down.
 // The wider the step, the less moves, so that the mean changes by one radio.
-const shares_up: [Chance; cells] = step_shares(1)
-const shares_down: [Chance; cells] = step_shares(-1)
-
-// The weights add up to between 2^29 and a little over 2^30.
-type Weights = [u32; cells]
+const shares_up = step_shares(1)
+const shares_down = step_shares(-1)
 
 // Crowds from low to high, including both.
 pub data Range { low: Int, high: Int }
 
 pub type Belief {
-  weights: Weights,
-  total_weight: u64 = 0,
-  slots: Int = 0,
-  successes: Int = 0,
+  // These add up to between 2^29 and a little over 2^30, so any sum of them fits in a lane.
+  weights: Grid,
+  rate: Rate,
+  joining: Shares,  // what moves up if a radio joins with a chance of half the rate
 
   // The belief's mean, to the nearest radio.
   pub readonly estimate: Int = 0,
@@ -50,106 +55,229 @@ pub type Belief {
 
 // The radios start out sure that nobody is waiting yet.
 pub fn Belief.new() -> Belief {
-  var belief = Belief { weights: [0; cells] }
-  belief.weights[0] = 1 << 29
-  belief.begin_slot()
+  rate = Rate.new(0, 0)
+  weights = grid(cell => if cell == 0 { 1 << 29 } else { 0 })
+  var belief = Belief { weights, rate, joining: joining_at(rate.half) }
+  belief.let_radios_join()
+  belief.estimate = exact_estimate(belief.weights)
   belief
 }
 
 // A lone sender is likeliest when each of n radios sends with a chance of one in n.
-pub fn Belief.one_in(self) -> Odds { odds_at(@acting_cell()) }
+pub inline fn Belief.one_in(self) -> Odds { odds_at(@acting_cell()) }
 
-// Returns a range that the crowd is in with a chance of at least 90%. At most 5% is on either side.
-pub fn Belief.likely_range(self) -> Range {
-  tail = @total_weight / 20
-  var cell = 0, so_far = u64(@weights[0])
-  while so_far <= tail {
-    cell += 1
-    so_far += @weights[cell]
-  }
-
-  low = spans[cell].low
-  while so_far < @total_weight - tail {
-    cell += 1
-    so_far += @weights[cell]
-  }
-
-  Range { low, high: spans[cell].high }
-}
-
-fn Belief.acting_cell(self) -> Cell { nearest_cells[@estimate] }
+inline fn Belief.acting_cell(self) -> Cell { nearest_cells[@estimate] }
 
 fn odds_at(cell: Cell) -> Odds { max(crowds[cell], 1) }
 
+// Returns a range that the crowd is in with a chance of at least 90%. At most 5% is on either side.
+pub fn Belief.likely_range(self) -> Range {
+  likely = spans.filter(span => @finds_likely(span.low))
+  Range { low: likely[0].low, high: likely[likely.size - 1].high }
+}
+
+// Whether a crowd is in the likely range: over 5% of the weight is in its cell or below, and over
+// 5% is in its cell or above.
+pub inline fn Belief.finds_likely(self, crowd: Size) -> Bool {
+  // This is the weight below each row's cells, and then up to the end of each lane.
+  var below = [[u32(0); lanes]; 5]
+  below[4] = rows.running_sums(plus(plus(@weights[0], @weights[1]), plus(@weights[2], @weights[3])))
+  for at in reverse 0..4 { below[at] = minus(below[at + 1], @weights[at]) }
+
+  cell: Cell = nearest_cells[crowd]
+  total = Int(below[4][lanes - 1])
+  up_to = Int(below[cell % 4 + 1][cell / 4])
+  down_to = total - below[cell % 4][cell / 4]
+  20 * min(up_to, down_to) > total
+}
+
 // Learns from a slot in which each waiting radio sent with a chance of one in `one_in()`.
-pub simd fn Belief.hear(edit self, outcome: Outcome) {
-  apply_bayes_rule(edit @weights, likelihoods[@acting_cell()][Int(outcome)])
+pub inline fn Belief.hear(edit self, outcome: Outcome) {
+  var mean = apply_bayes_rule(edit @weights, likelihood_place(@acting_cell(), outcome, 0))
   if outcome is :success {
     one_leaves(edit @weights)
-    @successes += 1
+    mean -= one_radio
   }
 
-  @slots += 1
-  @begin_slot()
+  @learn_rate(outcome is :success)
+  @let_radios_join()
+  mean += 2 * @rate.half * one_radio / certain
+  @estimate = rounded_mean(@weights, mean)
+}
+
+// Only the weights' ratios matter, so they're rescaled by a shift and not a division. Returns the
+// new mean.
+inline fn apply_bayes_rule(edit weights: Grid, place: Size) -> Int {
+  likelihood = likelihoods[place..place + 2 * cells + 1]
+
+  // A row's even lanes are multiplied apart from its odd ones. The products add up to less than
+  // 2^46, and the moments to less than 2^56.
+  var products = [[u64(0); lanes / 2]; 8], moments = [[u64(0); lanes / 2]; 8]
+  for half in 0..8 {
+    weight = pairs(k => weights[half / 2][2 * k + half % 2])
+    chances = rows.load(likelihood, lanes * half)
+    times_crowd = rows.load(likelihood, lanes * half + 1)
+    products[half] = pairs(k => weight[k] *% u64(chances[2 * k]))
+    moments[half] = pairs(k => weight[k] *% u64(times_crowd[2 * k]))
+  }
+
+  var (total, moment) = rows.both_sums(sum_of_eight(products), sum_of_eight(moments))
+  if total < 1 << 36 {
+    hint.cold_path()
+    boost = 45 - total.bit_width()
+    for half in 0..8 { products[half] = pairs(k => products[half][k] <<% boost) }
+    (total, moment) = (total << boost, moment << boost)
+  }
+
+  // The total becomes 30 bits long.
+  excess = total.bit_width() - 30
+  for at in 0..4 {
+    evens = pairs(k => products[2 * at][k] >> excess)
+    odds = pairs(k => (products[2 * at + 1][k] <<% (32 - excess)) & 0xffff_ffff_0000_0000)
+    weights[at] = rows.unpair(pairs(k => evens[k] | odds[k]))
+  }
+
+  Int(moment / (total / one_radio))
+}
+
+inline fn sum_of_eight(terms: [Pairs; 8]) -> Pairs {
+  pairs(k => {
+    first_four = (terms[0][k] +% terms[1][k]) +% (terms[2][k] +% terms[3][k])
+    first_four +% ((terms[4][k] +% terms[5][k]) +% (terms[6][k] +% terms[7][k]))
+  })
+}
+
+// Means are counted in 4,096ths of a radio.
+const one_radio = 1 << 12
+
+// Returns `exact_estimate(weights)`, given the mean from Bayes' rule, corrected for the radios that
+// have left and joined since. That's known long before the weights are, so the next slot can begin.
+inline fn rounded_mean(weights: Grid, mean: Int) -> Int {
+  // Rounding the mean, the rate and the weights puts it off by less than 4. The shares are rounded
+  // down, which loses up to 1.1e-5 of the mean. And nobody can join the last cell's crowd.
+  doubt = 6 + (mean >> 16) + (weights[3][lanes - 1] >> 17)
+  raised = mean + one_radio / 2
+  if ((raised + doubt) & (one_radio - 1)) >= 2 * doubt { return raised >> 12 }
+
+  hint.cold_path()
+  exact_estimate(weights)
+}
+
+const crowd_grid = grid(cell => crowds[cell])
+
+inline fn exact_estimate(weights: Grid) -> Int {
+  var totals = [[u64(0); lanes / 2]; 8], moments = [[u64(0); lanes / 2]; 8]
+  for half in 0..8 {
+    totals[half] = pairs(k => weights[half / 2][2 * k + half % 2])
+    moments[half] = pairs(k => totals[half][k] *% u64(crowd_grid[half / 2][2 * k + half % 2]))
+  }
+
+  (total, moment) = rows.both_sums(sum_of_eight(totals), sum_of_eight(moments))
+  Int((moment + total / 2) / total)
+}
+
+// In the long run radios join as often as they succeed, so the rate is learned by Laplace's rule of
+// succession, as (successes + 1) / (slots + 2). Keeping the remainder saves nearly every division.
+data Rate { half: HalfRate, remainder: Int, divisor: Int }
+
+type HalfRate = Int where 0 <= it < certain / 2
+
+fn Rate.new(slots: Int, successes: Int) -> Rate {
+  (dividend, divisor) = (i128(certain / 2) * (successes + 1), slots + 2)
+  Rate { half: Int(dividend / divisor), remainder: Int(dividend % divisor), divisor }
+}
+
+inline fn Belief.learn_rate(edit self, is_success: Bool) {
+  @rate.remainder += (certain / 2) * Int(is_success) - @rate.half
+  @rate.divisor += 1
+  if not (0 <= @rate.remainder < @rate.divisor) {
+    hint.cold_path()
+    @rate.half += @rate.remainder.floor_div(@rate.divisor)
+    @rate.remainder = @rate.remainder.floor_mod(@rate.divisor)
+    @joining = joining_at(@rate.half)
+  }
 }
 
 // Allows for the radios that have joined. A winner that has another message counts as joining
-// again.
-inline fn Belief.begin_slot(edit self) {
-  // In the long run radios join as often as they succeed, so the rate is learned by Laplace's rule
-  // of succession. Two tries at half the rate come close to a Poisson number of newcomers.
-  half_rate = Chance((certain / 2) * (@successes + 1) / (@slots + 2))
-  one_may_join(edit @weights, half_rate)
-  one_may_join(edit @weights, half_rate)
+// again. Two tries at half the rate come close to a Poisson number of newcomers.
+inline fn Belief.let_radios_join(edit self) {
+  one_may_join(edit @weights, @joining)
+  one_may_join(edit @weights, @joining)
 
   // No crowd is ever ruled out, or no evidence could bring it back. That lets the belief catch up
   // with a rush in a dozen slots or so.
-  var total: u64 = 0, moment: u64 = 0
-  for cell in 0..cells {
-    @weights[cell] += 1
-    total += @weights[cell]
-    moment += u64(@weights[cell]) * crowds[cell]
-  }
-
-  @total_weight = total
-  @estimate = Int((moment + total / 2) / total)
+  for at in 0..4 { @weights[at] = plus(@weights[at], [1; lanes]) }
 }
 
-// Only the weights' ratios matter, so they're rescaled by a shift and not a division.
-inline fn apply_bayes_rule(edit weights: Weights, likelihood: [Chance; cells]) {
-  var products = [u64(0); cells], total: u64 = 0
-  for cell in 0..cells {
-    products[cell] = u64(weights[cell]) * likelihood[cell]
-    total += products[cell]
-  }
+// Each cell's share in 65,536ths, where it lines up with a weight's low half, and with its high
+// one.
+data Shares { of_low: Grid, of_high: Grid }
 
-  // No product is above the total, so none loses a high bit. A guard would stop vectorization.
-  spare_bits = total.leading_zeros()
-  for cell in 0..cells { weights[cell] = u32((products[cell] <<% spare_bits) >> 34) }
+// Returns those shares of a row's weights, rounded down. A share has to be less than a half.
+inline fn Shares.of(self, at: Size, weights: Row) -> Row {
+  plus(rows.high_products(weights, @of_low[at]), rows.dot_products(weights, @of_high[at]))
 }
 
-inline fn one_leaves(edit weights: Weights) {
-  var moving = [u32(0); cells + 1]
-  for cell in 0..cells { moving[cell] = share_of(weights[cell], shares_down[cell]) }
-  for cell in 0..cells {
-    weights[cell] = weights[cell] - moving[cell] + moving[cell + 1]
+inline fn joining_at(half_rate: HalfRate) -> Shares {
+  var shares = Shares { of_low: [[0; lanes]; 4], of_high: [[0; lanes]; 4] }
+  for at in 0..4 {
+    share = row(k => (shares_up[at][k] *% u32(half_rate)) >> chance_bits)
+    shares.of_low[at] = row(k => share[k] <<% 1)
+    shares.of_high[at] = row(k => share[k] <<% 17)
   }
+
+  shares
 }
 
-inline fn one_may_join(edit weights: Weights, chance: Chance) {
-  var moving = [u32(0); cells + 1]
-  for cell in 0..cells {
-    moving[cell + 1] = share_of(weights[cell], (u32(shares_up[cell]) * chance) >> chance_bits)
-  }
-
-  for cell in 0..cells {
-    weights[cell] = weights[cell] - moving[cell + 1] + moving[cell]
+// Nothing moves up from the last cell or down from the first, so lanes can wrap around.
+inline fn one_may_join(edit weights: Grid, shares: Shares) {
+  var moving = [[u32(0); lanes]; 5]
+  for at in reverse 0..4 { moving[at + 1] = shares.of(at, weights[at]) }
+  moving[0] = row(k => moving[4][(k + lanes - 1) % lanes])
+  for at in 0..4 {
+    weights[at] = plus(minus(weights[at], moving[at + 1]), moving[at])
   }
 }
 
-inline fn share_of(weight: u32, share: u32) -> u32 { u32((u64(weight) * share) >> chance_bits) }
+// In 16 bits, a whole share is taken for none, and a half is taken for minus a half of a weight's
+// high half. `leaving_bits` picks out what's then missing.
+const leaving = Shares {
+  of_low: grid(cell => u16.wrap(2 * share_down(cell))),
+  of_high: grid(cell => share_down(cell) <<% 17),
+}
+
+const leaving_bits = grid(cell => {
+  share = share_down(cell)
+  if share == certain { 0xffff_ffff } else if share == certain / 2 { 0xffff_0000 } else { 0 }
+})
+
+inline fn one_leaves(edit weights: Grid) {
+  var moving = [[u32(0); lanes]; 5]
+  for at in 0..4 {
+    low = rows.high_products(weights[at], leaving.of_low[at])
+    mended = row(k => low[k] | (weights[at][k] & leaving_bits[at][k]))
+    moving[at] = plus(mended, rows.dot_products(weights[at], leaving.of_high[at]))
+  }
+
+  moving[4] = row(k => moving[0][(k + 1) % lanes])
+  for at in 0..4 {
+    weights[at] = plus(minus(weights[at], moving[at]), moving[at + 1])
+  }
+}
+
+// Within an outcome's table, each row's even lanes come before its odd ones.
+inline fn likelihood_place(acting_cell: Cell, outcome: Outcome, cell: Cell) -> Size {
+  (at, lane) = (cell % 4, cell / 4)
+  (3 * acting_cell + Int(outcome)) * 2 * cells + (2 * at + lane % 2) * lanes + lane / 2 * 2
+}
 
 // The rest builds the tables, when the program is compiled.
+
+fn grid(value: fn(Cell) -> u32) -> Grid {
+  var made = [[u32(0); lanes]; 4]
+  for cell in 0..cells { made[cell % 4][cell / 4] = value(cell) }
+  made
+}
 
 fn crowd_sizes() -> [u32; cells] {
   var sizes = [u32(0); cells]
@@ -168,32 +296,44 @@ fn span_of(cell: Cell) -> Range {
   }
 }
 
+fn all_likelihoods() -> [u32; likelihoods_size] {
+  var all = [u32(0); likelihoods_size]
+  for acting_cell in 0..cells {
+    for outcome, chances in likelihoods_at(acting_cell) {
+      for cell, chance in chances {
+        place = likelihood_place(acting_cell, Outcome.all[outcome], cell)
+        (all[place], all[place + 1]) = (chance, chance * crowds[cell])
+      }
+    }
+  }
+
+  all
+}
+
 fn likelihoods_at(acting_cell: Cell) -> [[Chance; cells]; 3] {
   sends = 1.0 / F64(odds_at(acting_cell))
-  var rows = [[Chance(0); cells]; 3]
+  var chances = [[Chance(0); cells]; 3]
   for cell, size in crowds {
     crowd = Int(size)
     empty = (1.0 - sends).powi(crowd)
     success = if crowd == 0 { 0.0 } else { F64(crowd) * sends * (1.0 - sends).powi(crowd - 1) }
-    rows[Int(Outcome.empty)][cell] = to_chance(empty)
-    rows[Int(Outcome.success)][cell] = to_chance(success)
-    rows[Int(Outcome.collision)][cell] = to_chance(1.0 - empty - success)
+    chances[Int(Outcome.empty)][cell] = to_chance(empty)
+    chances[Int(Outcome.success)][cell] = to_chance(success)
+    chances[Int(Outcome.collision)][cell] = to_chance(1.0 - empty - success)
   }
 
-  rows
+  chances
 }
 
 fn to_chance(probability: F64) -> Chance {
   Chance((probability * F64(certain)).round().to_int(0, certain) else panic("it's from 0 to 1"))
 }
 
-fn step_shares(direction: Int) -> [Chance; cells] {
-  var shares = [Chance(0); cells]
-  for cell, size in crowds {
-    if crowds.get(cell + direction) is some(neighbor) {
-      shares[cell] = Chance(certain / (Int(neighbor) - Int(size)).abs())
-    }
-  }
-
-  shares
+fn step_shares(direction: Int) -> Grid {
+  grid(cell => {
+    neighbor = crowds.get(cell + direction) else return 0
+    u32(certain / (Int(neighbor) - crowds[cell]).abs())
+  })
 }
+
+fn share_down(cell: Cell) -> u32 { shares_down[cell % 4][cell / 4] }

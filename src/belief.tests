@@ -1,11 +1,16 @@
 import random
 import ./channel { max_radios }
+import ./plain/belief as plain
+
+fn Belief.in_order(self) -> List<u32> {
+  List.filled_by(cells, cell => @weights[cell % 4][cell / 4])
+}
 
 expect crowds[..21] == [0, 1, 2, 3, 4, 5, 6, 7, 8, 9, 10, 11, 12, 13, 14, 15, 16, 17, 18, 20, 22]
 expect crowds[cells - 1] > max_radios
 
 // Two radios that each send half the time.
-expect likelihoods[2].map(row => row[2]) == [8192, 16_384, 8192]
+expect likelihoods_at(2).map(chances => chances[2]) == [8192, 16_384, 8192]
 
 fn after_hearing(outcome: Outcome, times: Int, take belief: Belief = Belief.new()) -> Belief {
   for _ in 0..times { belief.hear(outcome) }
@@ -27,17 +32,18 @@ test "no run of outcomes, however unlikely, breaks the weights" (runs: List<(Out
   var belief = Belief.new()
   for (outcome, times) in runs.first_items(4) {
     belief = after_hearing(outcome, times, belief)
-    expect belief.weights.all(weight => weight > 0)
-    expect (1 << 29) - cells <= belief.weights.sum(weight => Int(weight)) <= (1 << 30) + cells
+    expect belief.in_order().all(weight => weight > 0)
+    expect (1 << 29) - cells <= belief.in_order().sum(weight => Int(weight)) <= (1 << 30) + cells
   }
 }
 
 test "a likely range leaves out up to 5% on each side, and takes in all of its cells' crowds" {
-  var belief = Belief { weights: [0; cells], total_weight: 100 }
-  for at, weight in [5, 1, 88, 1, 5] { belief.weights[17 + at] = u32(weight) }
+  weights = grid(cell => [u32(5), 1, 88, 1, 5].get(cell - 17) else 0)
+  belief = Belief { ..Belief.new(), weights }
 
   // Those cells are for 17, 18, 20, 22 and 24 radios, and a tie goes to the smaller crowd.
   expect belief.likely_range() == Range { low: 18, high: 23 }
+  for crowd in 0..30 { expect belief.finds_likely(crowd) == (18 <= crowd <= 23) }
 }
 
 // The textbook filter: floats, a probability for every crowd up to 59, and no tables.
@@ -80,8 +86,8 @@ fn PlainBelief.hear(edit self, outcome: Outcome, one_in: Odds) {
 
 test "while the crowd is small, the integer table agrees with the textbook filter" {
   var rng = random.new(each(1, 2, 3)), crowd = 0, belief = Belief.new()
-  var plain = PlainBelief { chances: List.filled_by(60, size => F64(Int(size == 0))) }
-  plain.let_radios_join()
+  var textbook = PlainBelief { chances: List.filled_by(60, size => F64(Int(size == 0))) }
+  textbook.let_radios_join()
 
   for _ in 0..1000 {
     crowd += rng.below(8) / 7 + rng.below(8) / 7
@@ -90,15 +96,44 @@ test "while the crowd is small, the integer table agrees with the textbook filte
     outcome = Outcome.all[min(senders, 2)]
     crowd -= Int(senders == 1)
 
-    plain.hear(outcome, belief.one_in())
+    textbook.hear(outcome, belief.one_in())
     belief.hear(outcome)
 
-    total = belief.weights.sum(weight => F64(weight))
+    total = belief.in_order().sum(weight => F64(weight))
     var mean = 0.0
-    for size, chance in plain.chances { mean += F64(size) * chance }
+    for size, chance in textbook.chances { mean += F64(size) * chance }
     expect (F64(belief.estimate) - mean).abs() < 0.55
     for size in 0..12 {
-      expect (F64(belief.weights[size]) / total - plain.chances[size]).abs() < 0.002
+      expect (F64(belief.in_order()[size]) / total - textbook.chances[size]).abs() < 0.002
     }
+  }
+}
+
+fn hear_both(edit belief: Belief, edit expected: plain.Belief, outcome: Outcome) {
+  belief.hear(outcome)
+  expected.hear(outcome)
+  expect belief.in_order() == expected.weights[..]
+  expect (belief.estimate, belief.one_in()) == (expected.estimate, expected.one_in())
+}
+
+test "after any run of outcomes, the belief is the plain version's" (runs: List<(Outcome, u8)>) {
+  var belief = Belief.new(), expected = plain.Belief.new()
+  for (outcome, times) in runs.first_items(6) {
+    for _ in 0..times { hear_both(edit belief, edit expected, outcome) }
+    expect belief.likely_range() == expected.likely_range()
+  }
+}
+
+// The quick estimate is furthest from the exact one when the crowd is large.
+test "so it is while it follows a crowd of any size" {
+  crowd = each(3, 30, 100, 400, 1000, 1600)
+  var rng = random.new(crowd), belief = Belief.new(), expected = plain.Belief.new()
+  for _ in 0..10_000 {
+    chances = Outcome.all.map(outcome => {
+      F64(likelihoods[likelihood_place(belief.acting_cell(), outcome, nearest_cells[crowd])])
+    })
+
+    outcome = Outcome.all[rng.weighted(chances) else panic("something is heard")]
+    hear_both(edit belief, edit expected, outcome)
   }
 }

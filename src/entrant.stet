@@ -35,7 +35,7 @@ pub fn Entrant.play(edit self, block: Block, is_sampled: Bool = false) {
   }
 }
 
-fn Entrant.play_slot(edit self, slot: Int, coins: Coins, is_sampled: Bool) {
+simd fn Entrant.play_slot(edit self, slot: Int, coins: Coins, is_sampled: Bool) {
   claim @channel.arrived == old @channel.arrived
   claim old @channel.delivered <= @channel.delivered <= old @channel.delivered + 1
 
@@ -50,12 +50,12 @@ fn Entrant.play_slot(edit self, slot: Int, coins: Coins, is_sampled: Bool) {
   }
 
   truth = @channel.waiting.size
-  guess = @rule.guess()
+  guess = if is_sampled { @rule.guess() } else { none }
+  @accuracy.add(@rule, truth)
   outcome = @channel.transmit(@rule.senders(@channel.waiting, coins))
   @rule.hear(outcome, coins)
 
   @slots_waited += @channel.backlog()
-  if guess is some(made) { @accuracy.add(made, truth) }
   if is_sampled { @samples.push(Sample { slot, truth, guess, outcome }) }
 }
 
@@ -63,7 +63,13 @@ spec fn has_lone_sender(channel: Channel, coins: Coins, one_in: Odds) -> Bool {
   channel.waiting.count(radio => coins.comes_up(radio, one_in)) == 1
 }
 
-fn Accuracy.add(edit self, guess: Guess, truth: Size) {
-  @radios_off += (guess.estimate - truth).abs()
-  if guess.range is some(range) { @slots_in_range += Int(range.low <= truth <= range.high) }
+inline fn Accuracy.add(edit self, rule: Rule, truth: Size) {
+  match rule {
+    :fixed(one_in) => @radios_off += (Int(one_in) - truth).abs()
+    :tree(_) => {}
+    :bayes(belief) => {
+      @radios_off += (belief.estimate - truth).abs()
+      @slots_in_range += Int(belief.finds_likely(truth))
+    }
+  }
 }

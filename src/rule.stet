@@ -1,6 +1,7 @@
 // The methods by which radios decide when to transmit. A rule can't reach the channel or the
 // traffic. It's given the waiting radios only to play each one's own part, and must never count
 // them to decide anything.
+import cpu/simd512
 import ./belief { Belief, Range }
 import ./channel { Outcome, Radio, Senders }
 import ./coins { Coins, Odds }
@@ -16,7 +17,8 @@ pub fn Rule.senders(edit self, waiting: [Radio], coins: Coins) -> Senders {
   }
 }
 
-pub fn Rule.hear(edit self, outcome: Outcome, coins: Coins) {
+pub simd fn Rule.hear(edit self, outcome: Outcome, coins: Coins) {
+  simd512.enable()
   match edit self {
     :fixed(_) => {}
     :tree(tree) => tree.hear(outcome, coins)

@@ -1,0 +1,82 @@
+// Vectors of 64 bytes. In a `simd fn`, most of these functions become one instruction.
+//
+// Their arithmetic wraps, as the instructions' does, so a caller has to know why its numbers fit.
+import masks { Lane16 }
+
+pub const lanes = 16
+
+pub type Row = [u32; lanes]
+
+// A Row's lanes two by two, with the even one in the low half.
+pub type Pairs = [u64; lanes / 2]
+pub type Pair = Int where 0 <= it < lanes / 2
+
+pub inline fn row(lane: fn(Lane16) -> u32) -> Row {
+  var made = [u32(0); lanes]
+  for k in 0..lanes { made[k] = lane(k) }
+  made
+}
+
+pub inline fn pairs(pair: fn(Pair) -> u64) -> Pairs {
+  var made = [u64(0); lanes / 2]
+  for k in 0..lanes / 2 { made[k] = pair(k) }
+  made
+}
+
+pub inline fn unpair(both: Pairs) -> Row { row(k => u32.wrap(both[k / 2] >> (32 * (k % 2)))) }
+
+pub inline fn load(items: [u32], at: Size) -> Row {
+  require at + lanes <= items.size
+
+  row(k => items[at + k])
+}
+
+pub inline fn plus(a: Row, b: Row) -> Row { row(k => a[k] +% b[k]) }
+
+pub inline fn minus(a: Row, b: Row) -> Row { row(k => a[k] -% b[k]) }
+
+// Moves each lane up by `count`, and fills the bottom with zeros.
+pub inline fn slid_up(a: Row, count: Lane16) -> Row {
+  row(k => if k < count { 0 } else { a[k - count] })
+}
+
+// Returns in each lane the sum of the lanes up to it, including itself.
+pub inline fn running_sums(a: Row) -> Row {
+  twos = plus(a, slid_up(a, 1))
+  fours = plus(twos, slid_up(twos, 2))
+  eights = plus(fours, slid_up(fours, 4))
+  plus(eights, slid_up(eights, 8))
+}
+
+// Returns the sum of each, for little more than the cost of one.
+pub inline fn both_sums(a: Pairs, b: Pairs) -> (u64, u64) {
+  firsts = pairs(k => if k % 2 == 0 { a[k] } else { b[k - 1] })
+  seconds = pairs(k => if k % 2 == 0 { a[k + 1] } else { b[k] })
+  twos = pairs(k => firsts[k] +% seconds[k])
+  fours = pairs(k => twos[k] +% twos[k ^ 4])
+  eights = pairs(k => fours[k] +% fours[k ^ 2])
+  (eights[0], eights[1])
+}
+
+// Multiplies unsigned 16-bit halves, and keeps the top half of each product.
+pub inline fn high_products(a: Row, b: Row) -> Row {
+  (left, right) = (halves(a), halves(b))
+  var tops = [u16(0); 2 * lanes]
+  for k in 0..2 * lanes { tops[k] = u16((u32(left[k]) * u32(right[k])) >> 16) }
+  row(k => u32(tops[2 * k]) | (u32(tops[2 * k + 1]) << 16))
+}
+
+// Multiplies signed 16-bit halves, and adds each lane's two products.
+pub inline fn dot_products(a: Row, b: Row) -> Row {
+  row(k => {
+    low = i32(i16.wrap(a[k])) * i32(i16.wrap(b[k]))
+    high = i32(i16.wrap(a[k] >> 16)) * i32(i16.wrap(b[k] >> 16))
+    u32.wrap(low +% high)
+  })
+}
+
+inline fn halves(a: Row) -> [u16; 2 * lanes] {
+  var made = [u16(0); 2 * lanes]
+  for k in 0..2 * lanes { made[k] = u16.wrap(a[k / 2] >> (16 * (k % 2))) }
+  made
+}
