@@ -66,6 +66,11 @@ pub fn Belief.new() -> Belief {
 // A lone sender is likeliest when each of n radios sends with a chance of one in n.
 pub inline fn Belief.one_in(self) -> Odds { odds_at(@acting_cell()) }
 
+// The highest flip that comes up at those odds.
+pub inline fn Belief.limit(self) -> u32 { limits[@acting_cell()] }
+
+const limits: List<u32> = List.filled_by(cells, cell => coins.limit(odds_at(cell)))
+
 inline fn Belief.acting_cell(self) -> Cell { nearest_cells[@estimate] }
 
 fn odds_at(cell: Cell) -> Odds { max(crowds[cell], 1) }
@@ -114,11 +119,11 @@ inline fn apply_bayes_rule(edit weights: Grid, place: Size) -> Int {
   // 2^46, and the moments to less than 2^56.
   var products = [[u64(0); lanes / 2]; 8], moments = [[u64(0); lanes / 2]; 8]
   for half in 0..8 {
-    weight = pairs(k => weights[half / 2][2 * k + half % 2])
+    weight = row(k => weights[half / 2][k ^ (half % 2)])
     chances = rows.load(likelihood, lanes * half)
     times_crowd = rows.load(likelihood, lanes * half + 1)
-    products[half] = pairs(k => weight[k] *% u64(chances[2 * k]))
-    moments[half] = pairs(k => weight[k] *% u64(times_crowd[2 * k]))
+    products[half] = rows.even_products(weight, chances)
+    moments[half] = rows.even_products(weight, times_crowd)
   }
 
   var (total, moment) = rows.both_sums(sum_of_eight(products), sum_of_eight(moments))

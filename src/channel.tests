@@ -1,25 +1,17 @@
-test "a message gets through only when it's alone" {
+test "a delivery takes one message, from its own radio's queue" {
   var channel = Channel.new(3)
-  for radio in [u16(2), 0, 2] { channel.arrive(radio) }
-
-  expect channel.transmit(:nobody) == :empty
-  expect channel.transmit(:several) == :collision
+  for radio in [u16(2), 0, 2] { _ = channel.arrive(radio) }
   expect channel.queues == [1, 0, 2]
 
-  expect channel.transmit(:one(2)) == :success
+  _ = channel.deliver(2)
   expect channel.queues == [1, 0, 1]
   expect (channel.arrived, channel.delivered, channel.backlog()) == (3, 1, 2)
 }
 
-test "a radio waits until its last message is through" {
+test "a radio waits from its first message until its last is through" {
   var channel = Channel.new(1)
-  channel.arrive(0)
-  channel.arrive(0)
-  expect channel.waiting == [0]
-
-  _ = channel.transmit(:one(0))
-  expect channel.waiting == [0]
-
-  _ = channel.transmit(:one(0))
-  expect channel.waiting.is_empty()
+  expect channel.arrive(0)
+  expect not channel.arrive(0)
+  expect not channel.deliver(0)
+  expect channel.deliver(0)
 }

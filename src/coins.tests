@@ -1,15 +1,8 @@
 import random
+import ./plain/race as plain
 
-test "the senders are the radios whose own coins come up" (
-  coins: Coins,
-  waiting: List<Radio>,
-  one_in: Odds,
-) {
-  expect coins.senders(waiting, one_in) == match waiting.filter(r => coins.comes_up(r, one_in)) {
-    [] => :nobody
-    [radio] => :one(radio)
-    else => :several
-  }
+test "a coin comes up when the plain version's does" (coins: Coins, radio: Radio, one_in: Odds) {
+  expect coins.comes_up(radio, one_in) == plain.comes_up(coins.key, radio, one_in)
 }
 
 test "a chance of one in one is certain" (coins: Coins, radio: Radio) {
@@ -21,9 +14,10 @@ test "ten radios that send one time in ten are heard as often as independent one
   var rng = random.new(1), empties = 0, successes = 0
   waiting = List.filled_by(10, radio => Radio(radio))
   for _ in 0..50_000 {
-    senders = Coins { key: u32.wrap(rng.next()) }.senders(waiting, 10)
-    empties += Int(senders is :nobody)
-    successes += Int(senders is :one(_))
+    coins = Coins { key: u32.wrap(rng.next()) }
+    senders = waiting.count(radio => coins.comes_up(radio, 10))
+    empties += Int(senders == 0)
+    successes += Int(senders == 1)
   }
 
   // The chances are 0.9^10 and 0.9^9, and a standard deviation is about 108.

@@ -1,6 +1,6 @@
 // A rule on a channel of its own, and the record of how it has done.
-import ./channel { Channel, Outcome, RadioCount }
-import ./coins { Coins, Odds }
+import ./channel { Channel, Outcome, Radio, RadioCount, outcome_of }
+import ./coins { Coins }
 import ./rule { Guess, Rule }
 import ./traffic { Block }
 
@@ -25,51 +25,34 @@ pub fn Entrant.new(take rule: Rule, radios: RadioCount) -> Entrant {
 // Plays a block, and takes a sample of its first slot if asked to. A message can be sent in the
 // slot in which it arrives.
 pub fn Entrant.play(edit self, block: Block, is_sampled: Bool = false) {
+  require block.is_whole()
+
   // Every message is accounted for, and at most one gets through in a slot.
   tested claim @channel.arrived == old @channel.arrived + block.arrivals.size
   tested claim @channel.delivered <= old @channel.delivered + block.slots()
 
-  for slot, key in block.keys {
-    for arrival in block.arrivals_in(slot) { @channel.arrive(arrival.radio) }
-    @play_slot(block.first_slot + slot, Coins { key }, is_sampled and slot == 0)
-  }
+  if is_sampled { @samples.push(@sample(block)) }
+  tally = @rule.play(edit @channel, block)
+
+  // A message waits from its arrival or the block's start, to its delivery or the block's end.
+  ends = tally.delivery_slots + i128(@channel.backlog()) * block.slots()
+  @slots_waited += ends - block.arrival_slots
+  @accuracy.radios_off += tally.radios_off
+  @accuracy.slots_in_range += tally.slots_in_range
 }
 
-simd fn Entrant.play_slot(edit self, slot: Int, coins: Coins, is_sampled: Bool) {
-  claim @channel.arrived == old @channel.arrived
-  claim old @channel.delivered <= @channel.delivered <= old @channel.delivered + 1
-
-  // Under a retry rule, a message gets through just when one waiting radio's coin comes up.
-  claim if old @rule is :fixed(one_in) {
-    (@channel.delivered > old @channel.delivered) == has_lone_sender(old @channel, coins, one_in)
+// Works out a block's first slot, without playing it.
+fn Entrant.sample(self, block: Block) -> Sample {
+  var is_waiting = @channel.queues.map(queue => queue > 0), waiting = List<Radio>()
+  for arrival in block.arrivals_in(0) { is_waiting[arrival.radio] = true }
+  for radio, waits in is_waiting {
+    if waits { waiting.push(Radio(radio)) }
   }
 
-  claim if old @rule is :bayes(belief) {
-    (@channel.delivered > old @channel.delivered)
-      == has_lone_sender(old @channel, coins, belief.one_in())
-  }
-
-  truth = @channel.waiting.size
-  guess = if is_sampled { @rule.guess() } else { none }
-  @accuracy.add(@rule, truth)
-  outcome = @channel.transmit(@rule.senders(@channel.waiting, coins))
-  @rule.hear(outcome, coins)
-
-  @slots_waited += @channel.backlog()
-  if is_sampled { @samples.push(Sample { slot, truth, guess, outcome }) }
-}
-
-spec fn has_lone_sender(channel: Channel, coins: Coins, one_in: Odds) -> Bool {
-  channel.waiting.count(radio => coins.comes_up(radio, one_in)) == 1
-}
-
-inline fn Accuracy.add(edit self, rule: Rule, truth: Size) {
-  match rule {
-    :fixed(one_in) => @radios_off += (Int(one_in) - truth).abs()
-    :tree(_) => {}
-    :bayes(belief) => {
-      @radios_off += (belief.estimate - truth).abs()
-      @slots_in_range += Int(belief.finds_likely(truth))
-    }
+  Sample {
+    slot: block.first_slot,
+    truth: waiting.size,
+    guess: @rule.guess(),
+    outcome: outcome_of(@rule.count_senders(waiting, Coins { key: block.keys[0] })),
   }
 }

@@ -3,15 +3,13 @@
 // Races the methods on the same arrivals, and prints the report.
 import cli
 import io
-import ./belief { Belief }
 import ./channel { RadioCount }
 import ./chart
 import ./coins { Odds }
 import ./race { Course }
 import ./report
-import ./rule { Rule }
+import ./rule
 import ./traffic { Load, Pattern, Percent, SlotCount }
-import ./tree { Tree }
 
 // Radios share time slots, and hear only whether each was empty, a success or a collision. This
 // compares ways for them to take turns, on identical arrivals.
@@ -34,11 +32,10 @@ Options is cli.Cli
 fn run(options: Options) -> Text {
   Options { radios, load, rush, rush_every, .. } = options
   pattern = Pattern { radios, load, rush, rush_every }
-  rules: List<Rule> = [:fixed(options.retry), :tree(Tree.new()), :bayes(Belief.new())]
   charted = min(options.chart_slots, options.slots - options.chart_from)
   sampled = chart.slots_to_sample(options.chart_from, charted)
   course = Course { pattern, seed: options.seed, slots: options.slots, sampled }
-  report.text(pattern, race.run(course, rules))
+  report.text(pattern, race.run(course, rule.all(options.retry)))
 }
 
 fn main() -> u8 {

@@ -6,9 +6,8 @@ import ./channel { Outcome, Radio }
 import ./coins { Coins, Odds }
 import ./entrant { Entrant }
 import ./plain/traffic as plain
-import ./rule { Rule }
+import ./rule
 import ./traffic { Block, Load, Pattern, Percent, Traffic }
-import ./tree { Tree }
 
 type Mind = fixed(Odds) | tree(Place) | bayes(Belief)
 
@@ -65,7 +64,7 @@ fn play_slot(edit radios: List<LoneRadio>, arrivals: [Radio], coins: Coins) {
 }
 
 fn compare(pattern: Pattern, retry: Odds, seed: Int, slots: Int, block_slots: Int) {
-  rules: List<Rule> = [:fixed(retry), :tree(Tree.new()), :bayes(Belief.new())]
+  rules = rule.all(retry)
   minds: List<Mind> = [:fixed(retry), :tree(Place {}), :bayes(Belief.new())]
   var entrants = rules.map(rule => Entrant.new(rule, pattern.radios))
   var crowds = minds.map(mind => {

@@ -1,10 +1,11 @@
-import ./belief { Belief, Range }
+import ./bayes { Bayes }
+import ./belief { Range }
 import ./coins { Odds }
 import ./rule { Guess }
 import ./entrant { Sample }
 import ./plain/race as plain
 import ./traffic { Load, Percent }
-import ./tree { Tree }
+import ./fixed { Fixed }
 
 fn play(pattern: Pattern, rules: [Rule], slots: Int) -> Race {
   run(Course { pattern, seed: 1, slots }, rules)
@@ -15,37 +16,38 @@ fn one_rush(radios: Int) -> Pattern {
 }
 
 test "a lone radio that always sends never waits" {
-  entrant = play(one_rush(1), [:fixed(1)], 200).entrants[0]
+  entrant = play(one_rush(1), [:fixed(Fixed(1))], 200).entrants[0]
   expect (entrant.channel.delivered, entrant.slots_waited) == (1, 0)
 }
 
 test "two radios that always send collide for ever" {
-  entrant = play(one_rush(2), [:fixed(1)], 200).entrants[0]
+  entrant = play(one_rush(2), [:fixed(Fixed(1))], 200).entrants[0]
   expect (entrant.channel.delivered, entrant.slots_waited) == (0, 200)
 }
 
 test "a method's run doesn't depend on its competitors" {
   pattern = Pattern { radios: 20, load: 0.3, rush: 50, rush_every: 200 }
-  alone = play(pattern, [:fixed(10)], 1000).entrants[0]
-  beside = play(pattern, [:fixed(2), :fixed(10)], 1000).entrants[1]
+  alone = play(pattern, [:fixed(Fixed(10))], 1000).entrants[0]
+  beside = play(pattern, [:fixed(Fixed(2)), :fixed(Fixed(10))], 1000).entrants[1]
   expect alone.channel.queues == beside.channel.queues
   expect alone.slots_waited == beside.slots_waited
 }
 
 test "a guess is scored against the crowd that it faced" {
   // Nobody waits in slots 0 to 99, and then 3 radios collide in each of 10 slots.
-  expect play(one_rush(3), [:fixed(1)], 110).entrants[0].accuracy.radios_off == 100 * 1 + 10 * 2
+  expect play(one_rush(3), [:fixed(Fixed(1))], 110).entrants[0].accuracy.radios_off
+    == 100 * 1 + 10 * 2
 }
 
 test "under a steady load, the Bayesian 90% range is about as good as its word" {
   pattern = Pattern { radios: 1000, load: 0.33, rush: 0, rush_every: 1000 }
-  accuracy = play(pattern, [:bayes(Belief.new())], 10_000).entrants[0].accuracy
+  accuracy = play(pattern, [:bayes(Bayes.new())], 10_000).entrants[0].accuracy
   expect 9000 <= accuracy.slots_in_range <= 9800
 }
 
 test "a sample shows the crowd and the belief as the radios decided, and before they heard" {
   course = Course { pattern: one_rush(3), seed: 1, slots: 110, sampled: [100] }
-  race = run(course, [:bayes(Belief.new())])
+  race = run(course, [:bayes(Bayes.new())])
 
   guess = Guess { estimate: 0, range: Range { low: 0, high: 0 } }
   expect race.entrants[0].samples == [Sample { slot: 100, truth: 3, guess, outcome: :collision }]
@@ -54,7 +56,7 @@ test "a sample shows the crowd and the belief as the radios decided, and before 
 fn compare_with_plain(pattern: Pattern, retry: Odds, seed: Int, slots: Int) {
   sampled = Set.of([0, slots / 7, slots / 7 + 1, slots / 2, slots - 1]).keys()
   course = Course { pattern, seed, slots, sampled }
-  race = run(course, [:fixed(retry), :tree(Tree.new()), :bayes(Belief.new())])
+  race = run(course, rule.all(retry))
 
   for at, expected in plain.run(pattern, retry, seed, slots, sampled) {
     entrant = race.entrants[at]

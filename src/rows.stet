@@ -58,6 +58,9 @@ pub inline fn both_sums(a: Pairs, b: Pairs) -> (u64, u64) {
   (eights[0], eights[1])
 }
 
+// Multiplies the even lanes, in full.
+pub inline fn even_products(a: Row, b: Row) -> Pairs { pairs(k => u64(a[2 * k]) * u64(b[2 * k])) }
+
 // Multiplies unsigned 16-bit halves, and keeps the top half of each product.
 pub inline fn high_products(a: Row, b: Row) -> Row {
   (left, right) = (halves(a), halves(b))

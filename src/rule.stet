@@ -1,28 +1,36 @@
-// The methods by which radios decide when to transmit. A rule can't reach the channel or the
-// traffic. It's given the waiting radios only to play each one's own part, and must never count
-// them to decide anything.
-import cpu/simd512
-import ./belief { Belief, Range }
-import ./channel { Outcome, Radio, Senders }
+// The methods by which radios decide when to transmit. Each plays a block in a loop of its own.
+// It's given the channel and the block only to play each radio's own part and to keep the score,
+// and must never count the waiting radios, or look at later slots, to decide who sends.
+import ./bayes { Bayes }
+import ./belief { Range }
+import ./channel { Channel, Radio }
 import ./coins { Coins, Odds }
+import ./fixed { Fixed }
+import ./tally { Tally }
+import ./traffic { Block }
 import ./tree { Tree }
 
-pub type Rule = fixed(Odds) | tree(Tree) | bayes(Belief)
+pub type Rule = fixed(Fixed) | tree(Tree) | bayes(Bayes)
 
-pub fn Rule.senders(edit self, waiting: [Radio], coins: Coins) -> Senders {
+// Returns the three methods, in the report's order.
+pub fn all(retry: Odds) -> List<Rule> {
+  [:fixed(Fixed.new(retry)), :tree(Tree.new()), :bayes(Bayes.new())]
+}
+
+pub fn Rule.play(edit self, edit channel: Channel, block: Block) -> Tally {
   match edit self {
-    :fixed(one_in) => coins.senders(waiting, one_in)
-    :tree(tree) => tree.senders(waiting)
-    :bayes(belief) => coins.senders(waiting, belief.one_in())
+    :fixed(fixed) => fixed.play(edit channel, block)
+    :tree(tree) => tree.play(edit channel, block)
+    :bayes(bayes) => bayes.play(edit channel, block)
   }
 }
 
-pub simd fn Rule.hear(edit self, outcome: Outcome, coins: Coins) {
-  simd512.enable()
-  match edit self {
-    :fixed(_) => {}
-    :tree(tree) => tree.hear(outcome, coins)
-    :bayes(belief) => belief.hear(outcome)
+// Returns how many radios will transmit in the next slot, if these are waiting by then.
+pub fn Rule.count_senders(self, waiting: [Radio], coins: Coins) -> Size {
+  match self {
+    :fixed(fixed) => waiting.count(radio => coins.comes_up(radio, fixed.one_in))
+    :tree(tree) => tree.next_group_size() else waiting.size
+    :bayes(bayes) => waiting.count(radio => coins.comes_up(radio, bayes.belief.one_in()))
   }
 }
 
@@ -32,15 +40,15 @@ pub data Guess { estimate: Int, range: Range? = none }
 // A fixed chance of one in n is right for a crowd of n. Tree splitting never counts the crowd.
 pub fn Rule.guess(self) -> Guess? {
   match self {
-    :fixed(one_in) => Guess { estimate: one_in }
+    :fixed(fixed) => Guess { estimate: fixed.one_in }
     :tree(_) => none
-    :bayes(belief) => Guess { estimate: belief.estimate, range: belief.likely_range() }
+    :bayes(bayes) => Guess { estimate: bayes.belief.estimate, range: bayes.belief.likely_range() }
   }
 }
 
 pub fn Rule.title(self) -> Text {
   match self {
-    :fixed(one_in) => "Fixed 1 in {one_in}"
+    :fixed(fixed) => "Fixed 1 in {fixed.one_in}"
     :tree(_) => "Tree splitting"
     :bayes(_) => "Bayesian"
   }

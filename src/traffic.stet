@@ -36,13 +36,21 @@ pub type Block {
 
   // How many of those arrive before each slot, and then how many in all.
   pub readonly arrived_before: List<u32> = [0],
+  pub readonly arrival_slots: Int = 0,  // the sum of their slots
+}
+
+// Whether a block's slots take in all of its arrivals, as they do once it's been dealt.
+pub fn Block.is_whole(self) -> Bool {
+  @arrived_before.size == @keys.size + 1
+    and @arrived_before[0] == 0
+    and @arrived_before[@keys.size] == @arrivals.size
 }
 
 pub fn Block.new() -> Block { Block {} }
 
 pub fn Block.slots(self) -> Size { @keys.size }
 
-pub fn Block.arrivals_in(self, slot: Size) -> [Arrival] {
+pub inline fn Block.arrivals_in(self, slot: Size) -> [Arrival] {
   @arrivals[@arrived_before[slot]..@arrived_before[slot + 1]]
 }
 
@@ -88,11 +96,18 @@ pub fn Traffic.deal(edit self, edit block: Block, end: Int) {
 
   block.arrived_before.truncate(slots + 1)
   block.arrivals.truncate(block.arrived_before[slots])
+  block.arrival_slots = sum_of_slots(block.arrivals)
   block.keys.grow_to(slots, 0)
   block.keys.truncate(slots)
   @coin_rng = draw_keys(edit block.keys, @coin_rng)
   @slot += slots
   @arrived += block.arrivals.size
+}
+
+simd fn sum_of_slots(arrivals: [Arrival]) -> Int {
+  var sum = 0
+  for arrival in arrivals { sum += arrival.slot }
+  sum
 }
 
 simd fn draw_keys(edit keys: [u32], take rng: random.Rng) -> random.Rng {

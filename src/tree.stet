@@ -6,41 +6,51 @@
 //
 // A real radio would just count the groups ahead of its own. Keeping the groups on a stack gives
 // the same turns, without visiting the radios that are keeping quiet.
-import ./channel { Outcome, Radio, Senders }
+import ./channel { Channel, Radio }
 import ./coins { Coins }
+import ./tally { Tally }
+import ./traffic { Block }
 
 pub type Tree {
-  members: List<Radio> = [],  // the groups end to end, with the one whose turn it is last
-  starts: List<Size> = [],    // where each group begins
+  members: List<Radio> = [],     // the groups end to end, with the one whose turn it is last
+  starts: List<Size> = [],       // where each group begins
+  next_round: List<Radio> = [],  // the other radios that are waiting
 }
 
 pub fn Tree.new() -> Tree { Tree {} }
 
-pub fn Tree.senders(edit self, waiting: [Radio]) -> Senders {
-  if @starts.is_empty() {
-    @starts.push(0)
-    @members.extend(waiting)
-  }
+// This is none between rounds.
+pub fn Tree.next_group_size(self) -> Size? { @members.size - try @starts.last() }
 
-  match @members[@current_start()..] {
-    [] => :nobody
-    [radio] => :one(radio)
-    else => :several
-  }
-}
-
-pub fn Tree.hear(edit self, outcome: Outcome, coins: Coins) {
-  start = @current_start()
-  match outcome {
-    :collision => @starts.push(start + put_tails_first(edit @members[start..], coins))
-    :empty | :success => {
-      @members.truncate(start)
-      _ = @starts.pop()
+pub fn Tree.play(edit self, edit channel: Channel, block: Block) -> Tally {
+  var tally = Tally {}
+  for slot, key in block.keys {
+    for arrival in block.arrivals_in(slot) {
+      if channel.arrive(arrival.radio) { @next_round.push(arrival.radio) }
     }
-  }
-}
 
-fn Tree.current_start(self) -> Size { @starts.last() else panic("a round has begun") }
+    if @starts.is_empty() {
+      @starts.push(0)
+      swap(edit @members, edit @next_round)
+    }
+
+    start = @starts[@starts.size - 1]
+    if @members.size > start + 1 {
+      @starts.push(start + put_tails_first(edit @members[start..], Coins { key }))
+      continue
+    }
+
+    if @members[start..] is [radio] {
+      if not channel.deliver(radio) { @next_round.push(radio) }
+      tally.delivery_slots += slot
+    }
+
+    @members.truncate(start)
+    _ = @starts.pop()
+  }
+
+  tally
+}
 
 // Returns how many flipped tails. It always swaps, since a branch on a coin can't be predicted.
 fn put_tails_first(edit group: [Radio], coins: Coins) -> Size {

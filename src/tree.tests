@@ -1,38 +1,41 @@
-import random
+import ./channel { max_radios }
+import ./traffic { Pattern, Traffic }
 
-// Returns the radios that got through in one round, in order, and how many slots it took.
-fn play_round(waiting: [Radio], edit rng: random.Rng) -> (List<Radio>, Int) {
-  var tree = Tree.new(), through = List<Radio>(), slots = 0
+// This only deals coins.
+fn no_traffic(seed: Int) -> Traffic {
+  Traffic.new(Pattern { radios: 1, load: 0.0, rush: 0, rush_every: 1000 }, seed)
+}
+
+// Gives each of these radios a message, plays one round, and returns how many slots it took.
+fn play_round(edit channel: Channel, waiting: [Radio], edit traffic: Traffic) -> Int {
+  var tree = Tree { next_round: waiting }, block = Block.new(), slots = 0
+  for radio in waiting { _ = channel.arrive(radio) }
   loop {
-    coins = Coins { key: u32.wrap(rng.next()) }
-    match tree.senders(waiting) {
-      :nobody => tree.hear(:empty, coins)
-      :several => tree.hear(:collision, coins)
-      :one(radio) => {
-        through.push(radio)
-        tree.hear(:success, coins)
-      }
-    }
-
+    traffic.deal(edit block, traffic.slot + 1)
+    _ = tree.play(edit channel, block)
     slots += 1
-    if tree.starts.is_empty() { return (through, slots) }
+    if tree.next_group_size() is none { return slots }
   }
 }
 
 test "a round lets each of its radios through once" (radios: List<Radio>, seed: Int) {
-  var rng = random.new(seed)
-  waiting = Set.of(radios).keys()
-  (through, _) = play_round(waiting, edit rng)
-  expect through.sorted() == waiting.sorted()
+  var traffic = no_traffic(seed), channel = Channel.new(max_radios)
+  waiting = Set.of(radios.map(radio => radio % max_radios)).keys()
+
+  // Each has a second message, which has to wait.
+  for radio in waiting { _ = channel.arrive(radio) }
+  before = copy channel.queues
+  _ = play_round(edit channel, waiting, edit traffic)
+  expect channel.queues == before
 }
 
 // The means for 0 to 4 radios are from Massey, "Collision-resolution algorithms" (1981).
 test "a round takes as long as the textbook says" {
-  var rng = random.new(1)
+  var traffic = no_traffic(1), channel = Channel.new(4)
   for size, mean in [1.0, 1.0, 5.0, 7.667, 10.524] {
     waiting = List.filled_by(size, radio => Radio(radio))
     var slots = 0
-    for _ in 0..4000 { slots += play_round(waiting, edit rng).1 }
+    for _ in 0..4000 { slots += play_round(edit channel, waiting, edit traffic) }
     expect (F64(slots) / 4000.0 - mean).abs() < 0.2
   }
 }
