@@ -40,6 +40,19 @@ const likelihoods_size = 3 * cells * 2 * cells + 1  // One is spare, for the las
 const shares_up = step_shares(1)
 const shares_down = step_shares(-1)
 
+// What a slot has to look up about a crowd, whether that's the estimate or the truth.
+data Lookup {
+  limit: u32,  // the highest flip that comes up, if the radios expect this crowd
+  cell: u8 where it < cells,
+  row: u8 where it < 4,
+  lane: u8 where it < lanes,
+}
+
+const largest_crowd = 1662
+const by_crowd = all_lookups()
+
+type Estimate = Int where 0 <= it <= largest_crowd
+
 // Crowds from low to high, including both.
 pub data Range { low: Int, high: Int }
 
@@ -50,7 +63,7 @@ pub type Belief {
   joining: Shares,  // what moves up if a radio joins with a chance of half the rate
 
   // The belief's mean, to the nearest radio.
-  pub readonly estimate: Int = 0,
+  pub readonly estimate: Estimate = 0,
 }
 
 // The radios start out sure that nobody is waiting yet.
@@ -67,47 +80,62 @@ pub fn Belief.new() -> Belief {
 pub inline fn Belief.one_in(self) -> Odds { odds_at(@acting_cell()) }
 
 // The highest flip that comes up at those odds.
-pub inline fn Belief.limit(self) -> u32 { limits[@acting_cell()] }
+pub inline fn Belief.limit(self) -> u32 { by_crowd[@estimate].limit }
 
-const limits: List<u32> = List.filled_by(cells, cell => coins.limit(odds_at(cell)))
-
-inline fn Belief.acting_cell(self) -> Cell { nearest_cells[@estimate] }
+inline fn Belief.acting_cell(self) -> Cell { by_crowd[@estimate].cell }
 
 fn odds_at(cell: Cell) -> Odds { max(crowds[cell], 1) }
 
 // Returns a range that the crowd is in with a chance of at least 90%. At most 5% is on either side.
 pub fn Belief.likely_range(self) -> Range {
-  likely = spans.filter(span => @finds_likely(span.low))
+  var sums = Sums.new()
+  likely = spans.filter(span => @finds_likely(span.low, edit sums))
   Range { low: likely[0].low, high: likely[likely.size - 1].high }
 }
 
+// Scratch space for `finds_likely`, which would otherwise be cleared in every slot.
+pub type Sums {
+  from_row: [Row; 5] = [[0; lanes]; 5],  // the weight in a row and those after it
+  to_lane: Row = [0; lanes],             // the weight in a lane and those before it
+}
+
+pub inline fn Sums.new() -> Sums { Sums {} }
+
 // Whether a crowd is in the likely range: over 5% of the weight is in its cell or below, and over
 // 5% is in its cell or above.
-pub inline fn Belief.finds_likely(self, crowd: Size) -> Bool {
-  // This is the weight below each row's cells, and then up to the end of each lane.
-  var below = [[u32(0); lanes]; 5]
-  below[4] = rows.running_sums(plus(plus(@weights[0], @weights[1]), plus(@weights[2], @weights[3])))
-  for at in reverse 0..4 { below[at] = minus(below[at + 1], @weights[at]) }
+pub inline fn Belief.finds_likely(self, crowd: Estimate, edit sums: Sums) -> Bool {
+  sums.from_row[3] = @weights[3]
+  for at in reverse 0..3 {
+    sums.from_row[at] = plus(sums.from_row[at + 1], @weights[at])
+  }
 
-  cell: Cell = nearest_cells[crowd]
-  total = Int(below[4][lanes - 1])
-  up_to = Int(below[cell % 4 + 1][cell / 4])
-  down_to = total - below[cell % 4][cell / 4]
+  sums.to_lane = rows.running_sums(sums.from_row[0])
+
+  (at, lane) = (Int(by_crowd[crowd].row), Int(by_crowd[crowd].lane))
+  total = Int(sums.to_lane[lanes - 1])
+  up_to = Int(sums.to_lane[lane]) - sums.from_row[at + 1][lane]
+  down_to = total - sums.to_lane[lane] + sums.from_row[at][lane]
   20 * min(up_to, down_to) > total
 }
 
 // Learns from a slot in which each waiting radio sent with a chance of one in `one_in()`.
-pub inline fn Belief.hear(edit self, outcome: Outcome) {
+pub fn Belief.hear(edit self, outcome: Outcome) {
+  @hear_while(outcome, () => {})
+}
+
+// The same, with some other work for the processor to do while it waits for the rule's sums.
+pub inline fn Belief.hear_while(edit self, outcome: Outcome, meanwhile: fn()) {
   var mean = apply_bayes_rule(edit @weights, likelihood_place(@acting_cell(), outcome, 0))
+  meanwhile()
   if outcome is :success {
     one_leaves(edit @weights)
     mean -= one_radio
+    @rate.remainder += certain / 2
   }
 
-  @learn_rate(outcome is :success)
+  if @rate.count_slot() { @joining = joining_at(@rate.half) }
   @let_radios_join()
-  mean += 2 * @rate.half * one_radio / certain
-  @estimate = rounded_mean(@weights, mean)
+  @estimate = rounded_mean(@weights, mean + @rate.half / (certain / 2 / one_radio))
 }
 
 // Only the weights' ratios matter, so they're rescaled by a shift and not a division. Returns the
@@ -135,7 +163,7 @@ inline fn apply_bayes_rule(edit weights: Grid, place: Size) -> Int {
   }
 
   // The total becomes 30 bits long.
-  excess = total.bit_width() - 30
+  excess: Excess = total.bit_width() - 30
   for at in 0..4 {
     evens = pairs(k => products[2 * at][k] >> excess)
     odds = pairs(k => (products[2 * at + 1][k] <<% (32 - excess)) & 0xffff_ffff_0000_0000)
@@ -144,6 +172,8 @@ inline fn apply_bayes_rule(edit weights: Grid, place: Size) -> Int {
 
   Int(moment / (total / one_radio))
 }
+
+type Excess = Int where 0 <= it <= 16
 
 inline fn sum_of_eight(terms: [Pairs; 8]) -> Pairs {
   pairs(k => {
@@ -192,15 +222,16 @@ fn Rate.new(slots: Int, successes: Int) -> Rate {
   Rate { half: Int(dividend / divisor), remainder: Int(dividend % divisor), divisor }
 }
 
-inline fn Belief.learn_rate(edit self, is_success: Bool) {
-  @rate.remainder += (certain / 2) * Int(is_success) - @rate.half
-  @rate.divisor += 1
-  if not (0 <= @rate.remainder < @rate.divisor) {
-    hint.cold_path()
-    @rate.half += @rate.remainder.floor_div(@rate.divisor)
-    @rate.remainder = @rate.remainder.floor_mod(@rate.divisor)
-    @joining = joining_at(@rate.half)
-  }
+// Returns whether `half` has changed. A success in the slot has to be in the remainder already.
+inline fn Rate.count_slot(edit self) -> Bool {
+  @remainder -= @half
+  @divisor += 1
+  if 0 <= @remainder < @divisor { return false }
+
+  hint.cold_path()
+  @half += @remainder.floor_div(@divisor)
+  @remainder = @remainder.floor_mod(@divisor)
+  true
 }
 
 // Allows for the radios that have joined. A winner that has another message counts as joining
@@ -299,6 +330,15 @@ fn span_of(cell: Cell) -> Range {
     low: nearest_cells.partition_point(other => other < cell),
     high: nearest_cells.partition_point(other => other <= cell) - 1,
   }
+}
+
+fn all_lookups() -> [Lookup; largest_crowd + 1] {
+  var all = [Lookup { limit: 0, cell: 0, row: 0, lane: 0 }; largest_crowd + 1]
+  for crowd, cell in nearest_cells {
+    all[crowd] = Lookup { limit: coins.limit(odds_at(cell)), cell, row: cell % 4, lane: cell / 4 }
+  }
+
+  all
 }
 
 fn all_likelihoods() -> [u32; likelihoods_size] {

@@ -7,7 +7,7 @@ fn Belief.in_order(self) -> List<u32> {
 }
 
 expect crowds[..21] == [0, 1, 2, 3, 4, 5, 6, 7, 8, 9, 10, 11, 12, 13, 14, 15, 16, 17, 18, 20, 22]
-expect crowds[cells - 1] > max_radios
+expect crowds[cells - 1] == largest_crowd and largest_crowd > max_radios
 
 // Two radios that each send half the time.
 expect likelihoods_at(2).map(chances => chances[2]) == [8192, 16_384, 8192]
@@ -43,7 +43,10 @@ test "a likely range leaves out up to 5% on each side, and takes in all of its c
 
   // Those cells are for 17, 18, 20, 22 and 24 radios, and a tie goes to the smaller crowd.
   expect belief.likely_range() == Range { low: 18, high: 23 }
-  for crowd in 0..30 { expect belief.finds_likely(crowd) == (18 <= crowd <= 23) }
+  var sums = Sums.new()
+  for crowd in 0..30 {
+    expect belief.finds_likely(crowd, edit sums) == (18 <= crowd <= 23)
+  }
 }
 
 // The textbook filter: floats, a probability for every crowd up to 59, and no tables.

@@ -6,7 +6,7 @@ pub const max_radios = 1000
 pub type RadioCount = Int where 1 <= it <= max_radios
 
 // A radio's number, from 0.
-pub type Radio = u16
+pub type Radio = u16 where it < max_radios
 
 // All that the radios hear of a slot.
 pub type Outcome = empty | success | collision
@@ -15,7 +15,7 @@ pub inline fn outcome_of(senders: Size) -> Outcome {
   claim (result is :empty) == (senders == 0)
   claim (result is :success) == (senders == 1)
 
-  Outcome.all[min(senders, 2)]
+  if senders == 0 { :empty } else if senders == 1 { :success } else { :collision }
 }
 
 pub type Channel {

@@ -7,13 +7,18 @@ import ./traffic { Arrival }
 
 const room = (max_radios / lanes + 1) * lanes
 
-// A radio's place is its index in the first two arrays. They're in no particular order.
+pub type CrowdSize = Int where 0 <= it <= max_radios
+
+// A radio's index in a Crowd's first three arrays. They're in no particular order.
+type Place = u16 where it <= max_radios
+
 pub type Crowd {
+  flips: [u32; room] = [0; room],
   pub readonly salts: [u32; room] = [0; room],
   pub readonly radios: [Radio; room] = [0; room],
-  places: [u16; room] = [0; room],  // by radio
-  pub readonly size: Int = 0,
-} where 0 <= size <= max_radios
+  places: [Place; room] = [0; room],  // by radio
+  pub readonly size: CrowdSize = 0,
+}
 
 pub fn Crowd.new() -> Crowd { Crowd {} }
 
@@ -28,8 +33,18 @@ pub inline fn Crowd.admit(edit self, edit channel: Channel, radio: Radio) {
   @size = place + Int(is_new)
 }
 
-pub inline fn Crowd.admit_all(edit self, edit channel: Channel, arrivals: [Arrival]) {
-  for arrival in arrivals { @admit(edit channel, arrival.radio) }
+// Admits a block's messages from the `next` on, as long as they arrive by this slot.
+pub inline fn Crowd.admit_through(
+  edit self,
+  edit channel: Channel,
+  arrivals: [Arrival],
+  edit next: Size,
+  slot: Int,
+) {
+  while arrivals[next].slot <= slot {
+    @admit(edit channel, arrivals[next].radio)
+    next += 1
+  }
 }
 
 // Delivers a radio's message. If that was its last, the last radio takes its place, and this
@@ -47,21 +62,33 @@ pub inline fn Crowd.deliver(edit self, edit channel: Channel, radio: Radio) -> B
   is_done
 }
 
+// Has every waiting radio flip its coin for a slot.
+pub inline fn Crowd.flip(edit self, key: u32) {
+  tested claim every place in 0..@size { @flips[place] == coins.flip(key, @salts[place]) }
+
+  // One row is flipped even if nobody's waiting, which saves a branch that's hard to predict.
+  var start: CrowdSize = 0
+  loop {
+    salts = rows.load(@salts, start)
+    rows.store(edit @flips, start, row(k => coins.flip(key, salts[k])))
+    if start + lanes >= @size { return }
+    start += lanes
+  }
+}
+
 // How many radios transmit in a slot, and if just one does, its place.
-pub data Senders { count: Int, place: Int }
+pub data Senders { count: Size, place: Size }
 
 // Returns who transmits, if every waiting radio does so when its own flip is at most `limit`.
-pub inline fn Crowd.senders(self, key: u32, limit: u32) -> Senders {
-  tested claim result.count == @salts[..@size].count(salt => coins.flip(key, salt) <= limit)
-  tested claim if result.count == 1 {
-    result.place < @size and coins.flip(key, @salts[result.place]) <= limit
-  }
+pub inline fn Crowd.senders(self, limit: u32) -> Senders {
+  tested claim result.count == @flips[..@size].count(flip => flip <= limit)
+  tested claim if result.count == 1 { result.place < @size and @flips[result.place] <= limit }
 
-  last_row = max(@size - 1, 0) & -lanes
-  var seen = @lucky_lanes(last_row, key, limit) & ((1 << (@size - last_row)) - 1)
+  last_row = max(@size - 1, 0) / lanes * lanes
+  var seen = @lucky_lanes(last_row, limit) & ((1 << (@size - last_row)) - 1)
   var count = seen.count_ones(), lucky_row = last_row
   for start in 0..last_row by lanes {
-    lucky = @lucky_lanes(start, key, limit)
+    lucky = @lucky_lanes(start, limit)
     count += lucky.count_ones()
     seen |= lucky
     lucky_row = if lucky == 0 { lucky_row } else { start }
@@ -70,8 +97,7 @@ pub inline fn Crowd.senders(self, key: u32, limit: u32) -> Senders {
   Senders { count, place: lucky_row + seen.trailing_zeros() }
 }
 
-inline fn Crowd.lucky_lanes(self, start: Size, key: u32, limit: u32) -> u32 {
-  salts = rows.load(@salts, start)
-  flips = row(k => coins.flip(key, salts[k]))
+inline fn Crowd.lucky_lanes(self, start: CrowdSize, limit: u32) -> u32 {
+  flips = rows.load(@flips, start)
   ~masks.bitmask_x16(k => flips[k] > limit)
 }

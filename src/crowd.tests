@@ -17,7 +17,8 @@ test "the senders are the waiting radios whose own coins come up" (
     expect crowd.radios[..crowd.size].sorted() == waiting
     for one_in in [any_odds, u32(waiting.size + 1)] {
       lucky = waiting.filter(other => flips.comes_up(other, one_in))
-      senders = crowd.senders(flips.key, coins.limit(one_in))
+      crowd.flip(flips.key)
+      senders = crowd.senders(coins.limit(one_in))
       expect senders.count == lucky.size
       if lucky is [alone] { expect crowd.radios[senders.place] == alone }
     }

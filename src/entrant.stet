@@ -25,17 +25,17 @@ pub fn Entrant.new(take rule: Rule, radios: RadioCount) -> Entrant {
 // Plays a block, and takes a sample of its first slot if asked to. A message can be sent in the
 // slot in which it arrives.
 pub fn Entrant.play(edit self, block: Block, is_sampled: Bool = false) {
-  require block.is_whole()
-
   // Every message is accounted for, and at most one gets through in a slot.
-  tested claim @channel.arrived == old @channel.arrived + block.arrivals.size
-  tested claim @channel.delivered <= old @channel.delivered + block.slots()
+  tested claim @channel.arrived == old @channel.arrived + block.messages().size
+  tested claim @channel.delivered <= old @channel.delivered + block.slots
 
   if is_sampled { @samples.push(@sample(block)) }
+  expected = @channel.arrived + block.messages().size
   tally = @rule.play(edit @channel, block)
+  if @channel.arrived != expected { panic("a method queues all of a block's messages") }
 
   // A message waits from its arrival or the block's start, to its delivery or the block's end.
-  ends = tally.delivery_slots + i128(@channel.backlog()) * block.slots()
+  ends = tally.delivery_slots + i128(@channel.backlog()) * block.slots
   @slots_waited += ends - block.arrival_slots
   @accuracy.radios_off += tally.radios_off
   @accuracy.slots_in_range += tally.slots_in_range
@@ -44,7 +44,10 @@ pub fn Entrant.play(edit self, block: Block, is_sampled: Bool = false) {
 // Works out a block's first slot, without playing it.
 fn Entrant.sample(self, block: Block) -> Sample {
   var is_waiting = @channel.queues.map(queue => queue > 0), waiting = List<Radio>()
-  for arrival in block.arrivals_in(0) { is_waiting[arrival.radio] = true }
+  for message in block.messages() {
+    if message.slot == 0 { is_waiting[message.radio] = true }
+  }
+
   for radio, waits in is_waiting {
     if waits { waiting.push(Radio(radio)) }
   }

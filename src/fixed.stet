@@ -14,11 +14,12 @@ pub simd fn Fixed.play(edit self, edit channel: Channel, block: Block) -> Tally 
   simd512.enable()
   edit crowd = @crowd.value
   limit = coins.limit(@one_in)
-  var tally = Tally {}
-  for slot, key in block.keys {
-    crowd.admit_all(edit channel, block.arrivals_in(slot))
+  var tally = Tally {}, next: Size = 0
+  for slot in 0..block.slots {
+    crowd.admit_through(edit channel, block.arrivals, edit next, slot)
+    crowd.flip(block.keys[slot])
     tally.radios_off += (crowd.size - @one_in).abs()
-    senders = crowd.senders(key, limit)
+    senders = crowd.senders(limit)
     if senders.count == 1 {
       _ = crowd.deliver(edit channel, crowd.radios[senders.place])
       tally.delivery_slots += slot

@@ -31,6 +31,12 @@ pub inline fn load(items: [u32], at: Size) -> Row {
   row(k => items[at + k])
 }
 
+pub inline fn store(edit items: [u32], at: Size, stored: Row) {
+  require at + lanes <= items.size
+
+  for k in 0..lanes { items[at + k] = stored[k] }
+}
+
 pub inline fn plus(a: Row, b: Row) -> Row { row(k => a[k] +% b[k]) }
 
 pub inline fn minus(a: Row, b: Row) -> Row { row(k => a[k] -% b[k]) }

@@ -2,6 +2,7 @@
 // keys to the radios' coins. Both are dealt a block of slots at a time.
 import random
 import ./channel { Radio, RadioCount }
+import ./rows { lanes }
 
 // Messages per slot. No channel can carry more than 1.
 pub type Load = F64 where 0.0 <= it <= 1.0, "must be from 0 to 1"
@@ -28,31 +29,25 @@ const crowded_block = 8192
 // A message, and the slot of its block in which it arrives.
 pub data Arrival { slot: u16, radio: Radio }
 
-// All that chance decides in a run of slots. Within a block, slots are numbered from 0.
+// A slot of a block, counting from 0, or the block's end.
+pub type Slot = Int where 0 <= it <= max_block_slots
+
+// This arrives in no slot, so it stops a loop over a block's arrivals.
+const end_mark = Arrival { slot: u16.max_value(), radio: 0 }
+
+// All that chance decides in a run of slots.
 pub type Block {
+  // Each slot's key to the radios' coins. Those past the end can be loaded, and mean nothing.
+  pub readonly keys: [u32; max_block_slots + lanes] = [0; max_block_slots + lanes],
   pub readonly first_slot: Int = 0,
-  pub readonly keys: List<u32> = [],          // each slot's key to the radios' coins
-  pub readonly arrivals: List<Arrival> = [],  // in order
-
-  // How many of those arrive before each slot, and then how many in all.
-  pub readonly arrived_before: List<u32> = [0],
-  pub readonly arrival_slots: Int = 0,  // the sum of their slots
-}
-
-// Whether a block's slots take in all of its arrivals, as they do once it's been dealt.
-pub fn Block.is_whole(self) -> Bool {
-  @arrived_before.size == @keys.size + 1
-    and @arrived_before[0] == 0
-    and @arrived_before[@keys.size] == @arrivals.size
+  pub readonly slots: Slot = 0,
+  pub readonly arrivals: List<Arrival> = [end_mark],  // in order, and then the end mark
+  pub readonly arrival_slots: Int = 0,                // the sum of the messages' slots
 }
 
 pub fn Block.new() -> Block { Block {} }
 
-pub fn Block.slots(self) -> Size { @keys.size }
-
-pub inline fn Block.arrivals_in(self, slot: Size) -> [Arrival] {
-  @arrivals[@arrived_before[slot]..@arrived_before[slot + 1]]
-}
+pub fn Block.messages(self) -> [Arrival] { @arrivals[..@arrivals.size - 1] }
 
 // A copy goes on to deal the same blocks as the original.
 pub type Traffic {
@@ -80,28 +75,26 @@ pub fn Traffic.deal(edit self, edit block: Block, end: Int) {
 
   most = min(end - @slot, max_block_slots)
   block.first_slot = @slot
-  block.arrived_before.grow_to(most + 1, 0)
+  block.arrivals.clear()
 
   var slots = 0
-  while slots < most and block.arrived_before[slots] < crowded_block {
+  while slots < most and block.arrivals.size < crowded_block {
     stretch = min(most - slots, @slots_to_rush)
-    @trickle(edit block, slots, slots + stretch)
+    @trickle(edit block.arrivals, slots, slots + stretch)
     slots += stretch
     @slots_to_rush -= stretch
     if @slots_to_rush == 0 {
-      @rush(edit block, slots - 1)
+      @rush(edit block.arrivals, slots - 1)
       @slots_to_rush = @pattern.rush_every
     }
   }
 
-  block.arrived_before.truncate(slots + 1)
-  block.arrivals.truncate(block.arrived_before[slots])
-  block.arrival_slots = sum_of_slots(block.arrivals)
-  block.keys.grow_to(slots, 0)
-  block.keys.truncate(slots)
-  @coin_rng = draw_keys(edit block.keys, @coin_rng)
   @slot += slots
   @arrived += block.arrivals.size
+  @coin_rng = draw_keys(edit block.keys[..slots], @coin_rng)
+  block.slots = slots
+  block.arrival_slots = sum_of_slots(block.arrivals)
+  block.arrivals.push(end_mark)
 }
 
 simd fn sum_of_slots(arrivals: [Arrival]) -> Int {
@@ -118,45 +111,40 @@ simd fn draw_keys(edit keys: [u32], take rng: random.Rng) -> random.Rng {
 // A slot's first draw says how many messages arrive, and each of those takes a draw to choose its
 // radio. Which kind comes next can't be predicted, so every draw is read both ways, with no branch.
 // What's stored for the wrong kind is overwritten.
-simd fn Traffic.trickle(edit self, edit block: Block, from: Size, to: Size) {
-  require from < to <= max_block_slots
-
+simd fn Traffic.trickle(edit self, edit arrivals: List<Arrival>, from: Slot, to: Slot) {
   radios = u64(@pattern.radios)
-  var rng = @rng, begun = from, placed = Int(block.arrived_before[from]), counted = placed
-  while begun < to or placed < counted {
-    draws = (to - begun) + (counted - placed)
-    block.arrivals.grow_to(placed + draws, Arrival { slot: 0, radio: 0 })
-    edit arrivals = block.arrivals[..]
-    edit arrived_before = block.arrived_before[..]
+  var rng = @rng, slot = from - 1, placed = arrivals.size, pending = 0
+  while slot < to - 1 or pending > 0 {
+    draws = to - 1 - slot + pending
+    arrivals.grow_to(placed + draws, Arrival { slot: 0, radio: 0 })
     for _ in 0..draws {
       draw = rng.next()
-      picks_radio = placed < counted
-      if is_biased(draw, radios) and picks_radio { continue }
+      if is_biased(draw, radios) and pending > 0 { continue }
 
-      begun += Int(not picks_radio)
-      counted += @poisson.count(draw) * Int(not picks_radio)
-      arrived_before[begun] = u32(counted)
-      arrivals[placed] = Arrival { slot: u16(begun - 1), radio: Radio(draw.mul_high(radios)) }
-      placed += Int(picks_radio)
+      count = @poisson.count(draw)
+      slot += Int(pending == 0)
+      arrivals[placed] = Arrival { slot: u16(slot), radio: Radio(draw.mul_high(radios)) }
+      placed += Int(pending != 0)
+      pending = if pending == 0 { count } else { pending - 1 }
     }
   }
 
+  arrivals.truncate(placed)
   @rng = rng
 }
 
 // Whether `Rng.below(n)` would pass over this draw, to keep its choices even.
 inline fn is_biased(draw: u64, n: u64) -> Bool { draw *% n < n and draw *% n < (0 -% n) % n }
 
-simd fn Traffic.rush(edit self, edit block: Block, slot: Size) {
-  var rng = @rng, placed = Int(block.arrived_before[slot + 1])
-  block.arrivals.grow_to(placed + @pattern.radios, Arrival { slot: 0, radio: 0 })
-  edit arrivals = block.arrivals[..]
+simd fn Traffic.rush(edit self, edit arrivals: List<Arrival>, slot: Slot) {
+  var rng = @rng, placed = arrivals.size
+  arrivals.grow_by(@pattern.radios, Arrival { slot: 0, radio: 0 })
   for radio in 0..@pattern.radios {
     arrivals[placed] = Arrival { slot: u16(slot), radio: Radio(radio) }
     placed += Int(rng.below(100) < @pattern.rush)
   }
 
-  block.arrived_before[slot + 1] = u32(placed)
+  arrivals.truncate(placed)
   @rng = rng
 }
 

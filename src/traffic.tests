@@ -8,10 +8,9 @@ fn deal_slots(take traffic: Traffic, slots: Size) -> List<List<Radio>> {
   var block = Block.new(), dealt = List<List<Radio>>()
   while traffic.slot < slots {
     traffic.deal(edit block, slots)
-    for slot in 0..block.slots() {
-      expect block.arrivals_in(slot).all(arrival => arrival.slot == slot)
-      dealt.push(block.arrivals_in(slot).map(arrival => arrival.radio))
-    }
+    dealt.grow_by(block.slots, [])
+    expect block.messages().map(message => message.slot).is_sorted()
+    for message in block.messages() { dealt[block.first_slot + message.slot].push(message.radio) }
   }
 
   dealt

@@ -23,10 +23,12 @@ pub fn Tree.new() -> Tree { Tree {} }
 pub fn Tree.next_group_size(self) -> Size? { @members.size - try @starts.last() }
 
 pub fn Tree.play(edit self, edit channel: Channel, block: Block) -> Tally {
-  var tally = Tally {}
-  for slot, key in block.keys {
-    for arrival in block.arrivals_in(slot) {
-      if channel.arrive(arrival.radio) { @next_round.push(arrival.radio) }
+  var tally = Tally {}, next = 0
+  for slot, key in block.keys[..block.slots] {
+    while block.arrivals[next].slot == slot {
+      radio = block.arrivals[next].radio
+      if channel.arrive(radio) { @next_round.push(radio) }
+      next += 1
     }
 
     if @starts.is_empty() {

@@ -20,7 +20,7 @@ fn play_round(edit channel: Channel, waiting: [Radio], edit traffic: Traffic) ->
 
 test "a round lets each of its radios through once" (radios: List<Radio>, seed: Int) {
   var traffic = no_traffic(seed), channel = Channel.new(max_radios)
-  waiting = Set.of(radios.map(radio => radio % max_radios)).keys()
+  waiting = Set.of(radios).keys()
 
   // Each has a second message, which has to wait.
   for radio in waiting { _ = channel.arrive(radio) }
