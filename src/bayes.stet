@@ -4,33 +4,84 @@ import ./belief { Belief, Sums }
 import ./channel { Channel, outcome_of }
 import ./crowd { Crowd }
 import ./tally { Tally }
-import ./traffic { Block, Slot }
+import ./traffic { Block }
 
 pub type Bayes { pub readonly belief: Belief, pub readonly crowd: Box<Crowd> }
 
 pub fn Bayes.new() -> Bayes { Bayes { belief: Belief.new(), crowd: Box.of(Crowd.new()) } }
 
-pub simd fn Bayes.play(edit self, edit channel: Channel, block: Block) -> Tally {
+pub fn Bayes.play(edit self, edit channel: Channel, block: Block) -> Tally {
+  var tally = Tally {}
+  while tally.slot < block.slots {
+    was_success =
+      play_busy(edit @belief, edit @crowd.value, edit channel, block, edit tally) else break
+    play_calm(edit @belief, was_success, edit channel, block, edit tally)
+  }
+
+  tally
+}
+
+// Plays to the block's end, or until a slot leaves everyone sure that nobody is waiting. In that
+// case it returns whether that slot was a success, which the belief has yet to hear.
+simd fn play_busy(
+  edit belief: Belief,
+  edit crowd: Crowd,
+  edit channel: Channel,
+  block: Block,
+  edit tally: Tally,
+) -> Bool? {
   simd512.enable()
-  edit crowd = @crowd.value
-  var belief = @belief, tally = Tally {}, sums = Sums.new(), next: Size = 0, slot: Slot = 0
-  crowd.admit_through(edit channel, block.arrivals, edit next, slot)
-  crowd.flip(block.keys[slot])
-  while slot < block.slots {
+  var sums = Sums.new()
+  crowd.admit_through(edit channel, block.arrivals, edit tally.message, tally.slot)
+  crowd.flip(block.keys[tally.slot])
+  while tally.slot < block.slots {
     senders = crowd.senders(belief.limit())
     tally.radios_off += (crowd.size - belief.estimate).abs()
     tally.slots_in_range += Int(belief.finds_likely(crowd.size, edit sums))
     if senders.count == 1 {
       _ = crowd.deliver(edit channel, crowd.radios[senders.place])
-      tally.delivery_slots += slot
+      tally.delivery_slots += tally.slot
     }
 
+    tally.slot += 1
+    if (crowd.size == 0) & belief.always_sends() { return senders.count == 1 }
+
     // The next slot's flips don't depend on the belief, so they needn't wait for it.
-    slot += 1
-    crowd.admit_through(edit channel, block.arrivals, edit next, slot)
-    belief.hear_while(outcome_of(senders.count), () => crowd.flip(block.keys[slot]))
+    crowd.admit_through(edit channel, block.arrivals, edit tally.message, tally.slot)
+    belief.hear_while(outcome_of(senders.count), () => crowd.flip(block.keys[tally.slot]))
   }
 
-  @belief = belief
-  tally
+  none
+}
+
+// Plays until two messages arrive at once. Until then, each is sent as it arrives, and gets
+// through.
+simd fn play_calm(
+  edit belief: Belief,
+  was_success: Bool,
+  edit channel: Channel,
+  block: Block,
+  edit tally: Tally,
+) {
+  simd512.enable()
+  var calm = belief.calm_after(was_success), slot = tally.slot, message = tally.message
+  var delivery_slots = 0, radios_off = 0, slots_in_range = 0
+  while slot < block.slots {
+    arrives = block.arrivals[message].slot == slot
+    if block.arrivals[message + Int(arrives)].slot == slot { break }
+
+    radios_off += calm.estimate() ^ Int(arrives)
+    slots_in_range += Int(calm.finds_likely(arrives))
+    delivery_slots += slot * Int(arrives)
+    calm.hear(arrives)
+    message += Int(arrives)
+    slot += 1
+  }
+
+  belief = calm.belief()
+  channel.pass_through(message - tally.message)
+  (tally.slot, tally.message) = (slot, message)
+  tally.delivery_slots += delivery_slots
+  tally.radios_off += radios_off
+  tally.slots_in_range += slots_in_range
 }

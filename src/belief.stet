@@ -301,6 +301,59 @@ inline fn one_leaves(edit weights: Grid) {
   }
 }
 
+// Radios that expect a crowd of 0 or 1 always send. If they then hear no collision, Bayes' rule
+// leaves just one cell with any weight, and newcomers can only spread that over the first three. So
+// while that calm lasts, this takes the belief's place. Every other weight is 1.
+pub type Calm { weights: [u32; 3], rate: Rate }
+
+pub inline fn Belief.always_sends(self) -> Bool { @estimate <= 1 }
+
+// Returns the belief after a slot that was empty or a success.
+pub inline fn Belief.calm_after(self, is_success: Bool) -> Calm {
+  require @always_sends()
+
+  var calm = Calm { weights: [@weights[0][0], @weights[1][0], 1], rate: @rate }
+  calm.hear(is_success)
+  calm
+}
+
+pub inline fn Calm.hear(edit self, is_success: Bool) {
+  @rate.remainder += certain / 2 * Int(is_success)
+  _ = @rate.count_slot()
+
+  likely = u64(if is_success { @weights[1] } else { @weights[0] })
+  sure = Int((likely <<% likely.leading_zeros()) >> 34)
+  first_joins = (sure * @rate.half) >> chance_bits
+  second_joins = ((sure - first_joins) * @rate.half) >> chance_bits
+  both_join = (first_joins * @rate.half) >> chance_bits
+  @weights[0] = u32(sure - first_joins - second_joins + 1)
+  @weights[1] = u32(first_joins - both_join + second_joins + 1)
+  @weights[2] = u32(both_join + 1)
+}
+
+inline fn Calm.total(self) -> Int { Int(@weights[0]) + @weights[1] + @weights[2] + (cells - 3) }
+
+const other_crowds = crowds[3..].sum(crowd => Int(crowd))
+
+// Fewer than one radio joins in a slot on average, so this is 0 or 1.
+pub inline fn Calm.estimate(self) -> Int {
+  Int(2 * (@weights[1] + 2 * Int(@weights[2]) + other_crowds) >= @total())
+}
+
+// A crowd of none always has a quarter of the weight, so it's always likely.
+pub inline fn Calm.finds_likely(self, is_one: Bool) -> Bool {
+  (not is_one) | (20 * (@total() - @weights[0]) > @total())
+}
+
+pub inline fn Calm.belief(self) -> Belief {
+  var weights = [[u32(1); lanes]; 4]
+  for at in 0..3 {
+    weights[at] = row(k => if k == 0 { @weights[at] } else { 1 })
+  }
+
+  Belief { weights, rate: @rate, joining: joining_at(@rate.half), estimate: @estimate() }
+}
+
 // Within an outcome's table, each row's even lanes come before its odd ones.
 inline fn likelihood_place(acting_cell: Cell, outcome: Outcome, cell: Cell) -> Size {
   (at, lane) = (cell % 4, cell / 4)

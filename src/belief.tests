@@ -140,3 +140,19 @@ test "so it is while it follows a crowd of any size" {
     hear_both(edit belief, edit expected, outcome)
   }
 }
+
+test "so it is during a calm" (start: List<Outcome>, runs: List<(Bool, u8)>) {
+  var belief = Belief.new(), expected = plain.Belief.new()
+  for outcome in start.first_items(20) { hear_both(edit belief, edit expected, outcome) }
+  while not belief.always_sends() { hear_both(edit belief, edit expected, :empty) }
+
+  for (is_success, times) in runs.first_items(6) {
+    for _ in 0..times {
+      calm = belief.calm_after(is_success)
+      hear_both(edit belief, edit expected, if is_success { :success } else { :empty })
+      expect calm.belief() == belief
+      expect calm.finds_likely(false) == (expected.likely_range().low == 0)
+      expect calm.finds_likely(true) == (expected.likely_range().high >= 1)
+    }
+  }
+}

@@ -72,3 +72,12 @@ pub inline fn Channel.deliver(edit self, radio: Radio) -> Bool {
   @delivered += 1
   had == 1
 }
+
+// Counts messages that were each alone in the slot in which they arrived, and so never waited.
+pub inline fn Channel.pass_through(edit self, messages: Size) {
+  claim @arrived == old @arrived + messages and @delivered == old @delivered + messages
+  claim @queues == old @queues
+
+  @arrived += messages
+  @delivered += messages
+}

@@ -1,7 +1,10 @@
-// What a method adds up as it plays a block, for the scores.
+// How far a method has got through a block, and what it has added up for the scores.
+import ./traffic { Slot }
 
 pub data Tally {
-  delivery_slots: Int = 0,  // the sum of the block's slots in which a message got through
+  slot: Slot = 0,           // the next to be played
+  message: Size = 0,        // the next to be queued
+  delivery_slots: Int = 0,  // the sum of the slots in which a message got through
   radios_off: Int = 0,      // how far its guesses were from the truth
   slots_in_range: Int = 0,  // how often the truth was in its range
 }
