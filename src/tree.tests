@@ -8,8 +8,12 @@ fn no_traffic(seed: Int) -> Traffic {
 
 // Gives each of these radios a message, plays one round, and returns how many slots it took.
 fn play_round(edit channel: Channel, waiting: [Radio], edit traffic: Traffic) -> Int {
-  var tree = Tree { next_round: waiting }, block = Block.new(), slots = 0
-  for radio in waiting { _ = channel.arrive(radio) }
+  var tree = Tree.new(), block = Block.new(), slots = 0
+  for radio in waiting {
+    _ = channel.arrive(radio)
+    tree.next_round.add_if(true, radio)
+  }
+
   loop {
     traffic.deal(edit block, traffic.slot + 1)
     _ = tree.play(edit channel, block)
