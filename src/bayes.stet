@@ -6,15 +6,14 @@ import ./crowd { Crowd }
 import ./tally { Tally }
 import ./traffic { Block }
 
-pub type Bayes { pub readonly belief: Belief, pub readonly crowd: Box<Crowd> }
+pub type Bayes { pub readonly belief: Belief, pub readonly crowd: Crowd }
 
-pub fn Bayes.new() -> Bayes { Bayes { belief: Belief.new(), crowd: Box.of(Crowd.new()) } }
+pub fn Bayes.new() -> Bayes { Bayes { belief: Belief.new(), crowd: Crowd.new() } }
 
 pub fn Bayes.play(edit self, edit channel: Channel, block: Block) -> Tally {
   var tally = Tally {}
   while tally.slot < block.slots {
-    was_success =
-      play_busy(edit @belief, edit @crowd.value, edit channel, block, edit tally) else break
+    was_success = play_busy(edit @belief, edit @crowd, edit channel, block, edit tally) else break
     play_calm(edit @belief, was_success, edit channel, block, edit tally)
   }
 
@@ -39,7 +38,7 @@ simd fn play_busy(
     tally.radios_off += (crowd.size - belief.estimate).abs()
     tally.slots_in_range += Int(belief.finds_likely(crowd.size, edit sums))
     if senders.count == 1 {
-      _ = crowd.deliver(edit channel, crowd.radios[senders.place])
+      crowd.deliver(edit channel, crowd.radios[senders.place])
       tally.delivery_slots += tally.slot
     }
 

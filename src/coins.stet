@@ -24,6 +24,13 @@ pub inline fn flip(key: u32, radio_salt: u32) -> u32 {
   bits ^ (bits >> 16)
 }
 
+// Whether the flip is above a limit. Its low bits only matter when its top ones are the limit's.
+pub inline fn is_above(key: u32, radio_salt: u32, highest: u32) -> Bool {
+  tested claim result == (flip(key, radio_salt) > highest)
+
+  rough_flip(key, radio_salt) ^ (highest >> 16) > highest
+}
+
 // This has the flip's top 16 bits.
 pub inline fn rough_flip(key: u32, radio_salt: u32) -> u32 {
   var bits = key +% radio_salt

@@ -24,3 +24,9 @@ test "ten radios that send one time in ten are heard as often as independent one
   expect (empties - 17_434).abs() < 430
   expect (successes - 19_371).abs() < 430
 }
+
+test "a flip is above a limit that's just below it, and no higher one" (key: u32, radio: Radio) {
+  flipped = flip(key, salt(radio))
+  expect not is_above(key, salt(radio), flipped)
+  if flipped > 0 { expect is_above(key, salt(radio), flipped - 1) }
+}

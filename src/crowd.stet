@@ -47,10 +47,13 @@ pub inline fn Crowd.admit_through(
   }
 }
 
-// Delivers a radio's message. If that was its last, the last radio takes its place, and this
-// returns true.
-pub inline fn Crowd.deliver(edit self, edit channel: Channel, radio: Radio) -> Bool {
-  is_done = channel.deliver(radio)
+// Delivers a radio's message, and removes the radio if that was its last.
+pub inline fn Crowd.deliver(edit self, edit channel: Channel, radio: Radio) {
+  @remove_if(channel.deliver(radio), radio)
+}
+
+// The last radio takes its place. To save a branch, if it stays, the last radio moves onto itself.
+pub inline fn Crowd.remove_if(edit self, is_done: Bool, radio: Radio) {
   last = @size - 1
   vacant = Int(@places[radio])
   place = if is_done { vacant } else { last }
@@ -59,7 +62,6 @@ pub inline fn Crowd.deliver(edit self, edit channel: Channel, radio: Radio) -> B
   @radios[place] = moved
   @places[moved] = u16(place)
   @size = last + Int(not is_done)
-  is_done
 }
 
 // Has every waiting radio flip its coin for a slot.

@@ -8,7 +8,7 @@ test "the senders are the waiting radios whose own coins come up" (
   var channel = Channel.new(256), crowd = Crowd.new()
   for (radio, delivers, flips) in steps {
     if delivers and channel.queues[radio] > 0 {
-      _ = crowd.deliver(edit channel, radio)
+      crowd.deliver(edit channel, radio)
     } else {
       crowd.admit(edit channel, radio)
     }

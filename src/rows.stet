@@ -41,6 +41,23 @@ pub inline fn plus(a: Row, b: Row) -> Row { row(k => a[k] +% b[k]) }
 
 pub inline fn minus(a: Row, b: Row) -> Row { row(k => a[k] -% b[k]) }
 
+pub inline fn sum(a: Row) -> u32 {
+  var total: u32 = 0
+  for k in 0..lanes { total +%= a[k] }
+  total
+}
+
+// Keeps the lanes from `first` on, and clears the rest.
+pub inline fn from_lane(a: Row, first: Size) -> Row { row(k => a[k] & lane_masks[first][k]) }
+
+const lane_masks = all_lane_masks()
+
+fn all_lane_masks() -> [Row; lanes + 1] {
+  var all = [[u32(0); lanes]; lanes + 1]
+  for first, edit mask in all { mask[first..].fill(u32.max_value()) }
+  all
+}
+
 // Moves each lane up by `count`, and fills the bottom with zeros.
 pub inline fn slid_up(a: Row, count: Lane16) -> Row {
   row(k => if k < count { 0 } else { a[k - count] })
