@@ -22,10 +22,13 @@ pub type Crowd {
 
 pub fn Crowd.new() -> Crowd { Crowd {} }
 
-// Queues a message, and adds its radio if that wasn't waiting. Whether it was can't be predicted,
-// so it's stored past the end either way.
+// Queues a message, and adds its radio if that wasn't waiting.
 pub inline fn Crowd.admit(edit self, edit channel: Channel, radio: Radio) {
-  is_new = channel.arrive(radio)
+  @add_if(channel.arrive(radio), radio)
+}
+
+// To save a branch, the radio is stored past the end either way.
+pub inline fn Crowd.add_if(edit self, is_new: Bool, radio: Radio) {
   place = @size
   @salts[place] = coins.salt(radio)
   @radios[place] = radio

@@ -8,6 +8,7 @@ import ./channel { Channel, Radio, max_radios }
 import ./coins { Odds }
 import ./crowd { Crowd }
 import ./rows { Row, lanes, minus, plus, row }
+import ./sieve { Sieve }
 import ./tally { Tally }
 import ./traffic { Arrival, Block }
 
@@ -23,8 +24,58 @@ pub fn Fixed.new(one_in: Odds) -> Fixed { Fixed { one_in } }
 
 pub fn Fixed.play(edit self, edit channel: Channel, block: Block) -> Tally {
   var tally = Tally {}
+  is_jammed = @crowd.size >= 3 * Int(@one_in) and channel.backlog() >= 4 * @crowd.size
+  if is_jammed { @play_jammed(edit channel, block, edit tally) }
   @play_windows(edit channel, block, edit tally)
   tally
+}
+
+// Plays only the slots that the sieve keeps. Newcomers can't undo a collision, but a radio that's
+// done can, so this stops as soon as one is.
+simd fn Fixed.play_jammed(edit self, edit channel: Channel, block: Block, edit tally: Tally) {
+  simd512.enable()
+  var unsettled = Sieve.new()
+  while tally.slot < block.slots {
+    start = tally.slot
+    end = min(start + sieve.max_slots, block.slots)
+    unsettled.sift(block.keys[start..end], @crowd.salts[..@crowd.size], @one_in)
+    for at in 0..unsettled.size {
+      slot = start + unsettled.slot(at)
+      @grow_through(slot, edit channel, block, edit tally)
+      @crowd.flip(block.keys[slot])
+      senders = @crowd.senders(coins.limit(@one_in))
+      if senders.count != 1 { continue }
+
+      radio = @crowd.radios[senders.place]
+      @crowd.deliver(edit channel, radio)
+      tally.delivery_slots += slot
+      if channel.queues[radio] == 0 { return }
+    }
+
+    @grow_through(end - 1, edit channel, block, edit tally)
+  }
+}
+
+// Queues and scores the slots up to and including this one, while the crowd is above the guess.
+inline fn Fixed.grow_through(
+  edit self,
+  slot: Int,
+  edit channel: Channel,
+  block: Block,
+  edit tally: Tally,
+) {
+  var radios_off = (@crowd.size - @one_in) * (slot + 1 - tally.slot), next = tally.message
+  while block.arrivals[next].slot <= slot {
+    arrival = block.arrivals[next]
+    next += 1
+    if channel.arrive(arrival.radio) {
+      @crowd.add_if(true, arrival.radio)
+      radios_off += slot + 1 - arrival.slot
+    }
+  }
+
+  (tally.slot, tally.message) = (slot + 1, next)
+  tally.radios_off += radios_off
 }
 
 // A radio's mark in a slot is `waits` if it's waiting, plus `sends` and its place if it transmits.
