@@ -1,7 +1,9 @@
 // The messages that arrive, which are a steady Poisson trickle and now and then a rush, and the
 // keys to the radios' coins. Both are dealt a block of slots at a time.
+import hint
 import random
-import ./channel { Radio, RadioCount }
+import ./channel { Radio, RadioCount, max_radios }
+import ./draws { Draws }
 import ./rows { lanes }
 
 // Messages per slot. No channel can carry more than 1.
@@ -55,8 +57,8 @@ pub type Traffic {
   pub readonly arrived: Int = 0,  // before that slot
   pattern: Pattern,
   poisson: Poisson,
-  rng: random.Rng,
-  coin_rng: random.Rng,
+  arrival_draws: Draws,
+  key_draws: Draws,
   slots_to_rush: Int = first_rush + 1,  // including the rush's own
 }
 
@@ -64,8 +66,8 @@ pub fn Traffic.new(pattern: Pattern, seed: Int) -> Traffic {
   Traffic {
     pattern,
     poisson: Poisson.new(pattern.load),
-    rng: random.stream(seed, 0),
-    coin_rng: random.stream(seed, 1),
+    arrival_draws: Draws.new(random.stream(seed, 0)),
+    key_draws: Draws.new(random.stream(seed, 1)),
   }
 }
 
@@ -91,7 +93,7 @@ pub fn Traffic.deal(edit self, edit block: Block, end: Int) {
 
   @slot += slots
   @arrived += block.arrivals.size
-  @coin_rng = draw_keys(edit block.keys[..slots], @coin_rng)
+  draw_keys(edit block.keys[..slots], edit @key_draws)
   block.slots = slots
   block.arrival_slots = sum_of_slots(block.arrivals)
   block.arrivals.push(end_mark)
@@ -103,70 +105,114 @@ simd fn sum_of_slots(arrivals: [Arrival]) -> Int {
   sum
 }
 
-simd fn draw_keys(edit keys: [u32], take rng: random.Rng) -> random.Rng {
-  for edit key in keys { key = u32.wrap(rng.next()) }
-  rng
+simd fn draw_keys(edit keys: [u32], edit source: Draws) {
+  var drawn = 0
+  while drawn < keys.size {
+    numbers = source.next(keys.size - drawn)
+    for at, edit key in keys[drawn..drawn + numbers.size] { key = u32.wrap(numbers[at]) }
+    drawn += numbers.size
+  }
 }
 
 // A slot's first draw says how many messages arrive, and each of those takes a draw to choose its
-// radio. Which kind comes next can't be predicted, so every draw is read both ways, with no branch.
-// What's stored for the wrong kind is overwritten.
-simd fn Traffic.trickle(edit self, edit arrivals: List<Arrival>, from: Slot, to: Slot) {
-  radios = u64(@pattern.radios)
-  var rng = @rng, slot = from - 1, placed = arrivals.size, pending = 0
+// radio.
+fn Traffic.trickle(edit self, edit arrivals: List<Arrival>, from: Slot, to: Slot) {
+  var slot = from - 1, pending: Pending = 0
   while slot < to - 1 or pending > 0 {
-    draws = to - 1 - slot + pending
-    arrivals.grow_to(placed + draws, Arrival { slot: 0, radio: 0 })
-    for _ in 0..draws {
-      draw = rng.next()
-      if is_biased(draw, radios) and pending > 0 { continue }
-
-      count = @poisson.count(draw)
-      slot += Int(pending == 0)
-      arrivals[placed] = Arrival { slot: u16(slot), radio: Radio(draw.mul_high(radios)) }
-      placed += Int(pending != 0)
-      pending = if pending == 0 { count } else { pending - 1 }
+    numbers = @arrival_draws.peek(to - 1 - slot + pending)
+    if pending > 0 and is_biased(numbers[0], u64(@pattern.radios)) {
+      @arrival_draws.skip(1)
+      continue
     }
+
+    had = arrivals.size
+    arrivals.grow_by(numbers.size, Arrival { slot: 0, radio: 0 })
+    reading = read_draws(numbers, @poisson, @pattern.radios, slot, pending, edit arrivals[had..])
+    arrivals.truncate(had + reading.placed)
+    @arrival_draws.skip(reading.used)
+    slot += reading.used - reading.placed
+    pending = reading.pending
+  }
+}
+
+// How many of the latest slot's messages have no radio yet.
+type Pending = Int where 0 <= it < 16
+
+data Reading { used: Size, placed: Size, pending: Pending }
+
+// Which kind of draw comes next can't be predicted, so each is read both ways, with no branch, and
+// what's stored for the wrong kind is overwritten. This stops before a draw that may be biased,
+// unless that's the first.
+simd fn read_draws(
+  numbers: [u64],
+  poisson: Poisson,
+  radios: RadioCount,
+  latest_slot: Int,
+  had_pending: Pending,
+  edit arrivals: [Arrival],
+) -> Reading {
+  require arrivals.size == numbers.size
+
+  var slot = u16.wrap(latest_slot), pending: Pending = had_pending, placed = 0
+  for used, draw in numbers {
+    if draw *% u64(radios) < max_radios and used > 0 { return Reading { used, placed, pending } }
+
+    arrivals[placed] = Arrival { slot, radio: Radio(draw.mul_high(u64(radios))) }
+    begins_slot = (pending - 1) >> 63  // This is -1 or 0.
+    slot -%= u16.wrap(begins_slot)
+    placed += 1 + begins_slot
+    pending += ((poisson.count(draw) + 1) & begins_slot) - 1
   }
 
-  arrivals.truncate(placed)
-  @rng = rng
+  Reading { used: numbers.size, placed, pending }
 }
 
 // Whether `Rng.below(n)` would pass over this draw, to keep its choices even.
 inline fn is_biased(draw: u64, n: u64) -> Bool { draw *% n < n and draw *% n < (0 -% n) % n }
 
 simd fn Traffic.rush(edit self, edit arrivals: List<Arrival>, slot: Slot) {
-  var rng = @rng, placed = arrivals.size
-  arrivals.grow_by(@pattern.radios, Arrival { slot: 0, radio: 0 })
-  for radio in 0..@pattern.radios {
-    arrivals[placed] = Arrival { slot: u16(slot), radio: Radio(radio) }
-    placed += Int(rng.below(100) < @pattern.rush)
+  (radios, percent) = (@pattern.radios, @pattern.rush)
+  var placed = arrivals.size, radio = 0
+  arrivals.grow_by(radios, Arrival { slot: 0, radio: 0 })
+  edit room = arrivals[..]
+  while radio < radios {
+    for draw in @arrival_draws.next(radios - radio) {
+      if is_biased(draw, 100) { continue }
+
+      room[placed] = Arrival { slot: u16(slot), radio: Radio(radio) }
+      placed += Int(draw.mul_high(100) < percent)
+      radio += 1
+    }
   }
 
   arrivals.truncate(placed)
-  @rng = rng
 }
 
 // Turns a draw into a number of messages.
 type Poisson {
-  more_than: [u64; 16],  // the chance, out of 2^64, of more than 0, 1, 2… The last is 0.
-  at_least: [u8; 1024],  // the fewest that a draw can mean, by its top 10 bits
+  more_than: [u64; 16],   // the chance, out of 2^64, of more than 0, 1, 2… The last is 0.
+  at_least: [Few; 2048],  // the fewest that a draw can mean, by its top 11 bits
 }
 
+type Few = u8 where it < 16
+
 fn Poisson.new(mean: Load) -> Poisson {
-  var poisson = Poisson { more_than: [0; 16], at_least: [0; 1024] }
+  var poisson = Poisson { more_than: [0; 16], at_least: [0; 2048] }
   for count, chance in poisson_tails(mean) {
     poisson.more_than[count] = chance
-    poisson.at_least[..Int(chance >> 54)].fill(u8(count + 1))
+    poisson.at_least[..Int(chance >> 53)].fill(u8(count + 1))
   }
 
   poisson
 }
 
-inline fn Poisson.count(self, draw: u64) -> Int {
-  var count = Int(@at_least[Int(draw >> 54)])
-  while draw < @more_than[count] { count += 1 }
+inline fn Poisson.count(self, draw: u64) -> Pending {
+  var count: Pending = @at_least[Int(draw >> 53)]
+  while draw < @more_than[count] {
+    hint.cold_path()
+    count += 1
+  }
+
   count
 }
 

@@ -22,10 +22,27 @@ test "the rarest draws are read as the plain version reads them" {
   rng = random.Rng.from_stand_in((1, 0, 1, 12_345)) else panic("it's a valid state")
   pattern = Pattern { radios: 7, load: 1.0, rush: 50, rush_every: 3 }
   var expected = plain.Traffic.new(pattern, rng), arrivals = List<Radio>()
-  for dealt in deal_slots(Traffic { ..Traffic.new(pattern, 1), rng }, 120) {
+  for dealt in deal_slots(
+    Traffic { ..Traffic.new(pattern, 1), arrival_draws: Draws.new(rng) },
+    120,
+  ) {
     expected.next(edit arrivals)
     expect dealt == arrivals
   }
+}
+
+test "a rush passes over a biased draw too" {
+  var rng = random.Rng.from_stand_in((1, 0, 1, 12_345)) else panic("it's a valid state")
+  pattern = Pattern { radios: 50, load: 0.0, rush: 50, rush_every: 3 }
+  traffic = Traffic { ..Traffic.new(pattern, 1), arrival_draws: Draws.new(rng), slots_to_rush: 1 }
+
+  _ = rng.next()
+  var expected = List<Radio>()
+  for radio in 0..50 {
+    if rng.below(100) < 50 { expected.push(Radio(radio)) }
+  }
+
+  expect deal_slots(traffic, 1) == [expected]
 }
 
 test "the trickle follows the Poisson distribution, and is spread evenly over the radios" {
