@@ -24,8 +24,8 @@ pub type Draws {
 
 type Used = Int where 0 <= it <= batch_size
 
-pub fn Draws.new(take rng: random.Rng) -> Draws {
-  var states = [[u64(0); 8]; 4]
+pub fn Draws.new(start: random.Rng) -> Draws {
+  var rng = copy start, states = [[u64(0); 8]; 4]
   for lane in 0..8 {
     (states[0][lane], states[1][lane], states[2][lane], states[3][lane]) = rng.stand_in()
     for _ in 0..per_lane { _ = rng.next() }

@@ -6,7 +6,8 @@ import io
 import ./channel { RadioCount }
 import ./chart
 import ./coins { Odds }
-import ./race { Course }
+import ./course { Course }
+import ./race
 import ./report
 import ./rule
 import ./traffic { Load, Pattern, Percent, SlotCount }

@@ -1,27 +1,29 @@
 // Runs several rules side by side, each on its own channel, with the same arrivals.
+import parallel
+import ./course { Course }
 import ./entrant { Entrant }
+import ./pack { Pack }
 import ./rule { Rule }
-import ./traffic { Block, Pattern, SlotCount, Traffic }
-
-// What every method faces, and which slots to take samples of, in order.
-pub data Course { pattern: Pattern, seed: Int, slots: SlotCount, sampled: List<Int> = [] }
-
-// Each sampled slot begins a block.
-pub fn Course.deal(self, edit traffic: Traffic, edit block: Block) {
-  slot = traffic.slot
-  traffic.deal(edit block, @sampled.first_where(sampled => sampled > slot) else @slots)
-}
 
 // A finished race.
-pub data Race { entrants: List<Entrant>, slots: Int, arrived: Int }
+pub data Race { entrants: List<Box<Entrant>>, slots: Int, arrived: Int }
+
+// Shorter races are over before threads would have started.
+const min_slots_for_threads = 10_000
+const max_threads = 4
 
 pub fn run(course: Course, rules: [Rule]) -> Race {
-  var entrants = rules.map(rule => Entrant.new(rule, course.pattern.radios))
-  var traffic = Traffic.new(course.pattern, course.seed), block = Block.new()
-  while traffic.slot < course.slots {
-    course.deal(edit traffic, edit block)
-    for edit entrant in entrants { entrant.play(block, course.sampled.has(block.first_slot)) }
-  }
+  finished = parallel.work_through(
+    Pack.new(course, rules),
+    at_once: if course.slots < min_slots_for_threads { 1 } else { max_threads },
+    next: (edit agenda) => agenda.next_job(),
+    run: (take job) => {
+      job.run(course)
+      job
+    },
+    finish: (edit agenda, take job) => agenda.finish(job),
+  )
 
-  Race { entrants, slots: course.slots, arrived: traffic.arrived }
+  (entrants, arrived) = finished.results()
+  Race { entrants, slots: course.slots, arrived }
 }

@@ -1,10 +1,11 @@
+import random
 import ./bayes { Bayes }
 import ./belief { Range }
 import ./coins { Odds }
 import ./rule { Guess }
 import ./entrant { Sample }
 import ./plain/race as plain
-import ./traffic { Load, Percent }
+import ./traffic { Load, Pattern, Percent }
 import ./fixed { Fixed }
 
 fn play(pattern: Pattern, rules: [Rule], slots: Int) -> Race {
@@ -53,11 +54,18 @@ test "a sample shows the crowd and the belief as the radios decided, and before 
   expect race.entrants[0].samples == [Sample { slot: 100, truth: 3, guess, outcome: :collision }]
 }
 
-fn compare_with_plain(pattern: Pattern, retry: Odds, seed: Int, slots: Int) {
+fn sampled_course(pattern: Pattern, seed: Int, slots: Int) -> Course {
   sampled = Set.of([0, slots / 7, slots / 7 + 1, slots / 2, slots - 1]).keys()
-  course = Course { pattern, seed, slots, sampled }
-  race = run(course, rule.all(retry))
+  Course { pattern, seed, slots, sampled }
+}
 
+fn compare_with_plain(pattern: Pattern, retry: Odds, seed: Int, slots: Int) {
+  course = sampled_course(pattern, seed, slots)
+  expect_plain_result(course, retry, run(course, rule.all(retry)))
+}
+
+fn expect_plain_result(course: Course, retry: Odds, race: Race) {
+  Course { pattern, seed, slots, sampled } = course
   for at, expected in plain.run(pattern, retry, seed, slots, sampled) {
     entrant = race.entrants[at]
     expect (race.arrived, race.slots) == (expected.arrived, slots)
@@ -106,4 +114,32 @@ test "so do generated races" (
 ) {
   pattern = Pattern { radios: Int(radios) + 1, load, rush, rush_every: Int(rush_gap) + 1 }
   compare_with_plain(pattern, u32(retry) + 1, seed, 500)
+}
+
+// A test has no threads, so this stands in for them. Several jobs are out at once, and any of them
+// may be the next to finish.
+fn run_shuffled(course: Course, retry: Odds, edit rng: random.Rng) -> Race {
+  var agenda = Pack.new(course, rule.all(retry)), started = List<pack.Job>()
+  loop {
+    at_once = rng.between(1, 6)
+    while started.size < at_once { started.push(agenda.next_job() else break) }
+    if started.is_empty() { break }
+
+    var job = started.swap_remove(rng.below(started.size))
+    job.run(course)
+    agenda.finish(job)
+  }
+
+  (entrants, arrived) = agenda.results()
+  Race { entrants, slots: course.slots, arrived }
+}
+
+test "a race comes out the same in whatever order its jobs finish" {
+  set_time_limit(120s)
+  var rng = random.new(each(1..6))
+  pattern = Pattern { radios: 40, load: 0.3, rush: 50, rush_every: 300 }
+
+  // The samples cut it into many blocks.
+  course = Course { pattern, seed: 1, slots: 3000, sampled: List.filled_by(60, at => 50 * at) }
+  expect_plain_result(course, 8, run_shuffled(course, 8, edit rng))
 }
