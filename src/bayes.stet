@@ -2,7 +2,9 @@
 import cpu/simd512
 import ./belief { Belief, Sums }
 import ./channel { Channel, outcome_of }
+import ./coins
 import ./crowd { Crowd }
+import ./rows { lanes }
 import ./tally { Tally }
 import ./traffic { Block }
 
@@ -12,12 +14,60 @@ pub fn Bayes.new() -> Bayes { Bayes { belief: Belief.new(), crowd: Crowd.new() }
 
 pub fn Bayes.play(edit self, edit channel: Channel, block: Block) -> Tally {
   var tally = Tally {}
+  if @can_use_ranks(channel) and not block.lowest_flips.is_empty() {
+    play_full(edit @belief, edit @crowd, edit channel, block, edit tally)
+  }
+
   while tally.slot < block.slots {
     was_success = play_busy(edit @belief, edit @crowd, edit channel, block, edit tally) else break
     play_calm(edit @belief, was_success, edit channel, block, edit tally)
   }
 
   tally
+}
+
+// Whether every radio is waiting, and there are too many to flip in one row.
+pub fn Bayes.can_use_ranks(self, channel: Channel) -> Bool {
+  @crowd.size == channel.queues.size and @crowd.size > lanes
+}
+
+// Plays for as long as every radio is waiting. New messages can't change who is, so they're queued
+// only when a radio would otherwise run out.
+simd fn play_full(
+  edit belief: Belief,
+  edit crowd: Crowd,
+  edit channel: Channel,
+  block: Block,
+  edit tally: Tally,
+) {
+  simd512.enable()
+  everyone = crowd.size
+  var sums = Sums.new()
+  while tally.slot < block.slots and crowd.size == everyone {
+    slot = tally.slot
+    lowest = block.lowest_flips[slot / lanes].first[slot % lanes]
+    second = block.lowest_flips[slot / lanes].second[slot % lanes]
+    senders = Int(lowest <= belief.limit()) + Int(second <= belief.limit())
+    tally.radios_off += (everyone - belief.estimate).abs()
+    tally.slots_in_range += Int(belief.finds_likely(everyone, edit sums))
+    tally.slot += 1
+    belief.hear_while(outcome_of(senders), () => {
+      if senders != 1 { return }
+
+      radio = coins.flipper(block.keys[slot], lowest)
+      if channel.queues[radio] == 1 {
+        crowd.admit_through(edit channel, block.arrivals, edit tally.message, slot)
+      }
+
+      if channel.deliver(radio) { crowd.remove_if(true, radio) }
+      tally.delivery_slots += slot
+    })
+  }
+
+  while block.arrivals[tally.message].slot < tally.slot {
+    _ = channel.arrive(block.arrivals[tally.message].radio)
+    tally.message += 1
+  }
 }
 
 // Plays to the block's end, or until a slot leaves everyone sure that nobody is waiting. In that

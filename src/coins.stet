@@ -37,3 +37,10 @@ pub inline fn rough_flip(key: u32, radio_salt: u32) -> u32 {
   bits = (bits ^ (bits >> 16)) *% 0x7feb_352d
   (bits ^ (bits >> 15)) *% 0x846c_a68b
 }
+
+// Returns the radio that made a flip. Each step of the hash can be undone.
+pub inline fn flipper(key: u32, flipped: u32) -> Radio {
+  var bits = (flipped ^ (flipped >> 16)) *% 0x4302_1123
+  bits = (bits ^ (bits >> 15) ^ (bits >> 30)) *% 0x1d69_e2a5
+  Radio(((bits ^ (bits >> 16)) -% key) *% 0x144c_bc89)
+}

@@ -30,3 +30,7 @@ test "a flip is above a limit that's just below it, and no higher one" (key: u32
   expect not is_above(key, salt(radio), flipped)
   if flipped > 0 { expect is_above(key, salt(radio), flipped - 1) }
 }
+
+test "a flip tells which radio made it" (key: u32, radio: Radio) {
+  expect flipper(key, flip(key, salt(radio))) == radio
+}

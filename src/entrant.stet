@@ -59,3 +59,8 @@ fn Entrant.sample(self, block: Block) -> Sample {
     outcome: outcome_of(@rule.count_senders(waiting, Coins { key: block.keys[0] })),
   }
 }
+
+// Whether it would now play faster if blocks had their flips ranked.
+pub fn Entrant.wants_ranks(self) -> Bool {
+  @rule is :bayes(bayes) and bayes.can_use_ranks(@channel)
+}

@@ -77,6 +77,7 @@ fn compare(pattern: Pattern, retry: Odds, seed: Int, slots: Int, block_slots: In
   var arrivals = List<Radio>(), waits = List.filled(minds.size, 0)
   while traffic.slot < slots {
     traffic.deal(edit block, traffic.slot + block_slots)
+    if pattern.radios > 1 { block.rank_flips(pattern.radios) }
     for _ in 0..block.slots {
       plain_traffic.next(edit arrivals)
       coins = Coins { key: u32.wrap(coin_rng.next()) }
@@ -108,4 +109,8 @@ test "a race plays out as lone radios would" (
 
 test "so does a race with a large crowd" {
   compare(Pattern { radios: 70, load: 0.2, rush: 60, rush_every: 300 }, 20, 1, 700, each(1, 350))
+}
+
+test "so does an overloaded race, in which the fixed rule jams" {
+  compare(Pattern { radios: 20, load: 1.0, rush: 60, rush_every: 300 }, 6, 1, 600, each(1, 100))
 }

@@ -16,9 +16,11 @@ pub type Pack {
 }
 
 // An entrant, and the first slot that it hasn't finished playing.
-data Seat { entrant: Box<Entrant>?, slot: Int = 0 }
+data Seat { entrant: Box<Entrant>?, slot: Int = 0, wants_ranks: Bool = false }
 
-pub type Job = deal(Box<Traffic>, Frozen<Block>) | play(seat: Size, Box<Entrant>, Frozen<Block>)
+pub type Job =
+  | deal(Box<Traffic>, Frozen<Block>, ranks_flips: Bool)
+  | play(seat: Size, Box<Entrant>, Frozen<Block>)
 
 pub fn Pack.new(course: Course, rules: [Rule]) -> Pack {
   Pack {
@@ -52,26 +54,28 @@ fn Pack.next_deal(edit self, slowest: Int) -> Job? {
   is_spent = @blocks.first() is some(oldest) and oldest.first_slot < slowest
   if not is_spent and @blocks.size == max_blocks { return none }
   block = if is_spent { @blocks.remove(0) } else { Frozen.of(Block.new()) }
-  :deal(try @traffic.take(), block)
+  :deal(try @traffic.take(), block, @seats.any(seat => seat.wants_ranks))
 }
 
 pub fn Job.run(edit self, course: Course) {
   match edit self {
-    :deal(traffic, block) =>
-      block.edit_value((edit dealt) => course.deal(edit traffic.value, edit dealt))
+    :deal(traffic, block, ranks_flips) => block.edit_value((edit dealt) => {
+      course.deal(edit traffic.value, edit dealt)
+      if ranks_flips { dealt.rank_flips(course.pattern.radios) }
+    })
     :play(_, entrant, block) => entrant.value.play(block.value, course.is_sampled(block.value))
   }
 }
 
 pub fn Pack.finish(edit self, take job: Job) {
   match take job {
-    :deal(traffic, block) => {
+    :deal(traffic, block, _) => {
       @traffic = traffic
       @blocks.push(block)
     }
-    :play(seat, entrant, block) => @seats[seat] = Seat {
-      entrant,
-      slot: block.first_slot + block.slots,
+    :play(seat, entrant, block) => {
+      wants_ranks = entrant.wants_ranks()
+      @seats[seat] = Seat { entrant, slot: block.first_slot + block.slots, wants_ranks }
     }
   }
 }

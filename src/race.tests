@@ -143,3 +143,10 @@ test "a race comes out the same in whatever order its jobs finish" {
   course = Course { pattern, seed: 1, slots: 3000, sampled: List.filled_by(60, at => 50 * at) }
   expect_plain_result(course, 8, run_shuffled(course, 8, edit rng))
 }
+
+// Each rush fills the crowd, which then runs low again, often in a block whose flips were ranked.
+test "a crowd that keeps filling and emptying comes out as the plain version's does" {
+  pattern = Pattern { radios: 17, load: 0.2, rush: 100, rush_every: each(80, 100) }
+  course = Course { pattern, seed: 1, slots: 4000, sampled: List.filled_by(80, at => 50 * at + 2) }
+  expect_plain_result(course, 5, run(course, rule.all(5)))
+}

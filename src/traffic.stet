@@ -2,9 +2,11 @@
 // keys to the radios' coins. Both are dealt a block of slots at a time.
 import hint
 import random
+import cpu/simd512
 import ./channel { Radio, RadioCount, max_radios }
+import ./coins
 import ./draws { Draws }
-import ./rows { lanes }
+import ./rows { Row, lanes, row }
 
 // Messages per slot. No channel can carry more than 1.
 pub type Load = F64 where 0.0 <= it <= 1.0, "must be from 0 to 1"
@@ -45,6 +47,34 @@ pub type Block {
   pub readonly slots: Slot = 0,
   pub readonly arrivals: List<Arrival> = [end_mark],  // in order, and then the end mark
   pub readonly arrival_slots: Int = 0,                // the sum of the messages' slots
+
+  // This is empty, unless `rank_flips` has been called since the block was dealt.
+  pub readonly lowest_flips: List<LowestFlips> = [],
+}
+
+// The lowest and the second lowest of all the radios' flips, for each of 16 slots.
+pub data LowestFlips { first: Row, second: Row }
+
+// When every radio is waiting, those two flips decide a slot at any odds. Finding them here takes
+// that work off the core that updates the belief.
+pub simd fn Block.rank_flips(edit self, radios: RadioCount) {
+  require radios >= 2
+
+  simd512.enable()
+  salts = List.filled_by(radios, radio => coins.salt(Radio(radio)))
+  @lowest_flips.clear()
+  @lowest_flips.reserve(max_block_slots / lanes)
+  for start in 0..@slots by lanes {
+    keys = rows.load(@keys, start)
+    var first = [u32.max_value(); lanes], second = [u32.max_value(); lanes]
+    for salt in salts {
+      flips = row(k => coins.flip(keys[k], salt))
+      second = row(k => min(second[k], max(first[k], flips[k])))
+      first = row(k => min(first[k], flips[k]))
+    }
+
+    @lowest_flips.push(LowestFlips { first, second })
+  }
 }
 
 pub fn Block.new() -> Block { Block {} }
@@ -78,6 +108,7 @@ pub fn Traffic.deal(edit self, edit block: Block, end: Int) {
   most = min(end - @slot, max_block_slots)
   block.first_slot = @slot
   block.arrivals.clear()
+  block.lowest_flips.clear()
 
   var slots = 0
   while slots < most and block.arrivals.size < crowded_block {
