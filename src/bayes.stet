@@ -10,7 +10,7 @@ import ./traffic { Block }
 
 pub type Bayes { pub readonly belief: Belief, pub readonly crowd: Crowd }
 
-pub fn Bayes.new() -> Bayes { Bayes { belief: Belief.new(), crowd: Crowd.new() } }
+pub fn Bayes.new(belief: Belief = Belief.new()) -> Bayes { Bayes { belief, crowd: Crowd.new() } }
 
 pub fn Bayes.play(edit self, edit channel: Channel, block: Block) -> Tally {
   var tally = Tally {}

@@ -66,15 +66,22 @@ pub type Belief {
   pub readonly estimate: Estimate = 0,
 }
 
-// The radios start out sure that nobody is waiting yet.
-pub fn Belief.new() -> Belief {
-  rate = Rate.new(0, 0)
+// The radios start out sure that nobody is waiting. They may have heard some slots already.
+pub fn Belief.new(slots: Int = 0, successes: Int = 0) -> Belief {
+  require 0 <= successes <= slots
+
+  rate = Rate.new(slots, successes)
   weights = grid(cell => if cell == 0 { 1 << 29 } else { 0 })
   var belief = Belief { weights, rate, joining: joining_at(rate.half) }
   belief.let_radios_join()
   belief.estimate = exact_estimate(belief.weights)
   belief
 }
+
+// The rest of a belief follows from these.
+pub type Gist { weights: Grid, rate: Rate }
+
+pub fn Belief.gist(self) -> Gist { Gist { weights: @weights, rate: @rate } }
 
 // A lone sender is likeliest when each of n radios sends with a chance of one in n.
 pub inline fn Belief.one_in(self) -> Odds { odds_at(@acting_cell()) }

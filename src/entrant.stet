@@ -1,8 +1,10 @@
 // A rule on a channel of its own, and the record of how it has done.
+import ./bayes { Bayes }
+import ./belief { Belief, Gist }
 import ./channel { Channel, Outcome, Radio, RadioCount, outcome_of }
 import ./coins { Coins }
 import ./rule { Guess, Rule }
-import ./traffic { Block }
+import ./traffic { Block, Traffic }
 
 pub type Entrant {
   pub readonly rule: Rule,
@@ -63,4 +65,47 @@ fn Entrant.sample(self, block: Block) -> Sample {
 // Whether it would now play faster if blocks had their flips ranked.
 pub fn Entrant.wants_ranks(self) -> Bool {
   @rule is :bayes(bayes) and bayes.can_use_ranks(@channel)
+}
+
+// Returns a Bayesian entrant that takes over where this traffic has got to, on the guess that every
+// message so far is through. At the race's start, that's the truth.
+pub fn Entrant.bayes_from(traffic: Traffic) -> Entrant {
+  belief = Belief.new(traffic.slot, min(traffic.arrived, traffic.slot))
+  var entrant = Entrant.new(:bayes(Bayes.new(belief)), traffic.pattern.radios)
+  entrant.channel.pass_through(traffic.arrived)
+  entrant
+}
+
+// How a Bayesian entrant stood before a slot.
+pub type Checkpoint { pub readonly slot: Int, state: State, slots_waited: i128, accuracy: Accuracy }
+
+// All that its future depends on, apart from the traffic. Only queues with messages are listed.
+data State { belief: Gist, queues: List<(Size, Int)> }
+
+pub fn Entrant.checkpoint(self, slot: Int) -> Checkpoint {
+  Checkpoint { slot, state: @state(), slots_waited: @slots_waited, accuracy: @accuracy }
+}
+
+pub fn Entrant.is_at(self, checkpoint: Checkpoint) -> Bool { @state() == checkpoint.state }
+
+fn Entrant.state(self) -> State {
+  :bayes(bayes) = @rule else panic("only the Bayesian rule is played in legs")
+  var queues = List<(Size, Int)>()
+  for radio, queue in @channel.queues {
+    if queue > 0 { queues.push((radio, queue)) }
+  }
+
+  State { belief: bayes.belief.gist(), queues }
+}
+
+// Catches up with an entrant that has played on from the checkpoint that this one is at.
+pub fn Entrant.skip_to(edit self, later: Entrant, checkpoint: Checkpoint) {
+  require @is_at(checkpoint)
+
+  @rule = later.rule
+  @channel = later.channel
+  @slots_waited += later.slots_waited - checkpoint.slots_waited
+  @accuracy.radios_off += later.accuracy.radios_off - checkpoint.accuracy.radios_off
+  @accuracy.slots_in_range += later.accuracy.slots_in_range - checkpoint.accuracy.slots_in_range
+  @samples.append(later.samples.filter(sample => sample.slot >= checkpoint.slot))
 }

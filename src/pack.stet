@@ -9,7 +9,7 @@ const max_blocks = 4
 
 // A job takes away the traffic or the entrant that it edits, until it's finished.
 pub type Pack {
-  traffic: Box<Traffic>?,
+  pub readonly traffic: Box<Traffic>?,
   seats: List<Seat>,
   blocks: List<Frozen<Block>> = [],  // the latest that were dealt, in order
   slots: Int,
@@ -80,13 +80,12 @@ pub fn Pack.finish(edit self, take job: Job) {
   }
 }
 
-// Returns the entrants and how many messages they faced, once there are no more jobs.
-pub fn Pack.results(take self) -> (List<Box<Entrant>>, Int) {
-  traffic = @traffic else panic("every job is finished")
+// Call this once there are no more jobs.
+pub fn Pack.take_entrants(edit self) -> List<Box<Entrant>> {
   var entrants = List<Box<Entrant>>()
   for edit seat in @seats {
     entrants.push(seat.entrant.take() else panic("every job is finished"))
   }
 
-  (entrants, traffic.arrived)
+  entrants
 }

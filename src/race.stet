@@ -3,6 +3,7 @@ import parallel
 import ./course { Course }
 import ./entrant { Entrant }
 import ./pack { Pack }
+import ./relay { Relay }
 import ./rule { Rule }
 
 // A finished race.
@@ -12,9 +13,11 @@ pub data Race { entrants: List<Box<Entrant>>, slots: Int, arrived: Int }
 const min_slots_for_threads = 10_000
 const max_threads = 4
 
+// The rules have to be new ones.
 pub fn run(course: Course, rules: [Rule]) -> Race {
+  leg_ends = if relay.suits(course) { relay.leg_ends(course.slots) } else { [] }
   finished = parallel.work_through(
-    Pack.new(course, rules),
+    Agenda.new(course, rules, leg_ends),
     at_once: if course.slots < min_slots_for_threads { 1 } else { max_threads },
     next: (edit agenda) => agenda.next_job(),
     run: (take job) => {
@@ -24,6 +27,58 @@ pub fn run(course: Course, rules: [Rule]) -> Race {
     finish: (edit agenda, take job) => agenda.finish(job),
   )
 
-  (entrants, arrived) = finished.results()
-  Race { entrants, slots: course.slots, arrived }
+  finished.result()
+}
+
+type Agenda { pack: Pack, relay: Relay? = none }
+
+type Job = pack(pack.Job) | leg(relay.Job)
+
+// If there are legs, and the last rule is the Bayesian one, it leaves the pack to play them.
+fn Agenda.new(course: Course, rules: [Rule], leg_ends: [Int]) -> Agenda {
+  if leg_ends.is_empty() or rules.last() is not some(:bayes(_)) {
+    return Agenda { pack: Pack.new(course, rules) }
+  }
+
+  var agenda = Agenda {
+    pack: Pack.new(course, rules[..rules.size - 1]),
+    relay: Relay.new(leg_ends),
+  }
+
+  agenda.start_legs()
+  agenda
+}
+
+fn Agenda.start_legs(edit self) {
+  if edit @relay is some(legs) and @pack.traffic is some(traffic) { legs.follow(traffic.value) }
+}
+
+// The pack goes first, since later legs are waiting for its traffic.
+fn Agenda.next_job(edit self) -> Job? {
+  if @pack.next_job() is some(job) { return :pack(job) }
+  if edit @relay is some(legs) { :leg(try legs.next_job()) } else { none }
+}
+
+fn Job.run(edit self, course: Course) {
+  match edit self {
+    :pack(job) => job.run(course)
+    :leg(job) => job.run(course)
+  }
+}
+
+fn Agenda.finish(edit self, take finished: Job) {
+  match take finished {
+    :pack(job) => {
+      @pack.finish(job)
+      @start_legs()
+    }
+    :leg(job) => if edit @relay is some(legs) { legs.finish(job) }
+  }
+}
+
+fn Agenda.result(take self) -> Race {
+  var entrants = @pack.take_entrants()
+  if @relay is some(legs) { entrants.push(legs.result()) }
+  traffic = @pack.traffic else panic("every job is finished")
+  Race { entrants, slots: traffic.slot, arrived: traffic.arrived }
 }

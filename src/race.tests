@@ -118,8 +118,8 @@ test "so do generated races" (
 
 // A test has no threads, so this stands in for them. Several jobs are out at once, and any of them
 // may be the next to finish.
-fn run_shuffled(course: Course, retry: Odds, edit rng: random.Rng) -> Race {
-  var agenda = Pack.new(course, rule.all(retry)), started = List<pack.Job>()
+fn run_shuffled(course: Course, retry: Odds, leg_ends: [Int], edit rng: random.Rng) -> Agenda {
+  var agenda = Agenda.new(course, rule.all(retry), leg_ends), started = List<Job>()
   loop {
     at_once = rng.between(1, 6)
     while started.size < at_once { started.push(agenda.next_job() else break) }
@@ -130,8 +130,7 @@ fn run_shuffled(course: Course, retry: Odds, edit rng: random.Rng) -> Race {
     agenda.finish(job)
   }
 
-  (entrants, arrived) = agenda.results()
-  Race { entrants, slots: course.slots, arrived }
+  agenda
 }
 
 test "a race comes out the same in whatever order its jobs finish" {
@@ -141,7 +140,7 @@ test "a race comes out the same in whatever order its jobs finish" {
 
   // The samples cut it into many blocks.
   course = Course { pattern, seed: 1, slots: 3000, sampled: List.filled_by(60, at => 50 * at) }
-  expect_plain_result(course, 8, run_shuffled(course, 8, edit rng))
+  expect_plain_result(course, 8, run_shuffled(course, 8, [], edit rng).result())
 }
 
 // Each rush fills the crowd, which then runs low again, often in a block whose flips were ranked.
@@ -149,4 +148,26 @@ test "a crowd that keeps filling and emptying comes out as the plain version's d
   pattern = Pattern { radios: 17, load: 0.2, rush: 100, rush_every: each(80, 100) }
   course = Course { pattern, seed: 1, slots: 4000, sampled: List.filled_by(80, at => 50 * at + 2) }
   expect_plain_result(course, 5, run(course, rule.all(5)))
+}
+
+// Without rushes the legs can't meet. Some of these are empty, or shorter than a block.
+test "so does a relay whose legs meet late or never" {
+  set_time_limit(120s)
+  (load, rush) = each((0.0, 0), (0.3, 0), (0.25, 50), (1.0, 100))
+  var rng = random.new(each(1, 2, 3))
+  pattern = Pattern { radios: 20, load, rush, rush_every: 200 }
+  course = Course { pattern, seed: 1, slots: 1500, sampled: List.filled_by(30, at => 50 * at) }
+  leg_ends = List.filled_by(5, _ => rng.below(1500)).sorted() + [1499, 1500, 1500]
+  expect_plain_result(course, 8, run_shuffled(course, 8, leg_ends, edit rng).result())
+}
+
+test "so does a relay whose legs meet, as they do after a few large rushes" {
+  set_time_limit(120s)
+  seed = each(1, 2)
+  var rng = random.new(seed)
+  pattern = Pattern { radios: 60, load: 0.05, rush: 100, rush_every: 300 }
+  course = Course { pattern, seed, slots: 32_000, sampled: List.filled_by(64, at => 500 * at) }
+  finished = run_shuffled(course, 30, relay.leg_ends(course.slots), edit rng)
+  expect finished.relay is some(legs) and legs.meetings().size >= 2
+  expect_plain_result(course, 30, finished.result())
 }

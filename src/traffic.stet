@@ -85,7 +85,7 @@ pub fn Block.messages(self) -> [Arrival] { @arrivals[..@arrivals.size - 1] }
 pub type Traffic {
   pub readonly slot: Int = 0,     // the next one to be dealt
   pub readonly arrived: Int = 0,  // before that slot
-  pattern: Pattern,
+  pub readonly pattern: Pattern,
   poisson: Poisson,
   arrival_draws: Draws,
   key_draws: Draws,
