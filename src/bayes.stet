@@ -49,7 +49,7 @@ simd fn play_full(
     second = block.lowest_flips[slot / lanes].second[slot % lanes]
     senders = Int(lowest <= belief.limit()) + Int(second <= belief.limit())
     tally.radios_off += (everyone - belief.estimate).abs()
-    tally.slots_in_range += Int(belief.finds_likely(everyone, edit sums))
+    sums.add_up(belief)
     tally.slot += 1
     belief.hear_while(outcome_of(senders), () => {
       if senders != 1 { return }
@@ -62,6 +62,8 @@ simd fn play_full(
       if channel.deliver(radio) { crowd.remove_if(true, radio) }
       tally.delivery_slots += slot
     })
+
+    tally.slots_in_range += Int(sums.finds_likely(everyone))
   }
 
   while block.arrivals[tally.message].slot < tally.slot {
@@ -85,19 +87,24 @@ simd fn play_busy(
   crowd.flip(block.keys[tally.slot])
   while tally.slot < block.slots {
     senders = crowd.senders(belief.limit())
-    tally.radios_off += (crowd.size - belief.estimate).abs()
-    tally.slots_in_range += Int(belief.finds_likely(crowd.size, edit sums))
+    truth = crowd.size
+    tally.radios_off += (truth - belief.estimate).abs()
+    sums.add_up(belief)
     if senders.count == 1 {
       crowd.deliver(edit channel, crowd.radios[senders.place])
       tally.delivery_slots += tally.slot
     }
 
     tally.slot += 1
-    if (crowd.size == 0) & belief.always_sends() { return senders.count == 1 }
+    if (crowd.size == 0) & belief.always_sends() {
+      tally.slots_in_range += Int(sums.finds_likely(truth))
+      return senders.count == 1
+    }
 
     // The next slot's flips don't depend on the belief, so they needn't wait for it.
     crowd.admit_through(edit channel, block.arrivals, edit tally.message, tally.slot)
     belief.hear_while(outcome_of(senders.count), () => crowd.flip(block.keys[tally.slot]))
+    tally.slots_in_range += Int(sums.finds_likely(truth))
   }
 
   none

@@ -96,11 +96,12 @@ fn odds_at(cell: Cell) -> Odds { max(crowds[cell], 1) }
 // Returns a range that the crowd is in with a chance of at least 90%. At most 5% is on either side.
 pub fn Belief.likely_range(self) -> Range {
   var sums = Sums.new()
-  likely = spans.filter(span => @finds_likely(span.low, edit sums))
+  sums.add_up(self)
+  likely = spans.filter(span => sums.finds_likely(span.low))
   Range { low: likely[0].low, high: likely[likely.size - 1].high }
 }
 
-// Scratch space for `finds_likely`, which would otherwise be cleared in every slot.
+// A belief's running totals. A loop keeps one and refills it, which saves clearing it in each slot.
 pub type Sums {
   from_row: [Row; 5] = [[0; lanes]; 5],  // the weight in a row and those after it
   to_lane: Row = [0; lanes],             // the weight in a lane and those before it
@@ -108,20 +109,19 @@ pub type Sums {
 
 pub inline fn Sums.new() -> Sums { Sums {} }
 
+pub inline fn Sums.add_up(edit self, belief: Belief) {
+  @from_row[3] = belief.weights[3]
+  for at in reverse 0..3 { @from_row[at] = plus(@from_row[at + 1], belief.weights[at]) }
+  @to_lane = rows.running_sums(@from_row[0])
+}
+
 // Whether a crowd is in the likely range: over 5% of the weight is in its cell or below, and over
-// 5% is in its cell or above.
-pub inline fn Belief.finds_likely(self, crowd: Estimate, edit sums: Sums) -> Bool {
-  sums.from_row[3] = @weights[3]
-  for at in reverse 0..3 {
-    sums.from_row[at] = plus(sums.from_row[at + 1], @weights[at])
-  }
-
-  sums.to_lane = rows.running_sums(sums.from_row[0])
-
+// 5% is in its cell or above. This stalls if it comes right after `add_up`.
+pub inline fn Sums.finds_likely(self, crowd: Estimate) -> Bool {
   (at, lane) = (Int(by_crowd[crowd].row), Int(by_crowd[crowd].lane))
-  total = Int(sums.to_lane[lanes - 1])
-  up_to = Int(sums.to_lane[lane]) - sums.from_row[at + 1][lane]
-  down_to = total - sums.to_lane[lane] + sums.from_row[at][lane]
+  total = Int(@to_lane[lanes - 1])
+  up_to = Int(@to_lane[lane]) - @from_row[at + 1][lane]
+  down_to = total - @to_lane[lane] + @from_row[at][lane]
   20 * min(up_to, down_to) > total
 }
 

@@ -44,9 +44,8 @@ test "a likely range leaves out up to 5% on each side, and takes in all of its c
   // Those cells are for 17, 18, 20, 22 and 24 radios, and a tie goes to the smaller crowd.
   expect belief.likely_range() == Range { low: 18, high: 23 }
   var sums = Sums.new()
-  for crowd in 0..30 {
-    expect belief.finds_likely(crowd, edit sums) == (18 <= crowd <= 23)
-  }
+  sums.add_up(belief)
+  for crowd in 0..30 { expect sums.finds_likely(crowd) == (18 <= crowd <= 23) }
 }
 
 // The textbook filter: floats, a probability for every crowd up to 59, and no tables.
