@@ -29,32 +29,32 @@ pub fn leg_ends(slots: Int) -> List<Int> {
 pub type Relay {
   legs: List<Leg> = [],  // those that have started
   ends: List<Int>,
+  spare_blocks: List<Box<Block>> = [],
 }
 
 data Leg {
   // A job takes this away until it's finished, and it's dropped at the finish.
-  runner: Box<Runner>?,
+  runner: Runner?,
   finish: Finish? = none,
   start: Int,
   slot: Int,  // the first that it hasn't finished playing
-  checkpoints: List<Checkpoint> = [],
+  checkpoints: List<Box<Checkpoint>> = [],
 }
 
-type Runner { traffic: Traffic, block: Block, entrant: Entrant }
+type Runner { traffic: Box<Traffic>, entrant: Box<Entrant> }
 
 // A leg that met no checkpoint has played to the end of the race.
 data Finish { entrant: Box<Entrant>, met: Meeting? }
 pub data Meeting { leg: Size, checkpoint: Size }
 
-pub type Job { leg: Size, runner: Box<Runner> }
+pub type Job { leg: Size, runner: Runner, block: Box<Block> }
 
 pub fn Relay.new(take ends: List<Int>) -> Relay { Relay { ends } }
 
 // Starts any leg that's due. Call it at the race's start, and after each block that's dealt.
 pub fn Relay.follow(edit self, traffic: Traffic) {
   while @legs.size < @ends.size and traffic.slot >= @due(@legs.size) {
-    entrant = Entrant.bayes_from(traffic)
-    runner = Box.of(Runner { traffic, block: Block.new(), entrant })
+    runner = Runner { traffic: Box.of(traffic), entrant: Box.of(Entrant.bayes_from(traffic)) }
     @legs.push(Leg { runner, start: traffic.slot, slot: traffic.slot })
   }
 }
@@ -75,7 +75,8 @@ pub fn Relay.next_job(edit self) -> Job? {
   }
 
   leg = try chosen
-  Job { leg, runner: try @legs[leg].runner.take() }
+  block = @spare_blocks.pop() else Box.of(Block.new())
+  Job { leg, runner: try @legs[leg].runner.take(), block }
 }
 
 // Returns the meetings that lead on from the first leg, so far.
@@ -105,27 +106,27 @@ fn Relay.is_ready(self, at: Size) -> Bool {
 }
 
 pub fn Job.run(edit self, course: Course) {
-  edit runner = @runner.value
-  if runner.traffic.slot == course.slots { return }
-  course.deal(edit runner.traffic, edit runner.block)
-  runner.entrant.play(runner.block, course.is_sampled(runner.block))
+  if @runner.traffic.slot == course.slots { return }
+  course.deal(edit @runner.traffic.value, edit @block.value)
+  @runner.entrant.value.play(@block.value, course.is_sampled(@block.value))
 }
 
 pub fn Relay.finish(edit self, take job: Job) {
-  Job { leg: at, runner } = take job
+  Job { leg: at, runner, block } = take job
+  @spare_blocks.push(block)
   slot = runner.traffic.slot
-  met = @meeting(at, slot, runner.entrant)
+  met = @meeting(at, slot, runner.entrant.value)
   edit leg = @legs[at]
   leg.slot = slot
 
   // Most meetings come early, so the gaps between checkpoints grow.
   latest = leg.checkpoints.last()?.slot else leg.start
   if at > 0 and slot <= @ends[at] and slot - latest > (latest - leg.start) / 3 {
-    leg.checkpoints.push(runner.entrant.checkpoint(slot))
+    leg.checkpoints.push(Box.of(runner.entrant.checkpoint(slot)))
   }
 
   if met is not none or slot == @ends[@ends.size - 1] {
-    leg.finish = Finish { entrant: Box.of(runner.entrant), met }
+    leg.finish = Finish { entrant: take runner.entrant, met }
   } else {
     leg.runner = runner
   }
@@ -135,7 +136,7 @@ fn Relay.meeting(self, at: Size, slot: Int, entrant: Entrant) -> Meeting? {
   for leg in at + 1..@legs.size {
     checkpoints = @legs[leg].checkpoints
     checkpoint = checkpoints.find_where(left => left.slot == slot) else continue
-    if entrant.is_at(checkpoints[checkpoint]) { return Meeting { leg, checkpoint } }
+    if entrant.is_at(checkpoints[checkpoint].value) { return Meeting { leg, checkpoint } }
   }
 
   none
@@ -147,7 +148,7 @@ pub fn Relay.result(self) -> Box<Entrant> {
   for met in @meetings() {
     joined.value.skip_to(
       @finish_of(met.leg).entrant.value,
-      @legs[met.leg].checkpoints[met.checkpoint],
+      @legs[met.leg].checkpoints[met.checkpoint].value,
     )
   }
 
