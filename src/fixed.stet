@@ -155,15 +155,21 @@ inline fn Fixed.mark_window(
     sums = row(k => if coins.is_above(keys[k], salt, limit) { sums[k] } else { sums[k] +% mark })
   }
 
-  while block.arrivals[tally.message].slot < tally.slot + lanes {
+  // Most messages are a newcomer's, so it's quickest to flip for them all, unless there's a flood.
+  end = tally.slot + lanes
+  is_flood = block.arrivals.get(tally.message + 4 * lanes) is some(later) and later.slot < end
+  while block.arrivals[tally.message].slot < end {
     Arrival { slot, radio } = block.arrivals[tally.message]
     tally.message += 1
-    place = @crowd.size
-    @crowd.admit(edit channel, radio)
     @latest_arrival[radio] = slot
+    is_new = channel.arrive(radio)
+    if is_flood and not is_new { continue }
+
+    place = @crowd.size
+    @crowd.add_if(is_new, radio)
     lane = slot - tally.slot
     marks = marks_of(place, coins.salt(radio), keys, limit)
-    sums = plus(sums, rows.from_lane(marks, lanes - (lanes - lane) * (@crowd.size - place)))
+    sums = plus(sums, rows.from_lane(marks, lanes - (lanes - lane) * Int(is_new)))
   }
 
   sums
@@ -172,6 +178,8 @@ inline fn Fixed.mark_window(
 // Returns the slot after this one, unless all of a radio's queue is still to arrive. Then it
 // returns the first of those messages' slots.
 inline fn next_turn(radio: Radio, queue: Int, queued: [Arrival], slot: Int) -> Int {
+  if queue > queued.size { return slot + 1 }
+
   var left = queue
   for arrival in reverse queued {
     if arrival.slot <= slot or left == 0 { break }

@@ -171,3 +171,8 @@ test "so does a relay whose legs meet, as they do after a few large rushes" {
   expect finished.relay is some(legs) and legs.meetings().size >= 2
   expect_plain_result(course, 30, finished.result())
 }
+
+test "a flood of messages comes out as the plain version's does" {
+  pattern = Pattern { radios: 150, load: 0.3, rush: each(10, 100), rush_every: each(1, 7) }
+  compare_with_plain(pattern, 100, 1, 300)
+}
