@@ -2,7 +2,6 @@
 //
 // It's worked out from the public outcomes alone. Every radio would therefore hold the same one,
 // and a single copy serves them all.
-import hint
 import ./channel { Outcome }
 import ./coins { Odds }
 import ./rows { Pairs, Row, lanes, minus, pairs, plus, row }
@@ -163,7 +162,6 @@ inline fn apply_bayes_rule(edit weights: Grid, place: Size) -> Int {
 
   var (total, moment) = rows.both_sums(sum_of_eight(products), sum_of_eight(moments))
   if total < 1 << 36 {
-    hint.cold_path()
     boost = 45 - total.bit_width()
     for half in 0..8 { products[half] = pairs(k => products[half][k] <<% boost) }
     (total, moment) = (total << boost, moment << boost)
@@ -201,7 +199,6 @@ inline fn rounded_mean(weights: Grid, mean: Int) -> Int {
   raised = mean + one_radio / 2
   if ((raised + doubt) & (one_radio - 1)) >= 2 * doubt { return raised >> 12 }
 
-  hint.cold_path()
   exact_estimate(weights)
 }
 
@@ -235,7 +232,6 @@ inline fn Rate.count_slot(edit self) -> Bool {
   @divisor += 1
   if 0 <= @remainder < @divisor { return false }
 
-  hint.cold_path()
   @half += @remainder.floor_div(@divisor)
   @remainder = @remainder.floor_mod(@divisor)
   true

@@ -1,6 +1,5 @@
 // The messages that arrive, which are a steady Poisson trickle and now and then a rush, and the
 // keys to the radios' coins. Both are dealt a block of slots at a time.
-import hint
 import random
 import cpu/simd512
 import ./channel { Radio, RadioCount, max_radios }
@@ -239,10 +238,7 @@ fn Poisson.new(mean: Load) -> Poisson {
 
 inline fn Poisson.count(self, draw: u64) -> Pending {
   var count: Pending = @at_least[Int(draw >> 53)]
-  while draw < @more_than[count] {
-    hint.cold_path()
-    count += 1
-  }
+  while draw < @more_than[count] { count += 1 }
 
   count
 }
