@@ -24,11 +24,18 @@ pub inline fn flip(key: u32, radio_salt: u32) -> u32 {
   bits ^ (bits >> 16)
 }
 
-// Whether the flip is above a limit. Its low bits only matter when its top ones are the limit's.
+// Whether the flip is above a limit.
 pub inline fn is_above(key: u32, radio_salt: u32, highest: u32) -> Bool {
-  tested claim result == (flip(key, radio_salt) > highest)
+  claim result == (flip(key, radio_salt) > highest)
 
-  rough_flip(key, radio_salt) ^ (highest >> 16) > highest
+  rough_is_above(rough_flip(key, radio_salt), highest)
+}
+
+// A flip's low bits only matter when its top ones are the limit's.
+inline fn rough_is_above(bits: u32, highest: u32) -> Bool {
+  claim result == (bits ^ (bits >> 16) > highest) by bits
+
+  bits ^ (highest >> 16) > highest
 }
 
 // This has the flip's top 16 bits.

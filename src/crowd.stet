@@ -69,7 +69,7 @@ pub inline fn Crowd.remove_if(edit self, is_done: Bool, radio: Radio) {
 
 // Has every waiting radio flip its coin for a slot.
 pub inline fn Crowd.flip(edit self, key: u32) {
-  tested claim every place in 0..@size { @flips[place] == coins.flip(key, @salts[place]) }
+  claim every place in 0..@size { @flips[place] == coins.flip(key, @salts[place]) }
 
   // One row is flipped even if nobody's waiting, which saves a branch that's hard to predict.
   var start: CrowdSize = 0

@@ -78,6 +78,13 @@ pub simd fn Block.rank_flips(edit self, radios: RadioCount) {
 
 pub fn Block.new() -> Block { Block {} }
 
+// This holds of every block that's dealt.
+pub fn Block.is_in_order(self) -> Bool {
+  @arrivals.last() == end_mark
+    and @messages().all(message => message.slot < @slots)
+    and @arrivals.map(arrival => arrival.slot).is_sorted()
+}
+
 pub fn Block.messages(self) -> [Arrival] { @arrivals[..@arrivals.size - 1] }
 
 // A copy goes on to deal the same blocks as the original.

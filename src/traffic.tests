@@ -9,7 +9,7 @@ fn deal_slots(take traffic: Traffic, slots: Size) -> List<List<Radio>> {
   while traffic.slot < slots {
     traffic.deal(edit block, slots)
     dealt.grow_by(block.slots, [])
-    expect block.messages().map(message => message.slot).is_sorted()
+    expect block.is_in_order()
     for message in block.messages() { dealt[block.first_slot + message.slot].push(message.radio) }
   }
 
