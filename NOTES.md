@@ -15,7 +15,7 @@
 3. A message gets through when it's alone in its slot, and never otherwise.
 4. No message is lost or made up. Arrivals always equal deliveries plus backlog.
 5. What's shown as a belief is what the radios believed, and what's shown as the truth is true.
-6. A lesson can be repeated. The same options always print the same report.
+6. A lesson can be repeated. The same options always print the same report, on any number of cores.
 
 ## Other rules
 - Slots are numbered from 0. A message can be sent in the slot in which it arrives, and has then

@@ -15,7 +15,7 @@ same arrivals:
     stet build -o crowd
     ./crowd
 
-That runs a million slots in about a quarter of a second, and charts the first 640 for each method.
+That runs a million slots in about 0.04 s on four cores, and charts the first 640 for each method.
 In slot 100, half of the 100 radios get a message at once. The report ends like this:
 
     Bayesian
@@ -60,21 +60,41 @@ The belief is an approximation. It has 64 integer weights, for crowds of 0 to 18
 about a tenth, and it takes newcomers to join at a steady rate, so a rush surprises it. Its range
 usually holds the truth in more than 90% of slots, partly because it's made of whole steps.
 
+## Speed
+Ten million slots take about 0.3 s with the default traffic, and 0.7 to 0.9 s under a steady load near
+the limit or an overload, in about 3 MB. That's on four cores with AVX-512. With only AVX2 it takes
+about a third longer, and on one core about two and a half times as long. The report is the same.
+
+- Arrivals and coins are dealt in blocks, which the methods play on different cores (src/pack.stet).
+- Each method has its own vector loop (src/fixed.stet, src/tree.stet and src/bayes.stet). These look
+  at the whole crowd and at later slots to save work, but that never changes what a radio does.
+- The Bayesian rule is the slowest. When there are rushes, its race is cut into legs that are played
+  at once, and joined only where their states match exactly (src/relay.stet).
+
+The plain version, which plays one slot at a time, is kept for the tests in src/plain/.
+
 ## What's proved
-- For every method, after every slot, arrivals equal deliveries plus the messages in the queues.
-- In each slot, every method's queues get the same new messages, radio by radio.
-- The channel takes a message from a queue only when it's told that this radio alone sent, and no
-  method delivers more than one message a slot.
-- Under the fixed and Bayesian rules, a message gets through just when the coin of exactly one
-  waiting radio comes up. Who sends under tree splitting is only tested.
+- For every method, arrivals always equal deliveries plus the messages in the queues, and no queue
+  is ever negative.
+- A message that's queued or delivered changes only its own radio's queue, and by just one.
+- A slot is heard as empty just when it's said to have no senders, and as a success just when it's
+  said to have one. Counting the senders is only tested.
+- Flipping a crowd's coins 16 at a time gives the flips that one at a time would, and so does the
+  shorter hash that the fixed rule uses when it isn't jammed.
 
 ## What's only tested
-- No radio peeks. All three methods are compared, slot by slot, with separate radios that are given
-  only their own queue, their own coin and the outcomes.
+- Every queue, score and charted slot is the plain version's, in whatever order the cores finish
+  their jobs, and whether or not a relay's legs meet. So is every weight of the belief.
+- No radio peeks. All three methods are compared, slot by slot and in longer blocks, with separate
+  radios that are given only their own queue, their own coin and the outcomes.
+- By those same comparisons, every method's radios get the same messages, and a message gets through
+  just when it's alone in its slot, so at most one does.
 - The integer belief agrees with a floating-point filter on small crowds, and its 90% range holds
   about as often as it should under a steady load.
 - The coins, the Poisson arrivals, the length of a splitting round and each method's greatest
   throughput agree with theory.
 - The charts, the scores and the options, and that a report can be repeated.
 
-That a lone sender has a message to send is checked at run time, as are indexes and overflow.
+That each method counted all of a block's messages is checked at run time, after every block. So
+is that a lone sender has a message to send, as are indexes and overflow. The vector arithmetic wraps
+unchecked, and that its numbers fit is only tested.
