@@ -63,7 +63,7 @@ usually holds the truth in more than 90% of slots, partly because it's made of w
 ## Speed
 Ten million slots take about 0.3 s with the default traffic, and 0.7 to 0.9 s under a steady load near
 the limit or an overload, in about 3 MB. That's on four cores with AVX-512. With only AVX2 it takes
-about a third longer, and on one core about two and a half times as long. The report is the same.
+about a quarter longer, and on one core about two and a half times as long. The report is the same.
 
 - Arrivals and coins are dealt in blocks, which the methods play on different cores (src/pack.stet).
 - Each method has its own vector loop (src/fixed.stet, src/tree.stet and src/bayes.stet). These look
@@ -80,7 +80,8 @@ The plain version, which plays one slot at a time, is kept for the tests in src/
 - A slot is heard as empty just when it's said to have no senders, and as a success just when it's
   said to have one. Counting the senders is only tested.
 - Flipping a crowd's coins 16 at a time gives the flips that one at a time would, and so does the
-  shorter hash that the fixed rule uses when it isn't jammed.
+  shorter hash that the fixed rule uses when it isn't jammed. That the crowd lists just the waiting
+  radios is only tested.
 
 ## What's only tested
 - Every queue, score and charted slot is the plain version's, in whatever order the cores finish
