@@ -29,7 +29,7 @@ pub fn Entrant.new(take rule: Rule, radios: RadioCount) -> Entrant {
 pub fn Entrant.play(edit self, block: Block, is_sampled: Bool = false) {
   // Every message is accounted for, and at most one gets through in a slot.
   claim @channel.arrived == old @channel.arrived + block.messages().size
-  tested claim if block.is_in_order() { @channel.delivered <= old @channel.delivered + block.slots }
+  tested claim @channel.delivered <= old @channel.delivered + block.slots
 
   if is_sampled { @samples.push(@sample(block)) }
   expected = @channel.arrived + block.messages().size

@@ -50,6 +50,17 @@ pub type Block {
   // This is empty, unless `rank_flips` has been called since the block was dealt.
   pub readonly lowest_flips: List<LowestFlips> = [],
 }
+  claim @arrivals.size >= 1 and @arrivals[@arrivals.size - 1] == end_mark
+  claim in_order(@arrivals[..@arrivals.size - 1], 0, @slots)
+  claim @arrival_slots == @arrivals[..@arrivals.size - 1].sum(message => message.slot)
+
+// These arrive in order, from one slot until just before another.
+pub spec fn in_order(messages: [Arrival], from: Int, to: Int) -> Bool {
+  (every at in 0..messages.size { from <= messages[at].slot < to })
+    and every later in 0..messages.size {
+      every at in 0..later { messages[at].slot <= messages[later].slot }
+    }
+}
 
 // The lowest and the second lowest of all the radios' flips, for each of 16 slots.
 pub data LowestFlips { first: Row, second: Row }
@@ -78,13 +89,6 @@ pub simd fn Block.rank_flips(edit self, radios: RadioCount) {
 
 pub fn Block.new() -> Block { Block {} }
 
-// This holds of every block that's dealt.
-pub fn Block.is_in_order(self) -> Bool {
-  @arrivals.last() == end_mark
-    and @messages().all(message => message.slot < @slots)
-    and @arrivals.map(arrival => arrival.slot).is_sorted()
-}
-
 pub fn Block.messages(self) -> [Arrival] { @arrivals[..@arrivals.size - 1] }
 
 // A copy goes on to deal the same blocks as the original.
@@ -95,7 +99,7 @@ pub type Traffic {
   poisson: Poisson,
   arrival_draws: Draws,
   key_draws: Draws,
-  slots_to_rush: Int = first_rush + 1,  // including the rush's own
+  slots_to_rush: SlotCount = first_rush + 1,  // including the rush's own
 }
 
 pub fn Traffic.new(pattern: Pattern, seed: Int) -> Traffic {
@@ -110,6 +114,9 @@ pub fn Traffic.new(pattern: Pattern, seed: Int) -> Traffic {
 // Refills a block with the next slots. There's at least one, and all are before `end`.
 pub fn Traffic.deal(edit self, edit block: Block, end: Int) {
   require @slot < end
+  claim block.first_slot == old @slot and @slot == old @slot + block.slots
+  claim old @slot < @slot <= end
+  claim @arrived == old @arrived + block.messages().size
 
   most = min(end - @slot, max_block_slots)
   block.first_slot = @slot
@@ -118,11 +125,14 @@ pub fn Traffic.deal(edit self, edit block: Block, end: Int) {
 
   var slots = 0
   while slots < most and block.arrivals.size < crowded_block {
+    invariant 0 <= slots <= most and in_order(block.arrivals, 0, slots)
+
     stretch = min(most - slots, @slots_to_rush)
     @trickle(edit block.arrivals, slots, slots + stretch)
     slots += stretch
-    @slots_to_rush -= stretch
-    if @slots_to_rush == 0 {
+    if stretch < @slots_to_rush {
+      @slots_to_rush -= stretch
+    } else {
       @rush(edit block.arrivals, slots - 1)
       @slots_to_rush = @pattern.rush_every
     }
@@ -137,6 +147,8 @@ pub fn Traffic.deal(edit self, edit block: Block, end: Int) {
 }
 
 simd fn sum_of_slots(arrivals: [Arrival]) -> Int {
+  claim result == arrivals.sum(message => message.slot)
+
   var sum = 0
   for arrival in arrivals { sum += arrival.slot }
   sum
@@ -154,8 +166,13 @@ simd fn draw_keys(edit keys: [u32], edit source: Draws) {
 // A slot's first draw says how many messages arrive, and each of those takes a draw to choose its
 // radio.
 fn Traffic.trickle(edit self, edit arrivals: List<Arrival>, from: Slot, to: Slot) {
+  proved require from <= to and in_order(arrivals, 0, from)
+  claim in_order(arrivals, 0, to)
+
   var slot = from - 1, pending: Pending = 0
   while slot < to - 1 or pending > 0 {
+    invariant Int(pending > 0) - 1 <= slot < to and in_order(arrivals, 0, slot + 1)
+
     numbers = @arrival_draws.peek(to - 1 - slot + pending)
     if pending > 0 and is_biased(numbers[0], u64(@pattern.radios)) {
       @arrival_draws.skip(1)
@@ -189,9 +206,23 @@ simd fn read_draws(
   edit arrivals: [Arrival],
 ) -> Reading {
   require arrivals.size == numbers.size
+  proved require Int(had_pending > 0) - 1 <= latest_slot < max_block_slots
+  proved require latest_slot + numbers.size - had_pending < max_block_slots
+  claim min(result.used, had_pending) <= result.placed <= result.used <= numbers.size
+  claim if result.pending > 0 { latest_slot + result.used - result.placed >= 0 }
+  claim in_order(
+    arrivals[..result.placed],
+    latest_slot,
+    latest_slot + result.used - result.placed + 1,
+  )
 
   var slot = u16.wrap(latest_slot), pending: Pending = had_pending, placed = 0
   for used, draw in numbers {
+    invariant min(used, had_pending) <= placed <= used and pending >= had_pending - used
+    invariant slot == u16.wrap(latest_slot + used - placed)
+    invariant if pending > 0 { latest_slot + used - placed >= 0 }
+    invariant in_order(arrivals[..placed], latest_slot, latest_slot + used - placed + 1)
+
     if draw *% u64(radios) < max_radios and used > 0 { return Reading { used, placed, pending } }
 
     arrivals[placed] = Arrival { slot, radio: Radio(draw.mul_high(u64(radios))) }
@@ -208,12 +239,19 @@ simd fn read_draws(
 inline fn is_biased(draw: u64, n: u64) -> Bool { draw *% n < n and draw *% n < (0 -% n) % n }
 
 simd fn Traffic.rush(edit self, edit arrivals: List<Arrival>, slot: Slot) {
+  proved require in_order(arrivals, 0, slot + 1)
+  claim in_order(arrivals, 0, slot + 1)
+
   (radios, percent) = (@pattern.radios, @pattern.rush)
   var placed = arrivals.size, radio = 0
   arrivals.grow_by(radios, Arrival { slot: 0, radio: 0 })
   edit room = arrivals[..]
   while radio < radios {
+    invariant 0 <= placed <= room.size and in_order(room[..placed], 0, slot + 1)
+
     for draw in @arrival_draws.next(radios - radio) {
+      invariant 0 <= placed <= room.size and in_order(room[..placed], 0, slot + 1)
+
       if is_biased(draw, 100) { continue }
 
       room[placed] = Arrival { slot: u16(slot), radio: Radio(radio) }

@@ -1,5 +1,11 @@
 import ./plain/traffic as plain
 
+fn Block.is_in_order(self) -> Bool {
+  @arrivals.last() == end_mark
+    and @messages().all(message => message.slot < @slots)
+    and @arrivals.map(arrival => arrival.slot).is_sorted()
+}
+
 fn first_slots(pattern: Pattern, slots: Size) -> List<List<Radio>> {
   deal_slots(Traffic.new(pattern, 1), slots)
 }
