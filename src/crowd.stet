@@ -1,6 +1,7 @@
 // The radios that are waiting under a retry rule, laid out so that 16 can flip at once.
 import masks
 import ./channel { Channel, Radio, max_radios }
+import ./proofs/bits
 import ./coins
 import ./rows { lanes, row }
 import ./traffic { Arrival }
@@ -20,15 +21,52 @@ pub type Crowd {
   pub readonly size: CrowdSize = 0,
 }
 
-pub fn Crowd.new() -> Crowd { Crowd {} }
+// No radio is listed twice, and each has its own salt.
+pub spec fn Crowd.is_sound(self) -> Bool {
+  every place in 0..@size {
+    @places[@radios[place]] == place and @salts[place] == coins.salt(@radios[place])
+  }
+}
+
+pub spec fn Crowd.place_of(self, radio: Int) -> Int {
+  if 0 <= radio < max_radios { @places[radio] } else { 0 }
+}
+
+pub spec fn Crowd.has(self, radio: Int) -> Bool {
+  0 <= radio < max_radios and @places[radio] < @size and @radios[@places[radio]] == radio
+}
+
+// A radio is listed just when it holds a message.
+pub spec fn Crowd.lists(self, queues: [Int]) -> Bool {
+  @is_sound()
+    and queues.size <= max_radios
+    and @size == queues.count(queue => queue > 0)
+    and every radio in 0..max_radios { @has(radio) == (radio < queues.size and queues[radio] > 0) }
+}
+
+pub fn Crowd.new() -> Crowd {
+  claim result.size == 0
+
+  Crowd {}
+}
 
 // Queues a message, and adds its radio if that wasn't waiting.
 pub inline fn Crowd.admit(edit self, edit channel: Channel, radio: Radio) {
+  claim if (old self).lists(old channel.queues) { @lists(channel.queues) }
+
   @add_if(channel.arrive(radio), radio)
 }
 
 // To save a branch, the radio is stored past the end either way.
 pub inline fn Crowd.add_if(edit self, is_new: Bool, radio: Radio) {
+  claim @size == old @size + Int(is_new)
+  claim @radios[..old @size] == (old @radios)[..old @size] and @radios[old @size] == radio
+  claim if (old self).is_sound() and not (is_new and (old self).has(radio)) {
+    @is_sound() and every other in 0..max_radios {
+      @has(other) == ((old self).has(other) or (is_new and other == radio))
+    }
+  }
+
   place = @size
   @salts[place] = coins.salt(radio)
   @radios[place] = radio
@@ -44,7 +82,11 @@ pub inline fn Crowd.admit_through(
   edit next: Size,
   slot: Int,
 ) {
+  claim if (old self).lists(old channel.queues) { @lists(channel.queues) }
+
   while arrivals[next].slot <= slot {
+    invariant if (old self).lists(old channel.queues) { @lists(channel.queues) }
+
     @admit(edit channel, arrivals[next].radio)
     next += 1
   }
@@ -52,11 +94,20 @@ pub inline fn Crowd.admit_through(
 
 // Delivers a radio's message, and removes the radio if that was its last.
 pub inline fn Crowd.deliver(edit self, edit channel: Channel, radio: Radio) {
+  claim if (old self).lists(old channel.queues) { @lists(channel.queues) }
+
   @remove_if(channel.deliver(radio), radio)
 }
 
 // The last radio takes its place. To save a branch, if it stays, the last radio moves onto itself.
 pub inline fn Crowd.remove_if(edit self, is_done: Bool, radio: Radio) {
+  claim @size == old @size - Int(is_done)
+  claim if (old self).is_sound() and (old self).has(radio) {
+    @is_sound() and every other in 0..max_radios {
+      @has(other) == ((old self).has(other) and not (is_done and other == radio))
+    }
+  }
+
   last = @size - 1
   vacant = Int(@places[radio])
   place = if is_done { vacant } else { last }
@@ -86,14 +137,35 @@ pub data Senders { count: Size, place: Size }
 
 // Returns who transmits, if every waiting radio does so when its own flip is at most `limit`.
 pub inline fn Crowd.senders(self, limit: u32) -> Senders {
-  tested claim result.count == @flips[..@size].count(flip => flip <= limit)
-  tested claim if result.count == 1 { result.place < @size and @flips[result.place] <= limit }
+  claim result.count == @flips[..@size].count(flip => flip <= limit)
+  claim if result.count == 1 { result.place < @size and @flips[result.place] <= limit }
 
   last_row = max(@size - 1, 0) / lanes * lanes
   var seen = @lucky_lanes(last_row, limit) & ((1 << (@size - last_row)) - 1)
   var count = seen.count_ones(), lucky_row = last_row
-  for start in 0..last_row by lanes {
+  prove every k in 0..32 {
+    has_bit32(seen, k) == (k < @size - last_row and @flips[last_row + k] <= limit)
+  }
+
+  proof bits.counts_items(seen, @flips[last_row..@size], flip => flip <= limit)
+  proof bits.lowest_is_set(seen)
+  for at in 0..last_row / lanes {
+    spec done = lanes * at
+
+    invariant count
+      == @flips[..done].count(flip => flip <= limit)
+        + @flips[last_row..@size].count(flip => flip <= limit)
+    invariant (count == 0) == (seen == 0)
+    invariant if count == 0 { lucky_row == last_row }
+    invariant if count == 1 {
+      lucky_row + seen.trailing_zeros() < @size
+        and @flips[lucky_row + seen.trailing_zeros()] <= limit
+    }
+
+    start = lanes * at
     lucky = @lucky_lanes(start, limit)
+    proof bits.counts_items(lucky, @flips[start..start + lanes], flip => flip <= limit)
+    proof bits.lowest_is_set(lucky)
     count += lucky.count_ones()
     seen |= lucky
     lucky_row = if lucky == 0 { lucky_row } else { start }
@@ -103,6 +175,10 @@ pub inline fn Crowd.senders(self, limit: u32) -> Senders {
 }
 
 inline fn Crowd.lucky_lanes(self, start: CrowdSize, limit: u32) -> u32 {
+  claim every k in 0..32 {
+    has_bit32(result, k) == (k < lanes and @flips[start + k] <= limit)
+  }
+
   flips = rows.load(@flips, start)
   ~masks.bitmask_x16(k => flips[k] > limit)
 }
