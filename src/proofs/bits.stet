@@ -19,8 +19,15 @@ pub proof fn counts_items<T: Exact>(mask: u32, items: [T], passes: fn(T) -> Bool
   prove every n in items.size..33 { ones_below(mask, n) == items.count(passes) }
 }
 
-spec fn ones_below(mask: u32, end: Int) -> Int {
+pub spec fn ones_below(mask: u32, end: Int) -> Int {
+  claim 0 <= result <= max(end, 0)
+
   if end <= 0 { 0 } else { ones_below(mask, end - 1) + Int(has_bit32(mask, end - 1)) }
+}
+
+pub proof fn counts_a_byte(byte: Size) {
+  require byte < 256
+  claim byte.count_ones() == ones_below(u32(byte), 8) by { unfold ones_below(u32(byte), 8) 9 }
 }
 
 proof fn counts_low_bits(mask: u32) {
