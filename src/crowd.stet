@@ -1,10 +1,16 @@
 // The radios that are waiting under a retry rule, laid out so that 16 can flip at once.
 import masks
 import ./channel { Channel, Radio, max_radios }
+import ./ideal { flip_of, retrying }
 import ./proofs/bits
+import ./proofs/listing
+import ./proofs/progress { net }
+import ./sieve
 import ./coins
 import ./rows { lanes, row }
 import ./traffic { Arrival }
+
+part proofs/crowd
 
 const room = (max_radios / lanes + 1) * lanes
 
@@ -83,11 +89,24 @@ pub inline fn Crowd.admit_through(
   slot: Int,
 ) {
   claim if (old self).lists(old channel.queues) { @lists(channel.queues) }
+  claim old next <= next < arrivals.size and arrivals[next].slot > slot
+  claim next == old next or arrivals[next - 1].slot <= slot
+  claim net(channel, arrivals, next) == net(old channel, arrivals, old next)
+  claim channel.arrived - next == old channel.arrived - old next
 
   while arrivals[next].slot <= slot {
     invariant if (old self).lists(old channel.queues) { @lists(channel.queues) }
+    invariant old next <= next <= arrivals.size or next == old next
+    invariant next == old next or arrivals[next - 1].slot <= slot
+    invariant if old next < arrivals.size {
+      net(channel, arrivals, next) == net(old channel, arrivals, old next)
+    }
 
+    invariant channel.arrived - next == old channel.arrived - old next
+
+    spec before = channel
     @admit(edit channel, arrivals[next].radio)
+    proof progress.has_queued(before, channel, arrivals, next)
     next += 1
   }
 }
@@ -118,9 +137,13 @@ pub inline fn Crowd.remove_if(edit self, is_done: Bool, radio: Radio) {
   @size = last + Int(not is_done)
 }
 
+pub spec fn Crowd.has_flipped(self, key: u32) -> Bool {
+  every place in 0..@size { @flips[place] == coins.flip(key, @salts[place]) }
+}
+
 // Has every waiting radio flip its coin for a slot.
 pub inline fn Crowd.flip(edit self, key: u32) {
-  claim every place in 0..@size { @flips[place] == coins.flip(key, @salts[place]) }
+  claim @has_flipped(key)
 
   // One row is flipped even if nobody's waiting, which saves a branch that's hard to predict.
   var start: CrowdSize = 0
@@ -135,10 +158,14 @@ pub inline fn Crowd.flip(edit self, key: u32) {
 // How many radios transmit in a slot, and if just one does, its place.
 pub data Senders { count: Size, place: Size }
 
+pub spec fn Crowd.has_senders(self, senders: Senders, limit: u32) -> Bool {
+  senders.count == @flips[..@size].count(flip => flip <= limit)
+    and if senders.count == 1 { senders.place < @size and @flips[senders.place] <= limit }
+}
+
 // Returns who transmits, if every waiting radio does so when its own flip is at most `limit`.
 pub inline fn Crowd.senders(self, limit: u32) -> Senders {
-  claim result.count == @flips[..@size].count(flip => flip <= limit)
-  claim if result.count == 1 { result.place < @size and @flips[result.place] <= limit }
+  claim @has_senders(result, limit)
 
   last_row = max(@size - 1, 0) / lanes * lanes
   var seen = @lucky_lanes(last_row, limit) & ((1 << (@size - last_row)) - 1)

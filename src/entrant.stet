@@ -13,6 +13,8 @@ pub type Entrant {
   pub readonly accuracy: Accuracy = Accuracy {},
   pub readonly samples: List<Sample> = [],
 }
+  // A radio is listed as waiting just when it holds a message.
+  claim @rule.lists(@channel.queues)
 
 // One slot: how many radios were waiting as they decided, what they believed, and what came of it.
 pub data Sample { slot: Int, truth: Size, guess: Guess?, outcome: Outcome }
@@ -21,6 +23,8 @@ pub data Sample { slot: Int, truth: Size, guess: Guess?, outcome: Outcome }
 pub data Accuracy { radios_off: i128 = 0, slots_in_range: Int = 0 }
 
 pub fn Entrant.new(take rule: Rule, radios: RadioCount) -> Entrant {
+  require rule.is_idle()
+
   Entrant { rule, channel: Channel.new(radios) }
 }
 

@@ -42,13 +42,21 @@ pub inline fn plus(a: Row, b: Row) -> Row { row(k => a[k] +% b[k]) }
 pub inline fn minus(a: Row, b: Row) -> Row { row(k => a[k] -% b[k]) }
 
 pub inline fn sum(a: Row) -> u32 {
+  claim result == u32.wrap(a.sum())
+
   var total: u32 = 0
   for k in 0..lanes { total +%= a[k] }
   total
 }
 
 // Keeps the lanes from `first` on, and clears the rest.
-pub inline fn from_lane(a: Row, first: Size) -> Row { row(k => a[k] & lane_masks[first][k]) }
+pub inline fn from_lane(a: Row, first: Size) -> Row {
+  claim every k in 0..lanes {
+    result[k] == if k >= first { a[k] } else { 0 }
+  }
+
+  row(k => a[k] & lane_masks[first][k])
+}
 
 const lane_masks = all_lane_masks()
 

@@ -17,7 +17,27 @@ pub fn all(retry: Odds) -> List<Rule> {
   [:fixed(Fixed.new(retry)), :tree(Tree.new()), :bayes(Bayes.new())]
 }
 
+// Whether it lists no radios, as at the start of a race.
+pub fn Rule.is_idle(self) -> Bool {
+  match self {
+    :fixed(fixed) => fixed.crowd.size == 0
+    :tree(_) => true
+    :bayes(bayes) => bayes.crowd.size == 0
+  }
+}
+
+// Whether it lists just the radios that hold a message.
+pub spec fn Rule.lists(self, queues: [Int]) -> Bool {
+  match self {
+    :fixed(fixed) => fixed.crowd.lists(queues)
+    :tree(_) | :bayes(_) => true
+  }
+}
+
 pub fn Rule.play(edit self, edit channel: Channel, block: Block) -> Tally {
+  proved require @lists(channel.queues)
+  claim @lists(channel.queues)
+
   match edit self {
     :fixed(fixed) => fixed.play(edit channel, block)
     :tree(tree) => tree.play(edit channel, block)

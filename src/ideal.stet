@@ -1,0 +1,111 @@
+// The race as SPEC.md describes it: one slot at a time, with each radio deciding for itself. None
+// of this is built. Each method's fast loop is proved to come out as its ideal run does.
+import ./channel { Channel, Outcome, Radio, max_radios }
+import ./coins { Odds }
+import ./tally { Tally }
+import ./traffic { Block }
+
+// How things stand between two slots of a block.
+pub spec data Run {
+  queues: List<Int>,
+  delivered: Int,
+  delivery_slots: Int = 0,  // the sum of the block's slots in which a message got through
+}
+
+pub spec fn Run.of(channel: Channel) -> Run {
+  Run { queues: channel.queues, delivered: channel.delivered }
+}
+
+// How many messages a radio gets in a slot. This is the same whatever the method.
+pub spec fn arriving(block: Block, slot: Int, radio: Int) -> Int {
+  block.arrivals.count(message => message.slot == slot and message.radio == radio)
+}
+
+// The queues as the radios decide, after the slot's arrivals.
+pub spec fn Run.held(self, block: Block, slot: Int) -> List<Int> {
+  opaque
+
+  claim result.size == @queues.size
+  claim every radio in 0..result.size {
+    result[radio] == @queues[radio] + arriving(block, slot, radio)
+  }
+
+  range_list(0, @queues.size).map(radio => @queues[radio] + arriving(block, slot, radio))
+}
+
+// The truth that the charts show.
+pub spec fn waiting(queues: [Int]) -> Int { queues.count(queue => queue > 0) }
+
+// `sending` says for each radio whether it transmits.
+pub spec fn senders(sending: [Bool]) -> Int { sending.count(sends => sends) }
+
+pub spec fn heard(sending: [Bool]) -> Outcome {
+  if senders(sending) == 0 { :empty } else if senders(sending) == 1 { :success } else { :collision }
+}
+
+// A message gets through just when it's alone in its slot, and it leaves its own radio's queue.
+pub spec fn Run.after(self, block: Block, slot: Int, sending: [Bool]) -> Run {
+  opaque
+
+  claim result.queues.size == @queues.size
+
+  held = @held(block, slot)
+  if senders(sending) != 1 { return Run { ..self, queues: held } }
+
+  Run {
+    queues: range_list(0, held.size).map(radio => held[radio] - Int(sending.get(radio) == true)),
+    delivered: @delivered + 1,
+    delivery_slots: @delivery_slots + slot,
+  }
+}
+
+// Whether a method that has played a whole block has ended up here.
+pub spec fn Run.is_reached(self, channel: Channel, tally: Tally) -> Bool {
+  @queues == channel.queues
+    and @delivered == channel.delivered
+    and @delivery_slots == tally.delivery_slots
+}
+
+pub spec fn key_of(block: Block, slot: Int) -> u32 { block.keys.get(slot) else 0 }
+
+// A radio's own coin.
+pub spec fn flip_of(key: u32, radio: Int) -> Int {
+  opaque
+
+  if 0 <= radio < max_radios { coins.flip(key, coins.salt(Radio(radio))) } else { 0 }
+}
+
+// Under a retry rule, a radio sends if it has a message and its flip is at most the limit.
+pub spec fn retrying(queues: [Int], key: u32, limit: u32) -> List<Bool> {
+  opaque
+
+  claim result.size == queues.size
+  claim every radio in 0..result.size {
+    result[radio] == (queues[radio] > 0 and flip_of(key, radio) <= limit)
+  }
+
+  range_list(0, queues.size).map(radio => queues[radio] > 0 and flip_of(key, radio) <= limit)
+}
+
+// A block under the fixed rule.
+pub spec data FixedRace { start: Run, block: Block, one_in: Odds }
+
+pub spec fn FixedRace.before(self, slot: Int) -> Run {
+  opaque
+
+  decreases slot
+  claim result.queues.size == @start.queues.size
+
+  if slot <= 0 { return @start }
+  run = @before(slot - 1)
+  sending = retrying(run.held(@block, slot - 1), key_of(@block, slot - 1), coins.limit(@one_in))
+  run.after(@block, slot - 1, sending)
+}
+
+pub spec fn FixedRace.truth(self, slot: Int) -> Int { waiting(@before(slot).held(@block, slot)) }
+
+pub spec fn FixedRace.radios_off(self, slots: Int) -> Int {
+  decreases slots
+
+  if slots <= 0 { 0 } else { @radios_off(slots - 1) + (@truth(slots - 1) - @one_in).abs() }
+}
