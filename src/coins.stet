@@ -1,5 +1,5 @@
 // Each radio's private luck in one slot.
-import ./channel { Radio }
+import ./channel { Radio, max_radios }
 
 // A radio's flip is a hash of the slot's key and its own number. So it doesn't depend on which
 // other radios flip, and many radios or many slots can be flipped side by side in vector lanes.
@@ -22,6 +22,13 @@ pub inline fn limit(one_in: Odds) -> u32 { u32.max_value() / one_in }
 pub inline fn flip(key: u32, radio_salt: u32) -> u32 {
   bits = rough_flip(key, radio_salt)
   bits ^ (bits >> 16)
+}
+
+// A radio's own coin.
+pub spec fn flip_of(key: u32, radio: Int) -> Int {
+  opaque
+
+  if 0 <= radio < max_radios { flip(key, salt(Radio(radio))) } else { 0 }
 }
 
 // Whether the flip is above a limit.
@@ -50,4 +57,27 @@ pub inline fn flipper(key: u32, flipped: u32) -> Radio {
   var bits = (flipped ^ (flipped >> 16)) *% 0x4302_1123
   bits = (bits ^ (bits >> 15) ^ (bits >> 30)) *% 0x1d69_e2a5
   Radio(((bits ^ (bits >> 16)) -% key) *% 0x144c_bc89)
+}
+
+pub proof fn finds_flipper(key: u32, radio: Radio) {
+  claim if flipper(key, flip(key, salt(radio))) returns found { found == radio }
+
+  first = key +% salt(radio)
+  second = (first ^ (first >> 16)) *% 0x7feb_352d
+  third = (second ^ (second >> 15)) *% 0x846c_a68b
+  undoes_steps(first)
+  undoes_steps(first ^ (first >> 16))
+  undoes_steps(second)
+  undoes_steps(second ^ (second >> 15))
+  undoes_steps(third)
+  undoes_steps(u32(radio))
+}
+
+proof fn undoes_steps(bits: u32) {
+  claim (bits ^ (bits >> 16)) ^ ((bits ^ (bits >> 16)) >> 16) == bits
+  claim (bits ^ (bits >> 15)) ^ ((bits ^ (bits >> 15)) >> 15) ^ ((bits ^ (bits >> 15)) >> 30)
+    == bits
+  claim bits *% 0x846c_a68b *% 0x4302_1123 == bits
+  claim bits *% 0x7feb_352d *% 0x1d69_e2a5 == bits
+  claim bits *% 0x9e37_79b9 *% 0x144c_bc89 == bits
 }

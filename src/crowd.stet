@@ -1,12 +1,12 @@
 // The radios that are waiting under a retry rule, laid out so that 16 can flip at once.
 import masks
 import ./channel { Channel, Radio, max_radios }
-import ./ideal { flip_of, retrying }
+import ./ideal { retrying }
 import ./proofs/bits
 import ./proofs/listing
 import ./proofs/progress { net }
 import ./sieve
-import ./coins
+import ./coins { flip_of }
 import ./rows { lanes, row }
 import ./traffic { Arrival }
 

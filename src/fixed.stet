@@ -5,9 +5,9 @@
 import masks
 import cpu/simd512
 import ./channel { Channel, Radio, max_radios }
-import ./coins { Odds }
+import ./coins { Odds, flip_of }
 import ./crowd { Crowd }
-import ./ideal { FixedRace, Run, flip_of, key_of, retrying, waiting }
+import ./ideal { FixedRace, Run, key_of, retrying, waiting }
 import ./proofs/listing
 import ./proofs/progress { Net, ideal_net, is_at, is_behind, net }
 import ./rows { Row, lanes, minus, plus, row }

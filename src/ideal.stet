@@ -1,7 +1,7 @@
 // The race as SPEC.md describes it: one slot at a time, with each radio deciding for itself. None
 // of this is built. Each method's fast loop is proved to come out as its ideal run does.
-import ./channel { Channel, Outcome, Radio, max_radios }
-import ./coins { Odds }
+import ./channel { Channel, Outcome }
+import ./coins { Odds, flip_of }
 import ./tally { Tally }
 import ./traffic { Block }
 
@@ -67,13 +67,6 @@ pub spec fn Run.is_reached(self, channel: Channel, tally: Tally) -> Bool {
 }
 
 pub spec fn key_of(block: Block, slot: Int) -> u32 { block.keys.get(slot) else 0 }
-
-// A radio's own coin.
-pub spec fn flip_of(key: u32, radio: Int) -> Int {
-  opaque
-
-  if 0 <= radio < max_radios { coins.flip(key, coins.salt(Radio(radio))) } else { 0 }
-}
 
 // Under a retry rule, a radio sends if it has a message and its flip is at most the limit.
 pub spec fn retrying(queues: [Int], key: u32, limit: u32) -> List<Bool> {

@@ -77,7 +77,7 @@ fn compare(pattern: Pattern, retry: Odds, seed: Int, slots: Int, block_slots: In
   var arrivals = List<Radio>(), waits = List.filled(minds.size, 0)
   while traffic.slot < slots {
     traffic.deal(edit block, traffic.slot + block_slots)
-    if pattern.radios > 1 { block.rank_flips(pattern.radios) }
+    if pattern.radios > 1 { block.rank_flips() }
     for _ in 0..block.slots {
       plain_traffic.next(edit arrivals)
       coins = Coins { key: u32.wrap(coin_rng.next()) }

@@ -61,7 +61,7 @@ pub fn Job.run(edit self, course: Course) {
   match edit self {
     :deal(traffic, block, ranks_flips) => block.edit_value((edit dealt) => {
       course.deal(edit traffic.value, edit dealt)
-      if ranks_flips { dealt.rank_flips(course.pattern.radios) }
+      if ranks_flips { dealt.rank_flips() }
     })
     :play(_, entrant, block) => entrant.value.play(block.value, course.is_sampled(block.value))
   }

@@ -3,7 +3,7 @@
 import random
 import cpu/simd512
 import ./channel { Radio, RadioCount, max_radios }
-import ./coins
+import ./coins { flip_of }
 import ./draws { Draws }
 import ./rows { Row, lanes, row }
 
@@ -42,6 +42,7 @@ const end_mark = Arrival { slot: u16.max_value(), radio: 0 }
 pub type Block {
   // Each slot's key to the radios' coins. Those past the end can be loaded, and mean nothing.
   pub readonly keys: [u32; max_block_slots + lanes] = [0; max_block_slots + lanes],
+  pub readonly radios: RadioCount = 1,
   pub readonly first_slot: Int = 0,
   pub readonly slots: Slot = 0,
   pub readonly arrivals: List<Arrival> = [end_mark],  // in order, and then the end mark
@@ -52,7 +53,13 @@ pub type Block {
 }
   claim @arrivals.size >= 1 and @arrivals[@arrivals.size - 1] == end_mark
   claim in_order(@arrivals[..@arrivals.size - 1], 0, @slots)
+  claim are_for(@arrivals, @radios)
   claim @arrival_slots == @arrivals[..@arrivals.size - 1].sum(message => message.slot)
+  claim @lowest_flips.is_empty() or are_ranked(@lowest_flips, @keys[..@slots], @radios)
+
+spec fn are_for(messages: [Arrival], radios: Int) -> Bool {
+  every at in 0..messages.size { messages[at].radio < radios }
+}
 
 // These arrive in order, from one slot until just before another.
 pub spec fn in_order(messages: [Arrival], from: Int, to: Int) -> Bool {
@@ -65,20 +72,89 @@ pub spec fn in_order(messages: [Arrival], from: Int, to: Int) -> Bool {
 // The lowest and the second lowest of all the radios' flips, for each of 16 slots.
 pub data LowestFlips { first: Row, second: Row }
 
+// How many of all the radios' flips are at most a limit.
+pub spec fn lucky(key: u32, radios: Int, limit: Int) -> Int {
+  decreases radios
+  claim 0 <= result <= max(radios, 0)
+
+  if radios <= 0 {
+    0
+  } else {
+    lucky(key, radios - 1, limit) + Int(flip_of(key, radios - 1) <= limit)
+  }
+}
+
+// These are a slot's two lowest flips, where one that's missing counts as the highest there is.
+pub spec fn are_lowest(first: u32, second: u32, key: u32, radios: Int) -> Bool {
+  opaque
+
+  first <= second
+    and (if radios == 0 {
+      first == u32.max_value()
+    } else {
+      any radio in 0..radios { flip_of(key, radio) == first }
+    })
+    and every limit in 0..u32.max_value() {
+      min(lucky(key, radios, limit), 2) == Int(first <= limit) + Int(second <= limit)
+    }
+}
+
+proof fn ranks_one_more(first: u32, second: u32, key: u32, radio: Int, flipped: u32) {
+  require radio >= 0
+    and flipped == flip_of(key, radio)
+    and (radio == 0 and first == second == u32.max_value() or are_lowest(first, second, key, radio))
+  claim are_lowest(min(first, flipped), min(second, max(first, flipped)), key, radio + 1)
+
+  unfold are_lowest(first, second, key, radio)
+  unfold are_lowest(min(first, flipped), min(second, max(first, flipped)), key, radio + 1)
+}
+
+pub spec fn are_ranked(ranks: [LowestFlips], keys: [u32], radios: Int) -> Bool {
+  keys.size <= lanes * ranks.size and every slot in 0..keys.size {
+    are_lowest(
+      ranks[slot / lanes].first[slot % lanes],
+      ranks[slot / lanes].second[slot % lanes],
+      keys[slot],
+      radios,
+    )
+  }
+}
+
 // When every radio is waiting, those two flips decide a slot at any odds. Finding them here takes
 // that work off the core that updates the belief.
-pub simd fn Block.rank_flips(edit self, radios: RadioCount) {
-  require radios >= 2
+pub simd fn Block.rank_flips(edit self) {
+  require @radios >= 2
 
   simd512.enable()
-  salts = List.filled_by(radios, radio => coins.salt(Radio(radio)))
+  salts = List.filled_by(@radios, radio => coins.salt(Radio(radio)))
   @lowest_flips.clear()
   @lowest_flips.reserve(max_block_slots / lanes)
-  for start in 0..@slots by lanes {
-    keys = rows.load(@keys, start)
+  for at in 0..@slots.ceil_div(lanes) {
+    invariant @lowest_flips.size == at and are_ranked(@lowest_flips, @keys[..lanes * at], @radios)
+
+    keys = rows.load(@keys, lanes * at)
     var first = [u32.max_value(); lanes], second = [u32.max_value(); lanes]
-    for salt in salts {
+    for radio, salt in salts {
+      invariant every k in 0..lanes {
+        if radio == 0 {
+          first[k] == second[k] == u32.max_value()
+        } else {
+          are_lowest(first[k], second[k], keys[k], radio)
+        }
+      }
+
       flips = row(k => coins.flip(keys[k], salt))
+      prove every k in 0..lanes {
+        are_lowest(
+          min(first[k], flips[k]),
+          min(second[k], max(first[k], flips[k])),
+          keys[k],
+          radio + 1,
+        )
+      } by {
+        ranks_one_more(first[k], second[k], keys[k], radio, flips[k])
+      }
+
       second = row(k => min(second[k], max(first[k], flips[k])))
       first = row(k => min(first[k], flips[k]))
     }
@@ -115,10 +191,11 @@ pub fn Traffic.new(pattern: Pattern, seed: Int) -> Traffic {
 pub fn Traffic.deal(edit self, edit block: Block, end: Int) {
   require @slot < end
   claim block.first_slot == old @slot and @slot == old @slot + block.slots
-  claim old @slot < @slot <= end
+  claim old @slot < @slot <= end and block.radios == @pattern.radios
   claim @arrived == old @arrived + block.messages().size
 
   most = min(end - @slot, max_block_slots)
+  block.radios = @pattern.radios
   block.first_slot = @slot
   block.arrivals.clear()
   block.lowest_flips.clear()
@@ -126,6 +203,7 @@ pub fn Traffic.deal(edit self, edit block: Block, end: Int) {
   var slots = 0
   while slots < most and block.arrivals.size < crowded_block {
     invariant 0 <= slots <= most and in_order(block.arrivals, 0, slots)
+    invariant are_for(block.arrivals, @pattern.radios)
 
     stretch = min(most - slots, @slots_to_rush)
     @trickle(edit block.arrivals, slots, slots + stretch)
@@ -167,11 +245,13 @@ simd fn draw_keys(edit keys: [u32], edit source: Draws) {
 // radio.
 fn Traffic.trickle(edit self, edit arrivals: List<Arrival>, from: Slot, to: Slot) {
   proved require from <= to and in_order(arrivals, 0, from)
-  claim in_order(arrivals, 0, to)
+  proved require are_for(arrivals, @pattern.radios)
+  claim in_order(arrivals, 0, to) and are_for(arrivals, @pattern.radios)
 
   var slot = from - 1, pending: Pending = 0
   while slot < to - 1 or pending > 0 {
     invariant Int(pending > 0) - 1 <= slot < to and in_order(arrivals, 0, slot + 1)
+    invariant are_for(arrivals, @pattern.radios)
 
     numbers = @arrival_draws.peek(to - 1 - slot + pending)
     if pending > 0 and is_biased(numbers[0], u64(@pattern.radios)) {
@@ -210,6 +290,7 @@ simd fn read_draws(
   proved require latest_slot + numbers.size - had_pending < max_block_slots
   claim min(result.used, had_pending) <= result.placed <= result.used <= numbers.size
   claim if result.pending > 0 { latest_slot + result.used - result.placed >= 0 }
+  claim are_for(arrivals[..result.placed], radios)
   claim in_order(
     arrivals[..result.placed],
     latest_slot,
@@ -219,7 +300,7 @@ simd fn read_draws(
   var slot = u16.wrap(latest_slot), pending: Pending = had_pending, placed = 0
   for used, draw in numbers {
     invariant min(used, had_pending) <= placed <= used and pending >= had_pending - used
-    invariant slot == u16.wrap(latest_slot + used - placed)
+    invariant slot == u16.wrap(latest_slot + used - placed) and are_for(arrivals[..placed], radios)
     invariant if pending > 0 { latest_slot + used - placed >= 0 }
     invariant in_order(arrivals[..placed], latest_slot, latest_slot + used - placed + 1)
 
@@ -239,8 +320,8 @@ simd fn read_draws(
 inline fn is_biased(draw: u64, n: u64) -> Bool { draw *% n < n and draw *% n < (0 -% n) % n }
 
 simd fn Traffic.rush(edit self, edit arrivals: List<Arrival>, slot: Slot) {
-  proved require in_order(arrivals, 0, slot + 1)
-  claim in_order(arrivals, 0, slot + 1)
+  proved require in_order(arrivals, 0, slot + 1) and are_for(arrivals, @pattern.radios)
+  claim in_order(arrivals, 0, slot + 1) and are_for(arrivals, @pattern.radios)
 
   (radios, percent) = (@pattern.radios, @pattern.rush)
   var placed = arrivals.size, radio = 0
@@ -248,8 +329,11 @@ simd fn Traffic.rush(edit self, edit arrivals: List<Arrival>, slot: Slot) {
   edit room = arrivals[..]
   while radio < radios {
     invariant 0 <= placed <= room.size and in_order(room[..placed], 0, slot + 1)
+    invariant are_for(room[..placed], radios)
 
-    for draw in @arrival_draws.next(radios - radio) {
+    spec first = radio
+    for at, draw in @arrival_draws.next(radios - radio) {
+      invariant radio <= first + at and are_for(room[..placed], radios)
       invariant 0 <= placed <= room.size and in_order(room[..placed], 0, slot + 1)
 
       if is_biased(draw, 100) { continue }
