@@ -31,6 +31,8 @@ pub fn Entrant.new(take rule: Rule, radios: RadioCount) -> Entrant {
 // Plays a block, and takes a sample of its first slot if asked to. A message can be sent in the
 // slot in which it arrives.
 pub fn Entrant.play(edit self, block: Block, is_sampled: Bool = false) {
+  require block.radios == @channel.queues.size
+
   // Every message is accounted for, and at most one gets through in a slot.
   claim @channel.arrived == old @channel.arrived + block.messages().size
   tested claim @channel.delivered <= old @channel.delivered + block.slots

@@ -1,6 +1,6 @@
 // The race as SPEC.md describes it: one slot at a time, with each radio deciding for itself. None
 // of this is built. Each method's fast loop is proved to come out as its ideal run does.
-import ./channel { Channel, Outcome }
+import ./channel { Channel, Outcome, max_radios }
 import ./coins { Odds, flip_of }
 import ./tally { Tally }
 import ./traffic { Block }
@@ -101,4 +101,83 @@ pub spec fn FixedRace.radios_off(self, slots: Int) -> Int {
   decreases slots
 
   if slots <= 0 { 0 } else { @radios_off(slots - 1) + (@truth(slots - 1) - @one_in).abs() }
+}
+
+// A round of tree splitting. Every radio can count the groups that are left from the outcomes, and
+// knows the number of its own group, which is 0 if it's in none. The highest group sends.
+pub spec data Round { groups: Int, group_of: List<Int> }
+
+pub spec fn Round.over() -> Round {
+  Round { groups: 0, group_of: range_list(0, max_radios).map(_ => 0) }
+}
+
+// If the last round is over, the radios that have a message begin another.
+pub spec fn Round.joined(self, queues: [Int]) -> Round {
+  opaque
+
+  claim if @groups > 0 {
+    result == self
+  } else {
+    result.groups == 1 and result.group_of.size == max_radios and every radio in 0..max_radios {
+      result.group_of[radio] == Int(radio < queues.size and queues[radio] > 0)
+    }
+  }
+
+  if @groups > 0 { return self }
+  Round {
+    groups: 1,
+    group_of: range_list(0, max_radios).map(radio => Int((queues.get(radio) else 0) > 0)),
+  }
+}
+
+pub spec fn Round.sending(self) -> List<Bool> {
+  opaque
+
+  claim result.size == @group_of.size
+  claim every radio in 0..result.size { result[radio] == (@group_of[radio] == @groups) }
+
+  @group_of.map(group => group == @groups)
+}
+
+pub spec fn is_heads(key: u32, radio: Int) -> Bool { flip_of(key, radio) <= coins.limit(2) }
+
+// After a collision, a sender that flips heads goes ahead of those that flip tails. After any other
+// outcome, the group that sent is through.
+pub spec fn next_group(group: Int, groups: Int, outcome: Outcome, flips_heads: Bool) -> Int {
+  if group != groups { group } else if outcome is :collision { group + Int(flips_heads) } else { 0 }
+}
+
+pub spec fn Round.after(self, outcome: Outcome, key: u32) -> Round {
+  opaque
+
+  claim result.groups == @groups + if outcome is :collision { 1 } else { -1 }
+  claim result.group_of.size == @group_of.size
+  claim every radio in 0..@group_of.size {
+    result.group_of[radio] == next_group(@group_of[radio], @groups, outcome, is_heads(key, radio))
+  }
+
+  Round {
+    groups: @groups + if outcome is :collision { 1 } else { -1 },
+    group_of: range_list(0, @group_of.size)
+      .map(radio => next_group(@group_of[radio], @groups, outcome, is_heads(key, radio))),
+  }
+}
+
+// A block under tree splitting.
+pub spec data TreeRace { start: Run, block: Block, round: Round }
+pub spec data TreeRun { run: Run, round: Round }
+
+pub spec fn TreeRace.before(self, slot: Int) -> TreeRun {
+  opaque
+
+  decreases slot
+  claim result.run.queues.size == @start.queues.size
+
+  if slot <= 0 { return TreeRun { run: @start, round: @round } }
+  last = @before(slot - 1)
+  round = last.round.joined(last.run.held(@block, slot - 1))
+  TreeRun {
+    run: last.run.after(@block, slot - 1, round.sending()),
+    round: round.after(heard(round.sending()), key_of(@block, slot - 1)),
+  }
 }

@@ -21,7 +21,7 @@ pub fn all(retry: Odds) -> List<Rule> {
 pub fn Rule.is_idle(self) -> Bool {
   match self {
     :fixed(fixed) => fixed.crowd.size == 0
-    :tree(_) => true
+    :tree(tree) => tree.is_idle()
     :bayes(bayes) => bayes.crowd.size == 0
   }
 }
@@ -30,12 +30,13 @@ pub fn Rule.is_idle(self) -> Bool {
 pub spec fn Rule.lists(self, queues: [Int]) -> Bool {
   match self {
     :fixed(fixed) => fixed.crowd.lists(queues)
-    :tree(_) | :bayes(_) => true
+    :tree(tree) => tree.lists(queues)
+    :bayes(_) => true
   }
 }
 
 pub fn Rule.play(edit self, edit channel: Channel, block: Block) -> Tally {
-  proved require @lists(channel.queues)
+  proved require @lists(channel.queues) and block.radios == channel.queues.size
   claim @lists(channel.queues)
 
   match edit self {

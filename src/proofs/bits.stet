@@ -30,6 +30,6 @@ pub proof fn counts_a_byte(byte: Size) {
   claim byte.count_ones() == ones_below(u32(byte), 8) by { unfold ones_below(u32(byte), 8) 9 }
 }
 
-proof fn counts_low_bits(mask: u32) {
+pub proof fn counts_low_bits(mask: u32) {
   claim mask.count_ones() == ones_below(mask, 32) by { unfold ones_below(mask, 32) 33 }
 }

@@ -257,3 +257,50 @@ proof fn no_fewer(fewer: [Bool], more: [Bool]) {
 
   if more.size > 0 { no_fewer(fewer[..more.size - 1], more[..more.size - 1]) }
 }
+
+// A channel that has queued just the messages before a slot can be compared with a run directly.
+pub proof fn is_same_net(channel: Channel, block: Block, next: Int, run: Run, slot: Int) {
+  require is_at(block, next, slot)
+  claim (net(channel, block.arrivals, next) == ideal_net(run, block, slot))
+    == (channel.queues == run.queues and channel.delivered == run.delivered)
+
+  prove every radio in 0..run.queues.size {
+    messages_of(block.arrivals[..next], radio) == arrived_before(block, slot, radio)
+  } by {
+    counts_agree(block, next, slot, radio)
+  }
+}
+
+// If nobody is waiting, and all who have a message send it, one that arrives alone gets through.
+pub proof fn passes_through(run: Run, block: Block, slot: Int, next: Int, sending: [Bool]) {
+  require run.queues.size == block.radios, every queue in run.queues { queue == 0 }
+  require slot < block.slots and is_at(block, next, slot)
+
+  spec arrives = Int(block.arrivals[next].slot == slot)
+  spec held = run.held(block, slot)
+
+  require block.arrivals[next + arrives].slot > slot
+  require sending.size >= held.size,
+    every radio in 0..sending.size { sending[radio] == (radio < held.size and held[radio] > 0) }
+
+  claim waiting(held) == arrives and senders(sending) == arrives
+  claim run.after(block, slot, sending) == Run {
+    ..run,
+    delivered: run.delivered + arrives,
+    delivery_slots: run.delivery_slots + arrives * slot,
+  }
+
+  sender = block.arrivals[next].radio
+  prove every radio in 0..held.size {
+    held[radio] == if radio == sender { arrives } else { 0 }
+  } by {
+    counts_agree(block, next, slot, radio)
+    counts_agree(block, next + arrives, slot + 1, radio)
+    one_more_slot(block, slot, radio)
+  }
+
+  prove held == run.queues.with_item_at(sender, arrives)
+  prove waiting(run.queues) == 0
+  if arrives == 1 { is_alone(sending, sender) }
+  unfold run.after(block, slot, sending)
+}
