@@ -123,13 +123,16 @@ simd fn play_calm(
   var calm = belief.calm_after(was_success), slot = tally.slot, message = tally.message
   var delivery_slots = 0, radios_off = 0, slots_in_range = 0
   while slot < block.slots {
+    invariant calm.is_settled()
+
     arrives = block.arrivals[message].slot == slot
     if block.arrivals[message + Int(arrives)].slot == slot { break }
 
     radios_off += calm.estimate() ^ Int(arrives)
     slots_in_range += Int(calm.finds_likely(arrives))
     delivery_slots += slot * Int(arrives)
-    calm.hear(arrives)
+    proof calm.has_estimate()
+    calm.hear(arrives, proof_only(calm.mind()))
     message += Int(arrives)
     slot += 1
   }

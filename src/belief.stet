@@ -6,6 +6,8 @@ import ./channel { Outcome }
 import ./coins { Odds }
 import ./rows { Pairs, Row, lanes, minus, pairs, plus, row }
 
+part ideal_belief, proofs/calm, proofs/lanes, proofs/weights
+
 const cells = 64
 
 type Cell = Int where 0 <= it < cells
@@ -31,7 +33,7 @@ type Grid = [Row; 4]
 
 // For each cell that the radios may act on, and each outcome, the outcome's chance in each crowd.
 // Each chance is followed by its product with the crowd, and `likelihood_place` gives the order.
-const likelihoods = all_likelihoods()
+const likelihoods: Likelihoods = all_likelihoods()
 const likelihoods_size = 3 * cells * 2 * cells + 1  // One is spare, for the last row's load.
 
 // When a radio joins or leaves, this share of a cell's weight moves to the next cell up or down.
@@ -45,7 +47,7 @@ data Lookup {
   cell: u8 where it < cells,
   row: u8 where it < 4,
   lane: u8 where it < lanes,
-}
+} where limit == coins.limit(odds_at(cell)) and row == cell % 4 and lane == cell / 4
 
 const largest_crowd = 1662
 const by_crowd = all_lookups()
@@ -56,7 +58,6 @@ type Estimate = Int where 0 <= it <= largest_crowd
 pub data Range { low: Int, high: Int }
 
 pub type Belief {
-  // These add up to between 2^29 and a little over 2^30, so any sum of them fits in a lane.
   weights: Grid,
   rate: Rate,
   joining: Shares,  // what moves up if a radio joins with a chance of half the rate
@@ -64,17 +65,25 @@ pub type Belief {
   // The belief's mean, to the nearest radio.
   pub readonly estimate: Estimate = 0,
 }
+  claim are_settled(cells_of(@weights)) and @estimate == rounded(cells_of(@weights))
+  claim @rate.is_reduced() and @joining.are_for(@rate.half)
+
+pub spec fn Belief.mind(self) -> Mind {
+  Mind { weights: cells_of(@weights), dividend: @rate.dividend(), divisor: @rate.divisor }
+}
 
 // The radios start out sure that nobody is waiting. They may have heard some slots already.
 pub fn Belief.new(slots: Int = 0, successes: Int = 0) -> Belief {
   require 0 <= successes <= slots
 
   rate = Rate.new(slots, successes)
-  weights = grid(cell => if cell == 0 { 1 << 29 } else { 0 })
-  var belief = Belief { weights, rate, joining: joining_at(rate.half) }
-  belief.let_radios_join()
-  belief.estimate = exact_estimate(belief.weights)
-  belief
+  joining = joining_at(rate.half)
+  var weights = [[u32(0); lanes]; 4]
+  weights[0][0] = 1 << 29
+  proof has_one_weight(cells_of(weights))
+  proof some_join(cells_of(weights), rate.half)
+  let_radios_join(edit weights, joining, proof_only(rate.half))
+  Belief { weights, rate, joining, estimate: exact_estimate(weights) }
 }
 
 // The rest of a belief follows from these.
@@ -83,10 +92,18 @@ pub type Gist { weights: Grid, rate: Rate }
 pub fn Belief.gist(self) -> Gist { Gist { weights: @weights, rate: @rate } }
 
 // A lone sender is likeliest when each of n radios sends with a chance of one in n.
-pub inline fn Belief.one_in(self) -> Odds { odds_at(@acting_cell()) }
+pub inline fn Belief.one_in(self) -> Odds {
+  claim result == @mind().one_in()
+
+  odds_at(@acting_cell())
+}
 
 // The highest flip that comes up at those odds.
-pub inline fn Belief.limit(self) -> u32 { by_crowd[@estimate].limit }
+pub inline fn Belief.limit(self) -> u32 {
+  claim result == coins.limit(@mind().one_in())
+
+  by_crowd[@estimate].limit
+}
 
 inline fn Belief.acting_cell(self) -> Cell { by_crowd[@estimate].cell }
 
@@ -126,61 +143,126 @@ pub inline fn Sums.finds_likely(self, crowd: Estimate) -> Bool {
 
 // Learns from a slot in which each waiting radio sent with a chance of one in `one_in()`.
 pub fn Belief.hear(edit self, outcome: Outcome) {
+  claim @mind() == (old self).mind().after(outcome)
+
   @hear_while(outcome, () => {})
 }
 
 // The same, with some other work for the processor to do while it waits for the rule's sums.
 pub inline fn Belief.hear_while(edit self, outcome: Outcome, meanwhile: fn()) {
-  var mean = apply_bayes_rule(edit @weights, likelihood_place(@acting_cell(), outcome, 0))
+  claim @mind() == (old self).mind().after(outcome)
+
+  proof unfold @mind().after(outcome)
+  spec acting_cell = @acting_cell()
+  var mean = apply_bayes_rule(edit @weights, @acting_cell(), outcome)
+  spec (likelier, first_mean) = (cells_of(@weights), mean)
+  proof looks_up_chance(acting_cell, outcome, 0)
   meanwhile()
   if outcome is :success {
     one_leaves(edit @weights)
+    proof leaves(likelier)
     mean -= one_radio
     @rate.remainder += certain / 2
   }
 
   if @rate.count_slot() { @joining = joining_at(@rate.half) }
-  @let_radios_join()
+  proof bounds_doubt(likelier, first_mean, outcome is :success, @rate.half)
+  let_radios_join(edit @weights, @joining, proof_only(@rate.half))
   @estimate = rounded_mean(@weights, mean + @rate.half / (certain / 2 / one_radio))
 }
 
 // Only the weights' ratios matter, so they're rescaled by a shift and not a division. Returns the
 // new mean.
-inline fn apply_bayes_rule(edit weights: Grid, place: Size) -> Int {
+inline fn apply_bayes_rule(edit weights: Grid, acting_cell: Cell, outcome: Outcome) -> Int {
+  spec exact = weighed(cells_of(old weights), acting_cell, outcome)
+  proved require are_settled(cells_of(weights))
+  claim cells_of(weights) == rescaled(exact) and is_near(result, cells_of(weights))
+
+  place = likelihood_place(acting_cell, outcome, 0)
   likelihood = likelihoods[place..place + 2 * cells + 1]
+  proof bounds_products(cells_of(weights), acting_cell, outcome)
 
   // A row's even lanes are multiplied apart from its odd ones. The products add up to less than
   // 2^46, and the moments to less than 2^56.
   var products = [[u64(0); lanes / 2]; 8], moments = [[u64(0); lanes / 2]; 8]
   for half in 0..8 {
+    invariant has_halves(products, exact, half) and has_halves(moments, times_crowds(exact), half)
+
     weight = row(k => weights[half / 2][k ^ (half % 2)])
     chances = rows.load(likelihood, lanes * half)
     times_crowd = rows.load(likelihood, lanes * half + 1)
     products[half] = rows.even_products(weight, chances)
     moments[half] = rows.even_products(weight, times_crowd)
+    prove every k in 0..8 {
+      products[half][k] == exact[cell_in(half, k)]
+        and moments[half][k] == exact[cell_in(half, k)] * crowd_of(cell_in(half, k))
+    } by {
+      looks_up_chance(acting_cell, outcome, cell_in(half, k))
+      prove likelihood_place(acting_cell, outcome, cell_in(half, k)) == place + lanes * half + 2 * k
+      prove weight[2 * k] == cells_of(weights)[cell_in(half, k)]
+    }
   }
 
-  var (total, moment) = rows.both_sums(sum_of_eight(products), sum_of_eight(moments))
+  var (total, moment) = total_and_moment(products, moments, proof_only(exact))
+  spec whole = boosted(exact)
+  proof rescales(exact)
   if total < 1 << 36 {
     boost = 45 - total.bit_width()
-    for half in 0..8 { products[half] = pairs(k => products[half][k] <<% boost) }
+    for half in 0..8 {
+      invariant every each in 0..8 {
+        every k in 0..8 {
+          products[each][k]
+            == if each < half { whole[cell_in(each, k)] } else { exact[cell_in(each, k)] }
+        }
+      }
+
+      products[half] = pairs(k => products[half][k] <<% boost)
+    }
+
     (total, moment) = (total << boost, moment << boost)
   }
 
   // The total becomes 30 bits long.
+  prove total == whole.sum() and moment == moment_of(whole) and has_halves(products, whole, 8)
   excess: Excess = total.bit_width() - 30
   for at in 0..4 {
+    invariant has_rows(weights, rescaled(exact), at)
+
     evens = pairs(k => products[2 * at][k] >> excess)
     odds = pairs(k => (products[2 * at + 1][k] <<% (32 - excess)) & 0xffff_ffff_0000_0000)
     weights[at] = rows.unpair(pairs(k => evens[k] | odds[k]))
+    prove every k in 0..lanes { weights[at][k] == rescaled(exact)[4 * k + at] } by {
+      prove products[2 * at + k % 2][k / 2] == whole[4 * k + at]
+      prove products[2 * at][k / 2] >> excess < 1 << 30
+        and products[2 * at + 1][k / 2] >> excess < 1 << 30
+      packs_pair(products[2 * at][k / 2], products[2 * at + 1][k / 2], excess)
+    }
   }
 
+  proof has_cells(weights, rescaled(exact))
   Int(moment / (total / one_radio))
 }
 
 type Excess = Int where 0 <= it <= 16
 
+inline fn total_and_moment(
+  terms: [Pairs; 8],
+  moments: [Pairs; 8],
+  exact: ProofOnly<List<Int>>,
+) -> (u64, u64) {
+  proved require are_weights(exact) and exact.sum() < 1 << 46
+  proved require has_halves(terms, exact, 8) and has_halves(moments, times_crowds(exact), 8)
+  claim result.0 == exact.sum() and result.1 == moment_of(exact)
+
+  proof bounds_moment(exact, cells)
+  proof adds_halves(terms, exact)
+  proof adds_halves(moments, times_crowds(exact))
+  rows.both_sums(sum_of_eight(terms), sum_of_eight(moments))
+}
+
 inline fn sum_of_eight(terms: [Pairs; 8]) -> Pairs {
+  claim every k in 0..8 { result[k] == u64.wrap(column(terms, k)) }
+
   pairs(k => {
     first_four = (terms[0][k] +% terms[1][k]) +% (terms[2][k] +% terms[3][k])
     first_four +% ((terms[4][k] +% terms[5][k]) +% (terms[6][k] +% terms[7][k]))
@@ -193,10 +275,16 @@ const one_radio = 1 << 12
 // Returns `exact_estimate(weights)`, given the mean from Bayes' rule, corrected for the radios that
 // have left and joined since. That's known long before the weights are, so the next slot can begin.
 inline fn rounded_mean(weights: Grid, mean: Int) -> Int {
+  proved require are_settled(cells_of(weights))
+    and is_within_doubt(mean, cells_of(weights))
+    and mean >= -one_radio
+  claim result == rounded(cells_of(weights))
+
   // Rounding the mean, the rate and the weights puts it off by less than 4. The shares are rounded
   // down, which loses up to 1.1e-5 of the mean. And nobody can join the last cell's crowd.
   doubt = 6 + (mean >> 16) + (weights[3][lanes - 1] >> 17)
   raised = mean + one_radio / 2
+  proof rounds_alike(cells_of(weights), mean, doubt)
   if ((raised + doubt) & (one_radio - 1)) >= 2 * doubt { return raised >> 12 }
 
   exact_estimate(weights)
@@ -205,13 +293,27 @@ inline fn rounded_mean(weights: Grid, mean: Int) -> Int {
 const crowd_grid = grid(cell => crowds[cell])
 
 inline fn exact_estimate(weights: Grid) -> Int {
+  spec exact = cells_of(weights)
+  proved require are_settled(exact)
+  claim result == rounded(exact)
+
   var totals = [[u64(0); lanes / 2]; 8], moments = [[u64(0); lanes / 2]; 8]
   for half in 0..8 {
+    invariant has_halves(totals, exact, half) and has_halves(moments, times_crowds(exact), half)
+
+    prove every k in 0..8 {
+      crowd_grid[half / 2][2 * k + half % 2] == crowd_of(cell_in(half, k))
+        and weights[half / 2][2 * k + half % 2] == exact[cell_in(half, k)]
+    } by {
+      looks_up_cell(half / 2, 2 * k + half % 2)
+    }
+
     totals[half] = pairs(k => weights[half / 2][2 * k + half % 2])
     moments[half] = pairs(k => totals[half][k] *% u64(crowd_grid[half / 2][2 * k + half % 2]))
   }
 
-  (total, moment) = rows.both_sums(sum_of_eight(totals), sum_of_eight(moments))
+  (total, moment) = total_and_moment(totals, moments, proof_only(exact))
+  proof unfold rounded(exact)
   Int((moment + total / 2) / total)
 }
 
@@ -221,13 +323,26 @@ data Rate { half: HalfRate, remainder: Int, divisor: Int }
 
 type HalfRate = Int where 0 <= it < certain / 2
 
+spec fn Rate.dividend(self) -> Int { @half * @divisor + @remainder }
+
+spec fn Rate.is_reduced(self) -> Bool { 0 <= @remainder < @divisor }
+
 fn Rate.new(slots: Int, successes: Int) -> Rate {
+  proved require 0 <= successes <= slots
+  claim result.is_reduced()
+    and result.divisor == slots + 2
+    and result.dividend() == certain / 2 * (successes + 1)
+
   (dividend, divisor) = (i128(certain / 2) * (successes + 1), slots + 2)
   Rate { half: Int(dividend / divisor), remainder: Int(dividend % divisor), divisor }
 }
 
 // Returns whether `half` has changed. A success in the slot has to be in the remainder already.
 inline fn Rate.count_slot(edit self) -> Bool {
+  proved require @divisor > 0
+  claim @is_reduced() and @dividend() == (old self).dividend() and @divisor == old @divisor + 1
+  claim @half == @dividend() / @divisor and (result or @half == old @half)
+
   @remainder -= @half
   @divisor += 1
   if 0 <= @remainder < @divisor { return false }
@@ -239,13 +354,27 @@ inline fn Rate.count_slot(edit self) -> Bool {
 
 // Allows for the radios that have joined. A winner that has another message counts as joining
 // again. Two tries at half the rate come close to a Poisson number of newcomers.
-inline fn Belief.let_radios_join(edit self) {
-  one_may_join(edit @weights, @joining)
-  one_may_join(edit @weights, @joining)
+inline fn let_radios_join(edit weights: Grid, joining: Shares, half_rate: ProofOnly<HalfRate>) {
+  spec before = cells_of(old weights)
+  proved require before.sum() < 1 << 30 and joining.are_for(half_rate)
+  claim cells_of(weights) == some_joined(before, half_rate)
+
+  one_may_join(edit weights, joining, half_rate)
+  one_may_join(edit weights, joining, half_rate)
+  spec joined = weights
+  proof fit_in_lanes(cells_of(weights))
 
   // No crowd is ever ruled out, or no evidence could bring it back. That lets the belief catch up
   // with a rush in a dozen slots or so.
-  for at in 0..4 { @weights[at] = plus(@weights[at], [1; lanes]) }
+  for at in 0..4 {
+    invariant every each in 0..4 {
+      every k in 0..lanes { weights[each][k] == joined[each][k] + Int(each < at) }
+    }
+
+    weights[at] = plus(weights[at], [1; lanes])
+  }
+
+  proof has_cells(weights, some_joined(before, half_rate))
 }
 
 // Each cell's share in 65,536ths, where it lines up with a weight's low half, and with its high
@@ -258,9 +387,20 @@ inline fn Shares.of(self, at: Size, weights: Row) -> Row {
 }
 
 inline fn joining_at(half_rate: HalfRate) -> Shares {
+  claim result.are_for(half_rate)
+
   var shares = Shares { of_low: [[0; lanes]; 4], of_high: [[0; lanes]; 4] }
   for at in 0..4 {
+    invariant shares.have_rows(half_rate, at)
+
     share = row(k => (shares_up[at][k] *% u32(half_rate)) >> chance_bits)
+    prove every k in 0..lanes {
+      share[k] == joining_share(4 * k + at, half_rate) < certain / 2
+    } by {
+      looks_up_cell(at, k)
+      joins_at(4 * k + at, half_rate)
+    }
+
     shares.of_low[at] = row(k => share[k] <<% 1)
     shares.of_high[at] = row(k => share[k] <<% 17)
   }
@@ -269,13 +409,49 @@ inline fn joining_at(half_rate: HalfRate) -> Shares {
 }
 
 // Nothing moves up from the last cell or down from the first, so lanes can wrap around.
-inline fn one_may_join(edit weights: Grid, shares: Shares) {
+inline fn one_may_join(edit weights: Grid, shares: Shares, half_rate: ProofOnly<HalfRate>) {
+  spec before = cells_of(old weights)
+  spec after = one_joined(before, half_rate)
+  proved require before.sum() < 1 << 30 and shares.are_for(half_rate)
+  claim cells_of(weights) == after and after.sum() == before.sum()
+
+  proof joins(before, half_rate)
+  proof fit_in_lanes(before)
+  proof fit_in_lanes(after)
   var moving = [[u32(0); lanes]; 5]
-  for at in reverse 0..4 { moving[at + 1] = shares.of(at, weights[at]) }
+  for at in reverse 0..4 {
+    invariant every each in at..4 {
+      every k in 0..lanes {
+        moving[each + 1][k] == moving_up(before, 4 * k + each, half_rate)
+      }
+    }
+
+    moving[at + 1] = shares.of(at, weights[at])
+    prove every k in 0..lanes {
+      moving[at + 1][k] == moving_up(before, 4 * k + at, half_rate)
+    } by {
+      joins_at(4 * k + at, half_rate)
+      takes_share(weights[at][k], joining_share(4 * k + at, half_rate))
+    }
+  }
+
   moving[0] = row(k => moving[4][(k + lanes - 1) % lanes])
+  proof joins_cell(before, cells - 1, half_rate)
+  prove every k in 0..lanes { moving[0][k] == moving_up(before, 4 * k - 1, half_rate) }
+  prove every at in 0..4 {
+    every k in 0..lanes {
+      before[4 * k + at] - moving[at + 1][k] + moving[at][k] == after[4 * k + at]
+    }
+  }
+
   for at in 0..4 {
+    invariant has_rows(weights, after, at)
+      and every later in at..4 { weights[later] == (old weights)[later] }
+
     weights[at] = plus(minus(weights[at], moving[at + 1]), moving[at])
   }
+
+  proof has_cells(weights, after)
 }
 
 // In 16 bits, a whole share is taken for none, and a half is taken for minus a half of a weight's
@@ -291,17 +467,44 @@ const leaving_bits = grid(cell => {
 })
 
 inline fn one_leaves(edit weights: Grid) {
+  spec before = cells_of(old weights)
+  spec after = one_left(before)
+  proved require before.sum() < 1 << 30 and before[0] == 0
+  claim cells_of(weights) == after
+
+  proof leaves(before)
+  proof fit_in_lanes(before)
+  proof fit_in_lanes(after)
   var moving = [[u32(0); lanes]; 5]
   for at in 0..4 {
+    invariant every each in 0..at {
+      every k in 0..lanes { moving[each][k] == moving_down(before, 4 * k + each) }
+    }
+
     low = rows.high_products(weights[at], leaving.of_low[at])
     mended = row(k => low[k] | (weights[at][k] & leaving_bits[at][k]))
     moving[at] = plus(mended, rows.dot_products(weights[at], leaving.of_high[at]))
+    prove every k in 0..lanes { moving[at][k] == moving_down(before, 4 * k + at) } by {
+      takes_leaving_share(weights[at][k], at, k)
+    }
   }
 
   moving[4] = row(k => moving[0][(k + 1) % lanes])
+  prove every k in 0..lanes { moving[4][k] == moving_down(before, 4 * k + 4) }
+  prove every at in 0..4 {
+    every k in 0..lanes {
+      before[4 * k + at] - moving[at][k] + moving[at + 1][k] == after[4 * k + at]
+    }
+  }
+
   for at in 0..4 {
+    invariant has_rows(weights, after, at)
+      and every later in at..4 { weights[later] == (old weights)[later] }
+
     weights[at] = plus(minus(weights[at], moving[at]), moving[at + 1])
   }
+
+  proof has_cells(weights, after)
 }
 
 // Radios that expect a crowd of 0 or 1 always send. If they then hear no collision, Bayes' rule
@@ -309,23 +512,48 @@ inline fn one_leaves(edit weights: Grid) {
 // while that calm lasts, this takes the belief's place. Every other weight is 1.
 pub type Calm { weights: [u32; 3], rate: Rate }
 
+pub spec fn Calm.mind(self) -> Mind {
+  Mind {
+    weights: first_three(@weights[0], @weights[1], @weights[2], 1),
+    dividend: @rate.dividend(),
+    divisor: @rate.divisor,
+  }
+}
+
+// This is true once it has heard a slot.
+pub spec fn Calm.is_settled(self) -> Bool {
+  total = @weights[0] + @weights[1] + @weights[2] + (cells - 3)
+  @rate.is_reduced()
+    and are_settled(@mind().weights)
+    and @mind().weights.sum() == total
+    and 5 * @weights[0] > total
+    and 2 * (@weights[1] + 2 * @weights[2] + other_crowds) < 3 * total
+}
+
 pub inline fn Belief.always_sends(self) -> Bool { @estimate <= 1 }
 
 // Returns the belief after a slot that was empty or a success.
 pub inline fn Belief.calm_after(self, is_success: Bool) -> Calm {
   require @always_sends()
+  claim result.is_settled() and result.mind() == @mind().after(calm_outcome(is_success))
 
   var calm = Calm { weights: [@weights[0][0], @weights[1][0], 1], rate: @rate }
-  calm.hear(is_success)
+  calm.hear(is_success, proof_only(@mind()))
   calm
 }
 
-pub inline fn Calm.hear(edit self, is_success: Bool) {
+// `mind` is the belief that this stands for, which only has to have the same first two weights.
+pub inline fn Calm.hear(edit self, is_success: Bool, mind: ProofOnly<Mind>) {
+  proved require @begins(mind)
+  claim @is_settled() and @mind() == mind.after(calm_outcome(is_success))
+
   @rate.remainder += certain / 2 * Int(is_success)
   _ = @rate.count_slot()
 
   likely = u64(if is_success { @weights[1] } else { @weights[0] })
   sure = Int((likely <<% likely.leading_zeros()) >> 34)
+  proof is_sure(likely)
+  proof stays_calm(mind, is_success, sure, @rate.half)
   first_joins = (sure * @rate.half) >> chance_bits
   second_joins = ((sure - first_joins) * @rate.half) >> chance_bits
   both_join = (first_joins * @rate.half) >> chance_bits
@@ -340,20 +568,33 @@ const other_crowds = crowds[3..].sum(crowd => Int(crowd))
 
 // Fewer than one radio joins in a slot on average, so this is 0 or 1.
 pub inline fn Calm.estimate(self) -> Int {
+  proved require @is_settled()
+  claim result == @mind().estimate()
+
+  proof @has_estimate()
   Int(2 * (@weights[1] + 2 * Int(@weights[2]) + other_crowds) >= @total())
 }
 
 // A crowd of none always has a quarter of the weight, so it's always likely.
 pub inline fn Calm.finds_likely(self, is_one: Bool) -> Bool {
+  proved require @is_settled()
+  claim result == @mind().finds_likely(Int(is_one))
+
   (not is_one) | (20 * (@total() - @weights[0]) > @total())
 }
 
 pub inline fn Calm.belief(self) -> Belief {
+  proved require @is_settled()
+  claim result.mind() == @mind()
+
   var weights = [[u32(1); lanes]; 4]
   for at in 0..3 {
+    invariant has_rows(weights, @mind().weights, at) and every k in 0..lanes { weights[3][k] == 1 }
+
     weights[at] = row(k => if k == 0 { @weights[at] } else { 1 })
   }
 
+  proof has_cells(weights, @mind().weights)
   Belief { weights, rate: @rate, joining: joining_at(@rate.half), estimate: @estimate() }
 }
 
@@ -389,7 +630,7 @@ fn span_of(cell: Cell) -> Range {
 }
 
 fn all_lookups() -> [Lookup; largest_crowd + 1] {
-  var all = [Lookup { limit: 0, cell: 0, row: 0, lane: 0 }; largest_crowd + 1]
+  var all = [Lookup { limit: coins.limit(1), cell: 0, row: 0, lane: 0 }; largest_crowd + 1]
   for crowd, cell in nearest_cells {
     all[crowd] = Lookup { limit: coins.limit(odds_at(cell)), cell, row: cell % 4, lane: cell / 4 }
   }
@@ -409,6 +650,40 @@ fn all_likelihoods() -> [u32; likelihoods_size] {
   }
 
   all
+}
+
+// The proofs rely on this much of the table, which is checked as it's built.
+type Likelihoods = [u32; likelihoods_size]
+  where every acting_cell in 0..cells {
+    every cell in 0..cells {
+      has_right_chance(it, acting_cell, :empty, cell)
+        and has_right_chance(it, acting_cell, :success, cell)
+        and has_right_chance(it, acting_cell, :collision, cell)
+    }
+  }
+
+fn has_right_chance(
+  all: [u32; likelihoods_size],
+  acting_cell: Cell,
+  outcome: Outcome,
+  cell: Cell,
+) -> Bool {
+  place = likelihood_place(acting_cell, outcome, cell)
+  chance = Int(all[place])
+  is_possible = cell == possible_cell(outcome)
+  always_sends = odds_at(acting_cell) == 1
+  chance <= certain
+    and all[place + 1] == chance * crowds[cell]
+    and (chance > 0 or not is_possible)
+    and (chance == 0 or cell > 0 or outcome is :empty)
+    and (outcome is :collision or not always_sends or chance == certain * Int(is_possible))
+}
+
+// A crowd in which an outcome can happen, at any odds.
+table possible_cell(outcome: Outcome) -> Cell {
+  :empty     => 0
+  :success   => 1
+  :collision => cells - 1
 }
 
 fn likelihoods_at(acting_cell: Cell) -> [[Chance; cells]; 3] {

@@ -81,6 +81,10 @@ pub inline fn running_sums(a: Row) -> Row {
 
 // Returns the sum of each, for little more than the cost of one.
 pub inline fn both_sums(a: Pairs, b: Pairs) -> (u64, u64) {
+  claim result.0 == u64.wrap(a.sum()) and result.1 == u64.wrap(b.sum())
+
+  proof adds_eight(a)
+  proof adds_eight(b)
   firsts = pairs(k => if k % 2 == 0 { a[k] } else { b[k - 1] })
   seconds = pairs(k => if k % 2 == 0 { a[k + 1] } else { b[k] })
   twos = pairs(k => firsts[k] +% seconds[k])
@@ -89,19 +93,35 @@ pub inline fn both_sums(a: Pairs, b: Pairs) -> (u64, u64) {
   (eights[0], eights[1])
 }
 
+proof fn adds_eight(a: Pairs) {
+  claim a.sum() == a[0] + a[1] + a[2] + a[3] + a[4] + a[5] + a[6] + a[7]
+}
+
 // Multiplies the even lanes, in full.
 pub inline fn even_products(a: Row, b: Row) -> Pairs { pairs(k => u64(a[2 * k]) * u64(b[2 * k])) }
 
 // Multiplies unsigned 16-bit halves, and keeps the top half of each product.
 pub inline fn high_products(a: Row, b: Row) -> Row {
+  claim every k in 0..lanes { result[k] == high_product(a[k], b[k]) }
+
   (left, right) = (halves(a), halves(b))
   var tops = [u16(0); 2 * lanes]
   for k in 0..2 * lanes { tops[k] = u16((u32(left[k]) * u32(right[k])) >> 16) }
   row(k => u32(tops[2 * k]) | (u32(tops[2 * k + 1]) << 16))
 }
 
+pub spec fn high_product(a: u32, b: u32) -> Int {
+  (a % 65_536) * (b % 65_536) / 65_536 + (a / 65_536) * (b / 65_536) / 65_536 * 65_536
+}
+
+pub spec fn dot_product(a: u32, b: u32) -> u32 {
+  u32.wrap(i16.wrap(a) * i16.wrap(b) + i16.wrap(a >> 16) * i16.wrap(b >> 16))
+}
+
 // Multiplies signed 16-bit halves, and adds each lane's two products.
 pub inline fn dot_products(a: Row, b: Row) -> Row {
+  claim every k in 0..lanes { result[k] == dot_product(a[k], b[k]) }
+
   row(k => {
     low = i32(i16.wrap(a[k])) * i32(i16.wrap(b[k]))
     high = i32(i16.wrap(a[k] >> 16)) * i32(i16.wrap(b[k] >> 16))
@@ -110,6 +130,10 @@ pub inline fn dot_products(a: Row, b: Row) -> Row {
 }
 
 inline fn halves(a: Row) -> [u16; 2 * lanes] {
+  claim every k in 0..lanes {
+    result[2 * k] == a[k] % 65_536 and result[2 * k + 1] == a[k] / 65_536
+  }
+
   var made = [u16(0); 2 * lanes]
   for k in 0..2 * lanes { made[k] = u16.wrap(a[k / 2] >> (16 * (k % 2))) }
   made
