@@ -6,7 +6,7 @@ import ./channel { Outcome }
 import ./coins { Odds }
 import ./rows { Pairs, Row, lanes, minus, pairs, plus, row }
 
-part ideal_belief, proofs/calm, proofs/lanes, proofs/weights
+part ideal_belief, proofs/calm, proofs/lanes, proofs/sums, proofs/weights
 
 const cells = 64
 
@@ -19,7 +19,9 @@ const crowds: [u32; cells] = crowd_sizes()
 const nearest_cells: List<u8> = List.filled_by(crowds[cells - 1] + 1, crowd => nearest_cell(crowd))
 
 // The smallest and largest crowds that are nearest to each cell.
-const spans: List<Range> = List.filled_by(cells, cell => span_of(cell))
+const spans: Spans = List.filled_by(cells, cell => span_of(cell))
+
+type Spans = List<Range> where are_spans(it)
 
 // Chances are counted in 32,768ths.
 const chance_bits = 15
@@ -111,30 +113,58 @@ fn odds_at(cell: Cell) -> Odds { max(crowds[cell], 1) }
 
 // Returns a range that the crowd is in with a chance of at least 90%. At most 5% is on either side.
 pub fn Belief.likely_range(self) -> Range {
+  claim @mind().has_range(result)
+
   var sums = Sums.new()
   sums.add_up(self)
-  likely = spans.filter(span => sums.finds_likely(span.low))
-  Range { low: likely[0].low, high: likely[likely.size - 1].high }
+  low = spans.find_where(span => sums.finds_likely(span.low)) else panic("the median is likely")
+  high = spans.find_last_where(span => sums.finds_likely(span.low)) else low
+  proof spans_likely_cells(@mind(), low, high)
+  Range { low: spans[low].low, high: spans[high].high }
 }
 
 // A belief's running totals. A loop keeps one and refills it, which saves clearing it in each slot.
 pub type Sums {
   from_row: [Row; 5] = [[0; lanes]; 5],  // the weight in a row and those after it
-  to_lane: Row = [0; lanes],             // the weight in a lane and those before it
+  to_lane: Row = [0; lanes],  // the weight in a lane and those before it
+  pub readonly mind: ProofOnly<Mind?> = proof_only(none),  // the belief that was last added up
 }
+  claim every k in 0..lanes { @from_row[4][k] == 0 }
+  claim if @mind is some(mind) { are_sums(@from_row, @to_lane, mind.weights) }
 
 pub inline fn Sums.new() -> Sums { Sums {} }
 
 pub inline fn Sums.add_up(edit self, belief: Belief) {
+  claim @mind == belief.mind()
+
+  spec weights = belief.mind().weights
   @from_row[3] = belief.weights[3]
-  for at in reverse 0..3 { @from_row[at] = plus(@from_row[at + 1], belief.weights[at]) }
+  for at in reverse 0..3 {
+    invariant every each in at..5 {
+      every k in 0..lanes { @from_row[each][k] == weights[4 * k + each..4 * k + 4].sum() }
+    }
+
+    @from_row[at] = plus(@from_row[at + 1], belief.weights[at])
+    prove every k in 0..lanes { @from_row[at][k] == weights[4 * k + at..4 * k + 4].sum() } by {
+      adds_to_lane(weights, at, k)
+    }
+  }
+
   @to_lane = rows.running_sums(@from_row[0])
+  prove every k in 0..lanes { @to_lane[k] == weights[..4 * k + 4].sum() } by {
+    adds_lanes(weights, @from_row[0], k + 1)
+  }
+
+  @mind = proof_only(belief.mind())
 }
 
 // Whether a crowd is in the likely range: over 5% of the weight is in its cell or below, and over
 // 5% is in its cell or above. This stalls if it comes right after `add_up`.
 pub inline fn Sums.finds_likely(self, crowd: Estimate) -> Bool {
+  claim if @mind is some(mind) { result == mind.finds_likely(crowd) }
+
   (at, lane) = (Int(by_crowd[crowd].row), Int(by_crowd[crowd].lane))
+  proof if @mind is some(mind) { splits_at_cell(mind.weights, at, lane) }
   total = Int(@to_lane[lanes - 1])
   up_to = Int(@to_lane[lane]) - @from_row[at + 1][lane]
   down_to = total - @to_lane[lane] + @from_row[at][lane]
@@ -627,6 +657,21 @@ fn span_of(cell: Cell) -> Range {
     low: nearest_cells.partition_point(other => other < cell),
     high: nearest_cells.partition_point(other => other <= cell) - 1,
   }
+}
+
+// They're in order, and each crowd is in its own cell's. This is checked as they're built.
+fn are_spans(ranges: [Range]) -> Bool {
+  ranges.size == cells
+    and (every cell in 0..cells {
+      0 <= ranges[cell].low <= ranges[cell].high <= largest_crowd
+        and by_crowd[ranges[cell].low].cell == cell
+    })
+    and (every later in 0..cells {
+      every cell in 0..later { ranges[cell].high < ranges[later].low }
+    })
+    and every crowd in 0..largest_crowd + 1 {
+      ranges[by_crowd[crowd].cell].low <= crowd <= ranges[by_crowd[crowd].cell].high
+    }
 }
 
 fn all_lookups() -> [Lookup; largest_crowd + 1] {

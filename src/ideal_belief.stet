@@ -23,6 +23,11 @@ pub spec fn Mind.one_in(self) -> Odds { odds_at(nearest(@estimate())) }
 // Over 5% of the weight is in this crowd's cell or below, and over 5% is in its cell or above.
 pub spec fn Mind.finds_likely(self, crowd: Int) -> Bool { is_likely(@weights, nearest(crowd)) }
 
+// The range has just the crowds that are likely.
+pub spec fn Mind.has_range(self, range: Range) -> Bool {
+  every crowd in 0..largest_crowd + 1 { (range.low <= crowd <= range.high) == @finds_likely(crowd) }
+}
+
 spec fn is_likely(weights: [Int], cell: Cell) -> Bool {
   cell < weights.size and 20 * min(weights[..cell + 1].sum(), weights[cell..].sum()) > weights.sum()
 }

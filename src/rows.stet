@@ -73,10 +73,31 @@ pub inline fn slid_up(a: Row, count: Lane16) -> Row {
 
 // Returns in each lane the sum of the lanes up to it, including itself.
 pub inline fn running_sums(a: Row) -> Row {
+  claim every k in 0..lanes { result[k] == u32.wrap(a[..k + 1].sum()) }
+
   twos = plus(a, slid_up(a, 1))
+  proof doubles_sums(a, a, twos, 1)
   fours = plus(twos, slid_up(twos, 2))
+  proof doubles_sums(a, twos, fours, 2)
   eights = plus(fours, slid_up(fours, 4))
-  plus(eights, slid_up(eights, 8))
+  proof doubles_sums(a, fours, eights, 4)
+  all = plus(eights, slid_up(eights, 8))
+  proof doubles_sums(a, eights, all, 8)
+  all
+}
+
+// Each lane has the sum of up to this many that end with it.
+spec fn has_sums(a: Row, sums: Row, width: Size) -> Bool {
+  every k in 0..lanes { sums[k] == u32.wrap(a[max(k + 1 - width, 0)..k + 1].sum()) }
+}
+
+proof fn doubles_sums(a: Row, sums: Row, doubled: Row, width: Lane16) {
+  require has_sums(a, sums, width)
+  require every k in 0..lanes {
+    doubled[k] == sums[k] +% if k < width { 0 } else { sums[k - width] }
+  }
+
+  claim has_sums(a, doubled, 2 * width)
 }
 
 // Returns the sum of each, for little more than the cost of one.
