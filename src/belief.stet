@@ -175,28 +175,44 @@ pub inline fn Sums.finds_likely(self, crowd: Estimate) -> Bool {
 pub fn Belief.hear(edit self, outcome: Outcome) {
   claim @mind() == (old self).mind().after(outcome)
 
-  @hear_while(outcome, () => {})
+  @move_on(@weigh(outcome), outcome)
 }
 
-// The same, with some other work for the processor to do while it waits for the rule's sums.
-pub inline fn Belief.hear_while(edit self, outcome: Outcome, meanwhile: fn()) {
+// The weights and their mean after Bayes' rule, and before any radio leaves or joins.
+pub type Weighed { weights: Grid, mean: Int }
+
+pub spec fn Weighed.is_of(self, mind: Mind, outcome: Outcome) -> Bool {
+  cells_of(@weights) == rescaled(weighed(mind.weights, nearest(mind.estimate()), outcome))
+    and is_near(@mean, cells_of(@weights))
+}
+
+// This is the first half of `hear`. A loop can give the processor other work before the second, to
+// do while it waits for the rule's sums.
+pub inline fn Belief.weigh(self, outcome: Outcome) -> Weighed {
+  claim result.is_of(@mind(), outcome)
+
+  var weights = copy @weights
+  mean = apply_bayes_rule(edit weights, @acting_cell(), outcome)
+  Weighed { weights, mean }
+}
+
+pub inline fn Belief.move_on(edit self, likelier: Weighed, outcome: Outcome) {
+  proved require likelier.is_of(@mind(), outcome)
   claim @mind() == (old self).mind().after(outcome)
 
   proof unfold @mind().after(outcome)
-  spec acting_cell = @acting_cell()
-  var mean = apply_bayes_rule(edit @weights, @acting_cell(), outcome)
-  spec (likelier, first_mean) = (cells_of(@weights), mean)
-  proof looks_up_chance(acting_cell, outcome, 0)
-  meanwhile()
+  proof looks_up_chance(@acting_cell(), outcome, 0)
+  var mean = likelier.mean
+  @weights = likelier.weights
   if outcome is :success {
     one_leaves(edit @weights)
-    proof leaves(likelier)
+    proof leaves(cells_of(likelier.weights))
     mean -= one_radio
     @rate.remainder += certain / 2
   }
 
   if @rate.count_slot() { @joining = joining_at(@rate.half) }
-  proof bounds_doubt(likelier, first_mean, outcome is :success, @rate.half)
+  proof bounds_doubt(cells_of(likelier.weights), likelier.mean, outcome is :success, @rate.half)
   let_radios_join(edit @weights, @joining, proof_only(@rate.half))
   @estimate = rounded_mean(@weights, mean + @rate.half / (certain / 2 / one_radio))
 }

@@ -28,6 +28,8 @@ pub inline fn flip(key: u32, radio_salt: u32) -> u32 {
 pub spec fn flip_of(key: u32, radio: Int) -> Int {
   opaque
 
+  claim 0 <= result <= u32.max_value()
+
   if 0 <= radio < max_radios { flip(key, salt(Radio(radio))) } else { 0 }
 }
 

@@ -1,5 +1,6 @@
 // The race as SPEC.md describes it: one slot at a time, with each radio deciding for itself. None
 // of this is built. Each method's fast loop is proved to come out as its ideal run does.
+import ./belief { Mind }
 import ./channel { Channel, Outcome, max_radios }
 import ./coins { Odds, flip_of }
 import ./tally { Tally }
@@ -179,5 +180,27 @@ pub spec fn TreeRace.before(self, slot: Int) -> TreeRun {
   TreeRun {
     run: last.run.after(@block, slot - 1, round.sending()),
     round: round.after(heard(round.sending()), key_of(@block, slot - 1)),
+  }
+}
+
+// A block under the Bayesian rule. The radios' mind is told nothing but what they hear.
+pub spec data BayesRace { start: Run, block: Block, mind: Mind }
+pub spec data BayesRun { run: Run, mind: Mind, radios_off: Int = 0, slots_in_range: Int = 0 }
+
+pub spec fn BayesRace.before(self, slot: Int) -> BayesRun {
+  opaque
+
+  decreases slot
+  claim result.run.queues.size == @start.queues.size
+
+  if slot <= 0 { return BayesRun { run: @start, mind: @mind } }
+  last = @before(slot - 1)
+  held = last.run.held(@block, slot - 1)
+  sending = retrying(held, key_of(@block, slot - 1), coins.limit(last.mind.one_in()))
+  BayesRun {
+    run: last.run.after(@block, slot - 1, sending),
+    mind: last.mind.after(heard(sending)),
+    radios_off: last.radios_off + (waiting(held) - last.mind.estimate()).abs(),
+    slots_in_range: last.slots_in_range + Int(last.mind.finds_likely(waiting(held))),
   }
 }

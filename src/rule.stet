@@ -31,7 +31,7 @@ pub spec fn Rule.lists(self, queues: [Int]) -> Bool {
   match self {
     :fixed(fixed) => fixed.crowd.lists(queues)
     :tree(tree) => tree.lists(queues)
-    :bayes(_) => true
+    :bayes(bayes) => bayes.crowd.lists(queues)
   }
 }
 

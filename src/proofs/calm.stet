@@ -49,7 +49,7 @@ pub proof fn Calm.has_estimate(self) {
   require @is_settled()
   claim @mind().estimate()
     == Int(2 * (@weights[1] + 2 * @weights[2] + other_crowds) >= @mind().weights.sum())
-  claim @begins(@mind())
+  claim @begins(@mind()) and @mind().one_in() == 1
 
   adds_three(@weights[0], @weights[1], @weights[2], 1)
   unfold rounded(@mind().weights)
