@@ -3,7 +3,8 @@ import ./bayes { Bayes }
 import ./belief { Belief, Gist }
 import ./channel { Channel, Outcome, Radio, RadioCount, outcome_of }
 import ./coins { Coins }
-import ./rule { Guess, Rule }
+import ./ideal { Run }
+import ./rule { Guess, Ideal, Rule }
 import ./traffic { Block, Traffic }
 
 pub type Entrant {
@@ -31,16 +32,33 @@ pub fn Entrant.new(take rule: Rule, radios: RadioCount) -> Entrant {
 // Plays a block, and takes a sample of its first slot if asked to. A message can be sent in the
 // slot in which it arrives.
 pub fn Entrant.play(edit self, block: Block, is_sampled: Bool = false) {
+  spec wanted = Ideal { rule: old @rule, start: Run.of(old @channel), block }
   require block.radios == @channel.queues.size
+
+  // No radio peeks: the block comes out as it would among separate radios.
+  claim @channel.queues == wanted.before(block.slots).queues and wanted.leaves(@rule)
+  claim @channel.delivered == wanted.before(block.slots).delivered
+
+  // Under any method, a queue gains its radio's messages, and loses one whenever it alone sends.
+  claim every radio in 0..block.radios {
+    @channel.queues[radio]
+      == (old @channel.queues)[radio]
+        + block.messages().count(message => message.radio == radio)
+        - wanted.successes(radio, block.slots)
+  }
 
   // Every message is accounted for, and at most one gets through in a slot.
   claim @channel.arrived == old @channel.arrived + block.messages().size
-  tested claim @channel.delivered <= old @channel.delivered + block.slots
+  claim old @channel.delivered <= @channel.delivered <= old @channel.delivered + block.slots
 
+  // The scores are those of the real beliefs, the real crowd and the real waits, in every slot.
+  claim @accuracy.radios_off == old @accuracy.radios_off + wanted.scores().0
+  claim @accuracy.slots_in_range == old @accuracy.slots_in_range + wanted.scores().1
+  claim @slots_waited == old @slots_waited + wanted.slots_waited(block.slots)
+
+  proof wanted.ends()
   if is_sampled { @samples.push(@sample(block)) }
-  expected = @channel.arrived + block.messages().size
   tally = @rule.play(edit @channel, block)
-  if @channel.arrived != expected { panic("a method queues all of a block's messages") }
 
   // A message waits from its arrival or the block's start, to its delivery or the block's end.
   ends = tally.delivery_slots + i128(@channel.backlog()) * block.slots

@@ -3,12 +3,16 @@
 // and must never count the waiting radios, or look at later slots, to decide who sends.
 import ./bayes { Bayes }
 import ./belief { Range }
-import ./channel { Channel, Radio }
+import ./channel { Channel, Radio, max_radios }
 import ./coins { Coins, Odds }
 import ./fixed { Fixed }
+import ./ideal { BayesRace, FixedRace, Round, Run, TreeRace, key_of, retrying }
+import ./proofs/progress
 import ./tally { Tally }
-import ./traffic { Block }
+import ./traffic { Arrival, Block }
 import ./tree { Tree }
+
+part proofs/rule
 
 pub type Rule = fixed(Fixed) | tree(Tree) | bayes(Bayes)
 
@@ -35,8 +39,91 @@ pub spec fn Rule.lists(self, queues: [Int]) -> Bool {
   }
 }
 
+// A block as separate radios would play it under a rule, one slot at a time.
+pub spec data Ideal { rule: Rule, start: Run, block: Block }
+
+spec fn Ideal.fixed_race(self, fixed: Fixed) -> FixedRace {
+  FixedRace { start: @start, block: @block, one_in: fixed.one_in }
+}
+
+spec fn Ideal.tree_race(self, tree: Tree) -> TreeRace {
+  TreeRace { start: @start, block: @block, round: tree.round() }
+}
+
+spec fn Ideal.bayes_race(self, bayes: Bayes) -> BayesRace {
+  BayesRace { start: @start, block: @block, mind: bayes.belief.mind() }
+}
+
+pub spec fn Ideal.before(self, slot: Int) -> Run {
+  claim result.queues.size == @start.queues.size
+
+  match @rule {
+    :fixed(fixed) => @fixed_race(fixed).before(slot)
+    :tree(tree) => @tree_race(tree).before(slot).run
+    :bayes(bayes) => @bayes_race(bayes).before(slot).run
+  }
+}
+
+pub spec fn Ideal.held(self, slot: Int) -> List<Int> { @before(slot).held(@block, slot) }
+
+// Says for each radio whether it transmits in a slot.
+pub spec fn Ideal.sending(self, slot: Int) -> List<Bool> {
+  key = key_of(@block, slot)
+  match @rule {
+    :fixed(fixed) => retrying(@held(slot), key, coins.limit(fixed.one_in))
+    :tree(tree) => @tree_race(tree).before(slot).round.joined(@held(slot)).sending()
+    :bayes(bayes) =>
+      retrying(@held(slot), key, coins.limit(@bayes_race(bayes).before(slot).mind.one_in()))
+  }
+}
+
+// In how many of the first slots a radio sends, and no other does.
+pub spec fn Ideal.successes(self, radio: Int, slots: Int) -> Int {
+  decreases slots
+
+  if slots <= 0 { return 0 }
+  sending = @sending(slots - 1)
+  is_alone = 0 <= radio < sending.size
+    and every other in 0..sending.size { sending[other] == (other == radio) }
+  @successes(radio, slots - 1) + Int(is_alone)
+}
+
+// Each message that's still queued after a slot has waited for that slot.
+pub spec fn Ideal.slots_waited(self, slots: Int) -> Int {
+  decreases slots
+
+  if slots <= 0 { 0 } else { @slots_waited(slots - 1) + @before(slots).queues.sum() }
+}
+
+// The block's scores: how many radios off the guesses were, and how often the range held the truth.
+pub spec fn Ideal.scores(self) -> (Int, Int) {
+  match @rule {
+    :fixed(fixed) => (@fixed_race(fixed).radios_off(@block.slots), 0)
+    :tree(_) => (0, 0)
+    :bayes(bayes) => {
+      end = @bayes_race(bayes).before(@block.slots)
+      (end.radios_off, end.slots_in_range)
+    }
+  }
+}
+
+// Whether a rule remembers what the radios would at the block's end.
+pub spec fn Ideal.leaves(self, later: Rule) -> Bool {
+  match @rule {
+    :fixed(fixed) => later is :fixed(same) and same.one_in == fixed.one_in
+    :tree(tree) =>
+      later is :tree(same) and same.round() == @tree_race(tree).before(@block.slots).round
+    :bayes(bayes) =>
+      later is :bayes(same) and same.belief.mind() == @bayes_race(bayes).before(@block.slots).mind
+  }
+}
+
 pub fn Rule.play(edit self, edit channel: Channel, block: Block) -> Tally {
+  spec wanted = Ideal { rule: old self, start: Run.of(old channel), block }
   proved require @lists(channel.queues) and block.radios == channel.queues.size
+  claim wanted.before(block.slots).is_reached(channel, result) and wanted.leaves(self)
+  claim wanted.scores() == (result.radios_off, result.slots_in_range)
+  claim channel.arrived == old channel.arrived + block.messages().size
   claim @lists(channel.queues)
 
   match edit self {

@@ -102,7 +102,7 @@ pub proof fn counts_agree(block: Block, next: Int, slot: Int, radio: Int) {
   }
 }
 
-proof fn one_more_slot(block: Block, slot: Int, radio: Int) {
+pub proof fn one_more_slot(block: Block, slot: Int, radio: Int) {
   claim arrived_before(block, slot + 1, radio)
     == arrived_before(block, slot, radio) + arriving(block, slot, radio)
 }

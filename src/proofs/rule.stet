@@ -1,0 +1,175 @@
+// What's true of every method's ideal run.
+part of rule
+
+proof fn Ideal.takes_step(self, slot: Int) {
+  require slot >= 0
+  claim @before(slot + 1) == @before(slot).after(@block, slot, @sending(slot))
+
+  if @rule is :fixed(fixed) { unfold @fixed_race(fixed).before(slot + 1) }
+  if @rule is :tree(tree) { unfold @tree_race(tree).before(slot + 1) }
+  if @rule is :bayes(bayes) { unfold @bayes_race(bayes).before(slot + 1) }
+}
+
+pub proof fn Ideal.begins(self) {
+  claim @before(0) == @start
+  claim if @rule is :tree(tree) { @tree_race(tree).before(0).round == tree.round() }
+  claim if @rule is :bayes(bayes) { @bayes_race(bayes).before(0).mind == bayes.belief.mind() }
+
+  if @rule is :fixed(fixed) { unfold @fixed_race(fixed).before(0) }
+  if @rule is :tree(tree) { unfold @tree_race(tree).before(0) }
+  if @rule is :bayes(bayes) { unfold @bayes_race(bayes).before(0) }
+}
+
+spec fn Ideal.is_valid(self) -> Bool {
+  @rule.lists(@start.queues)
+    and @start.queues.size == @block.radios
+    and @start.delivery_slots == 0
+    and every queue in @start.queues { queue >= 0 }
+}
+
+// Only radios that have a message are in a group.
+spec fn have_messages(round: Round, queues: [Int]) -> Bool {
+  round.groups >= 0 and round.group_of.size == max_radios and every radio in 0..max_radios {
+    round.group_of[radio] <= 0 or (radio < queues.size and queues[radio] > 0)
+  }
+}
+
+proof fn Ideal.stays_valid(self, slot: Int) {
+  decreases slot
+  require @is_valid() and slot >= 0
+  claim every queue in @before(slot).queues { queue >= 0 }
+  claim if @rule is :tree(tree) {
+    have_messages(@tree_race(tree).before(slot).round, @before(slot).queues)
+  }
+
+  claim are_held(@sending(slot), @held(slot))
+
+  if slot == 0 {
+    @begins()
+    if @rule is :tree(tree) { tree.has_messages(@start.queues) }
+  } else {
+    @stays_valid(slot - 1)
+    @takes_step(slot - 1)
+    unfold @before(slot - 1).after(@block, slot - 1, @sending(slot - 1))
+    if @rule is :tree(tree) { unfold @tree_race(tree).before(slot) }
+  }
+}
+
+spec fn are_held(sending: [Bool], held: [Int]) -> Bool {
+  every radio in 0..sending.size {
+    not sending[radio] or (radio < held.size and held[radio] > 0)
+  }
+}
+
+// How many of these messages arrive in a slot, for the radios before this one.
+spec fn arriving_below(messages: [Arrival], slot: Int, radios: Int) -> Int {
+  messages.count(message => message.slot == slot and message.radio < radios)
+}
+
+proof fn adds_arrivals(run: Run, block: Block, slot: Int, radios: Int) {
+  decreases radios
+  require 0 <= radios <= run.queues.size
+  claim run.held(block, slot)[..radios].sum()
+    == run.queues[..radios].sum() + arriving_below(block.arrivals, slot, radios)
+
+  if radios > 0 {
+    adds_arrivals(run, block, slot, radios - 1)
+    prove arriving_below(block.arrivals, slot, radios)
+      == arriving_below(block.arrivals, slot, radios - 1) + ideal.arriving(block, slot, radios - 1)
+  }
+}
+
+proof fn changes_backlog(run: Run, block: Block, slot: Int, sending: [Bool]) {
+  spec later = run.after(block, slot, sending)
+  spec through = later.delivered - run.delivered
+
+  require run.queues.size == block.radios and are_held(sending, run.held(block, slot))
+
+  claim 0 <= through <= 1 and later.delivery_slots == run.delivery_slots + through * slot
+  claim later.queues.sum() + through
+    == run.queues.sum() + block.arrivals.count(message => message.slot == slot)
+
+  unfold run.after(block, slot, sending)
+  adds_arrivals(run, block, slot, block.radios)
+  prove arriving_below(block.arrivals, slot, block.radios)
+    == block.arrivals.count(message => message.slot == slot)
+  if ideal.senders(sending) == 1 and sending.find_where(sends => sends) is some(sender) {
+    progress.is_alone(sending, sender)
+    prove later.queues
+      == run.held(block, slot).with_item_at(sender, run.held(block, slot)[sender] - 1)
+  }
+}
+
+// The sum of the slots of the messages that arrive before this one.
+spec fn slots_before(messages: [Arrival], slot: Int) -> Int {
+  messages.sum(message => if message.slot < slot { message.slot } else { 0 })
+}
+
+proof fn adds_slots(messages: [Arrival], slot: Int) {
+  decreases messages.size
+  claim slots_before(messages, slot + 1)
+    == slots_before(messages, slot) + slot * messages.count(message => message.slot == slot)
+
+  if messages.size > 0 { adds_slots(messages[..messages.size - 1], slot) }
+}
+
+proof fn Ideal.adds_up(self, slots: Int) {
+  decreases slots
+  require @is_valid() and slots >= 0
+
+  spec end = @before(slots)
+  claim 0 <= end.delivered - @start.delivered <= slots
+  claim @slots_waited(slots)
+    == end.delivery_slots + end.queues.sum() * slots - slots_before(@block.arrivals, slots)
+
+  if slots == 0 {
+    @begins()
+  } else {
+    @adds_up(slots - 1)
+    @stays_valid(slots - 1)
+    @takes_step(slots - 1)
+    changes_backlog(@before(slots - 1), @block, slots - 1, @sending(slots - 1))
+    adds_slots(@block.arrivals, slots - 1)
+  }
+}
+
+proof fn Ideal.counts_radio(self, slots: Int, radio: Int) {
+  decreases slots
+  require 0 <= radio < @start.queues.size and slots >= 0
+  claim @before(slots).queues[radio] + @successes(radio, slots)
+    == @start.queues[radio] + progress.arrived_before(@block, slots, radio)
+
+  if slots == 0 {
+    @begins()
+  } else {
+    @counts_radio(slots - 1, radio)
+    @takes_step(slots - 1)
+    unfold @before(slots - 1).after(@block, slots - 1, @sending(slots - 1))
+    progress.one_more_slot(@block, slots - 1, radio)
+    if @sending(slots - 1).get(radio) == true { progress.is_alone(@sending(slots - 1), radio) }
+  }
+}
+
+pub proof fn Ideal.ends(self) {
+  require @rule.lists(@start.queues)
+    and @start.queues.size == @block.radios
+    and @start.delivery_slots == 0
+  require every queue in @start.queues { queue >= 0 }
+
+  spec end = @before(@block.slots)
+  claim 0 <= end.delivered - @start.delivered <= @block.slots
+  claim @slots_waited(@block.slots)
+    == end.delivery_slots + end.queues.sum() * @block.slots - @block.arrival_slots
+  claim every radio in 0..@block.radios {
+    end.queues[radio] + @successes(radio, @block.slots)
+      == @start.queues[radio] + @block.messages().count(message => message.radio == radio)
+  } by {
+    @counts_radio(@block.slots, radio)
+    progress.counts_agree(@block, @block.arrivals.size - 1, @block.slots, radio)
+  }
+
+  @adds_up(@block.slots)
+  messages = @block.arrivals[..@block.arrivals.size - 1]
+  prove @block.arrivals == messages + [@block.arrivals[messages.size]]
+  prove slots_before(messages, @block.slots) == messages.sum(message => message.slot)
+}
