@@ -4,6 +4,7 @@ import ./belief { Belief, Gist }
 import ./channel { Channel, Outcome, Radio, RadioCount, outcome_of }
 import ./coins { Coins }
 import ./ideal { Run }
+import ./proofs/listing
 import ./rule { Guess, Ideal, Rule }
 import ./traffic { Block, Traffic }
 
@@ -19,6 +20,14 @@ pub type Entrant {
 
 // One slot: how many radios were waiting as they decided, what they believed, and what came of it.
 pub data Sample { slot: Int, truth: Size, guess: Guess?, outcome: Outcome }
+
+// Whether it shows a block's first slot as it's played.
+pub spec fn Sample.shows(self, played: Ideal) -> Bool {
+  @slot == played.block.first_slot
+    and @truth == ideal.waiting(played.held(0))
+    and played.rule.believes(@guess)
+    and @outcome == ideal.heard(played.sending(0))
+}
 
 // How a rule's guesses compared with the truth, added up over the slots.
 pub data Accuracy { radios_off: i128 = 0, slots_in_range: Int = 0 }
@@ -56,6 +65,13 @@ pub fn Entrant.play(edit self, block: Block, is_sampled: Bool = false) {
   claim @accuracy.slots_in_range == old @accuracy.slots_in_range + wanted.scores().1
   claim @slots_waited == old @slots_waited + wanted.slots_waited(block.slots)
 
+  // So is a sample.
+  claim if is_sampled {
+    @samples.last() is some(sample) and @samples == old @samples + [sample] and sample.shows(wanted)
+  } else {
+    @samples == old @samples
+  }
+
   proof wanted.ends()
   if is_sampled { @samples.push(@sample(block)) }
   tally = @rule.play(edit @channel, block)
@@ -69,20 +85,38 @@ pub fn Entrant.play(edit self, block: Block, is_sampled: Bool = false) {
 
 // Works out a block's first slot, without playing it.
 fn Entrant.sample(self, block: Block) -> Sample {
+  spec wanted = Ideal { rule: @rule, start: Run.of(@channel), block }
+  claim result.shows(wanted)
+
   var is_waiting = @channel.queues.map(queue => queue > 0), waiting = List<Radio>()
-  for message in block.messages() {
+  for at, message in block.messages() {
+    invariant is_waiting.size == @channel.queues.size
+    invariant every radio in 0..is_waiting.size {
+      is_waiting[radio]
+        == (@channel.queues[radio]
+            + block.arrivals[..at].count(each => each.slot == 0 and each.radio == radio)
+          > 0)
+    }
+
     if message.slot == 0 { is_waiting[message.radio] = true }
   }
 
+  proof wanted.begins()
+  prove every radio in 0..is_waiting.size { is_waiting[radio] == (wanted.held(0)[radio] > 0) }
   for radio, waits in is_waiting {
+    invariant listing.names_waiting(waiting, wanted.held(0)[..radio])
+
     if waits { waiting.push(Radio(radio)) }
   }
 
+  proof listing.counts_waiting(waiting, wanted.held(0))
   Sample {
     slot: block.first_slot,
     truth: waiting.size,
     guess: @rule.guess(),
-    outcome: outcome_of(@rule.count_senders(waiting, Coins { key: block.keys[0] })),
+    outcome: outcome_of(
+      @rule.count_senders(waiting, Coins { key: block.keys[0] }, proof_only(wanted))
+    ),
   }
 }
 

@@ -7,6 +7,7 @@ import ./channel { Channel, Radio, max_radios }
 import ./coins { Coins, Odds }
 import ./fixed { Fixed }
 import ./ideal { BayesRace, FixedRace, Round, Run, TreeRace, key_of, retrying }
+import ./proofs/listing
 import ./proofs/progress
 import ./tally { Tally }
 import ./traffic { Arrival, Block }
@@ -134,7 +135,14 @@ pub fn Rule.play(edit self, edit channel: Channel, block: Block) -> Tally {
 }
 
 // Returns how many radios will transmit in the next slot, if these are waiting by then.
-pub fn Rule.count_senders(self, waiting: [Radio], coins: Coins) -> Size {
+pub fn Rule.count_senders(self, waiting: [Radio], coins: Coins, wanted: ProofOnly<Ideal>) -> Size {
+  proved require identical(wanted.rule, self)
+    and @lists(wanted.start.queues)
+    and coins.key == key_of(wanted.block, 0)
+  proved require listing.names_waiting(waiting, wanted.held(0))
+  claim result == ideal.senders(wanted.sending(0))
+
+  proof wanted.counts_first_senders(waiting)
   match self {
     :fixed(fixed) => waiting.count(radio => coins.comes_up(radio, fixed.one_in))
     :tree(tree) => tree.next_group_size() else waiting.size
@@ -145,8 +153,22 @@ pub fn Rule.count_senders(self, waiting: [Radio], coins: Coins) -> Size {
 // How many radios a rule takes to be waiting. A rule that has no doubts has no range.
 pub data Guess { estimate: Int, range: Range? = none }
 
+// Whether this is the guess that the radios act on.
+pub spec fn Rule.believes(self, shown: Guess?) -> Bool {
+  match self {
+    :fixed(fixed) => shown is some(guess) and guess.estimate == fixed.one_in and guess.range is none
+    :tree(_) => shown is none
+    :bayes(bayes) => shown is some(guess)
+      and guess.estimate == bayes.belief.mind().estimate()
+      and guess.range is some(range)
+      and bayes.belief.mind().has_range(range)
+  }
+}
+
 // A fixed chance of one in n is right for a crowd of n. Tree splitting never counts the crowd.
 pub fn Rule.guess(self) -> Guess? {
+  claim @believes(result)
+
   match self {
     :fixed(fixed) => Guess { estimate: fixed.one_in }
     :tree(_) => none

@@ -61,6 +61,11 @@ pub fn Tree.is_idle(self) -> Bool {
 
 // This is none between rounds.
 pub fn Tree.next_group_size(self) -> Size? {
+  claim if @has_groups(@round()) {
+    if @round().groups == 0 { result is none } else { result == ideal.senders(@round().sending()) }
+  }
+
+  proof if @has_groups(@round()) { @counts_next_group() }
   if @part_count > 0 { return @parts[@part_count].count_ones() }
   @members.size - try @starts.last()
 }

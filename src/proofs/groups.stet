@@ -79,6 +79,7 @@ pub spec fn part_of(row: [Radio], mask: u32) -> List<Radio> {
 
 pub proof fn has_size(row: [Radio], mask: u32) {
   require row.size == 16 and mask < 1 << 16
+  claim part_of(row, mask).size == mask.count_ones()
   claim (part_of(row, mask).size == 0) == (mask == 0)
   claim (part_of(row, mask).size > 1) == (mask & (mask -% 1) != 0)
 

@@ -45,3 +45,21 @@ pub proof fn counts_agree(radios: [Radio], by_place: [Bool], by_radio: [Bool]) {
     counts_agree(radios[..last], by_place[..last], by_radio.with_item_at(radios[last], false))
   }
 }
+
+// These are the radios that hold a message.
+pub spec fn names_waiting(radios: [Radio], queues: [Int]) -> Bool {
+  are_distinct(radios)
+    and (every place in 0..radios.size {
+      radios[place] < queues.size and queues[radios[place]] > 0
+    })
+    and every radio in 0..queues.size {
+      queues[radio] <= 0 or any place in 0..radios.size { radios[place] == radio }
+    }
+}
+
+pub proof fn counts_waiting(radios: [Radio], queues: [Int]) {
+  require names_waiting(radios, queues)
+  claim radios.size == queues.count(queue => queue > 0)
+
+  counts_agree(radios, radios.map(_ => true), queues.map(queue => queue > 0))
+}

@@ -173,3 +173,40 @@ pub proof fn Ideal.ends(self) {
   prove @block.arrivals == messages + [@block.arrivals[messages.size]]
   prove slots_before(messages, @block.slots) == messages.sum(message => message.slot)
 }
+
+proof fn counts_retrying(waiting: [Radio], held: [Int], key: u32, one_in: Odds) {
+  require listing.names_waiting(waiting, held)
+  claim waiting.count(radio => Coins { key }.comes_up(radio, one_in))
+    == ideal.senders(retrying(held, key, coins.limit(one_in)))
+
+  by_place = waiting.map(radio => Coins { key }.comes_up(radio, one_in))
+  prove every radio in waiting {
+    coins.flip_of(key, radio) == coins.flip(key, coins.salt(radio))
+  }
+
+  listing.counts_agree(waiting, by_place, retrying(held, key, coins.limit(one_in)))
+}
+
+proof fn Ideal.counts_first_senders(self, waiting: [Radio]) {
+  require @rule.lists(@start.queues) and listing.names_waiting(waiting, @held(0))
+
+  spec flips = Coins { key: key_of(@block, 0) }
+  spec senders = ideal.senders(@sending(0))
+  claim match @rule {
+    :fixed(fixed) => senders == waiting.count(radio => flips.comes_up(radio, fixed.one_in))
+    :tree(tree) => senders
+      == if tree.round().groups == 0 { waiting.size } else { ideal.senders(tree.round().sending()) }
+    :bayes(bayes) =>
+      senders == waiting.count(radio => flips.comes_up(radio, bayes.belief.mind().one_in()))
+  }
+
+  @begins()
+  if @rule is :fixed(fixed) { counts_retrying(waiting, @held(0), flips.key, fixed.one_in) }
+  if @rule is :bayes(bayes) {
+    counts_retrying(waiting, @held(0), flips.key, bayes.belief.mind().one_in())
+  }
+
+  if @rule is :tree(tree) and tree.round().groups == 0 {
+    listing.counts_agree(waiting, waiting.map(_ => true), @sending(0))
+  }
+}

@@ -344,3 +344,23 @@ pub proof fn Tree.has_messages(self, queues: [Int]) {
     @round().group_of[radio] <= 0 or (radio < queues.size and queues[radio] > 0)
   }
 }
+
+proof fn Tree.counts_next_group(self) {
+  require @has_groups(@round())
+
+  spec senders = ideal.senders(@round().sending())
+  claim if @part_count > 0 {
+    senders == @parts[@part_count].count_ones()
+  } else if @starts.last() is some(start) {
+    senders == @members.size - start
+  }
+
+  if @part_count > 0 {
+    groups.has_size(@members.row_past_end(), @parts[@part_count])
+    groups.counts_senders(part_of(@members.row_past_end(), @parts[@part_count]), @round())
+  } else {
+    if @starts.last() is some(start) {
+      groups.counts_senders(@members.radios[start..@members.size], @round())
+    }
+  }
+}
