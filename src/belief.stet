@@ -91,7 +91,15 @@ pub fn Belief.new(slots: Int = 0, successes: Int = 0) -> Belief {
 // The rest of a belief follows from these.
 pub type Gist { weights: Grid, rate: Rate }
 
-pub fn Belief.gist(self) -> Gist { Gist { weights: @weights, rate: @rate } }
+pub spec fn Gist.mind(self) -> Mind {
+  Mind { weights: cells_of(@weights), dividend: @rate.dividend(), divisor: @rate.divisor }
+}
+
+pub fn Belief.gist(self) -> Gist {
+  claim result.mind() == @mind()
+
+  Gist { weights: @weights, rate: @rate }
+}
 
 // A lone sender is likeliest when each of n radios sends with a chance of one in n.
 pub inline fn Belief.one_in(self) -> Odds {

@@ -11,6 +11,7 @@ import ./traffic { Block, Traffic }
 pub type Entrant {
   pub readonly rule: Rule,
   pub readonly channel: Channel,
+  pub readonly slot: Int = 0,           // the next to be played
   pub readonly slots_waited: i128 = 0,  // by all messages, including those that are still queued
   pub readonly accuracy: Accuracy = Accuracy {},
   pub readonly samples: List<Sample> = [],
@@ -42,7 +43,8 @@ pub fn Entrant.new(take rule: Rule, radios: RadioCount) -> Entrant {
 // slot in which it arrives.
 pub fn Entrant.play(edit self, block: Block, is_sampled: Bool = false) {
   spec wanted = Ideal { rule: old @rule, start: Run.of(old @channel), block }
-  require block.radios == @channel.queues.size
+  require block.radios == @channel.queues.size and block.first_slot == @slot
+  claim @slot == old @slot + block.slots
 
   // No radio peeks: the block comes out as it would among separate radios.
   claim @channel.queues == wanted.before(block.slots).queues and wanted.leaves(@rule)
@@ -75,6 +77,7 @@ pub fn Entrant.play(edit self, block: Block, is_sampled: Bool = false) {
   proof wanted.ends()
   if is_sampled { @samples.push(@sample(block)) }
   tally = @rule.play(edit @channel, block)
+  @slot += block.slots
 
   // A message waits from its arrival or the block's start, to its delivery or the block's end.
   ends = tally.delivery_slots + i128(@channel.backlog()) * block.slots
@@ -120,6 +123,11 @@ fn Entrant.sample(self, block: Block) -> Sample {
   }
 }
 
+// Whether it has played every slot that this traffic has dealt, and counted every message.
+pub fn Entrant.has_faced(self, traffic: Traffic) -> Bool {
+  @slot == traffic.slot and @channel.arrived == traffic.arrived
+}
+
 // Whether it would now play faster if blocks had their flips ranked.
 pub fn Entrant.wants_ranks(self) -> Bool {
   @rule is :bayes(bayes) and bayes.can_use_ranks(@channel)
@@ -128,38 +136,104 @@ pub fn Entrant.wants_ranks(self) -> Bool {
 // Returns a Bayesian entrant that takes over where this traffic has got to, on the guess that every
 // message so far is through. At the race's start, that's the truth.
 pub fn Entrant.bayes_from(traffic: Traffic) -> Entrant {
+  claim result.has_faced(traffic)
+
   belief = Belief.new(traffic.slot, min(traffic.arrived, traffic.slot))
   var entrant = Entrant.new(:bayes(Bayes.new(belief)), traffic.pattern.radios)
   entrant.channel.pass_through(traffic.arrived)
+  entrant.slot = traffic.slot
   entrant
 }
 
 // How a Bayesian entrant stood before a slot.
-pub type Checkpoint { pub readonly slot: Int, state: State, slots_waited: i128, accuracy: Accuracy }
+pub type Checkpoint {
+  pub readonly slot: Int,
+  state: State,
+  slots_waited: i128,
+  accuracy: Accuracy,
+  pub readonly entrant: ProofOnly<Entrant>,
+}
+  claim @state.is_of(@entrant) and @slot == @entrant.slot
+  claim @slots_waited == @entrant.slots_waited and @accuracy == @entrant.accuracy
 
 // All that its future depends on, apart from the traffic. Only queues with messages are listed.
-data State { belief: Gist, queues: List<(Size, Int)> }
+data State { belief: Gist, queues: List<(Size, Int)>, radios: Size, arrived: Int }
 
-pub fn Entrant.checkpoint(self, slot: Int) -> Checkpoint {
-  Checkpoint { slot, state: @state(), slots_waited: @slots_waited, accuracy: @accuracy }
+spec fn State.is_of(self, entrant: Entrant) -> Bool {
+  entrant.rule is :bayes(bayes)
+    and @belief.mind() == bayes.belief.mind()
+    and @radios == entrant.channel.queues.size
+    and @arrived == entrant.channel.arrived
+    and lists_queues(@queues, entrant.channel.queues)
 }
 
-pub fn Entrant.is_at(self, checkpoint: Checkpoint) -> Bool { @state() == checkpoint.state }
+spec fn lists_queues(listed: [(Size, Int)], queues: [Int]) -> Bool {
+  (every at in 0..listed.size { queues.get(listed[at].0) == listed[at].1 })
+    and every radio in 0..queues.size {
+      queues[radio] == 0 or any at in 0..listed.size { listed[at].0 == radio }
+    }
+}
+
+// These two have the same slot, channel and belief, which are all that an ideal run starts from.
+pub spec fn Entrant.has_same_future(self, other: Entrant) -> Bool {
+  @slot == other.slot
+    and @channel == other.channel
+    and @rule is :bayes(own)
+    and other.rule is :bayes(theirs)
+    and own.belief.mind() == theirs.belief.mind()
+}
+
+pub fn Entrant.checkpoint(self) -> Checkpoint {
+  claim identical(result.entrant, self)
+
+  Checkpoint {
+    slot: @slot,
+    state: @state(),
+    slots_waited: @slots_waited,
+    accuracy: @accuracy,
+    entrant: proof_only(self),
+  }
+}
+
+pub fn Entrant.is_at(self, checkpoint: Checkpoint) -> Bool {
+  claim if result { @has_same_future(checkpoint.entrant) }
+
+  @slot == checkpoint.slot and @state() == checkpoint.state
+}
 
 fn Entrant.state(self) -> State {
+  claim result.is_of(self)
+
   :bayes(bayes) = @rule else panic("only the Bayesian rule is played in legs")
   var queues = List<(Size, Int)>()
   for radio, queue in @channel.queues {
+    invariant lists_queues(queues, @channel.queues[..radio])
+
     if queue > 0 { queues.push((radio, queue)) }
   }
 
-  State { belief: bayes.belief.gist(), queues }
+  State {
+    belief: bayes.belief.gist(),
+    queues,
+    radios: @channel.queues.size,
+    arrived: @channel.arrived,
+  }
 }
 
 // Catches up with an entrant that has played on from the checkpoint that this one is at.
 pub fn Entrant.skip_to(edit self, later: Entrant, checkpoint: Checkpoint) {
-  require @is_at(checkpoint)
+  spec then = checkpoint.entrant
+  require @is_at(checkpoint) and later.slot >= @slot
+  claim @slot == later.slot and @channel == later.channel and identical(@rule, later.rule)
 
+  // Only what the other has played since then is scored.
+  claim @slots_waited - old @slots_waited == later.slots_waited - then.slots_waited
+  claim @accuracy.radios_off - old @accuracy.radios_off
+    == later.accuracy.radios_off - then.accuracy.radios_off
+  claim @accuracy.slots_in_range - old @accuracy.slots_in_range
+    == later.accuracy.slots_in_range - then.accuracy.slots_in_range
+
+  @slot = later.slot
   @rule = later.rule
   @channel = later.channel
   @slots_waited += later.slots_waited - checkpoint.slots_waited

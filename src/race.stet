@@ -5,9 +5,27 @@ import ./entrant { Entrant }
 import ./pack { Pack }
 import ./relay { Relay }
 import ./rule { Rule }
+import ./traffic { Traffic }
 
 // A finished race.
-pub data Race { entrants: List<Box<Entrant>>, slots: Int, arrived: Int }
+pub type Race {
+  pub readonly entrants: List<Box<Entrant>>,
+  pub readonly slots: Int,
+  pub readonly arrived: Int,
+}
+  // The arrivals that the report prints are each method's deliveries plus its backlog.
+  claim every entrant in @entrants {
+    entrant.slot == @slots and @arrived == entrant.channel.delivered + entrant.channel.queues.sum()
+  }
+
+// A proof doesn't follow the jobs from core to core, so this checks that none went astray.
+fn Race.new(course: Course, traffic: Traffic, take entrants: List<Box<Entrant>>) -> Race {
+  require traffic.slot == course.slots
+  require entrants.all(entrant => entrant.has_faced(traffic))
+  require entrants.all(entrant => entrant.samples.map(sample => sample.slot) == course.sampled)
+
+  Race { entrants, slots: traffic.slot, arrived: traffic.arrived }
+}
 
 // Shorter races are over before threads would have started.
 const min_slots_for_threads = 10_000
@@ -27,7 +45,7 @@ pub fn run(course: Course, rules: [Rule]) -> Race {
     finish: (edit agenda, take job) => agenda.finish(job),
   )
 
-  finished.result()
+  finished.result(course)
 }
 
 type Agenda { pack: Pack, relay: Relay? = none }
@@ -76,9 +94,9 @@ fn Agenda.finish(edit self, take finished: Job) {
   }
 }
 
-fn Agenda.result(take self) -> Race {
+fn Agenda.result(take self, course: Course) -> Race {
   var entrants = @pack.take_entrants()
   if @relay is some(legs) { entrants.push(legs.result()) }
   traffic = @pack.traffic else panic("every job is finished")
-  Race { entrants, slots: traffic.slot, arrived: traffic.arrived }
+  Race.new(course, traffic.value, entrants)
 }

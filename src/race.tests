@@ -140,7 +140,7 @@ test "a race comes out the same in whatever order its jobs finish" {
 
   // The samples cut it into many blocks.
   course = Course { pattern, seed: 1, slots: 3000, sampled: List.filled_by(60, at => 50 * at) }
-  expect_plain_result(course, 8, run_shuffled(course, 8, [], edit rng).result())
+  expect_plain_result(course, 8, run_shuffled(course, 8, [], edit rng).result(course))
 }
 
 // Each rush fills the crowd, which then runs low again, often in a block whose flips were ranked.
@@ -158,7 +158,7 @@ test "so does a relay whose legs meet late or never" {
   pattern = Pattern { radios: 20, load, rush, rush_every: 200 }
   course = Course { pattern, seed: 1, slots: 1500, sampled: List.filled_by(30, at => 50 * at) }
   leg_ends = List.filled_by(5, _ => rng.below(1500)).sorted() + [1499, 1500, 1500]
-  expect_plain_result(course, 8, run_shuffled(course, 8, leg_ends, edit rng).result())
+  expect_plain_result(course, 8, run_shuffled(course, 8, leg_ends, edit rng).result(course))
 }
 
 test "so does a relay whose legs meet, as they do after a few large rushes" {
@@ -169,7 +169,7 @@ test "so does a relay whose legs meet, as they do after a few large rushes" {
   course = Course { pattern, seed, slots: 32_000, sampled: List.filled_by(64, at => 500 * at) }
   finished = run_shuffled(course, 30, relay.leg_ends(course.slots), edit rng)
   expect finished.relay is some(legs) and legs.meetings().size >= 2
-  expect_plain_result(course, 30, finished.result())
+  expect_plain_result(course, 30, finished.result(course))
 }
 
 test "a flood of messages comes out as the plain version's does" {

@@ -42,6 +42,7 @@ data Leg {
 }
 
 type Runner { traffic: Box<Traffic>, entrant: Box<Entrant> }
+  claim @entrant.has_faced(@traffic.value)
 
 // A leg that met no checkpoint has played to the end of the race.
 data Finish { entrant: Box<Entrant>, met: Meeting? }
@@ -122,7 +123,7 @@ pub fn Relay.finish(edit self, take job: Job) {
   // Most meetings come early, so the gaps between checkpoints grow.
   latest = leg.checkpoints.last()?.slot else leg.start
   if at > 0 and slot <= @ends[at] and slot - latest > (latest - leg.start) / 3 {
-    leg.checkpoints.push(Box.of(runner.entrant.checkpoint(slot)))
+    leg.checkpoints.push(Box.of(runner.entrant.checkpoint()))
   }
 
   if met is not none or slot == @ends[@ends.size - 1] {
