@@ -38,8 +38,11 @@ test "no run of outcomes, however unlikely, breaks the weights" (runs: List<(Out
 }
 
 test "a likely range leaves out up to 5% on each side, and takes in all of its cells' crowds" {
-  weights = grid(cell => [u32(5), 1, 88, 1, 5].get(cell - 17) else 0)
-  belief = Belief { ..Belief.new(), weights }
+  // Every cell has to have some weight, so the tails' 5% includes a 1 for each cell beyond.
+  percent: u32 = 1 << 23
+  middle = [5 * percent - 17, percent, 88 * percent, percent, 5 * percent - 42]
+  weights = grid(cell => middle.get(cell - 17) else 1)
+  belief = Belief { ..Belief.new(), weights, estimate: exact_estimate(weights) }
 
   // Those cells are for 17, 18, 20, 22 and 24 radios, and a tie goes to the smaller crowd.
   expect belief.likely_range() == Range { low: 18, high: 23 }

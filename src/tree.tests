@@ -1,9 +1,9 @@
-import ./channel { max_radios }
+import ./channel { RadioCount, max_radios }
 import ./traffic { Pattern, Traffic }
 
 // This only deals coins.
-fn no_traffic(seed: Int) -> Traffic {
-  Traffic.new(Pattern { radios: 1, load: 0.0, rush: 0, rush_every: 1000 }, seed)
+fn no_traffic(radios: RadioCount, seed: Int) -> Traffic {
+  Traffic.new(Pattern { radios, load: 0.0, rush: 0, rush_every: 1000 }, seed)
 }
 
 // Gives each of these radios a message, plays one round, and returns how many slots it took.
@@ -23,7 +23,7 @@ fn play_round(edit channel: Channel, waiting: [Radio], edit traffic: Traffic) ->
 }
 
 test "a round lets each of its radios through once" (radios: List<Radio>, seed: Int) {
-  var traffic = no_traffic(seed), channel = Channel.new(max_radios)
+  var traffic = no_traffic(max_radios, seed), channel = Channel.new(max_radios)
   waiting = Set.of(radios).keys()
 
   // Each has a second message, which has to wait.
@@ -35,7 +35,7 @@ test "a round lets each of its radios through once" (radios: List<Radio>, seed: 
 
 // The means for 0 to 4 radios are from Massey, "Collision-resolution algorithms" (1981).
 test "a round takes as long as the textbook says" {
-  var traffic = no_traffic(1), channel = Channel.new(4)
+  var traffic = no_traffic(4, 1), channel = Channel.new(4)
   for size, mean in [1.0, 1.0, 5.0, 7.667, 10.524] {
     waiting = List.filled_by(size, radio => Radio(radio))
     var slots = 0
