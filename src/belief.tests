@@ -12,6 +12,32 @@ expect crowds[cells - 1] == largest_crowd and largest_crowd > max_radios
 // Two radios that each send half the time.
 expect likelihoods_at(2).map(chances => chances[2]) == [8192, 16_384, 8192]
 
+// The proofs take the table as it is. This works it out another way, by adding a radio at a time.
+test "every chance in the table is the binomial one, to the nearest 32,768th" {
+  for acting_cell in 0..cells {
+    sends = 1.0 / F64(max(crowds[acting_cell], 1))
+    var empty = 1.0, success = 0.0, crowd = 0
+    for cell in 0..cells {
+      while crowd < crowds[cell] {
+        (empty, success) = (empty * (1.0 - sends), success * (1.0 - sends) + empty * sends)
+        crowd += 1
+      }
+
+      for at, chance in [empty, success, 1.0 - empty - success] {
+        listed = likelihoods[likelihood_place(acting_cell, Outcome.all[at], cell)]
+        expect (F64(listed) - chance * 32_768.0).abs() < 0.500_001
+      }
+    }
+  }
+}
+
+test "every crowd is looked up in a cell that's as near to it as any" {
+  for crowd, lookup in by_crowd {
+    distance = (Int(crowds[lookup.cell]) - crowd).abs()
+    expect crowds.all(size => (Int(size) - crowd).abs() >= distance)
+  }
+}
+
 fn after_hearing(outcome: Outcome, times: Int, take belief: Belief = Belief.new()) -> Belief {
   for _ in 0..times { belief.hear(outcome) }
   belief

@@ -33,6 +33,29 @@ test "a chart shows the truth, the belief, its range and what was heard" {
   ]
 }
 
+test "a range is shaded between the rows nearest its ends, and is cut off at the top" {
+  samples = [
+    Sample { slot: 0, truth: 120, guess: doubting(50, 24, 76), outcome: :empty },
+    Sample { slot: 2, truth: 0, guess: doubting(100, 86, 900), outcome: :empty },
+  ]
+
+  expect draw(samples).lines().first_items(13) == [
+    "  120 ┤×░",
+    "  110 ┤ ░",
+    "  100 ┤ ○",
+    "   90 ┤ ░",
+    "   80 ┤░",
+    "   70 ┤░",
+    "   60 ┤░",
+    "   50 ┤○",
+    "   40 ┤░",
+    "   30 ┤░",
+    "   20 ┤░",
+    "   10 ┤",
+    "    0 ┤ ×",
+  ]
+}
+
 test "every truth and belief is drawn once, in the row whose label is nearest" (
   first: (u16, u16, u16),
   others: List<(u16, u16, u16)>,

@@ -1,5 +1,6 @@
 // These tests run the real main on a simulated machine.
 import server/scenarios { CommandResult, run_command }
+import ./plain/race as plain
 
 const two_radios: [u8] = embed "../test/two-radios.txt"
 
@@ -19,6 +20,87 @@ test "the same options repeat a report, and another seed changes it" with scenar
     expect run_command("--slots 300 --seed 7") == first
     expect run_command("--slots 300 --seed 8").stdout != first.stdout
   })
+}
+
+// Returns the words after a method's title, in a table that begins with this heading.
+fn table_row(report: Str, heading: Str, title: Str) -> List<Text> {
+  rows = report.cut_text("\n{heading} ").1 else panic("the report has the table")
+  row = rows.cut_text("\n{title} ").1 else panic("the table has the method")
+  row.lines()[0].words().map(word => word.replace(",", ""))
+}
+
+fn expect_mean(printed: Str, total: i128, count: Int) {
+  if count == 0 {
+    expect printed == "-"
+  } else {
+    expect printed.to_float() is some(mean)
+      and (mean - F64(Int(total)) / F64(count)).abs() < 0.050_001
+  }
+}
+
+fn expect_plain_report(
+  pattern: Pattern,
+  retry: Odds,
+  seed: Int,
+  chart_from: Int,
+  chart_slots: Int,
+) {
+  slots = 300
+  Pattern { radios, load, rush, rush_every } = pattern
+  printed = run_command(
+    "--slots {slots} --radios {radios} --load {load} --rush {rush} --rush-every {rush_every} "
+      + "--retry {retry} --seed {seed} --chart-from {chart_from} --chart-slots {chart_slots}"
+  ).stdout
+
+  // A chart has the least step that fits its window into 64 columns.
+  end = min(chart_from + chart_slots, slots)
+  var step = 1, sampled = List<Int>()
+  while 64 * step < end - chart_from { step += 1 }
+  for slot in chart_from..end by step { sampled.push(slot) }
+
+  titles: List<Text> = ["Fixed 1 in {retry}", "Tree splitting", "Bayesian"]
+  for at, expected in plain.run(pattern, retry, seed, slots, sampled) {
+    (arrived, delivered) = (expected.arrived, expected.delivered)
+    expect printed.contains("Every method faced the same {arrived.with_commas()} message")
+
+    row = table_row(printed, "Method", titles[at])
+    filled = row[0].count("█")
+    expect 2 * (filled * arrived - 20 * delivered).abs() <= arrived
+    expect row[1] == "{delivered}" and row[2] == "{expected.queues.sum()}"
+    expect_mean(row[3], expected.slots_waited, arrived)
+
+    remark = if at == 1 { ", which holds no belief" } else { "" }
+    expect printed.contains("\n{titles[at]}{remark}\n{chart.draw(expected.samples)}\n")
+    if at == 1 { continue }
+
+    scores = table_row(printed, "Belief", titles[at])
+    expect_mean(scores[0], expected.accuracy.radios_off, slots)
+    if at == 2 {
+      expect_mean(scores[1].trim_suffix("%"), 100 * i128(expected.accuracy.slots_in_range), slots)
+    }
+  }
+}
+
+test "a report prints the plain version's numbers, and charts its slots" with scenarios {
+  (radios, load, rush) = each((60, 0.25, 50), (30, 1.0, 100), (5, 0.0, 0))
+  (chart_from, chart_slots) = each((0, 640), (90, 64), (40, 129))
+  pattern = Pattern { radios, load, rush, rush_every: 150 }
+  with_tool(() => expect_plain_report(pattern, 7, 3, chart_from, chart_slots))
+}
+
+test "so does a report of a generated race" (
+  radios: u8,
+  load: Percent,
+  rush: Percent,
+  retry: u8,
+  seed: u32,
+  chart_from: u8,
+  extra_slots: u8,
+) with scenarios {
+  pattern = Pattern { radios: Int(radios) + 1, load: F64(load) / 100.0, rush, rush_every: 120 }
+  with_tool(
+    () => expect_plain_report(pattern, u32(retry) + 1, seed, chart_from, Int(extra_slots) + 1)
+  )
 }
 
 test "a number that's out of range is refused, with its option's name" with scenarios {

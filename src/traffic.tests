@@ -37,6 +37,29 @@ test "the rarest draws are read as the plain version reads them" {
   }
 }
 
+// A relay's legs deal from copies of the traffic, into blocks that other legs have used.
+test "a copy of the traffic deals the same slots, wherever the blocks end" (
+  pattern: Pattern,
+  seed: Int,
+  lengths: [u8; 4],
+) {
+  var traffic = Traffic.new(pattern, seed), used = Block.new()
+  traffic.deal(edit used, 95)
+  var leg = copy traffic, whole = Block.new()
+  traffic.deal(edit whole, 200)
+
+  var arrivals = List<(Int, Radio)>(), keys = List<u32>(), turn = 0
+  while leg.slot < traffic.slot {
+    leg.deal(edit used, min(leg.slot + lengths[turn % 4] % 50 + 1, traffic.slot))
+    arrivals.append(used.messages().map(message => (used.first_slot + message.slot, message.radio)))
+    keys.extend(used.keys[..used.slots])
+    turn += 1
+  }
+
+  expect arrivals == whole.messages().map(message => (95 + Int(message.slot), message.radio))
+  expect keys == whole.keys[..whole.slots] and leg.arrived == traffic.arrived
+}
+
 test "a rush passes over a biased draw too" {
   var rng = random.Rng.from_stand_in((1, 0, 1, 12_345)) else panic("it's a valid state")
   pattern = Pattern { radios: 50, load: 0.0, rush: 50, rush_every: 3 }
