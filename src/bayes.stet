@@ -28,7 +28,6 @@ pub fn Bayes.play(edit self, edit channel: Channel, block: Block) -> Tally {
   var tally = Tally {}
   race: ProofOnly<BayesRace> = proof_only(wanted)
   proof progress.starts_level(channel, block)
-  proof unfold wanted.before(0)
   if @can_use_ranks(channel) and not block.lowest_flips.is_empty() {
     play_full(edit @belief, edit @crowd, edit channel, block, edit tally, race)
   }
@@ -75,14 +74,12 @@ simd fn play_full(
       and belief.mind() == race.before(tally.slot).mind
     invariant is_behind(block, tally.message, tally.slot) and crowd.lists(channel.queues)
     invariant crowd.size == everyone or is_at(block, tally.message, tally.slot)
-    invariant channel.arrived - tally.message == old channel.arrived - old tally.message
 
     slot = tally.slot
     lowest = block.lowest_flips[slot / lanes].first[slot % lanes]
     second = block.lowest_flips[slot / lanes].second[slot % lanes]
     senders = Int(lowest <= belief.limit()) + Int(second <= belief.limit())
     spec held = net(channel, block.arrivals, tally.message).held(block, slot)
-    proof all_wait(channel.queues)
     proof progress.channel_holds(channel, block, tally.message, slot)
     proof ranks_decide(held, block.keys[slot], belief.limit(), lowest, second)
     proof plays_slot(race, slot)
@@ -100,7 +97,6 @@ simd fn play_full(
       spec before = channel
       if channel.deliver(radio) { crowd.remove_if(true, radio) }
       prove channel.queues == before.queues.with_item_at(radio, before.queues[radio] - 1)
-      prove crowd.lists(channel.queues)
       proof progress.has_delivered(before, channel, block.arrivals, tally.message, radio)
       tally.delivery_slots += slot
     }
@@ -110,9 +106,7 @@ simd fn play_full(
   }
 
   while block.arrivals[tally.message].slot < tally.slot {
-    invariant has_played(race, channel, block, tally)
     invariant is_behind(block, tally.message, tally.slot) and crowd.lists(channel.queues)
-    invariant crowd.size == everyone or is_at(block, tally.message, tally.slot)
     invariant channel.arrived - tally.message == old channel.arrived - old tally.message
 
     spec before = channel
@@ -150,9 +144,10 @@ simd fn play_busy(
   while tally.slot < block.slots {
     invariant has_played(race, channel, block, tally)
       and belief.mind() == race.before(tally.slot).mind
+
+    // This slot's messages are queued, and its coins are flipped, before it begins.
     invariant is_at(block, tally.message, tally.slot + 1)
     invariant crowd.lists(channel.queues) and crowd.has_flipped(block.keys[tally.slot])
-    invariant channel.arrived - tally.message == old channel.arrived - old tally.message
 
     senders = crowd.senders(belief.limit())
     proof crowd.finds_senders(senders, channel.queues, block.keys[tally.slot], belief.limit())
@@ -210,7 +205,6 @@ simd fn play_calm(
   claim channel.arrived - tally.message == old channel.arrived - old tally.message
 
   simd512.enable()
-  proof all_wait(channel.queues)
   proof progress.is_same_net(channel, block, tally.message, race.before(tally.slot).run, tally.slot)
   var calm = belief.calm_after(was_success), slot = tally.slot, message = tally.message
   var delivery_slots = 0, radios_off = 0, slots_in_range = 0

@@ -67,6 +67,8 @@ pub type Belief {
   // The belief's mean, to the nearest radio.
   pub readonly estimate: Estimate = 0,
 }
+  // No weight is 0, they add up to between 2^29 and 2^30 + 64, and the estimate is their exact
+  // mean.
   claim are_settled(cells_of(@weights)) and @estimate == rounded(cells_of(@weights))
   claim @rate.is_reduced() and @joining.are_for(@rate.half)
 
@@ -82,7 +84,6 @@ pub fn Belief.new(slots: Int = 0, successes: Int = 0) -> Belief {
   joining = joining_at(rate.half)
   var weights = [[u32(0); lanes]; 4]
   weights[0][0] = 1 << 29
-  proof has_one_weight(cells_of(weights))
   proof some_join(cells_of(weights), rate.half)
   let_radios_join(edit weights, joining, proof_only(rate.half))
   Belief { weights, rate, joining, estimate: exact_estimate(weights) }
@@ -172,7 +173,6 @@ pub inline fn Sums.finds_likely(self, crowd: Estimate) -> Bool {
   claim if @mind is some(mind) { result == mind.finds_likely(crowd) }
 
   (at, lane) = (Int(by_crowd[crowd].row), Int(by_crowd[crowd].lane))
-  proof if @mind is some(mind) { splits_at_cell(mind.weights, at, lane) }
   total = Int(@to_lane[lanes - 1])
   up_to = Int(@to_lane[lane]) - @from_row[at + 1][lane]
   down_to = total - @to_lane[lane] + @from_row[at][lane]
@@ -208,7 +208,6 @@ pub inline fn Belief.move_on(edit self, likelier: Weighed, outcome: Outcome) {
   proved require likelier.is_of(@mind(), outcome)
   claim @mind() == (old self).mind().after(outcome)
 
-  proof unfold @mind().after(outcome)
   proof looks_up_chance(@acting_cell(), outcome, 0)
   var mean = likelier.mean
   @weights = likelier.weights
@@ -367,7 +366,6 @@ inline fn exact_estimate(weights: Grid) -> Int {
   }
 
   (total, moment) = total_and_moment(totals, moments, proof_only(exact))
-  proof unfold rounded(exact)
   Int((moment + total / 2) / total)
 }
 
@@ -427,8 +425,6 @@ inline fn let_radios_join(edit weights: Grid, joining: Shares, half_rate: ProofO
 
     weights[at] = plus(weights[at], [1; lanes])
   }
-
-  proof has_cells(weights, some_joined(before, half_rate))
 }
 
 // Each cell's share in 65,536ths, where it lines up with a weight's low half, and with its high
@@ -445,14 +441,11 @@ inline fn joining_at(half_rate: HalfRate) -> Shares {
 
   var shares = Shares { of_low: [[0; lanes]; 4], of_high: [[0; lanes]; 4] }
   for at in 0..4 {
-    invariant shares.have_rows(half_rate, at)
-
     share = row(k => (shares_up[at][k] *% u32(half_rate)) >> chance_bits)
     prove every k in 0..lanes {
       share[k] == joining_share(4 * k + at, half_rate) < certain / 2
     } by {
       looks_up_cell(at, k)
-      joins_at(4 * k + at, half_rate)
     }
 
     shares.of_low[at] = row(k => share[k] <<% 1)
@@ -484,7 +477,6 @@ inline fn one_may_join(edit weights: Grid, shares: Shares, half_rate: ProofOnly<
     prove every k in 0..lanes {
       moving[at + 1][k] == moving_up(before, 4 * k + at, half_rate)
     } by {
-      joins_at(4 * k + at, half_rate)
       takes_share(weights[at][k], joining_share(4 * k + at, half_rate))
     }
   }
@@ -492,11 +484,6 @@ inline fn one_may_join(edit weights: Grid, shares: Shares, half_rate: ProofOnly<
   moving[0] = row(k => moving[4][(k + lanes - 1) % lanes])
   proof joins_cell(before, cells - 1, half_rate)
   prove every k in 0..lanes { moving[0][k] == moving_up(before, 4 * k - 1, half_rate) }
-  prove every at in 0..4 {
-    every k in 0..lanes {
-      before[4 * k + at] - moving[at + 1][k] + moving[at][k] == after[4 * k + at]
-    }
-  }
 
   for at in 0..4 {
     invariant has_rows(weights, after, at)
@@ -504,8 +491,6 @@ inline fn one_may_join(edit weights: Grid, shares: Shares, half_rate: ProofOnly<
 
     weights[at] = plus(minus(weights[at], moving[at + 1]), moving[at])
   }
-
-  proof has_cells(weights, after)
 }
 
 // In 16 bits, a whole share is taken for none, and a half is taken for minus a half of a weight's
@@ -527,7 +512,6 @@ inline fn one_leaves(edit weights: Grid) {
   claim cells_of(weights) == after
 
   proof leaves(before)
-  proof fit_in_lanes(before)
   proof fit_in_lanes(after)
   var moving = [[u32(0); lanes]; 5]
   for at in 0..4 {
@@ -544,7 +528,6 @@ inline fn one_leaves(edit weights: Grid) {
   }
 
   moving[4] = row(k => moving[0][(k + 1) % lanes])
-  prove every k in 0..lanes { moving[4][k] == moving_down(before, 4 * k + 4) }
   prove every at in 0..4 {
     every k in 0..lanes {
       before[4 * k + at] - moving[at][k] + moving[at + 1][k] == after[4 * k + at]
@@ -557,8 +540,6 @@ inline fn one_leaves(edit weights: Grid) {
 
     weights[at] = plus(minus(weights[at], moving[at]), moving[at + 1])
   }
-
-  proof has_cells(weights, after)
 }
 
 // Radios that expect a crowd of 0 or 1 always send. If they then hear no collision, Bayes' rule
@@ -648,7 +629,6 @@ pub inline fn Calm.belief(self) -> Belief {
     weights[at] = row(k => if k == 0 { @weights[at] } else { 1 })
   }
 
-  proof has_cells(weights, @mind().weights)
   Belief { weights, rate: @rate, joining: joining_at(@rate.half), estimate: @estimate() }
 }
 

@@ -95,18 +95,13 @@ pub inline fn Crowd.admit_through(
   claim channel.arrived - next == old channel.arrived - old next
 
   while arrivals[next].slot <= slot {
-    invariant if (old self).lists(old channel.queues) { @lists(channel.queues) }
-    invariant old next <= next <= arrivals.size or next == old next
-    invariant next == old next or arrivals[next - 1].slot <= slot
     invariant if old next < arrivals.size {
       net(channel, arrivals, next) == net(old channel, arrivals, old next)
     }
 
     invariant channel.arrived - next == old channel.arrived - old next
 
-    spec before = channel
     @admit(edit channel, arrivals[next].radio)
-    proof progress.has_queued(before, channel, arrivals, next)
     next += 1
   }
 }

@@ -67,7 +67,7 @@ pub fn Entrant.play(edit self, block: Block, is_sampled: Bool = false) {
   claim @accuracy.slots_in_range == old @accuracy.slots_in_range + wanted.scores().1
   claim @slots_waited == old @slots_waited + wanted.slots_waited(block.slots)
 
-  // So is a sample.
+  // A sample shows the real belief, the real crowd and what's really heard.
   claim if is_sampled {
     @samples.last() is some(sample) and @samples == old @samples + [sample] and sample.shows(wanted)
   } else {
@@ -93,19 +93,15 @@ fn Entrant.sample(self, block: Block) -> Sample {
 
   var is_waiting = @channel.queues.map(queue => queue > 0), waiting = List<Radio>()
   for at, message in block.messages() {
-    invariant is_waiting.size == @channel.queues.size
     invariant every radio in 0..is_waiting.size {
-      is_waiting[radio]
-        == (@channel.queues[radio]
-            + block.arrivals[..at].count(each => each.slot == 0 and each.radio == radio)
-          > 0)
+      gained = block.arrivals[..at].count(each => each.slot == 0 and each.radio == radio)
+      is_waiting[radio] == (@channel.queues[radio] + gained > 0)
     }
 
     if message.slot == 0 { is_waiting[message.radio] = true }
   }
 
   proof wanted.begins()
-  prove every radio in 0..is_waiting.size { is_waiting[radio] == (wanted.held(0)[radio] > 0) }
   for radio, waits in is_waiting {
     invariant listing.names_waiting(waiting, wanted.held(0)[..radio])
 
@@ -207,8 +203,6 @@ fn Entrant.state(self) -> State {
   :bayes(bayes) = @rule else panic("only the Bayesian rule is played in legs")
   var queues = List<(Size, Int)>()
   for radio, queue in @channel.queues {
-    invariant lists_queues(queues, @channel.queues[..radio])
-
     if queue > 0 { queues.push((radio, queue)) }
   }
 

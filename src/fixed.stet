@@ -36,9 +36,7 @@ pub fn Fixed.play(edit self, edit channel: Channel, block: Block) -> Tally {
   claim @crowd.lists(channel.queues)
 
   var tally = Tally {}
-  proof progress.starts_level(channel, block)
-  race: ProofOnly<FixedRace> =
-    proof_only(FixedRace { start: Run.of(channel), block, one_in: @one_in })
+  race: ProofOnly<FixedRace> = proof_only(wanted)
   is_jammed = @crowd.size >= 3 * Int(@one_in) and channel.backlog() >= 4 * @crowd.size
   if is_jammed { @play_jammed(edit channel, block, edit tally, race) }
   @play_windows(edit channel, block, edit tally, race)
@@ -62,7 +60,6 @@ simd fn Fixed.play_jammed(
   simd512.enable()
   var unsettled = Sieve.new()
   while tally.slot < block.slots {
-    invariant @is_level(race, channel, block, tally) and @crowd.size >= @one_in
     invariant channel.arrived - tally.message == old channel.arrived - old tally.message
 
     start = tally.slot
@@ -72,9 +69,7 @@ simd fn Fixed.play_jammed(
     proof skips_collisions(unsettled, @crowd, sifted, race, start, end)
     for at in 0..unsettled.size {
       invariant @is_level(race, channel, block, tally) and @crowd.size >= @one_in
-      invariant channel.arrived - tally.message == old channel.arrived - old tally.message
       invariant tally.slot == start + kept_slot(unsettled, at - 1, end - start) + 1
-      invariant still_wait(sifted, channel.queues)
 
       slot = start + unsettled.slot(at)
       prove slot == start + kept_slot(unsettled, at, end - start)
@@ -131,14 +126,12 @@ inline fn Fixed.grow_through(
   spec var latest = tally.slot
   while block.arrivals[next].slot <= slot {
     invariant tally.slot <= latest <= slot + 1 and is_behind(block, next, min(latest, slot) + 1)
-    invariant block.arrivals[next].slot >= latest
     invariant tally.radios_off + radios_off
       == race.radios_off(latest) + (@crowd.size - @one_in) * (slot + 1 - latest)
     invariant @crowd.lists(channel.queues)
       and @crowd.size >= @one_in
       and still_wait(old channel.queues, channel.queues)
     invariant net(channel, block.arrivals, next) == began
-    invariant channel.arrived - next == old channel.arrived - old tally.message
 
     arrival = block.arrivals[next]
     proof stays_level(race, channel, next, latest, arrival.slot)
@@ -328,7 +321,6 @@ inline fn Fixed.mark_window(
 
     (salt, mark) = (@crowd.salts[place], sending_marks[place])
     prove mark == sends + place
-    prove every k in 0..lanes { sums[k] + mark <= u32.max_value() }
     sums = row(k => if coins.is_above(keys[k], salt, limit) { sums[k] } else { sums[k] +% mark })
   }
 
@@ -338,10 +330,9 @@ inline fn Fixed.mark_window(
   is_flood = block.arrivals.get(tally.message + 4 * lanes) is some(later) and later.slot < end
   while block.arrivals[tally.message].slot < end {
     invariant first_message <= tally.message and is_behind(block, tally.message, end)
-    invariant @crowd.lists(channel.queues)
-    invariant net(channel, block.arrivals, tally.message)
-      == net(old channel, block.arrivals, first_message)
-    invariant channel.arrived - tally.message == old channel.arrived - first_message
+
+    // Each lane has the marks of the radios that have a message by its slot, of those queued so
+    // far.
     invariant are_marked(
       sums,
       0,
@@ -352,8 +343,9 @@ inline fn Fixed.mark_window(
       start,
       limit,
     )
-    invariant has_noted(@latest_arrival, block.arrivals[first_message..tally.message], end)
-    invariant has_queued(channel.queues, block.arrivals[first_message..tally.message])
+    invariant @crowd.lists(channel.queues)
+    invariant net(channel, block.arrivals, tally.message)
+      == net(old channel, block.arrivals, first_message)
 
     spec (channel_before, crowd_before, sums_before) = (channel, @crowd, sums)
     spec earlier = block.arrivals[first_message..tally.message]
@@ -363,7 +355,6 @@ inline fn Fixed.mark_window(
     @latest_arrival[radio] = slot
     is_new = channel.arrive(radio)
     proof progress.has_queued(channel_before, channel, block.arrivals, tally.message - 1)
-    prove block.arrivals[first_message..tally.message] == earlier + [message]
     proof marks_message(
       sums_before, crowd_before, channel_before.queues, earlier, sums, @crowd, channel.queues,
       message, block, start, limit,
@@ -409,7 +400,6 @@ inline fn next_turn(radio: Radio, queue: Int, queued: [Arrival], slot: Int) -> I
     (later < result) == (queue > 0 and late(queued, later, radio) == queue)
   }
 
-  proof late_falls(queued, slot, radio)
   if queue > queued.size { return slot + 1 }
 
   var left = queue
@@ -433,9 +423,6 @@ inline fn radios_off(sums: Row, width: Size, guess: Odds) -> Int {
   nearest = min(guess, max_radios)
   off = row(k => max(sums[k] / waits, nearest) -% min(sums[k] / waits, nearest))
   counted = minus(off, rows.from_lane(off, width))
-  prove every k in 0..lanes {
-    counted[k] == if k < width { (sums[k] / waits - Int(nearest)).abs() } else { 0 }
-  }
 
   proof adds_up_row(counted, sums, width, guess, lanes)
   rows.sum(counted) + width * (guess - nearest)

@@ -76,7 +76,6 @@ pub inline fn running_sums(a: Row) -> Row {
   claim every k in 0..lanes { result[k] == u32.wrap(a[..k + 1].sum()) }
 
   twos = plus(a, slid_up(a, 1))
-  proof doubles_sums(a, a, twos, 1)
   fours = plus(twos, slid_up(twos, 2))
   proof doubles_sums(a, twos, fours, 2)
   eights = plus(fours, slid_up(fours, 4))

@@ -66,14 +66,12 @@ pub simd fn Sieve.sift(edit self, keys: [u32], salts: [u32], one_in: Odds) {
   for slot, edit count in @counts[..keys.size] { count = u32(slot) }
   @size = keys.size
 
-  prove every slot in 0..keys.size { @kept()[slot] == slot }
-
   // Each batch of radios settles about half of the slots that are left.
   var tried = 0, batch = Int(one_in) * 8 / 5 + 1
   while tried < salts.size and @size > 0 {
-    invariant tried >= 0 and batch >= 1
-    invariant @skips_collisions(keys, salts, coins.limit(one_in))
+    // A slot's count is never more than its true senders, so only collisions have been dropped.
     invariant @has_counted(keys, salts[..min(tried, salts.size)], coins.limit(one_in))
+    invariant @skips_collisions(keys, salts, coins.limit(one_in))
 
     spec before = self
     @try_radios(salts[tried..].first_items(batch), coins.limit(one_in))
@@ -103,7 +101,6 @@ inline fn Sieve.try_radios(edit self, salts: [u32], limit: u32) {
     spec done = min(lanes * at, @size)
 
     invariant kept == unsettled_before(recounted, done)
-    invariant has_packed(@keys, @counts, old @keys, recounted, done)
     invariant every later in done..@size {
       @keys[later] == (old @keys)[later] and @counts[later] == (old @counts)[later]
     }
@@ -138,9 +135,6 @@ inline fn Sieve.try_radios(edit self, salts: [u32], limit: u32) {
 
       invariant kept == unsettled_before(recounted, min(first, @size))
       invariant has_packed(@keys, @counts, old @keys, recounted, min(first, @size))
-      invariant every later in start + lanes..@size {
-        @keys[later] == (old @keys)[later] and @counts[later] == (old @counts)[later]
-      }
 
       chosen = (unsettled >> (8 * half)) & 0xff
       prove every k in 0..8 {

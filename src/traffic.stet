@@ -104,9 +104,6 @@ proof fn ranks_one_more(first: u32, second: u32, key: u32, radio: Int, flipped: 
     and flipped == flip_of(key, radio)
     and (radio == 0 and first == second == u32.max_value() or are_lowest(first, second, key, radio))
   claim are_lowest(min(first, flipped), min(second, max(first, flipped)), key, radio + 1)
-
-  unfold are_lowest(first, second, key, radio)
-  unfold are_lowest(min(first, flipped), min(second, max(first, flipped)), key, radio + 1)
 }
 
 pub spec fn are_ranked(ranks: [LowestFlips], keys: [u32], radios: Int) -> Bool {
@@ -203,7 +200,6 @@ pub fn Traffic.deal(edit self, edit block: Block, end: Int) {
   var slots = 0
   while slots < most and block.arrivals.size < crowded_block {
     invariant 0 <= slots <= most and in_order(block.arrivals, 0, slots)
-    invariant are_for(block.arrivals, @pattern.radios)
 
     stretch = min(most - slots, @slots_to_rush)
     @trickle(edit block.arrivals, slots, slots + stretch)
@@ -251,7 +247,6 @@ fn Traffic.trickle(edit self, edit arrivals: List<Arrival>, from: Slot, to: Slot
   var slot = from - 1, pending: Pending = 0
   while slot < to - 1 or pending > 0 {
     invariant Int(pending > 0) - 1 <= slot < to and in_order(arrivals, 0, slot + 1)
-    invariant are_for(arrivals, @pattern.radios)
 
     numbers = @arrival_draws.peek(to - 1 - slot + pending)
     if pending > 0 and is_biased(numbers[0], u64(@pattern.radios)) {
@@ -299,10 +294,7 @@ simd fn read_draws(
 
   var slot = u16.wrap(latest_slot), pending: Pending = had_pending, placed = 0
   for used, draw in numbers {
-    invariant min(used, had_pending) <= placed <= used and pending >= had_pending - used
     invariant slot == u16.wrap(latest_slot + used - placed) and are_for(arrivals[..placed], radios)
-    invariant if pending > 0 { latest_slot + used - placed >= 0 }
-    invariant in_order(arrivals[..placed], latest_slot, latest_slot + used - placed + 1)
 
     if draw *% u64(radios) < max_radios and used > 0 { return Reading { used, placed, pending } }
 
@@ -328,14 +320,7 @@ simd fn Traffic.rush(edit self, edit arrivals: List<Arrival>, slot: Slot) {
   arrivals.grow_by(radios, Arrival { slot: 0, radio: 0 })
   edit room = arrivals[..]
   while radio < radios {
-    invariant 0 <= placed <= room.size and in_order(room[..placed], 0, slot + 1)
-    invariant are_for(room[..placed], radios)
-
-    spec first = radio
-    for at, draw in @arrival_draws.next(radios - radio) {
-      invariant radio <= first + at and are_for(room[..placed], radios)
-      invariant 0 <= placed <= room.size and in_order(room[..placed], 0, slot + 1)
-
+    for draw in @arrival_draws.next(radios - radio) {
       if is_biased(draw, 100) { continue }
 
       room[placed] = Arrival { slot: u16(slot), radio: Radio(radio) }

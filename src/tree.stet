@@ -87,7 +87,6 @@ pub simd fn Tree.play(edit self, edit channel: Channel, block: Block) -> Tally {
   proof unfold wanted.before(0)
   while tally.slot < block.slots {
     invariant @is_level(race, channel, block, tally)
-    invariant channel.arrived - tally.message == old channel.arrived
 
     if @part_count > 0 {
       @play_parts(edit channel, block, edit tally, race)
@@ -99,7 +98,6 @@ pub simd fn Tree.play(edit self, edit channel: Channel, block: Block) -> Tally {
   }
 
   @latest_round = proof_only(wanted.before(block.slots).round)
-  prove @round() == @latest_round
   @admit_through(edit channel, block, edit tally.message, block.slots, proof_only(@latest_round))
   proof progress.ends_level(channel, block, tally.message, wanted.before(block.slots).run)
   tally
@@ -120,15 +118,8 @@ inline fn Tree.admit_through(
   claim channel.arrived - next == old channel.arrived - old next
 
   while block.arrivals[next].slot <= slot {
-    invariant is_behind(block, next, slot + 1)
-      and has_rest(@next_round.listed(), [], round, channel.queues)
-    invariant net(channel, block.arrivals, next) == net(old channel, block.arrivals, old next)
-    invariant channel.arrived - next == old channel.arrived - old next
-
     radio = block.arrivals[next].radio
-    spec before = channel
     @next_round.add_if(channel.arrive(radio), radio)
-    proof progress.has_queued(before, channel, block.arrivals, next)
     next += 1
   }
 }
@@ -162,7 +153,6 @@ inline fn Tree.begin_round(
       race.before(tally.slot).run,
       tally.slot,
     )
-    prove @is_level(race, channel, block, tally)
     if tally.slot == block.slots { return }
   }
 
@@ -177,8 +167,6 @@ inline fn Tree.begin_round(
   proof progress.run_holds(race.before(tally.slot).run, block, tally.slot)
   prove is_group(@next_round.listed(), deciding(race, tally.slot), 1)
   for at in 0..@next_round.size.ceil_div(lanes) {
-    invariant every place in 0..lanes * at { @members.radios[place] == @next_round.radios[place] }
-
     for k in 0..lanes {
       @members.radios[lanes * at + k] = @next_round.radios[lanes * at + k]
     }
@@ -214,14 +202,12 @@ inline fn play_calm(
   spec var run = Run { ..Run.of(channel), delivery_slots: tally.delivery_slots }
   proof waits_calmly(race, tally.slot, min(arrivals[0].slot, block.slots), tally.message, run)
   while alone + 1 < arrivals.size and arrivals[alone].slot != arrivals[alone + 1].slot {
-    invariant 0 <= alone < arrivals.size
     invariant run == Run {
       queues: channel.queues,
       delivered: channel.delivered + alone,
       delivery_slots: tally.delivery_slots,
     }
 
-    invariant is_at(block, tally.message + alone, min(arrivals[alone].slot, block.slots))
     invariant is_calm(race, min(arrivals[alone].slot, block.slots), run)
 
     proof stays_calm(race, arrivals[alone].slot, tally.message + alone, run)
@@ -303,7 +289,6 @@ inline fn Tree.play_parts(
     net: net_before(race, tally.slot),
   }
 
-  proof groups.has_size(small.row, 0)
   start = @members.size
   salts = row(k => coins.salt(@members.radios[start + k]))
   end = min(tally.slot + parts_stride, block.slots)

@@ -46,7 +46,6 @@ proof fn plays_slot(race: BayesRace, slot: Int) {
     if ideal.senders(sending) == 1 and sending[radio] { later == now.sent(radio) }
   }
 
-  unfold race.before(slot + 1)
   progress.run_holds(last.run, race.block, slot)
   progress.takes_slot(last.run, race.block, slot, sending)
 }
@@ -72,7 +71,6 @@ proof fn ranks_decide(held: [Int], key: u32, limit: u32, first: u32, second: u32
     sending.get(radio) == true
   }
 
-  unfold traffic.are_lowest(first, second, key, held.size)
   counts_lucky(held, key, limit, held.size)
   if range_list(0, held.size).first_where(radio => coins.flip_of(key, radio) == first)
       is some(lowest) {
@@ -108,7 +106,6 @@ proof fn stays_calm(race: BayesRace, slot: Int, next: Int) {
     slots_in_range: last.slots_in_range + Int(last.mind.finds_likely(arrives)),
   }
 
-  unfold race.before(slot + 1)
   sending = retrying(last.run.held(race.block, slot), key_of(race.block, slot), coins.limit(1))
   progress.passes_through(last.run, race.block, slot, next, sending)
 }

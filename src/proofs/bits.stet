@@ -27,9 +27,7 @@ pub spec fn ones_below(mask: u32, end: Int) -> Int {
 
 pub proof fn counts_a_byte(byte: Size) {
   require byte < 256
-  claim byte.count_ones() == ones_below(u32(byte), 8) by { unfold ones_below(u32(byte), 8) 9 }
+  claim byte.count_ones() == ones_below(u32(byte), 8)
 }
 
-pub proof fn counts_low_bits(mask: u32) {
-  claim mask.count_ones() == ones_below(mask, 32) by { unfold ones_below(mask, 32) 33 }
-}
+pub proof fn counts_low_bits(mask: u32) { claim mask.count_ones() == ones_below(mask, 32) }

@@ -21,12 +21,7 @@ proof fn adds_three(first: Int, second: Int, third: Int, other: Int) {
   claim weights.sum() == first + second + third + other * (cells - 3)
   claim moment_of(weights) == second + 2 * third + other * other_crowds
 
-  crowds_add_up()
-  prove moment_before(weights, 3) == second + 2 * third by { unfold moment_before(weights, 3) 4 }
-  prove crowds_before(3) == 3 by { unfold crowds_before(3) 4 }
-  prove every end in 3..cells + 1 {
-    weights[..end].sum() == first + second + third + other * (end - 3)
-  }
+  prove moment_before(weights, 3) == second + 2 * third
 
   prove every end in 3..cells + 1 {
     moment_before(weights, end)
@@ -52,7 +47,6 @@ pub proof fn Calm.has_estimate(self) {
   claim @begins(@mind()) and @mind().one_in() == 1
 
   adds_three(@weights[0], @weights[1], @weights[2], 1)
-  unfold rounded(@mind().weights)
 }
 
 proof fn is_sure(likely: u64) {
@@ -60,8 +54,6 @@ proof fn is_sure(likely: u64) {
 
   spec sure = (likely <<% likely.leading_zeros()) >> 34
   claim 1 << 29 <= sure < 1 << 30 and sure == rescale(likely * certain, likely * certain)
-
-  cases likely.bit_width()
 }
 
 // Bayes' rule leaves all the weight in one cell, which is the first once a winner has left.
@@ -102,10 +94,6 @@ proof fn joins_first_two(first: Int, second: Int, half_rate: HalfRate) {
     == first_three(first - up, second - further + up, further, 0)
 
   prove joining_share(0, half_rate) == half_rate and joining_share(1, half_rate) == half_rate
-  prove every cell in -1..cells {
-    moving_up(first_three(first, second, 0, 0), cell, half_rate)
-      == if cell == 0 { up } else if cell == 1 { further } else { 0 }
-  }
 }
 
 proof fn stays_calm(mind: Mind, is_success: Bool, sure: Int, half_rate: HalfRate) {
@@ -131,6 +119,5 @@ proof fn stays_calm(mind: Mind, is_success: Bool, sure: Int, half_rate: HalfRate
   leaves_one_cell(mind.weights, nearest(mind.estimate()), is_success, sure)
   joins_first_two(sure, 0, half_rate)
   joins_first_two(sure - first, first, half_rate)
-  prove some_joined(first_three(sure, 0, 0, 0), half_rate) == weights
   adds_three(sure - first - second + 1, first - both + second + 1, both + 1, 1)
 }

@@ -19,11 +19,7 @@ pub proof fn Crowd.has_lucky_salts(self, queues: [Int], key: u32, limit: u32) {
   require @lists(queues)
   claim sieve.lucky(@salts[..@size], key, limit) == ideal.senders(retrying(queues, key, limit))
 
-  @is_listing()
   by_place = @salts[..@size].map(salt => coins.flip(key, salt) <= limit)
-  prove every place in 0..@size {
-    flip_of(key, @radios[place]) == coins.flip(key, @salts[place])
-  }
 
   listing.counts_agree(@radios[..@size], by_place, retrying(queues, key, limit))
 }
@@ -35,7 +31,6 @@ pub proof fn Crowd.finds_senders(self, senders: Senders, queues: [Int], key: u32
     senders.place < @size and retrying(queues, key, limit).get(@radios[senders.place]) == true
   }
 
-  @is_listing()
   by_place = @flips[..@size].map(flip => flip <= limit)
   prove every place in 0..@size { flip_of(key, @radios[place]) == @flips[place] }
   listing.counts_agree(@radios[..@size], by_place, retrying(queues, key, limit))

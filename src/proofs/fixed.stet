@@ -44,9 +44,7 @@ proof fn plays_slot(race: FixedRace, slot: Int) {
     if ideal.senders(sent) == 1 and sent[radio] { later == now.sent(radio) }
   }
 
-  unfold race.before(slot + 1)
   progress.run_holds(race.before(slot), race.block, slot)
-  progress.takes_slot(race.before(slot), race.block, slot, sent)
 }
 
 // Slots in which nobody gets through leave the net as it is.
@@ -68,8 +66,6 @@ proof fn idles(race: FixedRace, from: Int, to: Int) {
     idles(race, from, to - 1)
     plays_slot(race, to - 1)
   }
-
-  plays_slot(race, to)
 }
 
 spec fn still_wait(before: [Int], after: [Int]) -> Bool {
@@ -110,7 +106,6 @@ proof fn skips_collisions(
   prove every slot in start..end {
     unsettled.kept().has(slot - start) or ideal.senders(sending(race, queues, slot)) >= 2
   } by {
-    prove race.block.keys[start..end][slot - start] == key_of(race.block, slot)
     crowd.has_lucky_salts(queues, key_of(race.block, slot), coins.limit(race.one_in))
   }
 }

@@ -26,9 +26,6 @@ proof fn counts_flags(radios: [Radio], flags: [Bool]) {
 
   if radios.size > 0 {
     last = radios.size - 1
-    prove every radio in 0..max_radios {
-      times(radios, radio) == times(radios[..last], radio) + Int(radios[last] == radio)
-    }
 
     counts_flags(radios[..last], flags.with_item_at(radios[last], false))
   }
@@ -43,23 +40,6 @@ pub proof fn splits_group(group: [Radio], sorted: [Radio], tails: Int, round: Ro
   spec later = round.after(:collision, key)
   claim is_group(sorted[..tails], later, round.groups)
     and is_group(sorted[tails..], later, round.groups + 1)
-
-  prove every radio in 0..max_radios {
-    times(sorted[..tails], radio) + times(sorted[tails..], radio) == times(group, radio)
-      and if is_heads(key, radio) {
-        times(sorted[..tails], radio) == 0
-      } else {
-        times(sorted[tails..], radio) == 0
-      }
-  } by {
-    prove times(sorted, radio) == times(group, radio)
-    prove sorted == sorted[..tails] + sorted[tails..]
-    if is_heads(key, radio) {
-      prove every other in sorted[..tails] { other != radio }
-    } else {
-      prove every other in sorted[tails..] { other != radio }
-    }
-  }
 }
 
 // The radios in the lanes before the end that have a bit in the mask.
@@ -82,19 +62,12 @@ pub proof fn has_size(row: [Radio], mask: u32) {
   claim part_of(row, mask).size == mask.count_ones()
   claim (part_of(row, mask).size == 0) == (mask == 0)
   claim (part_of(row, mask).size > 1) == (mask & (mask -% 1) != 0)
-
-  unfold part_of(row, mask)
-  bits.counts_low_bits(mask)
-  prove every end in 16..33 { ones_below(mask, end) == ones_below(mask, 16) }
-  prove (mask.count_ones() == 0) == (mask == 0) by bits
-  prove (mask.count_ones() > 1) == (mask & (mask -% 1) != 0) by bits
 }
 
 pub proof fn picks_first(row: [Radio], size: Int, mask: u32) {
   require row.size == 16 and 0 <= size <= 16 and mask == (1 << size) - 1
   claim part_of(row, mask) == row[..size]
 
-  unfold part_of(row, mask)
   prove every k in 0..16 { has_bit32(mask, k) == (k < size) } by bits
   prove every end in 0..17 { picked(row, mask, end) == row[..min(end, size)] }
 }
@@ -116,13 +89,6 @@ pub proof fn adds_parts(row: [Radio], whole: u32, first: u32, second: u32) {
         == times(picked(row, first, end), radio) + times(picked(row, second, end), radio)
     }
   }
-
-  unfold part_of(row, whole)
-  unfold part_of(row, first)
-  unfold part_of(row, second)
-  prove every end in 0..17 {
-    ones_below(whole, end) == ones_below(first, end) + ones_below(second, end)
-  }
 }
 
 pub proof fn has_lanes(row: [Radio], mask: u32, radio: Int) {
@@ -130,7 +96,6 @@ pub proof fn has_lanes(row: [Radio], mask: u32, radio: Int) {
   claim (times(part_of(row, mask), radio) > 0)
     == any k in 0..16 { has_bit32(mask, k) and row[k] == radio }
 
-  unfold part_of(row, mask)
   picks_lanes(row, mask, radio, 16)
 }
 
@@ -152,11 +117,6 @@ pub proof fn splits_part(row: [Radio], part: u32, tails: u32, round: Round, key:
   claim is_group(part_of(row, part & tails), later, round.groups)
   claim is_group(part_of(row, part & ~tails), later, round.groups + 1)
 
-  prove every k in 0..16 {
-    has_bit32(part & tails, k) == (has_bit32(part, k) and has_bit32(tails, k))
-      and has_bit32(part & ~tails, k) == (has_bit32(part, k) and not has_bit32(tails, k))
-  } by bits
-
   adds_parts(row, part, part & tails, part & ~tails)
   prove every radio in 0..max_radios {
     if is_heads(key, radio) {
@@ -166,7 +126,6 @@ pub proof fn splits_part(row: [Radio], part: u32, tails: u32, round: Round, key:
     }
   } by {
     has_lanes(row, part & tails, radio)
-    has_lanes(row, part & ~tails, radio)
   }
 }
 
@@ -187,10 +146,6 @@ pub proof fn joins_parts(row: [Radio], first: u32, second: u32) {
     has_lanes(row, second, row[k])
   }
 
-  prove every k in 0..16 {
-    has_bit32(first | second, k) == (has_bit32(first, k) or has_bit32(second, k))
-  } by bits
-
   adds_parts(row, first | second, first, second)
 }
 
@@ -206,15 +161,8 @@ pub proof fn takes_lowest(row: [Radio], mask: u32) {
 
   lowest = mask ^ (mask & (mask - 1))
   lane = mask.trailing_zeros()
-  prove lane < 16 by bits
-  prove every k in 0..16 {
-    has_bit32(lowest, k) == (k == lane)
-      and Int(has_bit32(mask, k))
-        == Int(has_bit32(mask & (mask - 1), k)) + Int(has_bit32(lowest, k))
-  } by bits
 
   adds_parts(row, mask, mask & (mask - 1), lowest)
-  unfold part_of(row, lowest)
   prove every end in 0..17 {
     picked(row, lowest, end) == if end > lane { [row[lane]] } else { [] }
   }

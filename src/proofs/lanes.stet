@@ -22,20 +22,11 @@ spec fn has_rows(grid: Grid, weights: [Int], end: Int) -> Bool {
 proof fn has_cells(grid: Grid, weights: [Int]) {
   require has_rows(grid, weights, 4)
   claim cells_of(grid) == weights
-
-  prove every cell in 0..cells {
-    grid[cell % 4][cell / 4] == weights[4 * (cell / 4) + cell % 4]
-  }
 }
 
 proof fn fit_in_lanes(weights: [Int]) {
   require are_weights(weights)
   claim every cell in 0..cells { weights[cell] <= weights.sum() }
-}
-
-proof fn has_one_weight(weights: [Int]) {
-  require weights.size == cells, every cell in 1..cells { weights[cell] == 0 }
-  claim weights.sum() == weights[0]
 }
 
 proof fn looks_up_chance(acting_cell: Cell, outcome: Outcome, cell: Cell) {
@@ -48,7 +39,7 @@ proof fn looks_up_chance(acting_cell: Cell, outcome: Outcome, cell: Cell) {
     chance == if cell == possible_cell(outcome) { certain } else { 0 }
   }
 
-  prove has_right_chance(likelihoods, acting_cell, outcome, cell) by { cases outcome }
+  prove has_right_chance(likelihoods, acting_cell, outcome, cell)
 }
 
 proof fn looks_up_cell(at: Int, k: Int) {
@@ -112,11 +103,6 @@ proof fn adds_column(terms: [Pairs; 8], values: [Int], k: Int) {
 
   prove every cell in 0..cells {
     values[..cell + 1].sum() == values[..cell].sum() + values[cell]
-  }
-
-  prove every at in 0..4 {
-    values[..8 * k + at + 1].sum() == values[..8 * k + at].sum() + terms[2 * at][k]
-      and values[..8 * k + at + 5].sum() == values[..8 * k + at + 4].sum() + terms[2 * at + 1][k]
   }
 }
 
@@ -225,7 +211,6 @@ proof fn rounds_alike(weights: [Int], mean: Int, doubt: Int) {
   if (raised + doubt) & (one_radio - 1) >= 2 * doubt {
     prove one_radio * nearest_crowd - one_radio / 2 <= mean - doubt
       and mean + doubt <= one_radio * nearest_crowd + one_radio / 2
-    prove (one_radio * nearest_crowd - one_radio / 2) * total <= (mean - doubt) * total
     prove (mean + doubt) * total <= (one_radio * nearest_crowd + one_radio / 2) * total
     prove nearest_crowd * total <= moment_of(weights) + total / 2 < nearest_crowd * total + total
   }
@@ -249,15 +234,6 @@ proof fn takes_share(weight: u32, share: Int) {
   spec low = rows.high_product(weight, u32(2 * share))
   claim 0 <= low < 65_536
   claim low + rows.dot_product(weight, u32(share << 17)) == weight * share / certain <= weight
-
-  (top, bottom) = (weight / 65_536, weight % 65_536)
-  prove weight * share == 65_536 * (top * share) + bottom * share
-  prove 0 <= top * share <= top * (certain / 2) and 0 <= bottom * share <= bottom * (certain / 2)
-  prove i16.wrap(u32(share << 17)) == 0
-    and i16.wrap(u32(share << 17) >> 16) == 2 * share
-    and i16.wrap(weight >> 16) == top
-  prove rows.dot_product(weight, u32(share << 17)) == 2 * top * share
-  prove low == bottom * share / certain
 }
 
 proof fn takes_leaving_share(weight: u32, at: Int, k: Int) {

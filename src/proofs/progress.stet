@@ -93,13 +93,6 @@ pub proof fn counts_agree(block: Block, next: Int, slot: Int, radio: Int) {
 
   (queued, rest) = (block.arrivals[..next], block.arrivals[next..])
   prove every message in queued { message.slot < slot }
-  prove queued.count(message => message.slot < slot and message.radio == radio)
-    == messages_of(queued, radio)
-  prove block.arrivals == queued + rest
-  if is_at(block, next, slot) {
-    prove every message in rest { message.slot >= slot }
-    prove rest.count(message => message.slot < slot and message.radio == radio) == 0
-  }
 }
 
 pub proof fn one_more_slot(block: Block, slot: Int, radio: Int) {
@@ -116,10 +109,6 @@ pub proof fn ends_level(channel: Channel, block: Block, next: Int, run: Run) {
   require net(channel, block.arrivals, next) == ideal_net(run, block, block.slots)
   claim channel.queues == run.queues and channel.delivered == run.delivered
   claim next == block.arrivals.size - 1
-
-  prove every radio in 0..run.queues.size { channel.queues[radio] == run.queues[radio] } by {
-    counts_agree(block, next, block.slots, radio)
-  }
 }
 
 // A channel's queues are the true ones, or shorter if it has messages still to queue.
@@ -140,12 +129,6 @@ pub proof fn channel_holds(channel: Channel, block: Block, next: Int, slot: Int)
 
 pub proof fn run_holds(run: Run, block: Block, slot: Int) {
   claim run.held(block, slot) == ideal_net(run, block, slot).held(block, slot)
-
-  prove every radio in 0..run.queues.size {
-    run.held(block, slot)[radio] == ideal_net(run, block, slot).held(block, slot)[radio]
-  } by {
-    one_more_slot(block, slot, radio)
-  }
 }
 
 pub proof fn takes_slot(run: Run, block: Block, slot: Int, sending: [Bool]) {
@@ -159,43 +142,6 @@ pub proof fn takes_slot(run: Run, block: Block, slot: Int, sending: [Bool]) {
     if senders(sending) == 1 and sending[radio] {
       ideal_net(later, block, slot + 1) == ideal_net(run, block, slot).sent(radio)
     }
-  } by {
-    gets_through(run, block, slot, sending, radio)
-  }
-
-  unfold run.after(block, slot, sending)
-  if senders(sending) != 1 { nobody_gets_through(run, block, slot, sending) }
-}
-
-proof fn nobody_gets_through(run: Run, block: Block, slot: Int, sending: [Bool]) {
-  require senders(sending) != 1
-
-  spec later = run.after(block, slot, sending)
-  claim ideal_net(later, block, slot + 1) == ideal_net(run, block, slot)
-  claim later.delivery_slots == run.delivery_slots
-
-  unfold run.after(block, slot, sending)
-  prove every radio in 0..run.queues.size {
-    ideal_net(later, block, slot + 1).queues[radio] == ideal_net(run, block, slot).queues[radio]
-  } by {
-    one_more_slot(block, slot, radio)
-  }
-}
-
-proof fn gets_through(run: Run, block: Block, slot: Int, sending: [Bool], sender: Int) {
-  require senders(sending) == 1 and sending.get(sender) == true
-
-  spec later = run.after(block, slot, sending)
-  claim ideal_net(later, block, slot + 1) == ideal_net(run, block, slot).sent(sender)
-  claim later.delivery_slots == run.delivery_slots + slot
-
-  unfold run.after(block, slot, sending)
-  is_alone(sending, sender)
-  prove every radio in 0..run.queues.size {
-    ideal_net(later, block, slot + 1).queues[radio]
-      == ideal_net(run, block, slot).sent(sender).queues[radio]
-  } by {
-    one_more_slot(block, slot, radio)
   }
 }
 
@@ -203,11 +149,6 @@ pub proof fn is_alone(sending: [Bool], sender: Int) {
   require sending.get(sender) == true
   claim (senders(sending) == 1)
     == every radio in 0..sending.size { sending[radio] == (radio == sender) }
-
-  others = sending.with_item_at(sender, false)
-  count_with(sending, sender, false, sends => sends)
-  count_range(others, sends => sends)
-  prove every radio in 0..sending.size { others[radio] == (sending[radio] and radio != sender) }
 }
 
 pub proof fn has_queued(before: Channel, after: Channel, arrivals: [Arrival], next: Int) {
@@ -218,11 +159,6 @@ pub proof fn has_queued(before: Channel, after: Channel, arrivals: [Arrival], ne
   }
 
   claim net(after, arrivals, next + 1) == net(before, arrivals, next)
-
-  prove every radio in 0..after.queues.size {
-    messages_of(arrivals[..next + 1], radio)
-      == messages_of(arrivals[..next], radio) + Int(radio == arrivals[next].radio)
-  }
 }
 
 pub proof fn has_delivered(
@@ -247,15 +183,6 @@ pub proof fn more_radios_send_more(fewer: [Int], more: [Int], key: u32, limit: u
   require fewer.size == more.size,
     every radio in 0..more.size { fewer[radio] <= 0 or more[radio] > 0 }
   claim senders(retrying(fewer, key, limit)) <= senders(retrying(more, key, limit))
-
-  no_fewer(retrying(fewer, key, limit), retrying(more, key, limit))
-}
-
-proof fn no_fewer(fewer: [Bool], more: [Bool]) {
-  require fewer.size == more.size, every at in 0..more.size { not fewer[at] or more[at] }
-  claim senders(fewer) <= senders(more)
-
-  if more.size > 0 { no_fewer(fewer[..more.size - 1], more[..more.size - 1]) }
 }
 
 // A channel that has queued just the messages before a slot can be compared with a run directly.
@@ -291,16 +218,6 @@ pub proof fn passes_through(run: Run, block: Block, slot: Int, next: Int, sendin
   }
 
   sender = block.arrivals[next].radio
-  prove every radio in 0..held.size {
-    held[radio] == if radio == sender { arrives } else { 0 }
-  } by {
-    counts_agree(block, next, slot, radio)
-    counts_agree(block, next + arrives, slot + 1, radio)
-    one_more_slot(block, slot, radio)
-  }
 
   prove held == run.queues.with_item_at(sender, arrives)
-  prove waiting(run.queues) == 0
-  if arrives == 1 { is_alone(sending, sender) }
-  unfold run.after(block, slot, sending)
 }

@@ -4,20 +4,12 @@ part of rule
 proof fn Ideal.takes_step(self, slot: Int) {
   require slot >= 0
   claim @before(slot + 1) == @before(slot).after(@block, slot, @sending(slot))
-
-  if @rule is :fixed(fixed) { unfold @fixed_race(fixed).before(slot + 1) }
-  if @rule is :tree(tree) { unfold @tree_race(tree).before(slot + 1) }
-  if @rule is :bayes(bayes) { unfold @bayes_race(bayes).before(slot + 1) }
 }
 
 pub proof fn Ideal.begins(self) {
   claim @before(0) == @start
   claim if @rule is :tree(tree) { @tree_race(tree).before(0).round == tree.round() }
   claim if @rule is :bayes(bayes) { @bayes_race(bayes).before(0).mind == bayes.belief.mind() }
-
-  if @rule is :fixed(fixed) { unfold @fixed_race(fixed).before(0) }
-  if @rule is :tree(tree) { unfold @tree_race(tree).before(0) }
-  if @rule is :bayes(bayes) { unfold @bayes_race(bayes).before(0) }
 }
 
 spec fn Ideal.is_valid(self) -> Bool {
@@ -44,14 +36,9 @@ proof fn Ideal.stays_valid(self, slot: Int) {
 
   claim are_held(@sending(slot), @held(slot))
 
-  if slot == 0 {
-    @begins()
-    if @rule is :tree(tree) { tree.has_messages(@start.queues) }
-  } else {
+  if slot == 0 {} else {
     @stays_valid(slot - 1)
     @takes_step(slot - 1)
-    unfold @before(slot - 1).after(@block, slot - 1, @sending(slot - 1))
-    if @rule is :tree(tree) { unfold @tree_race(tree).before(slot) }
   }
 }
 
@@ -72,11 +59,7 @@ proof fn adds_arrivals(run: Run, block: Block, slot: Int, radios: Int) {
   claim run.held(block, slot)[..radios].sum()
     == run.queues[..radios].sum() + arriving_below(block.arrivals, slot, radios)
 
-  if radios > 0 {
-    adds_arrivals(run, block, slot, radios - 1)
-    prove arriving_below(block.arrivals, slot, radios)
-      == arriving_below(block.arrivals, slot, radios - 1) + ideal.arriving(block, slot, radios - 1)
-  }
+  if radios > 0 { adds_arrivals(run, block, slot, radios - 1) }
 }
 
 proof fn changes_backlog(run: Run, block: Block, slot: Int, sending: [Bool]) {
@@ -89,10 +72,7 @@ proof fn changes_backlog(run: Run, block: Block, slot: Int, sending: [Bool]) {
   claim later.queues.sum() + through
     == run.queues.sum() + block.arrivals.count(message => message.slot == slot)
 
-  unfold run.after(block, slot, sending)
   adds_arrivals(run, block, slot, block.radios)
-  prove arriving_below(block.arrivals, slot, block.radios)
-    == block.arrivals.count(message => message.slot == slot)
   if ideal.senders(sending) == 1 and sending.find_where(sends => sends) is some(sender) {
     progress.is_alone(sending, sender)
     prove later.queues
@@ -122,9 +102,7 @@ proof fn Ideal.adds_up(self, slots: Int) {
   claim @slots_waited(slots)
     == end.delivery_slots + end.queues.sum() * slots - slots_before(@block.arrivals, slots)
 
-  if slots == 0 {
-    @begins()
-  } else {
+  if slots == 0 {} else {
     @adds_up(slots - 1)
     @stays_valid(slots - 1)
     @takes_step(slots - 1)
@@ -139,14 +117,10 @@ proof fn Ideal.counts_radio(self, slots: Int, radio: Int) {
   claim @before(slots).queues[radio] + @successes(radio, slots)
     == @start.queues[radio] + progress.arrived_before(@block, slots, radio)
 
-  if slots == 0 {
-    @begins()
-  } else {
+  if slots == 0 {} else {
     @counts_radio(slots - 1, radio)
     @takes_step(slots - 1)
-    unfold @before(slots - 1).after(@block, slots - 1, @sending(slots - 1))
     progress.one_more_slot(@block, slots - 1, radio)
-    if @sending(slots - 1).get(radio) == true { progress.is_alone(@sending(slots - 1), radio) }
   }
 }
 
@@ -169,9 +143,6 @@ pub proof fn Ideal.ends(self) {
   }
 
   @adds_up(@block.slots)
-  messages = @block.arrivals[..@block.arrivals.size - 1]
-  prove @block.arrivals == messages + [@block.arrivals[messages.size]]
-  prove slots_before(messages, @block.slots) == messages.sum(message => message.slot)
 }
 
 proof fn counts_retrying(waiting: [Radio], held: [Int], key: u32, one_in: Odds) {
@@ -180,9 +151,6 @@ proof fn counts_retrying(waiting: [Radio], held: [Int], key: u32, one_in: Odds) 
     == ideal.senders(retrying(held, key, coins.limit(one_in)))
 
   by_place = waiting.map(radio => Coins { key }.comes_up(radio, one_in))
-  prove every radio in waiting {
-    coins.flip_of(key, radio) == coins.flip(key, coins.salt(radio))
-  }
 
   listing.counts_agree(waiting, by_place, retrying(held, key, coins.limit(one_in)))
 }
@@ -202,9 +170,6 @@ proof fn Ideal.counts_first_senders(self, waiting: [Radio]) {
 
   @begins()
   if @rule is :fixed(fixed) { counts_retrying(waiting, @held(0), flips.key, fixed.one_in) }
-  if @rule is :bayes(bayes) {
-    counts_retrying(waiting, @held(0), flips.key, bayes.belief.mind().one_in())
-  }
 
   if @rule is :tree(tree) and tree.round().groups == 0 {
     listing.counts_agree(waiting, waiting.map(_ => true), @sending(0))

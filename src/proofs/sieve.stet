@@ -135,7 +135,6 @@ proof fn keeps_sifting(
       and after.counts[place] == recounted[origin(recounted, place, before.size)]
   }
 
-  prove after.has_counted(keys, salts[..to], limit)
   prove every at in 0..before.size {
     lucky(salts[..to], before.keys[at], limit) <= lucky(salts, before.keys[at], limit)
       and keys[before.kept()[at]] == before.keys[at]
@@ -143,12 +142,6 @@ proof fn keeps_sifting(
 
   prove every place in 0..after.size {
     after.kept()[place] == before.kept()[origin(recounted, place, before.size)]
-  }
-
-  prove every later in 0..after.size {
-    every place in 0..later {
-      origin(recounted, place, before.size) < origin(recounted, later, before.size)
-    }
   }
 
   prove every at in 0..before.size {

@@ -25,15 +25,6 @@ proof fn adds_lanes(weights: [Int], by_lane: Row, end: Int) {
   if end > 0 { adds_lanes(weights, by_lane, end - 1) }
 }
 
-proof fn splits_at_cell(weights: [Int], at: Int, k: Int) {
-  require weights.size == cells and 0 <= at < 4 and 0 <= k < lanes
-
-  spec through_lane = weights[..4 * k + 4].sum()
-  claim weights[..4 * k + at + 1].sum() == through_lane - weights[4 * k + at + 1..4 * k + 4].sum()
-  claim weights[4 * k + at..].sum()
-    == weights.sum() - through_lane + weights[4 * k + at..4 * k + 4].sum()
-}
-
 // The cells between two likely ones are likely too.
 proof fn spans_likely_cells(mind: Mind, low: Cell, high: Cell) {
   require are_weights(mind.weights)
@@ -64,7 +55,4 @@ proof fn spans_likely_cells(mind: Mind, low: Cell, high: Cell) {
 proof fn spans_crowd(ranges: Spans, low: Cell, high: Cell, cell: Cell, crowd: Estimate) {
   require cell == nearest(crowd)
   claim (ranges[low].low <= crowd <= ranges[high].high) == (low <= cell <= high)
-
-  prove ranges[cell].low <= crowd <= ranges[cell].high
-  prove ranges[low].low <= ranges[low].high and ranges[high].low <= ranges[high].high
 }

@@ -124,14 +124,8 @@ proof fn plays_slot(race: TreeRace, slot: Int, group: [Radio]) {
       net_before(race, slot)
     }
 
-  unfold race.before(slot + 1)
   groups.counts_senders(group, round)
   progress.takes_slot(race.before(slot).run, race.block, slot, round.sending())
-  if group.size == 1 {
-    prove every radio in 0..max_radios { times(group, radio) == Int(group[0] == radio) }
-    prove round.sending()[group[0]]
-    prove net_before(race, slot).sent(group[0]) == all_sent(net_before(race, slot), group)
-  }
 }
 
 // A slot only changes the highest group.
@@ -182,12 +176,6 @@ proof fn splits_stack(
     round,
     key,
   )
-  prove members.radios[start..members.size][..tails - start] == members.radios[start..tails]
-  prove members.radios[start..members.size][tails - start..] == members.radios[tails..members.size]
-  prove every at in 0..starts.size - 1 {
-    members.radios[starts[at]..starts[at + 1]] == members_before.radios[starts[at]..starts[at + 1]]
-      and is_group(members.radios[starts[at]..starts[at + 1]], round.after(:collision, key), at + 1)
-  }
 }
 
 // How a small group stands while it's split. Its highest part is kept apart from the others.
@@ -250,8 +238,6 @@ proof fn Splitting.collides(
   groups.has_size(@row, part)
   plays_slot(@race, slot, part_of(@row, part))
   groups.splits_part(@row, part, tails, deciding(@race, slot), key_of(@race.block, slot))
-  prove part & tails < 1 << lanes and part & ~tails < 1 << lanes
-  prove has_parts(@row, parts, count - 1, @below, @race.before(slot + 1).round)
 }
 
 proof fn Splitting.pops(
@@ -280,8 +266,6 @@ proof fn Splitting.pops(
   groups.has_size(@row, part)
   plays_slot(@race, slot, part_of(@row, part))
   groups.joins_parts(@row, through, part)
-  prove through | part < 1 << lanes
-  prove has_parts(@row, parts, count - 1, @below, @race.before(slot + 1).round)
   prove net_before(@race, slot + 1) == all_sent(@net, part_of(@row, through | part))
 }
 
@@ -330,7 +314,6 @@ proof fn reads_coin(key: u32, radio: Radio) {
 
   rough = coins.rough_flip(key, coins.salt(radio))
   top_bit_decides(rough)
-  unfold coins.flip_of(key, radio)
 }
 
 proof fn top_bit_decides(rough: u32) {
@@ -356,7 +339,6 @@ proof fn Tree.counts_next_group(self) {
   }
 
   if @part_count > 0 {
-    groups.has_size(@members.row_past_end(), @parts[@part_count])
     groups.counts_senders(part_of(@members.row_past_end(), @parts[@part_count]), @round())
   } else {
     if @starts.last() is some(start) {

@@ -24,19 +24,12 @@ spec fn crowds_before(end: Int) -> Int {
   if end <= 0 { 0 } else { crowds_before(end - 1) + crowd_of(end - 1) }
 }
 
-proof fn crowds_add_up() {
-  claim crowds_before(cells) == other_crowds + 3 < all_crowds by { unfold crowds_before(cells) 65 }
-}
-
 proof fn bounds_moment(weights: [Int], end: Int) {
   decreases end
   require are_weights(weights) and 0 <= end <= cells
   claim 0 <= moment_before(weights, end) <= largest_crowd * weights[..end].sum()
 
-  if end > 0 {
-    bounds_moment(weights, end - 1)
-    steps_are_small(end - 1)
-  }
+  if end > 0 { bounds_moment(weights, end - 1) }
 }
 
 proof fn leaves_cell(weights: [Int], cell: Int) {
@@ -57,10 +50,6 @@ proof fn leaves_cell(weights: [Int], cell: Int) {
   if 0 < cell < cells {
     share = share_of_step(cell - 1)
     prove weight * (step * share) <= weight * certain
-    prove 9 * (certain - step * share) <= crowd_of(cell)
-    prove weight * (9 * (certain - step * share)) <= weight * crowd_of(cell)
-    prove step * (moving * certain) <= step * (weight * share)
-    prove step * (weight * share) <= step * (moving * certain + certain)
   }
 }
 
@@ -78,12 +67,7 @@ proof fn leaves_cells(weights: [Int], end: Int) {
     <= moment_before(weights, end)
 
   leaves_cell(weights, end - 1)
-  if end > 1 {
-    leaves_cells(weights, end - 1)
-    prove after[end - 1] * crowd_of(end - 1)
-      == (weights[end - 1] - moving_down(weights, end - 1) + moving_down(weights, end))
-        * crowd_of(end - 1)
-  }
+  if end > 1 { leaves_cells(weights, end - 1) }
 }
 
 // The mean falls by one radio, or by a hair less.
@@ -96,10 +80,7 @@ proof fn leaves(weights: [Int]) {
   claim 9 * certain * (weights.sum() - fall - largest_crowd) <= moment_of(weights)
 
   leaves_cells(weights, cells)
-  prove every cell in 0..cells { after[cell] >= 0 } by {
-    leaves_cell(weights, cell)
-    leaves_cell(weights, cell + 1)
-  }
+  prove every cell in 0..cells { after[cell] >= 0 } by { leaves_cell(weights, cell) }
 }
 
 proof fn joins_at(cell: Int, half_rate: HalfRate) {
@@ -138,13 +119,7 @@ proof fn joins_cell(weights: [Int], cell: Int, half_rate: HalfRate) {
   steps_are_small(cell)
   joins_at(cell, half_rate)
   (share, step) = (joining_share(cell, half_rate), step_of(cell))
-  prove weight * share <= weight * (certain / 2)
-  if 0 <= cell < cells - 1 {
-    prove weight * (step * share) <= weight * half_rate
-    prove weight * (6 * (half_rate - step * share)) <= weight * crowd_of(cell)
-    prove step * (moving * certain) <= step * (weight * share)
-    prove step * (weight * share) <= step * (moving * certain + certain)
-  }
+  if 0 <= cell < cells - 1 { prove weight * (step * share) <= weight * half_rate }
 }
 
 proof fn joins_cells(weights: [Int], half_rate: HalfRate, end: Int) {
@@ -187,15 +162,8 @@ proof fn joins(weights: [Int], half_rate: HalfRate) {
     <= moment_of(weights)
 
   joins_cells(weights, half_rate, cells - 1)
-  joins_cell(weights, cells - 1, half_rate)
-  joins_cell(weights, cells - 2, half_rate)
-  prove weights.sum() * half_rate
-    == weights[..cells - 1].sum() * half_rate + weights[cells - 1] * half_rate
   prove 0 <= weights[cells - 1] * half_rate <= certain / 2 * weights[cells - 1]
-  prove every cell in 0..cells { after[cell] >= 0 } by {
-    joins_cell(weights, cell, half_rate)
-    joins_cell(weights, cell - 1, half_rate)
-  }
+  prove every cell in 0..cells { after[cell] >= 0 } by { joins_cell(weights, cell, half_rate) }
 }
 
 proof fn adds_ones(weights: [Int], after: [Int], end: Int) {
@@ -222,8 +190,6 @@ proof fn some_join(weights: [Int], half_rate: HalfRate) {
   joins(weights, half_rate)
   joins(once, half_rate)
   adds_ones(one_joined(once, half_rate), after, cells)
-  crowds_add_up()
-  prove weights.sum() * half_rate <= weights.sum() * certain
 }
 
 // Rounding each weight down loses less than one from each cell.
@@ -241,7 +207,6 @@ proof fn divides(whole: [Int], shrunk: [Int], divisor: Int, end: Int) {
     steps_are_small(end - 1)
     rest = whole[end - 1] - divisor * shrunk[end - 1]
     prove 0 <= rest < divisor
-    prove 0 <= rest * crowd_of(end - 1) <= divisor * crowd_of(end - 1)
   }
 }
 
@@ -272,22 +237,13 @@ proof fn finds_mean(whole: [Int], shrunk: [Int], divisor: Int) {
   claim is_near(mean, shrunk)
 
   divides(whole, shrunk, divisor, cells)
-  crowds_add_up()
   bounds_moment(whole, cells)
   (total, moment, unit) = (whole.sum(), moment_of(whole), whole.sum() / one_radio)
   (new_total, new_moment) = (shrunk.sum(), moment_of(shrunk))
   prove are_weights(shrunk) and (1 << 29) - cells < new_total < 1 << 30
-  prove mean * unit <= moment < (mean + 1) * unit and unit >= 1 << 24
   prove 0 <= mean <= one_radio * largest_crowd + 1
-  prove mean * total <= mean * (one_radio * unit + one_radio)
   prove mean * (divisor * new_total) <= mean * total
-  prove mean * 128 <= mean * divisor
-  prove divisor * (mean * new_total)
-    <= divisor * (one_radio * (new_moment + all_crowds) + 32 * mean)
-  prove mean * new_total <= one_radio * (new_moment + all_crowds) + 32 * mean
   prove (mean + 1) * (one_radio * unit) <= (mean + 1) * (divisor * (new_total + cells))
-  prove divisor * (one_radio * new_moment) <= divisor * ((mean + 1) * (new_total + cells))
-  prove one_radio * new_moment <= (mean + 1) * (new_total + cells)
 }
 
 // The true mean is within the doubt of this one.

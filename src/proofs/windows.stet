@@ -58,14 +58,10 @@ proof fn reads_marks(crowd: Crowd, held: [Int], key: u32, limit: u32) {
   splits_marks(crowd, held, key, limit, held.size)
 }
 
-proof fn reads_success(sum: u32) { claim is_success(sum) == (sum % waits / sends == 1) }
-
 proof fn one_mark_differs(before: [Int], after: [Int], radio: Int) {
   require before.size == after.size and 0 <= radio < after.size
   require every other in 0..after.size { other == radio or before[other] == after[other] }
   claim after.sum() == before.sum() - before[radio] + after[radio]
-
-  prove after == before.with_item_at(radio, after[radio])
 }
 
 // How many of a radio's messages arrive after a slot.
@@ -87,28 +83,6 @@ proof fn splits_late(messages: [Arrival], at: Int, radio: Int) {
   claim every slot: Int {
     (if at == 0 or messages[at - 1].slot <= slot { late(messages, slot, radio) <= rest })
       and if at == messages.size or messages[at].slot > slot { late(messages, slot, radio) >= rest }
-  } by {
-    splits_late_at(messages, at, slot, radio)
-  }
-}
-
-proof fn splits_late_at(messages: [Arrival], at: Int, slot: Int, radio: Int) {
-  require traffic.in_order(messages, 0, traffic.max_block_slots) and 0 <= at <= messages.size
-
-  spec rest = progress.messages_of(messages[at..], radio)
-  claim if at == 0 or messages[at - 1].slot <= slot { late(messages, slot, radio) <= rest }
-  claim if at == messages.size or messages[at].slot > slot { late(messages, slot, radio) >= rest }
-
-  prove messages == messages[..at] + messages[at..]
-  prove late(messages[at..], slot, radio) <= rest
-  if at == 0 or messages[at - 1].slot <= slot {
-    prove every message in messages[..at] { message.slot <= slot }
-    prove late(messages[..at], slot, radio) == 0
-  }
-
-  if at == messages.size or messages[at].slot > slot {
-    prove every message in messages[at..] { message.slot > slot }
-    prove late(messages[at..], slot, radio) == rest
   }
 }
 
@@ -183,7 +157,6 @@ proof fn marks_by_place(crowd: Crowd, queues: [Int], key: u32, limit: u32) {
   claim all_marks(crowd, queues, key, limit).sum()
     == waits * crowd.size + sent_marks(crowd, crowd.size, key, limit)
 
-  crowd.is_listing()
   by_place = crowd.radios[..crowd.size].map(radio => radio_mark(crowd, radio, key, limit))
   prove every place in 0..crowd.size {
     by_place[place] == mark_of(place, coins.flip(key, crowd.salts[place]), limit)
@@ -268,8 +241,6 @@ proof fn marks_message(
         now[radio] == was[radio] + Int(radio == message.radio and start + k >= message.slot)
       }
 
-      prove every radio in 0..queues.size { was[radio] <= queues_before[radio] }
-      prove if start + k >= message.slot { late(earlier, start + k, message.radio) == 0 }
       one_mark_differs(
         all_marks(crowd_before, was, key, limit),
         all_marks(crowd, now, key, limit),
@@ -342,9 +313,7 @@ proof fn Window.reads_lane(
     were_queued_early(@race.block, @first_message, @end_message, @start + lane, radio)
   }
 
-  prove held == @held(channel, lane)
   reads_marks(@crowd, held, key_of(@race.block, @start + lane), coins.limit(@race.one_in))
-  reads_success(sums[lane])
 }
 
 proof fn were_queued_early(block: Block, first: Int, end: Int, slot: Int, radio: Int) {
@@ -357,15 +326,10 @@ proof fn were_queued_early(block: Block, first: Int, end: Int, slot: Int, radio:
 
   (early, middle, rest) =
     (block.arrivals[..first], block.arrivals[first..end], block.arrivals[end..])
-  prove every message in early { message.slot <= slot }
-  prove every message in rest { message.slot > slot }
   prove rest.count(message => message.slot < slot + 1 and message.radio == radio) == 0
-  prove early.count(message => message.slot < slot + 1 and message.radio == radio)
-    == progress.messages_of(early, radio)
   prove middle.count(message => message.slot < slot + 1 and message.radio == radio)
       + late(middle, slot, radio)
     == progress.messages_of(middle, radio)
-  prove block.arrivals[..end] == early + middle and block.arrivals == early + middle + rest
 }
 
 proof fn Window.idles_to(self, played: Int, lane: Int, channel: Channel, tally: Tally, sums: Row) {
@@ -504,8 +468,6 @@ proof fn one_is_done(
 
   require done == if queues[radio] == 0 { done_before + [radio] } else { done_before }
   claim are_done(done, listed, queues)
-
-  prove queues == queues_before.with_item_at(radio, queues[radio])
 }
 
 // How far a guess is from the truths in a window's first lanes.
