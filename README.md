@@ -74,28 +74,53 @@ about a quarter longer, and on one core about two and a half times as long. The 
 The plain version, which plays one slot at a time, is kept for the tests in src/plain/.
 
 ## What's proved
-- For every method, arrivals always equal deliveries plus the messages in the queues, and no queue
-  is ever negative.
-- A message that's queued or delivered changes only its own radio's queue, and by just one.
-- A slot is heard as empty just when it's said to have no senders, and as a success just when it's
-  said to have one. Counting the senders is only tested.
-- Flipping a crowd's coins 16 at a time gives the flips that one at a time would, and so does the
-  shorter hash that the fixed rule uses when it isn't jammed. That the crowd lists just the waiting
-  radios is only tested.
+src/ideal.stet and src/ideal_belief.stet describe an *ideal run*: one slot at a time, in exact
+arithmetic, with each radio deciding from its own queue, its own coin and the outcomes so far. Each
+method's fast loops are proved to play any block of slots just as that does. The claims are on
+`Entrant.play` in src/entrant.stet, and the lemmas are in src/proofs/. For all three methods:
+
+- **No radio peeks.** After a block, every queue, the belief and the state of the splitting round are
+  the ideal run's, although the loops look at the whole crowd and at later slots.
+- **A message gets through just when it's alone.** A queue loses one message for each slot in which
+  its radio sends and no other does, and none otherwise. So at most one gets through in a slot.
+- **A block is fair.** Each queue gains just the block's messages for its radio, in their own slots.
+- **No message is lost or made up.** Arrivals always equal deliveries plus the messages in the
+  queues, and no queue is ever negative. A radio is listed as waiting just when it holds a message.
+- **Samples and scores are true.** A sample has the real number of radios waiting, the belief that
+  they acted on and what they heard. The waits, the radios off and the slots in range are the ideal
+  run's sums over every slot. The 90% range is the same one, whether it's charted or scored.
+
+And for the Bayesian rule:
+
+- The vector code gives exact arithmetic's weights, so no wrapping spoils them. No weight is ever 0,
+  and the estimate is always their mean, to the nearest radio.
+- Two legs of a relay are only joined where they have the same slot, queues, counts and belief, and
+  only what the later leg played from there is added to the scores. A leg's arrivals are always
+  those of the traffic that it has dealt.
+
+The proofs are about calls that return, and they stop at a block's edges. The ideal run takes the
+coins' hash, the tables of crowds and chances, and the starting belief from the real code, so
+nothing is proved of whether those are the right ones.
+
+## What's checked at run time
+The proofs don't follow blocks from core to core, so a run stops with an error rather than print a
+report in which one of these is false:
+
+- Each method plays its blocks in turn, with none skipped or repeated.
+- At the end, each method has played all the slots and sampled the charted ones, and its deliveries
+  plus its backlog are the arrivals that the report prints.
+
+Indexes and overflow are checked too, where the compiler can't rule them out.
 
 ## What's only tested
-- Every queue, score and charted slot is the plain version's, in whatever order the cores finish
-  their jobs, and whether or not a relay's legs meet. So is every weight of the belief.
-- No radio peeks. All three methods are compared, slot by slot and in longer blocks, with separate
-  radios that are given only their own queue, their own coin and the outcomes.
-- By those same comparisons, every method's radios get the same messages, and a message gets through
-  just when it's alone in its slot, so at most one does.
-- The integer belief agrees with a floating-point filter on small crowds, and its 90% range holds
-  about as often as it should under a steady load.
+- The methods are handed the same blocks. The relay deals its own from copies of the traffic, and
+  only their count of messages is checked at run time.
+- A whole race's queues, scores and charted slots are the plain version's, in whatever order the
+  cores finish their jobs, and whether or not a relay's legs meet. So a report can be repeated.
+- All three methods agree with separate radios, which are written without the ideal run, and are
+  given only their own queue, their own coin and the outcomes.
+- The table of chances is the binomial one. The integer belief agrees with a floating-point filter on
+  small crowds, and its 90% range holds about as often as it should under a steady load.
 - The coins, the Poisson arrivals, the length of a splitting round and each method's greatest
   throughput agree with theory.
-- The charts, the scores and the options, and that a report can be repeated.
-
-That each method counted all of a block's messages is checked at run time, after every block. So
-is that a lone sender has a message to send, as are indexes and overflow. The vector arithmetic wraps
-unchecked, and that its numbers fit is only tested.
+- The options, the choice of slots to chart, and the drawing and printing of the samples and scores.
