@@ -126,3 +126,10 @@ test "a number that's out of range is refused, with its option's name" with scen
     expect result.stderr.contains(option)
   })
 }
+
+test "a refusal of --retry doesn't offer 0, which is refused too" with scenarios {
+  with_tool(() => {
+    stderr = "crowd: --retry must be 1 to 4294967295 (see --help)\n"
+    expect run_command("--retry {each(-1, 1 << 32)}") == CommandResult { exit_code: 2, stderr }
+  })
+}
