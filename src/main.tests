@@ -133,3 +133,21 @@ test "a refusal of --retry doesn't offer 0, which is refused too" with scenarios
     expect run_command("--retry {each(-1, 1 << 32)}") == CommandResult { exit_code: 2, stderr }
   })
 }
+
+test "a refusal offers only limits that are accepted, whatever the option" with scenarios {
+  with_tool(() => {
+    options = run_command("--help").stdout
+      .lines()
+      .filter_map(line => line.cut_text(" N ").0.trim().strip_prefix("--"))
+    expect options.has("retry")
+    for option in options {
+      for value in [-1, 0, 1 << 32] {
+        // The chart is out of reach, so that a valid value doesn't start a long race.
+        refusal = run_command("--slots 1 --chart-from {1 << 32} --{option} {value}").stderr
+        for limit in refusal.words().filter_map(word => word.to_int()) {
+          expect run_command("--slots 1 --{option} {limit}").stderr == ""
+        }
+      }
+    }
+  })
+}
