@@ -20,13 +20,16 @@ data Options {
   load: Load = 0.25,             // messages that trickle in per slot, on average, from 0 to 1
   rush: Percent = 50,            // each radio's percent chance of getting a message in a rush
   rush_every: SlotCount = 1000,  // slots between rushes, of which the first is in slot 100
-  retry: Odds = 20,              // the fixed rule sends with a chance of 1 in N
+  retry: Retry = 20,             // the fixed rule sends with a chance of 1 in N
   seed: Int = 1,                 // another seed gives other arrivals and coin flips
   chart_from: SlotNumber = 0,    // the first slot that's charted
   chart_slots: SlotCount = 640,  // how many slots are charted; 64 shows each one's outcome
 } where chart_from < slots, "--chart-from must be less than --slots"
 
 type SlotNumber = Int where it >= 0
+
+// These are the Odds as an Int. For a u32, a refusal would give that type's range, from 0.
+type Retry = Int where 1 <= it <= 4_294_967_295
 
 Options is cli.Cli
 
@@ -36,7 +39,7 @@ fn run(options: Options) -> Text {
   charted = min(options.chart_slots, options.slots - options.chart_from)
   sampled = chart.slots_to_sample(options.chart_from, charted)
   course = Course { pattern, seed: options.seed, slots: options.slots, sampled }
-  report.text(pattern, race.run(course, rule.all(options.retry)))
+  report.text(pattern, race.run(course, rule.all(Odds(options.retry))))
 }
 
 fn main() -> u8 {
