@@ -151,3 +151,12 @@ test "a refusal offers only limits that are accepted, whatever the option" with 
     }
   })
 }
+
+test "a race that ends before the first rush isn't said to have any" with scenarios {
+  with_tool(() => {
+    expect run_command("--slots 100 --load 0 --rush-every 10").stdout.lines()[1..3] == [
+      "A trickle of 0 messages a slot, and no rushes.",
+      "Every method faced the same 0 messages.",
+    ]
+  })
+}
