@@ -2,7 +2,7 @@
 import unicode
 import ./chart
 import ./race { Race }
-import ./traffic { Pattern }
+import ./traffic { Pattern, first_rush }
 
 const bar_width = 20
 
@@ -11,7 +11,7 @@ pub fn text(pattern: Pattern, race: Race) -> Text {
 }
 
 fn introduction(pattern: Pattern, race: Race) -> Text {
-  rushes = if pattern.rush == 0 {
+  rushes = if pattern.rush == 0 or race.slots <= first_rush {
     "no rushes"
   } else {
     "a rush at {pattern.rush}% of the radios every {counted(pattern.rush_every, "slot")}"

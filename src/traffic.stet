@@ -13,7 +13,7 @@ pub type Percent = Int where 0 <= it <= 100
 pub type SlotCount = Int where it >= 1
 
 // This lets a chart begin with some calm.
-const first_rush = 100
+pub const first_rush = 100
 
 pub data Pattern {
   radios: RadioCount,
