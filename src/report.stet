@@ -11,6 +11,7 @@ pub fn text(pattern: Pattern, race: Race) -> Text {
 }
 
 fn introduction(pattern: Pattern, race: Race) -> Text {
+  messages = if pattern.load == 1.0 { "message" } else { "messages" }
   rushes = if pattern.rush == 0 or race.slots <= first_rush {
     "no rushes"
   } else {
@@ -19,7 +20,7 @@ fn introduction(pattern: Pattern, race: Race) -> Text {
 
   """
     {counted(pattern.radios, "radio")}, {counted(race.slots, "slot")}.
-    A trickle of {pattern.load} messages a slot, and {rushes}.
+    A trickle of {pattern.load} {messages} a slot, and {rushes}.
     Every method faced the same {counted(race.arrived, "message")}.
 
     """

@@ -30,8 +30,8 @@ expect_delivered Fixed 30500 32000
 expect_delivered Tree 345000 350000
 expect_delivered Bayesian 364000 371000
 
-# Only a built program has threads and real vectors. These are the checksums of the reports that the
-# program printed before it was tuned, which played every slot in turn on one core.
+# Only a built program has threads and real vectors. These are the checksums of reports whose charts
+# and scores came from the untuned program, which played every slot in turn on one core.
 expect_report() {
   expected=$1
   shift
@@ -44,7 +44,7 @@ expect_report 1838803482 --slots 10000000
 expect_report 547697937 --slots 10000000 --retry 50
 expect_report 2848640992 --slots 10000000 --radios 30 --load 0.3
 expect_report 3463953948 --slots 10000000 --load 0.36 --rush 0 --chart-slots 10000000
-expect_report 1230884621 --slots 10000000 --load 1
+expect_report 1869120532 --slots 10000000 --load 1
 expect_report 2251593473 --slots 10000000 --radios 1000 --rush 5
 
 # The first relay's legs soon meet, and the second's seldom do.
