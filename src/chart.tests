@@ -81,3 +81,9 @@ test "every truth and belief is drawn once, in the row whose label is nearest" (
     }
   }
 }
+
+test "slot numbers that are too long for their room don't run together" {
+  samples = slots_to_sample(1_000_000_000_000, 64)
+    .map(slot => Sample { slot, truth: 0, guess: none, outcome: :empty })
+  expect draw(samples).lines().last() == " slot  1,000,000,000,000               1,000,000,000,032"
+}
