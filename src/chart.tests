@@ -87,3 +87,27 @@ test "slot numbers that are too long for their room don't run together" {
     .map(slot => Sample { slot, truth: 0, guess: none, outcome: :empty })
   expect draw(samples).lines().last() == " slot  1,000,000,000,000               1,000,000,000,032"
 }
+
+test "every slot number is its own column's, and outcomes are shown just when none is skipped" (
+  first: u32,
+  extra: u8,
+) {
+  slots = slots_to_sample(each(0, 10.pow(11), 10.pow(12) - 20, 10.pow(18)) + first, Int(extra) + 1)
+  lines = draw(slots.map(slot => Sample { slot, truth: 0, guess: none, outcome: :empty })).lines()
+  expect lines.any(line => line.starts_with("heard")) == (extra < 64)
+
+  labels = lines[lines.size - 1].trim_prefix(" slot  ")
+  ticks = lines[2].trim_prefix("      └").char_list()
+  var column = 0
+  for label in labels.split(' ') {
+    if not label.is_empty() {
+      expect label == slots[column].with_commas() and ticks[column] == '┬'
+    }
+
+    column += label.size + 1
+  }
+
+  // Only a long number may take the next tick's room.
+  ticks_per_label = if slots.all(slot => slot < 10.pow(12)) { 1 } else { 2 }
+  expect labels.words().count() * ticks_per_label >= ticks.count(tick => tick == '┬')
+}
