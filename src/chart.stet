@@ -88,10 +88,13 @@ table symbol(outcome: Outcome) -> Str {
   :collision => "!"
 }
 
+// A tick has no label if the one before is long enough to reach it.
 fn slot_labels(samples: [Sample]) -> Text {
   var labels = ""
   for at in 0..samples.size by columns_per_label {
-    labels.add(samples[at].slot.with_commas().pad_end(columns_per_label))
+    if labels.size <= at {
+      labels = "{labels.pad_end(at)}{samples[at].slot.with_commas()} "
+    }
   }
 
   labels
