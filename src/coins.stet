@@ -18,6 +18,12 @@ pub inline fn salt(radio: Radio) -> u32 { u32(radio) *% 0x9e37_79b9 }
 // The highest flip that comes up.
 pub inline fn limit(one_in: Odds) -> u32 { u32.max_value() / one_in }
 
+// The ideal run uses `limit` too, so only this says that the chance is the one asked for. It's one
+// in n, rounded up to a whole number of the 2^32 flips.
+pub proof fn limit_gives_the_odds(one_in: Odds) {
+  claim Int(limit(one_in)) * one_in < 1 << 32 <= (Int(limit(one_in)) + 1) * one_in
+}
+
 // This is Chris Wellons's lowbias32 hash.
 pub inline fn flip(key: u32, radio_salt: u32) -> u32 {
   bits = rough_flip(key, radio_salt)
