@@ -172,6 +172,22 @@ test "so does a relay whose legs meet, as they do after a few large rushes" {
   expect_plain_result(course, 30, finished.result(course))
 }
 
+test "so does a generated relay" (radios: u8, load: Load, rush: Percent, seed: Int) {
+  var rng = random.new(seed)
+  pattern = Pattern { radios: radios % 40 + 1, load, rush, rush_every: 70 }
+  sampled = Set.of(List.filled_by(12, _ => rng.below(250))).keys().sorted()
+  course = Course { pattern, seed, slots: 250, sampled }
+  leg_ends = List.filled_by(4, _ => rng.below(251)).sorted() + [250]
+  expect_plain_result(course, 8, run_shuffled(course, 8, leg_ends, edit rng).result(course))
+}
+
+test "so does a race that chooses a relay itself, and doesn't divide evenly into legs" {
+  pattern = Pattern { radios: 12, load: 0.02, rush: 100, rush_every: 40 }
+  course = sampled_course(pattern, 1, 12_031)
+  expect relay.suits(course)
+  expect_plain_result(course, 8, run(course, rule.all(8)))
+}
+
 test "a flood of messages comes out as the plain version's does" {
   pattern = Pattern { radios: 150, load: 0.3, rush: each(10, 100), rush_every: each(1, 7) }
   compare_with_plain(pattern, 100, 1, 300)

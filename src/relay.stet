@@ -23,6 +23,8 @@ pub fn suits(course: Course) -> Bool {
 // Returns where the legs should end. One can't start until the traffic has been dealt that far, so
 // the first is short, to get the second going, and so are the last, which start late.
 pub fn leg_ends(slots: Int) -> List<Int> {
+  claim result.last() == slots
+
   [2, 10, 18, 25, 29, 31].map(part => slots / 32 * part) + [slots]
 }
 
@@ -54,6 +56,11 @@ pub fn Relay.new(take ends: List<Int>) -> Relay { Relay { ends } }
 
 // Starts any leg that's due. Call it at the race's start, and after each block that's dealt.
 pub fn Relay.follow(edit self, traffic: Traffic) {
+  // A new leg has the very traffic that it's shown, with the same messages and coins to come.
+  claim every at in old @legs.size..@legs.size {
+    @legs[at].runner is some(started) and identical(started.traffic.value, traffic)
+  }
+
   while @legs.size < @ends.size and traffic.slot >= @due(@legs.size) {
     runner = Runner { traffic: Box.of(traffic), entrant: Box.of(Entrant.bayes_from(traffic)) }
     @legs.push(Leg { runner, start: traffic.slot, slot: traffic.slot })
