@@ -127,7 +127,8 @@ pub fn Belief.likely_range(self) -> Range {
   var sums = Sums.new()
   sums.add_up(self)
   low = spans.find_where(span => sums.finds_likely(span.low)) else panic("the median is likely")
-  high = spans.find_last_where(span => sums.finds_likely(span.low)) else low
+  high =
+    spans.find_last_where(span => sums.finds_likely(span.low)) else panic("the median is likely")
   proof spans_likely_cells(@mind(), low, high)
   Range { low: spans[low].low, high: spans[high].high }
 }

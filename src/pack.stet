@@ -54,7 +54,8 @@ fn Pack.next_deal(edit self, slowest: Int) -> Job? {
   is_spent = @blocks.first() is some(oldest) and oldest.first_slot < slowest
   if not is_spent and @blocks.size == max_blocks { return none }
   block = if is_spent { @blocks.remove(0) } else { Frozen.of(Block.new()) }
-  :deal(try @traffic.take(), block, @seats.any(seat => seat.wants_ranks))
+  traffic = @traffic.take() else panic("no other job has the traffic")
+  :deal(traffic, block, @seats.any(seat => seat.wants_ranks))
 }
 
 pub fn Job.run(edit self, course: Course) {

@@ -90,7 +90,10 @@ fn Agenda.finish(edit self, take finished: Job) {
       @pack.finish(job)
       @start_legs()
     }
-    :leg(job) => if edit @relay is some(legs) { legs.finish(job) }
+    :leg(job) => {
+      edit legs = @relay else panic("only a relay has legs")
+      legs.finish(job)
+    }
   }
 }
 

@@ -84,7 +84,8 @@ pub fn Relay.next_job(edit self) -> Job? {
 
   leg = try chosen
   block = @spare_blocks.pop() else Box.of(Block.new())
-  Job { leg, runner: try @legs[leg].runner.take(), block }
+  runner = @legs[leg].runner.take() else panic("a ready leg has its runner")
+  Job { leg, runner, block }
 }
 
 // Returns the meetings that lead on from the first leg, so far.
