@@ -53,3 +53,9 @@ for cores in 1 2 3 4; do
   expect_report 1912553452 --chart-slots 1000000
   expect_report 3635395910 --radios 24 --slots 400000 --chart-slots 400000
 done
+
+# A report that was lost mustn't look like a success.
+code=0
+"$PROGRAM" --slots 200 > /dev/full 2> error || code=$?
+[ "$code" = 1 ] && grep -q 'the report is incomplete' error ||
+  { echo "a full disk gave exit code $code"; cat error; exit 1; }
