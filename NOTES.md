@@ -8,6 +8,13 @@
   so it's told neither. It learns the load from the successes that it hears.
 - **How many radios can there be?** The spec gives no number, but asks for small tables. The table
   of beliefs has room for a crowd of 1,000 and for doubt about it, so more radios are refused.
+- **Should the Bayesian rule expect rushes?** It doesn't, so under frequent ones its 90% range is
+  too sure, and tree splitting can have the shorter waits. Expecting them would change every report.
+- **Should a huge `--retry` be refused?** The spec gives no limit, so any is taken that fits a coin's
+  32 bits. The chance is rounded up, by under 0.03% as far as 1 in a million, but at the very top a
+  radio sends twice as often as the report's title says.
+- **Should a long chart's column sum up its slots?** It's a single slot, so a step that's a multiple
+  of the rushes' gap can miss every rush, as `--chart-slots 64000` does.
 
 ## Rules that must always hold
 1. No radio peeks. It decides from its own queue, its own coin flips and the public outcomes.
@@ -26,5 +33,8 @@
   decided, after that slot's arrivals and before its outcome. The scores cover every slot.
 - A chart stops where the run does. Its scale fits the truth and the estimate, and a range that goes
   higher is cut off. Marks go in the nearest row, so `⊗` means close, and not always equal.
+- A tick has no slot number if the one before needs its room, as it does from a trillion on.
+- A race that ends before the first rush is headed "no rushes".
 - The "Work done" bar is the share of the arrivals that were delivered, to the nearest twentieth.
-- A bad option exits with 2, and a report that can't be written exits with 1.
+- A bad option exits with 2, and a report that can't be written exits with 1. A closed pipe ends it
+  quietly with 141.

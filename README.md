@@ -57,8 +57,11 @@ In slot 100, half of the 100 radios get a message at once. The report ends like 
 `./crowd --help` lists every option. The same options always print the same report.
 
 The belief is an approximation. It has 64 integer weights, for crowds of 0 to 18 and then in steps of
-about a tenth, and it takes newcomers to join at a steady rate, so a rush surprises it. Its range
-usually holds the truth in more than 90% of slots, partly because it's made of whole steps.
+about a tenth, and a radio sends at the odds of the step that's nearest its estimate. Under a steady
+load its range holds the truth in more than 90% of slots, partly because it's made of whole steps.
+But it takes newcomers to join at a steady rate, so a rush surprises it. With nothing but rushes, as
+in `./crowd --radios 50 --load 0 --rush 100 --rush-every 150`, the range holds in only about 65% of
+slots, and messages wait longer than under tree splitting.
 
 ## Speed
 Ten million slots take about 0.3 s with the default traffic, and 0.7 to 0.9 s under a steady load near
@@ -94,12 +97,14 @@ And for the Bayesian rule:
 
 - The vector code gives exact arithmetic's weights, so no wrapping spoils them. No weight is ever 0,
   and the estimate is always their mean, to the nearest radio.
-- Two legs of a relay are only joined where they have the same slot, queues, counts and belief, and
-  only what the later leg played from there is added to the scores. A leg's arrivals are always
-  those of the traffic that it has dealt.
+- A relay's leg matches another's checkpoint only if they have the same slot, queues, counts and
+  belief. A leg starts with an exact copy of the traffic that it's shown, and has always counted as
+  many arrivals as its copy has.
+
+A coin's chance of one in n is proved to be that share of the 2^32 possible flips, rounded up.
 
 The proofs are about calls that return, and they stop at a block's edges. The ideal run takes the
-coins' hash, the tables of crowds and chances, and the starting belief from the real code, so
+coins' hash, the tables of crowds, odds and chances, and the starting belief from the real code, so
 nothing is proved of whether those are the right ones.
 
 ## What's checked at run time
@@ -107,6 +112,7 @@ The proofs don't follow blocks from core to core, so a run stops with an error r
 report in which one of these is false:
 
 - Each method plays its blocks in turn, with none skipped or repeated.
+- A relay's leg is only joined to a checkpoint that it matches.
 - At the end, each method has played all the slots and sampled the charted ones, and its deliveries
   plus its backlog are the arrivals that the report prints.
 
@@ -115,6 +121,7 @@ Indexes and overflow are checked too, where the compiler can't rule them out.
 ## What's only tested
 - The methods are handed the same blocks. The relay deals its own from copies of the traffic, and
   only their count of messages is checked at run time.
+- A join takes the scores and samples of the leg that left the checkpoint, from there on.
 - A whole race's queues, scores and charted slots are the plain version's, in whatever order the
   cores finish their jobs, and whether or not a relay's legs meet. So a report can be repeated.
 - All three methods agree with separate radios, which are written without the ideal run, and are
