@@ -3,6 +3,11 @@ import server/scenarios { CommandResult, run_command }
 import ./plain/race as plain
 
 const two_radios: [u8] = embed "../test/two-radios.txt"
+const chart_of_64: [u8] = embed "../test/chart-of-64.txt"
+const chart_of_65: [u8] = embed "../test/chart-of-65.txt"
+const chart_of_129: [u8] = embed "../test/chart-of-129.txt"
+const chart_of_640: [u8] = embed "../test/chart-of-640.txt"
+const chart_of_64000: [u8] = embed "../test/chart-of-64000.txt"
 
 fn with_tool(scene: fn()) { scenarios.run(main, autostart: false, scene) }
 
@@ -11,6 +16,20 @@ test "two radios that always send get nothing through, while the other methods p
   with_tool(() => {
     result = run_command("--radios 2 --load 0 --rush 100 --retry 1 --slots 118 --chart-from 98")
     expect result == CommandResult { stdout: two_radios.utf8_lossy() }
+  })
+}
+
+test "a chart of more than 64 slots says that it skips some" with scenarios {
+  (options, expected) = each(
+    ("--slots 200 --chart-from 136", chart_of_64),
+    ("--slots 65", chart_of_65),
+    ("--slots 1000 --chart-from 871", chart_of_129),
+    ("--slots 2000", chart_of_640),
+    ("--slots 64000 --chart-slots 64000", chart_of_64000),
+  )
+
+  with_tool(() => {
+    expect run_command(options) == CommandResult { stdout: expected.utf8_lossy() }
   })
 }
 

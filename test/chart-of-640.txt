@@ -1,0 +1,64 @@
+100 radios, 2,000 slots.
+A trickle of 0.25 messages a slot, and a rush at 50% of the radios every 1,000 slots.
+Every method faced the same 595 messages.
+
+Radios waiting:   × truth   ○ belief   ⊗ both   ░ the belief's 90% range
+Each column is one slot in every 10, so a peak can fall between columns.
+
+Fixed 1 in 20
+   55 ┤          ×× ×
+   50 ┤            × ×××××××  ××
+   45 ┤                     ××  ×××   ××××××        ×××  ××××××××××××××
+   40 ┤                            ×××      ××××××××   ××
+   35 ┤
+   30 ┤
+   25 ┤
+   20 ┤○○○○○○○○○○○○○○○○○○○○○○○○○○○○○○○○○○○○○○○○○○○○○○○○○○○○○○○○○○○○○○○○
+   15 ┤
+   10 ┤
+    5 ┤   × × ×××
+    0 ┤××× × ×
+      └┬───────────────┬───────────────┬───────────────┬───────────────
+ slot  0               160             320             480
+
+Tree splitting, which holds no belief
+   55 ┤
+   50 ┤          ××
+   45 ┤            ××
+   40 ┤              ×××  ×
+   35 ┤                 ×× ×× ××
+   30 ┤                      ×  ×××
+   25 ┤                            ××××
+   20 ┤                                ××  ×          ××
+   15 ┤                                  ×× ××××× ××××  ×
+   10 ┤                                          ×       ××× ××  ××
+    5 ┤                                                     ×  ××  ×××
+    0 ┤××××××××××                                                     ×
+      └┬───────────────┬───────────────┬───────────────┬───────────────
+ slot  0               160             320             480
+
+Bayesian
+   72 ┤           ░○░░░
+   66 ┤           ○░░░░░░░
+   60 ┤           ░░░░░░░░  ░░░
+   54 ┤          ××░○○○░░░░ ░░░
+   48 ┤           ░×××░░○░░░░░░
+   42 ┤           ░░░░×⊗░○░░○○○░░
+   36 ┤           ░ ░░░░××⊗⊗░░░░░ ░░
+   30 ┤           ░    ░░░░░×░×⊗░░░░░░░░ ░
+   24 ┤           ░       ░░ ×░░⊗⊗○○○○○░░░░
+   18 ┤           ░            ░░░×××××⊗○○○░
+   12 ┤                                ░×××⊗░  ⊗○░×░⊗○×░
+    6 ┤                                     ⊗⊗⊗░×⊗○⊗░×○⊗⊗○    ░  ⊗⊗
+    0 ┤⊗⊗⊗⊗⊗⊗⊗⊗⊗⊗○                           ░    ░     ░×⊗⊗⊗⊗⊗⊗⊗ ░⊗⊗⊗⊗
+      └┬───────────────┬───────────────┬───────────────┬───────────────
+ slot  0               160             320             480
+
+Method          Work done             Delivered  Backlog  Mean wait
+Fixed 1 in 20   ████████████░░░░░░░░        360      235      337.5
+Tree splitting  ████████████████████        595        0       45.6
+Bayesian        ████████████████████        594        1       35.2
+
+Belief         Radios off, on average  Truth in its 90% range
+Fixed 1 in 20                    35.5                       -
+Bayesian                          2.7          94.7% of slots
