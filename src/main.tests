@@ -122,6 +122,54 @@ test "so does a report of a generated race" (
   )
 }
 
+// A chart's slots are read from its own axis, as a student would read them.
+fn expect_true_spacing(slots: Int, chart_from: Int, chart_slots: Int) {
+  printed = run_command("--slots {slots} --chart-from {chart_from} --chart-slots {chart_slots}")
+  lines = printed.stdout.lines()
+  charted = min(chart_slots, slots - chart_from)
+  step = (charted + 63) / 64
+
+  caption = if charted <= 64 {
+    "Heard: . empty   + success   ! collision"
+  } else {
+    "Each column is one slot in every {step.with_commas()}, so a peak can fall between columns."
+  }
+
+  expect lines[4].starts_with("Radios waiting:") and lines[5] == caption
+  expect lines.count(line => line.starts_with("Heard:") or line.starts_with("Each column")) == 1
+
+  widths = lines.filter_map(line => line.cut_text("└").1?.char_count())
+  expect widths.size == 3
+  for columns in widths { expect (columns - 1) * step < charted <= columns * step }
+
+  axes = lines.filter_map(line => line.trim().strip_prefix("slot "))
+  expect axes.size == 3
+  for axis in axes {
+    for tick, label in axis.words().list() {
+      expect label == (chart_from + 16 * tick * step).with_commas()
+    }
+  }
+}
+
+type FewSlots = Int where 1 <= it <= 700
+
+test "every report charts each slot and what was heard, or gives its columns' true distance" (
+  chart_from: u8,
+  slots_left: FewSlots,
+  chart_slots: FewSlots,
+) with scenarios {
+  with_tool(() => expect_true_spacing(chart_from + slots_left, chart_from, chart_slots))
+}
+
+test "so does one where the distance changes, whether the chart or the run ends first"
+    with scenarios {
+  charted = each(1, 2, 64, 65, 128, 129)
+  with_tool(() => {
+    expect_true_spacing(300, 7, charted)
+    expect_true_spacing(7 + charted, 7, Int.max_value())
+  })
+}
+
 test "a number that's out of range is refused, with its option's name" with scenarios {
   (option, value) = each(
     ("--slots", "0"),
