@@ -13,8 +13,6 @@
 - **Should a huge `--retry` be refused?** The spec gives no limit, so any is taken that fits a coin's
   32 bits. The chance is rounded up, by under 0.03% as far as 1 in a million, but at the very top a
   radio sends twice as often as the report's title says.
-- **Should a long chart's column sum up its slots?** It's a single slot, so a step that's a multiple
-  of the rushes' gap can miss every rush, as `--chart-slots 64000` does.
 
 ## Rules that must always hold
 1. No radio peeks. It decides from its own queue, its own coin flips and the public outcomes.
@@ -23,6 +21,8 @@
 4. No message is lost or made up. Arrivals always equal deliveries plus backlog.
 5. What's shown as a belief is what the radios believed, and what's shown as the truth is true.
 6. A lesson can be repeated. The same options always print the same report, on any number of cores.
+7. A report either charts each slot of its stretch and has the "Heard:" line, or gives the true
+   distance between its columns. It never has both lines.
 
 ## Other rules
 - Slots are numbered from 0. A message can be sent in the slot in which it arrives, and has then
@@ -33,6 +33,8 @@
   decided, after that slot's arrivals and before its outcome. The scores cover every slot.
 - A chart stops where the run does. Its scale fits the truth and the estimate, and a range that goes
   higher is cut off. Marks go in the nearest row, so `⊗` means close, and not always equal.
+- The distance between columns is the slots charted, divided by 64 and rounded up. Only slots that
+  the run reaches count. If it's over 1, it's given once, directly under "Radios waiting:".
 - A tick has no slot number if the one before needs its room, as it does from a trillion on.
 - A race that ends before the first rush is headed "no rushes".
 - The "Work done" bar is the share of the arrivals that were delivered, to the nearest twentieth.

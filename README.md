@@ -47,6 +47,11 @@ In slot 100, half of the 100 radios get a message at once. The report ends like 
 `×` is how many radios are really waiting, `○` is the belief, `⊗` is both, and `░` is the belief's
 90% range. Each chart has its own scale. Waits are in slots.
 
+A column is one real slot, and a chart has at most 64. So a longer stretch skips slots, and can even
+miss every rush. The report then says so, above its charts:
+
+    Each column is one slot in every 10, so a peak can fall between columns.
+
 | Try | To see |
 |-|-|
 | `./crowd --chart-from 90 --chart-slots 64` | Each slot's outcome, and how it moves the belief |
@@ -130,4 +135,5 @@ Indexes and overflow are checked too, where the compiler can't rule them out.
   small crowds, and its 90% range holds about as often as it should under a steady load.
 - The coins, the Poisson arrivals, the length of a splitting round and each method's greatest
   throughput agree with theory.
+- A report either charts every slot of its stretch, or gives the true distance between its columns.
 - The options, the choice of slots to chart, and the drawing and printing of the samples and scores.

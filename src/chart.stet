@@ -7,7 +7,7 @@ const max_rows_above_zero = 12
 const columns_per_label = 16
 
 pub const legend = "× truth   ○ belief   ⊗ both   ░ the belief's 90% range"
-pub const outcome_legend = "Heard: . empty   + success   ! collision"
+const outcome_legend = "Heard: . empty   + success   ! collision"
 
 // Returns evenly spaced slots that fit in a chart, out of the `count` that begin at `first`.
 pub fn slots_to_sample(first: Int, count: Int) -> List<Int> {
@@ -17,9 +17,19 @@ pub fn slots_to_sample(first: Int, count: Int) -> List<Int> {
   List.filled_by(count.ceil_div(step), column => first + column * step)
 }
 
+// The distance between neighboring columns, which are evenly spaced.
+fn slots_per_column(samples: [Sample]) -> Int {
+  if samples is [first, second, ..] { second.slot - first.slot } else { 1 }
+}
+
 // Outcomes are only worth showing if no slot is skipped, since they then explain each move.
-pub fn shows_every_slot(samples: [Sample]) -> Bool {
-  samples.size < 2 or samples[1].slot == samples[0].slot + 1
+fn shows_every_slot(samples: [Sample]) -> Bool { slots_per_column(samples) == 1 }
+
+// The line under the legend, which explains the outcomes or else warns of the skipped slots.
+pub fn caption(samples: [Sample]) -> Text {
+  if shows_every_slot(samples) { return outcome_legend }
+  step = slots_per_column(samples).with_commas()
+  "Each column is one slot in every {step}, so a peak can fall between columns."
 }
 
 pub fn draw(samples: [Sample]) -> Text {

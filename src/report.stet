@@ -27,8 +27,7 @@ fn introduction(pattern: Pattern, race: Race) -> Text {
 }
 
 fn charts(race: Race) -> Text {
-  var text = "Radios waiting:   {chart.legend}\n"
-  if chart.shows_every_slot(race.entrants[0].samples) { text.add("{chart.outcome_legend}\n") }
+  var text = "Radios waiting:   {chart.legend}\n{chart.caption(race.entrants[0].samples)}\n"
   for entrant in race.entrants {
     remark = if entrant.rule.guess() is none { ", which holds no belief" } else { "" }
     text.add("\n{entrant.rule.title()}{remark}\n{chart.draw(entrant.samples)}")

@@ -32,26 +32,29 @@ expect_delivered Bayesian 364000 371000
 
 # Only a built program has threads and real vectors. These are the checksums of reports whose charts
 # and scores came from the untuned program, which played every slot in turn on one core.
+# They leave out the sixth line, which has to give $2 as the distance between columns.
 expect_report() {
   expected=$1
-  shift
+  caption="Each column is one slot in every $2, so a peak can fall between columns."
+  shift 2
   "$PROGRAM" "$@" > report
-  [ "$(cksum < report | awk '{ print $1 }')" = "$expected" ] ||
+  [ "$(sed -n 6p report)" = "$caption" ] &&
+    [ "$(sed 6d report | cksum | awk '{ print $1 }')" = "$expected" ] ||
     { echo "the report has changed for: $*"; cat report; exit 1; }
 }
 
-expect_report 1838803482 --slots 10000000
-expect_report 547697937 --slots 10000000 --retry 50
-expect_report 2848640992 --slots 10000000 --radios 30 --load 0.3
-expect_report 3463953948 --slots 10000000 --load 0.36 --rush 0 --chart-slots 10000000
-expect_report 1869120532 --slots 10000000 --load 1
-expect_report 2251593473 --slots 10000000 --radios 1000 --rush 5
+expect_report 1838803482 10 --slots 10000000
+expect_report 547697937 10 --slots 10000000 --retry 50
+expect_report 2848640992 10 --slots 10000000 --radios 30 --load 0.3
+expect_report 3463953948 156,250 --slots 10000000 --load 0.36 --rush 0 --chart-slots 10000000
+expect_report 1869120532 10 --slots 10000000 --load 1
+expect_report 2251593473 10 --slots 10000000 --radios 1000 --rush 5
 
 # The first relay's legs soon meet, and the second's seldom do.
 for cores in 1 2 3 4; do
   export STET_CORES=$cores
-  expect_report 1912553452 --chart-slots 1000000
-  expect_report 3635395910 --radios 24 --slots 400000 --chart-slots 400000
+  expect_report 1912553452 15,625 --chart-slots 1000000
+  expect_report 3635395910 6,250 --radios 24 --slots 400000 --chart-slots 400000
 done
 
 # A report that was lost mustn't look like a success.
