@@ -3,6 +3,7 @@ import server/scenarios { CommandResult, run_command }
 import ./plain/race as plain
 
 const two_radios: [u8] = embed "../test/two-radios.txt"
+const longest_odds: [u8] = embed "../test/longest-odds.txt"
 const chart_of_64: [u8] = embed "../test/chart-of-64.txt"
 const chart_of_65: [u8] = embed "../test/chart-of-65.txt"
 const chart_of_129: [u8] = embed "../test/chart-of-129.txt"
@@ -194,10 +195,40 @@ test "a number that's out of range is refused, with its option's name" with scen
   })
 }
 
-test "a refusal of --retry doesn't offer 0, which is refused too" with scenarios {
+test "--retry goes up to a million, as --help says" with scenarios {
   with_tool(() => {
-    stderr = "crowd: --retry must be 1 to 4294967295 (see --help)\n"
-    expect run_command("--retry {each(-1, 1 << 32)}") == CommandResult { exit_code: 2, stderr }
+    result = run_command("--retry 1000000 --slots 64")
+    expect result == CommandResult { stdout: longest_odds.utf8_lossy() }
+
+    help = run_command("--help").stdout
+    expect help.lines().any(line => line.contains("--retry N") and line.contains("(1 to 1000000)"))
+  })
+}
+
+test "any other integer is refused with that range, even one that doesn't fit in 64 bits"
+    with scenarios {
+  retry = each(
+    "1000001",
+    "4294967295",
+    "4294967296",
+    "9223372036854775807",
+    "9223372036854775808",
+    "1000000000000000000000000000000000000000000",
+    "0",
+    "-1",
+    "-9223372036854775809",
+  )
+
+  with_tool(() => {
+    stderr = "crowd: --retry must be 1 to 1000000 (see --help)\n"
+    expect run_command("--retry {retry} --slots 64") == CommandResult { exit_code: 2, stderr }
+  })
+}
+
+test "a --retry that isn't an integer is told so" with scenarios {
+  with_tool(() => {
+    stderr = "crowd: --retry has to be an integer (see --help)\n"
+    expect run_command("--retry {each("1.5", "many")}") == CommandResult { exit_code: 2, stderr }
   })
 }
 

@@ -1,0 +1,51 @@
+100 radios, 64 slots.
+A trickle of 0.25 messages a slot, and no rushes.
+Every method faced the same 10 messages.
+
+Radios waiting:   × truth   ○ belief   ⊗ both   ░ the belief's 90% range
+Heard: . empty   + success   ! collision
+
+Fixed 1 in 1000000
+1,000,008 ┤○○○○○○○○○○○○○○○○○○○○○○○○○○○○○○○○○○○○○○○○○○○○○○○○○○○○○○○○○○○○○○○○
+  916,674 ┤
+  833,340 ┤
+  750,006 ┤
+  666,672 ┤
+  583,338 ┤
+  500,004 ┤
+  416,670 ┤
+  333,336 ┤
+  250,002 ┤
+  166,668 ┤
+   83,334 ┤
+        0 ┤××××××××××××××××××××××××××××××××××××××××××××××××××××××××××××××××
+          └┬───────────────┬───────────────┬───────────────┬───────────────
+    heard  ................................................................
+     slot  0               16              32              48
+
+Tree splitting, which holds no belief
+    2 ┤                          ××
+    1 ┤     ×         ××     ×     ×     ×        ×     ×           ×
+    0 ┤××××× ×××××××××  ××××× ×××   ××××× ×××××××× ××××× ××××××××××× ××
+      └┬───────────────┬───────────────┬───────────────┬───────────────
+heard  .....+.........++.....+...!++.....+........+.....+...........+..
+ slot  0               16              32              48
+
+Bayesian
+    4 ┤                            ░
+    3 ┤                           ░░░
+    2 ┤░                         ×⊗⊗○░
+    1 ┤○░░░░×░░░░░░░░░××░░░░░×░░░░  ×○░░░×░░░░░░░░×░░░░░×░░░░░░░░░░░×░░
+    0 ┤×⊗⊗⊗⊗○⊗⊗⊗⊗⊗⊗⊗⊗⊗○○⊗⊗⊗⊗⊗○⊗⊗⊗○   ×⊗⊗⊗○⊗⊗⊗⊗⊗⊗⊗⊗○⊗⊗⊗⊗⊗○⊗⊗⊗⊗⊗⊗⊗⊗⊗⊗⊗○⊗⊗
+      └┬───────────────┬───────────────┬───────────────┬───────────────
+heard  .....+.........++.....+...!!++....+........+.....+...........+..
+ slot  0               16              32              48
+
+Method              Work done             Delivered  Backlog  Mean wait
+Fixed 1 in 1000000  ░░░░░░░░░░░░░░░░░░░░          0       10       34.3
+Tree splitting      ████████████████████         10        0        0.3
+Bayesian            ████████████████████         10        0        0.5
+
+Belief              Radios off, on average  Truth in its 90% range
+Fixed 1 in 1000000               999,994.6                       -
+Bayesian                               0.2          98.4% of slots
