@@ -19,9 +19,10 @@ pub inline fn salt(radio: Radio) -> u32 { u32(radio) *% 0x9e37_79b9 }
 pub inline fn limit(one_in: Odds) -> u32 { u32.max_value() / one_in }
 
 // The ideal run uses `limit` too, so only this says that the chance is the one asked for. It's one
-// in n, rounded up to a whole number of the 2^32 flips.
+// in n, rounded up to a whole number of the 2^32 flips, which makes it at most 1.0003 times as high.
 pub proof fn limit_gives_the_odds(one_in: Odds) {
   claim Int(limit(one_in)) * one_in < 1 << 32 <= (Int(limit(one_in)) + 1) * one_in
+  claim 10_000 * (Int(limit(one_in)) + 1) * one_in <= 10_003 * (1 << 32)
 }
 
 // This is Chris Wellons's lowbias32 hash.
