@@ -10,9 +10,6 @@
   of beliefs has room for a crowd of 1,000 and for doubt about it, so more radios are refused.
 - **Should the Bayesian rule expect rushes?** It doesn't, so under frequent ones its 90% range is
   too sure, and tree splitting can have the shorter waits. Expecting them would change every report.
-- **Should a huge `--retry` be refused?** The spec gives no limit, so any is taken that fits a coin's
-  32 bits. The chance is rounded up, by under 0.03% as far as 1 in a million, but at the very top a
-  radio sends twice as often as the report's title says.
 
 ## Rules that must always hold
 1. No radio peeks. It decides from its own queue, its own coin flips and the public outcomes.
@@ -23,6 +20,8 @@
 6. A lesson can be repeated. The same options always print the same report, on any number of cores.
 7. A report either charts each slot of its stretch and has the "Heard:" line, or gives the true
    distance between its columns. It never has both lines.
+8. For every `--retry` that's accepted, a waiting radio's chance of sending is between the title's
+   chance and 1.0003 times that.
 
 ## Other rules
 - Slots are numbered from 0. A message can be sent in the slot in which it arrives, and has then
@@ -38,5 +37,7 @@
 - A tick has no slot number if the one before needs its room, as it does from a trillion on.
 - A race that ends before the first rush is headed "no rushes".
 - The "Work done" bar is the share of the arrivals that were delivered, to the nearest twentieth.
+- Any integer outside `--retry`'s range, however many digits it has, is refused with
+  "crowd: --retry must be 1 to 1000000 (see --help)".
 - A bad option exits with 2, and a report that can't be written exits with 1. A closed pipe ends it
   quietly with 141.

@@ -59,7 +59,8 @@ miss every rush. The report then says so, above its charts:
 | `./crowd --load 0.36 --rush 0 --chart-slots 1000000` | A load that only the Bayesian rule can carry |
 | `./crowd --load 1` | The limits: 0.347 messages a slot by splitting, and nearly 1/e by estimating |
 
-`./crowd --help` lists every option. The same options always print the same report.
+`./crowd --help` lists every option. The same options always print the same report. `--retry`
+takes 1 to 1000000, since the coins can't give much longer odds accurately.
 
 The belief is an approximation. It has 64 integer weights, for crowds of 0 to 18 and then in steps of
 about a tenth, and a radio sends at the odds of the step that's nearest its estimate. Under a steady
@@ -106,7 +107,9 @@ And for the Bayesian rule:
   belief. A leg starts with an exact copy of the traffic that it's shown, and has always counted as
   many arrivals as its copy has.
 
-A coin's chance of one in n is proved to be that share of the 2^32 possible flips, rounded up.
+A coin's chance of one in n is proved to be that share of the 2^32 possible flips, rounded up. For
+every n that's allowed, that's between the chance asked for and 1.0003 times it. That the flips are
+evenly spread is only tested.
 
 The proofs are about calls that return, and they stop at a block's edges. The ideal run takes the
 coins' hash, the tables of crowds, odds and chances, and the starting belief from the real code, so

@@ -5,8 +5,11 @@ import ./channel { Radio, max_radios }
 // other radios flip, and many radios or many slots can be flipped side by side in vector lanes.
 pub data Coins { key: u32 }
 
+// A flip has only 32 bits, so much longer odds would be rounded too far.
+pub const max_odds = 1_000_000
+
 // A chance of one in this many.
-pub type Odds = u32 where it >= 1
+pub type Odds = u32 where 1 <= it <= max_odds
 
 pub inline fn Coins.comes_up(self, radio: Radio, one_in: Odds) -> Bool {
   flip(@key, salt(radio)) <= limit(one_in)
@@ -19,7 +22,8 @@ pub inline fn salt(radio: Radio) -> u32 { u32(radio) *% 0x9e37_79b9 }
 pub inline fn limit(one_in: Odds) -> u32 { u32.max_value() / one_in }
 
 // The ideal run uses `limit` too, so only this says that the chance is the one asked for. It's one
-// in n, rounded up to a whole number of the 2^32 flips, which makes it at most 1.0003 times as high.
+// in n, rounded up to a whole number of the 2^32 flips, which makes it at most 1.0003 times as
+// high.
 pub proof fn limit_gives_the_odds(one_in: Odds) {
   claim Int(limit(one_in)) * one_in < 1 << 32 <= (Int(limit(one_in)) + 1) * one_in
   claim 10_000 * (Int(limit(one_in)) + 1) * one_in <= 10_003 * (1 << 32)

@@ -5,7 +5,7 @@ import cli
 import io
 import ./channel { RadioCount }
 import ./chart
-import ./coins { Odds }
+import ./coins { Odds, max_odds }
 import ./course { Course }
 import ./race
 import ./report
@@ -29,7 +29,7 @@ data Options {
 type SlotNumber = Int where it >= 0
 
 // These are the Odds as an Int. For a u32, a refusal would give that type's range, from 0.
-type Retry = Int where 1 <= it <= 4_294_967_295
+type Retry = Int where 1 <= it <= max_odds
 
 Options is cli.Cli
 
@@ -42,8 +42,17 @@ fn run(options: Options) -> Text {
   report.text(pattern, race.run(course, rule.all(Odds(options.retry))))
 }
 
+// Of an integer that doesn't fit in an Int, cli only says that it's "out of range".
+fn with_retry_range(take refusal: cli.Error) -> cli.Error {
+  if refusal.reason is :invalid and refusal.name.unquoted() == "--retry" {
+    cli.invalid("crowd", "--retry must be 1 to {max_odds}")
+  } else {
+    refusal
+  }
+}
+
 fn main() -> u8 {
-  options = cli.read<Options>("crowd") catch e { return cli.report(e) }
+  options = cli.read<Options>("crowd") catch e { return cli.report(with_retry_range(e)) }
   io.with_stdout(print => print(run(options))) catch e {
     return io.report(1, "crowd: the report is incomplete: {e}")
   }

@@ -1,7 +1,7 @@
 import random
 import ./bayes { Bayes }
 import ./belief { Range }
-import ./coins { Odds }
+import ./coins { Odds, max_odds }
 import ./rule { Guess }
 import ./entrant { Sample }
 import ./plain/race as plain
@@ -101,7 +101,7 @@ test "so do races at the limits of the options" {
     rush_every: each(1, Int.max_value()),
   }
 
-  compare_with_plain(pattern, each(1, u32.max_value()), -1, 400)
+  compare_with_plain(pattern, each(1, u32(max_odds)), -1, 400)
 }
 
 test "so do generated races" (
