@@ -1,15 +1,7 @@
 # Notes
 
 ## Open questions about the spec
-- **Is the backlog radios or messages?** The spec speaks of "rivals" and of "the backlog". Only a
-  radio can collide, so beliefs and charts count the radios that are waiting. The account of
-  arrivals, deliveries and backlog counts messages, of which a radio can hold many.
-- **May the Bayesian rule be told the load, or the number of radios?** We read the spec strictly,
-  so it's told neither. It learns the load from the successes that it hears.
-- **How many radios can there be?** The spec gives no number, but asks for small tables. The table
-  of beliefs has room for a crowd of 1,000 and for doubt about it, so more radios are refused.
-- **Should the Bayesian rule expect rushes?** It doesn't, so under frequent ones its 90% range is
-  too sure, and tree splitting can have the shorter waits. Expecting them would change every report.
+None.
 
 ## Rules that must always hold
 1. No radio peeks. It decides from its own queue, its own coin flips and the public outcomes.
@@ -24,6 +16,15 @@
    chance and 1.0003 times that.
 
 ## Other rules
+- Beliefs and charts count waiting radios. The account of arrivals, deliveries and backlog counts
+  messages, of which a radio can hold many.
+- The Bayesian rule is told neither the load nor the number of radios. It learns the load from the
+  successes that it hears.
+- There are 1,000 radios at most.
+- The Bayesian rule doesn't expect rushes. A range that's too sure because its model is wrong makes a
+  good lesson, so README.md has to keep its warning.
+- Tests and checks at run time are enough for the jobs across cores and the relay's messages, so
+  long as README.md says that they aren't proved.
 - Slots are numbered from 0. A message can be sent in the slot in which it arrives, and has then
   waited 0 slots. The mean wait includes the messages that are still queued, for their time so far.
 - A queue has no limit. Each message of the trickle goes to a radio that's chosen evenly at random.
