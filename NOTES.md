@@ -14,6 +14,11 @@ None.
    distance between its columns. It never has both lines.
 8. For every `--retry` that's accepted, a waiting radio's chance of sending is between the title's
    chance and 1.0003 times that.
+9. A study's trial is exactly the race that a single run gives with that seed, load and other
+   options, whatever else is in the study, on any number of cores.
+10. Every ± figure is what a student gets from the CSV rows by the study's rules, and each
+    difference pairs methods that faced the same arrivals.
+11. In every row and every total of a study, arrivals equal deliveries plus backlog.
 
 ## Other rules
 - Beliefs and charts count waiting radios. The account of arrivals, deliveries and backlog counts
@@ -40,5 +45,15 @@ None.
 - The "Work done" bar is the share of the arrivals that were delivered, to the nearest twentieth.
 - Any integer outside `--retry`'s range, however many digits it has, is refused with
   "crowd: --retry must be 1 to 1000000 (see --help)".
-- A bad option exits with 2, and a report that can't be written exits with 1. A closed pipe ends it
-  quietly with 141.
+- A bad option exits with 2, prints nothing on standard output and is named. A report, a study or
+  rows that can't be written exit with 1. A closed pipe ends the program quietly with 141.
+- A study takes no longer than its races would, run one by one.
+- Each item of `--loads` is read and printed as `--load` is, so it can't be empty or have spaces. As
+  with any option, only the last `--loads` counts.
+- A study whose last seed would be too large for `--seed` is refused, by that name.
+- These are refused even at an option's default value: `--loads` with `--load`, `--loads` or `--csv`
+  without `--trials`, and `--chart-from` or `--chart-slots` with it.
+- A study's figures are exact until they're rounded to the nearest, with halves away from zero. A
+  difference's mean is rounded by itself, and isn't one printed mean minus another. None is -0.00.
+- If any trial at a load has no messages, all of that load's waits and verdicts are "-".
+- A study's seeds have no thousands commas, and nor does any number in its CSV rows.
