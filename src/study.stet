@@ -1,0 +1,108 @@
+// Repeats a race with one seed after another, and keeps each one's scores.
+import ./coins { Odds }
+import ./course { Course }
+import ./entrant { Entrant }
+import ./interval { is_nearest }
+import ./race { Race }
+import ./rule
+import ./student { Thousandths }
+import ./traffic { Load, Pattern, SlotCount }
+
+pub type TrialCount = Int where 2 <= it <= 1000
+
+// What a study runs at one load.
+pub data Plan {
+  pattern: Pattern,
+  slots: SlotCount,
+  retry: Odds,
+  first_seed: Int,
+  trials: TrialCount,
+} where has_seeds(first_seed, trials)
+
+// Whether the last seed fits in an Int.
+pub fn has_seeds(first_seed: Int, trials: TrialCount) -> Bool {
+  claim result == (first_seed + trials - 1 <= Int.max_value())
+
+  first_seed <= Int.max_value() - (trials - 1)
+}
+
+// These are in the order of `rule.all`.
+pub type Method = fixed | tree | bayesian
+
+// One race. It has a score for each method.
+pub type Trial {
+  pub readonly seed: Int,
+  pub readonly arrived: Int,
+  pub readonly scores: List<Score>,
+}
+  claim every score in @scores { @arrived == score.delivered + score.backlog }
+  claim every score in @scores { (score.mean_wait is none) == (@arrived == 0) }
+
+pub data Score {
+  delivered: Int,
+  backlog: Int,
+  mean_wait: Thousandths?,
+  radios_off: i128?,  // added up over the slots, if the method holds a belief
+}
+
+// Each race already shares its work among the cores, so they take turns.
+pub fn run(plan: Plan) -> List<Trial> {
+  claim result.size == plan.trials
+  claim every at in 0..result.size { result[at].seed == plan.first_seed + at }
+
+  var trials = List<Trial>()
+  for at in 0..plan.trials {
+    course = Course { pattern: plan.pattern, seed: plan.first_seed + at, slots: plan.slots }
+    trials.push(Trial.new(course.seed, race.run(course, rule.all(plan.retry))))
+  }
+
+  trials
+}
+
+fn Trial.new(seed: Int, race: Race) -> Trial {
+  claim result.seed == seed and result.arrived == race.arrived
+  claim result.scores.size == race.entrants.size
+  claim every at in 0..race.entrants.size { result.scores[at].is_of(race.entrants[at].value) }
+
+  scores = race.entrants.map(entrant => Score.new(entrant.value))
+  Trial { seed, arrived: race.arrived, scores }
+}
+
+pub fn Trial.score(self, method: Method) -> Score { @scores[Int(method)] }
+
+fn Score.new(entrant: Entrant) -> Score {
+  claim result.is_of(entrant)
+
+  channel = entrant.channel
+  Score {
+    delivered: channel.delivered,
+    backlog: channel.backlog(),
+    mean_wait: if channel.arrived == 0 {
+      none
+    } else {
+      mean(entrant.slots_waited, channel.arrived)
+    },
+    radios_off: if entrant.rule.guess() is none { none } else { entrant.accuracy.radios_off },
+  }
+}
+
+spec fn Score.is_of(self, entrant: Entrant) -> Bool {
+  channel = entrant.channel
+  @delivered == channel.delivered
+    and @backlog == channel.queues.sum()
+    and match @mean_wait {
+      some(wait) => is_nearest(wait.units, 1000 * entrant.slots_waited, channel.arrived)
+      none => channel.arrived == 0
+    }
+    and match @radios_off {
+      some(total) => total == entrant.accuracy.radios_off and entrant.rule is not :tree(_)
+      none => entrant.rule is :tree(_)
+    }
+}
+
+pub fn mean(total: i128, count: Int) -> Thousandths {
+  require count >= 1
+  claim is_nearest(result.units, 1000 * total, count)
+
+  Thousandths.units(interval.nearest(1000 * total, count))
+}
