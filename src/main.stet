@@ -1,6 +1,6 @@
 // crowd [OPTIONS]
 //
-// Races the methods on the same arrivals, and prints the report.
+// Races the methods on the same arrivals, and prints the report, or a study of many such races.
 import cli
 import io
 import ./channel { RadioCount }
@@ -10,6 +10,8 @@ import ./course { Course }
 import ./race
 import ./report
 import ./rule
+import ./study { Plan, TrialCount }
+import ./study_report
 import ./traffic { Load, Pattern, Percent, SlotCount }
 
 // Radios share time slots, and hear only whether each was empty, a success or a collision. This
@@ -22,9 +24,17 @@ data Options {
   rush_every: SlotCount = 1000,  // slots between rushes, of which the first is in slot 100
   retry: Retry = 20,             // the fixed rule sends with a chance of 1 in N
   seed: Int = 1,                 // another seed gives other arrivals and coin flips
-  chart_from: SlotNumber = 0,    // the first slot that's charted
-  chart_slots: SlotCount = 640,  // how many slots are charted; 64 shows each one's outcome
-} where chart_from < slots, "--chart-from must be less than --slots"
+  chart_from: SlotNumber?,       // the first slot that's charted (0 by default)
+  // how many slots are charted; 64 shows each one's outcome (640 by default)
+  chart_slots: SlotCount?,
+  // print a study of N races, with seeds counting up from --seed, and no charts
+  trials: TrialCount?,
+}
+  where (chart_from else 0) < slots, "--chart-from must be less than --slots",
+    trials is none or chart_from is none, "--chart-from can't be used with --trials",
+    trials is none or chart_slots is none, "--chart-slots can't be used with --trials",
+    trials is not some(count) or study.has_seeds(seed, count),
+    "--seed is too large for that many trials"
 
 type SlotNumber = Int where it >= 0
 
@@ -33,13 +43,27 @@ type Retry = Int where 1 <= it <= max_odds
 
 Options is cli.Cli
 
+fn Options.pattern(self) -> Pattern {
+  Pattern { radios: @radios, load: @load, rush: @rush, rush_every: @rush_every }
+}
+
 fn run(options: Options) -> Text {
-  Options { radios, load, rush, rush_every, .. } = options
-  pattern = Pattern { radios, load, rush, rush_every }
-  charted = min(options.chart_slots, options.slots - options.chart_from)
-  sampled = chart.slots_to_sample(options.chart_from, charted)
+  if options.trials is some(trials) { run_study(options, trials) } else { run_race(options) }
+}
+
+fn run_race(options: Options) -> Text {
+  pattern = options.pattern()
+  chart_from = options.chart_from else 0
+  charted = min(options.chart_slots else 640, options.slots - chart_from)
+  sampled = chart.slots_to_sample(chart_from, charted)
   course = Course { pattern, seed: options.seed, slots: options.slots, sampled }
   report.text(pattern, race.run(course, rule.all(Odds(options.retry))))
+}
+
+fn run_study(options: Options, trials: TrialCount) -> Text {
+  Options { slots, retry, seed, .. } = options
+  plan = Plan { pattern: options.pattern(), slots, retry: Odds(retry), first_seed: seed, trials }
+  study_report.text(plan, study.run(plan))
 }
 
 // Of an integer that doesn't fit in an Int, cli only says that it's "out of range".

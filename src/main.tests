@@ -9,6 +9,9 @@ const chart_of_65: [u8] = embed "../test/chart-of-65.txt"
 const chart_of_129: [u8] = embed "../test/chart-of-129.txt"
 const chart_of_640: [u8] = embed "../test/chart-of-640.txt"
 const chart_of_64000: [u8] = embed "../test/chart-of-64000.txt"
+const study_of_10: [u8] = embed "../test/study-of-10.txt"
+const study_of_1000: [u8] = embed "../test/study-of-1000.txt"
+const study_of_last_seeds: [u8] = embed "../test/study-of-last-seeds.txt"
 
 fn with_tool(scene: fn()) { scenarios.run(main, autostart: false, scene) }
 
@@ -256,5 +259,35 @@ test "a race that ends before the first rush isn't said to have any" with scenar
       "A trickle of 0 messages a slot, and no rushes.",
       "Every method faced the same 0 messages.",
     ]
+  })
+}
+
+test "a study has the ticket's wording and figures" with scenarios {
+  (options, expected) = each(
+    ("--trials 10 --slots 10000", study_of_10),
+    ("--trials 1000 --slots 150 --radios 2 --retry 2 --load 0.5 --rush 0", study_of_1000),
+    ("--trials 2 --slots 500 --seed 9223372036854775806", study_of_last_seeds),
+  )
+
+  with_tool(() => {
+    expect run_command(options) == CommandResult { stdout: expected.utf8_lossy() }
+  })
+}
+
+test "a study's options are refused by name, even at their default values" with scenarios {
+  (options, at_fault) = each(
+    ("--trials 1", "--trials"),
+    ("--trials 1001", "--trials"),
+    ("--trials 9223372036854775808", "--trials"),
+    ("--trials 3 --seed 9223372036854775806", "--seed"),
+    ("--trials 1000 --seed 9223372036854775807", "--seed"),
+    ("--trials 2 --chart-from 0", "--chart-from"),
+    ("--trials 2 --chart-slots 640", "--chart-slots"),
+  )
+
+  with_tool(() => {
+    result = run_command("--slots 500 {options}")
+    expect result.exit_code == 2 and result.stdout == ""
+    expect result.stderr.starts_with("crowd: {at_fault}")
   })
 }

@@ -12,18 +12,20 @@ pub fn text(pattern: Pattern, race: Race) -> Text {
 
 fn introduction(pattern: Pattern, race: Race) -> Text {
   messages = if pattern.load == 1.0 { "message" } else { "messages" }
-  rushes = if pattern.rush == 0 or race.slots <= first_rush {
+  """
+    {counted(pattern.radios, "radio")}, {counted(race.slots, "slot")}.
+    A trickle of {pattern.load} {messages} a slot, and {rushes(pattern, race.slots)}.
+    Every method faced the same {counted(race.arrived, "message")}.
+
+    """
+}
+
+pub fn rushes(pattern: Pattern, slots: Int) -> Text {
+  if pattern.rush == 0 or slots <= first_rush {
     "no rushes"
   } else {
     "a rush at {pattern.rush}% of the radios every {counted(pattern.rush_every, "slot")}"
   }
-
-  """
-    {counted(pattern.radios, "radio")}, {counted(race.slots, "slot")}.
-    A trickle of {pattern.load} {messages} a slot, and {rushes}.
-    Every method faced the same {counted(race.arrived, "message")}.
-
-    """
 }
 
 fn charts(race: Race) -> Text {
@@ -68,19 +70,19 @@ fn accuracy_table(race: Race) -> Text {
 }
 
 // Draws the share of the messages that were delivered, to the nearest cell.
-fn bar(part: Int, whole: Int) -> Text {
+pub fn bar(part: Int, whole: Int) -> Text {
   if whole == 0 { return "-" }
   filled = (2 * bar_width * part + whole) / (2 * whole)
   "█".repeat(filled) + "░".repeat(bar_width - filled)
 }
 
 // Rounds to one decimal place.
-fn mean(total: i128, count: Int) -> Text {
+pub fn mean(total: i128, count: Int) -> Text {
   if count == 0 { return "-" }
   tenths = Int((20 * total + count) / (2 * i128(count)))
   "{(tenths / 10).with_commas()}.{tenths % 10}"
 }
 
-fn counted(count: Int, noun: Str) -> Text {
+pub fn counted(count: Int, noun: Str) -> Text {
   "{count.with_commas()} {noun}{if count == 1 { "" } else { "s" }}"
 }

@@ -1,0 +1,82 @@
+// Puts a study into words and tables.
+import unicode
+import ./interval { Interval }
+import ./report { counted }
+import ./rule
+import ./student { Thousandths }
+import ./study { Method, Plan, Trial }
+import ./summary { Subject }
+
+pub fn text(plan: Plan, trials: [Trial]) -> Text {
+  t = student.point(plan.trials - 1)
+  [introduction(plan, t), section(plan, trials, t)].join("\n")
+}
+
+fn introduction(plan: Plan, t: Thousandths) -> Text {
+  size = "{counted(plan.pattern.radios, "radio")}, {counted(plan.slots, "slot")}"
+  seeds = "seeds {plan.first_seed} to {plan.first_seed + (plan.trials - 1)}"
+  """
+    {size}, and {report.rushes(plan.pattern, plan.slots)}.
+    {counted(plan.trials, "trial")}, with {seeds}. Each ± gives a 95% interval, with t = {t}.
+
+    """
+}
+
+fn section(plan: Plan, trials: [Trial], t: Thousandths) -> Text {
+  messages = counted(trials.sum(trial => trial.arrived), "message")
+  titles = rule.all(plan.retry).map(each => each.title())
+  [
+    "Load {plan.pattern.load}: every method faced the same {messages} in all.\n",
+    pooled_table(trials, titles, plan.slots),
+    per_trial_table(trials, titles, t),
+  ].join("\n")
+}
+
+fn pooled_table(trials: [Trial], titles: [Text], slots: Int) -> Text {
+  var rows: List<List<Text>> = [["Method", "Work done", "Delivered", "Backlog", "Radios off"]]
+  for method in Method.all {
+    total = summary.total(trials, method)
+    rows.push([
+      titles[Int(method)],
+      report.bar(total.delivered, total.arrived),
+      total.delivered.with_commas(),
+      total.backlog.with_commas(),
+      total.radios_off.map(off => report.mean(off, trials.size * slots)) else "-",
+    ])
+  }
+
+  unicode.format_table(rows, [:left, :left, :right, :right, :right])
+}
+
+fn per_trial_table(trials: [Trial], titles: [Text], t: Thousandths) -> Text {
+  var rows: List<List<Text>> = [["Per trial", "Delivered", "Mean wait", "Shorter wait"]]
+  for method in Method.all {
+    rows.push(row(titles[Int(method)], trials, :method(method), t))
+  }
+
+  for rival in [Method.fixed, Method.tree] {
+    rows.push(row("Bayesian - {rival.name}", trials, :bayesian_minus(rival), t))
+  }
+
+  unicode.format_table(rows, [:left, :right, :right, :left])
+}
+
+fn row(title: Str, trials: [Trial], subject: Subject, t: Thousandths) -> List<Text> {
+  wait = summary.waits(trials, subject, t)
+  var cells: List<Text> = [
+    title,
+    summary.deliveries(trials, subject, t).text(),
+    wait?.text() else "-",
+  ]
+  if subject is :bayesian_minus(rival) { cells.push(shorter_wait(wait, rival)) }
+  cells
+}
+
+fn shorter_wait(bayesian_minus_rival: Interval?, rival: Method) -> Text {
+  difference = bayesian_minus_rival else return "-"
+  match difference.sign() {
+    -1 => "Bayesian"
+    1 => rival.name
+    else => "can't tell"
+  }
+}
