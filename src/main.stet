@@ -11,6 +11,7 @@ import ./race
 import ./report
 import ./rule
 import ./study { Plan, TrialCount }
+import ./study_csv
 import ./study_report
 import ./traffic { Load, Pattern, Percent, SlotCount }
 
@@ -29,12 +30,13 @@ data Options {
   chart_slots: SlotCount?,
   // print a study of N races, with seeds counting up from --seed, and no charts
   trials: TrialCount?,
+  csv: Bool,  // print only a study's trials, as rows for a spreadsheet
 }
   where (chart_from else 0) < slots, "--chart-from must be less than --slots",
+    trials is not none or not csv, "--csv needs --trials",
     trials is none or chart_from is none, "--chart-from can't be used with --trials",
     trials is none or chart_slots is none, "--chart-slots can't be used with --trials",
-    trials is not some(count) or study.has_seeds(seed, count),
-    "--seed is too large for that many trials"
+    trials is not some(n) or study.has_seeds(seed, n), "--seed is too large for that many trials"
 
 type SlotNumber = Int where it >= 0
 
@@ -63,7 +65,12 @@ fn run_race(options: Options) -> Text {
 fn run_study(options: Options, trials: TrialCount) -> Text {
   Options { slots, retry, seed, .. } = options
   plan = Plan { pattern: options.pattern(), slots, retry: Odds(retry), first_seed: seed, trials }
-  study_report.text(plan, study.run(plan))
+  results = study.run(plan)
+  if options.csv {
+    study_csv.header + study_csv.rows(plan, results)
+  } else {
+    study_report.text(plan, results)
+  }
 }
 
 // Of an integer that doesn't fit in an Int, cli only says that it's "out of range".

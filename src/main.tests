@@ -239,6 +239,7 @@ test "a refusal offers only limits that are accepted, whatever the option" with 
   with_tool(() => {
     options = run_command("--help").stdout
       .lines()
+      .filter(line => line.contains(" N "))
       .filter_map(line => line.cut_text(" N ").0.trim().strip_prefix("--"))
     expect options.has("retry")
     for option in options {
@@ -281,6 +282,7 @@ test "a study's options are refused by name, even at their default values" with 
     ("--trials 9223372036854775808", "--trials"),
     ("--trials 3 --seed 9223372036854775806", "--seed"),
     ("--trials 1000 --seed 9223372036854775807", "--seed"),
+    ("--csv", "--csv"),
     ("--trials 2 --chart-from 0", "--chart-from"),
     ("--trials 2 --chart-slots 640", "--chart-slots"),
   )
