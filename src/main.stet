@@ -7,6 +7,7 @@ import ./channel { RadioCount }
 import ./chart
 import ./coins { Odds, max_odds }
 import ./course { Course }
+import ./load_list { LoadList }
 import ./race
 import ./report
 import ./rule
@@ -20,7 +21,8 @@ import ./traffic { Load, Pattern, Percent, SlotCount }
 data Options {
   slots: SlotCount = 1_000_000,  // how many slots to run
   radios: RadioCount = 100,      // how many radios share them
-  load: Load = 0.25,             // messages that trickle in per slot, on average, from 0 to 1
+  // messages that trickle in per slot, on average, from 0 to 1 (0.25 by default)
+  load: Load?,
   rush: Percent = 50,            // each radio's percent chance of getting a message in a rush
   rush_every: SlotCount = 1000,  // slots between rushes, of which the first is in slot 100
   retry: Retry = 20,             // the fixed rule sends with a chance of 1 in N
@@ -30,9 +32,12 @@ data Options {
   chart_slots: SlotCount?,
   // print a study of N races, with seeds counting up from --seed, and no charts
   trials: TrialCount?,
-  csv: Bool,  // print only a study's trials, as rows for a spreadsheet
+  loads: LoadList?,  // repeat a study's seeds at each of 1 to 20 loads, as in 0.1,0.25,0.36
+  csv: Bool,         // print only a study's trials, as rows for a spreadsheet
 }
   where (chart_from else 0) < slots, "--chart-from must be less than --slots",
+    loads is none or load is none, "--loads can't be used with --load",
+    trials is not none or loads is none, "--loads needs --trials",
     trials is not none or not csv, "--csv needs --trials",
     trials is none or chart_from is none, "--chart-from can't be used with --trials",
     trials is none or chart_slots is none, "--chart-slots can't be used with --trials",
@@ -43,10 +48,10 @@ type SlotNumber = Int where it >= 0
 // These are the Odds as an Int. For a u32, a refusal would give that type's range, from 0.
 type Retry = Int where 1 <= it <= max_odds
 
-Options is cli.Cli
+Options is cli.Cli { loads as "--loads LIST" }
 
 fn Options.pattern(self) -> Pattern {
-  Pattern { radios: @radios, load: @load, rush: @rush, rush_every: @rush_every }
+  Pattern { radios: @radios, load: @load else 0.25, rush: @rush, rush_every: @rush_every }
 }
 
 fn run(options: Options) -> Text {
@@ -64,13 +69,13 @@ fn run_race(options: Options) -> Text {
 
 fn run_study(options: Options, trials: TrialCount) -> Text {
   Options { slots, retry, seed, .. } = options
-  plan = Plan { pattern: options.pattern(), slots, retry: Odds(retry), first_seed: seed, trials }
-  results = study.run(plan)
-  if options.csv {
-    study_csv.header + study_csv.rows(plan, results)
-  } else {
-    study_report.text(plan, results)
-  }
+  loads: List<Load> = options.loads?.items else [options.pattern().load]
+  results = loads.map(load => {
+    pattern = Pattern { ..options.pattern(), load }
+    study.run(Plan { pattern, slots, retry: Odds(retry), first_seed: seed, trials })
+  })
+
+  if options.csv { study_csv.text(results) } else { study_report.text(results) }
 }
 
 // Of an integer that doesn't fit in an Int, cli only says that it's "out of range".

@@ -12,6 +12,9 @@ const chart_of_64000: [u8] = embed "../test/chart-of-64000.txt"
 const study_of_10: [u8] = embed "../test/study-of-10.txt"
 const study_of_1000: [u8] = embed "../test/study-of-1000.txt"
 const study_of_last_seeds: [u8] = embed "../test/study-of-last-seeds.txt"
+const study_of_3_loads: [u8] = embed "../test/study-of-3-loads.txt"
+const study_without_waits: [u8] = embed "../test/study-without-waits.txt"
+const study_rows: [u8] = embed "../test/study-rows.csv"
 
 fn with_tool(scene: fn()) { scenarios.run(main, autostart: false, scene) }
 
@@ -268,6 +271,9 @@ test "a study has the ticket's wording and figures" with scenarios {
     ("--trials 10 --slots 10000", study_of_10),
     ("--trials 1000 --slots 150 --radios 2 --retry 2 --load 0.5 --rush 0", study_of_1000),
     ("--trials 2 --slots 500 --seed 9223372036854775806", study_of_last_seeds),
+    ("--trials 5 --slots 20000 --rush 0 --loads 0.36,0.10,1", study_of_3_loads),
+    ("--trials 4 --slots 20 --loads 0.05,0", study_without_waits),
+    ("--trials 2 --slots 3000 --loads 0.5,0 --rush 0 --seed -1 --csv", study_rows),
   )
 
   with_tool(() => {
@@ -282,6 +288,12 @@ test "a study's options are refused by name, even at their default values" with 
     ("--trials 9223372036854775808", "--trials"),
     ("--trials 3 --seed 9223372036854775806", "--seed"),
     ("--trials 1000 --seed 9223372036854775807", "--seed"),
+    ("--trials 2 --loads 0.1,,0.3", "--loads"),
+    ("--trials 2 --loads 0.1,", "--loads"),
+    ("--trials 2 --loads=", "--loads"),
+    ("--trials 2 --loads 0{",0".repeat(20)}", "--loads"),
+    ("--trials 2 --loads 0.25 --load 0.25", "--loads"),
+    ("--loads 0.25", "--loads"),
     ("--csv", "--csv"),
     ("--trials 2 --chart-from 0", "--chart-from"),
     ("--trials 2 --chart-slots 640", "--chart-slots"),
@@ -291,5 +303,73 @@ test "a study's options are refused by name, even at their default values" with 
     result = run_command("--slots 500 {options}")
     expect result.exit_code == 2 and result.stdout == ""
     expect result.stderr.starts_with("crowd: {at_fault}")
+  })
+}
+
+test "an item of --loads is read, printed and refused as --load is" with scenarios {
+  item = each(
+    "0.10",
+    ".5",
+    "1.",
+    "+0.5",
+    "-0",
+    "1e-7",
+    "1E0",
+    "1e-400",
+    "1.00000000000000000001",
+    "1.1",
+    "-0.1",
+    "1e999",
+    "nan",
+    "inf",
+    "0x1",
+    "0_1",
+    " 0.5",
+    "0.5 ",
+    "half",
+  )
+
+  with_tool(() => {
+    single = run_command("--trials 2 --slots 9 --csv '--load={item}'")
+    listed = run_command("--trials 2 --slots 9 --csv '--loads={item}'")
+    expect (listed.exit_code, listed.stdout) == (single.exit_code, single.stdout)
+    expect listed.exit_code == 0 or listed.stderr.starts_with("crowd: --loads")
+  })
+}
+
+test "a trial's rows don't depend on the rest of its study, which may repeat a load"
+    with scenarios {
+  with_tool(() => {
+    loads = List.filled_by(20, at => "0.{at * 7 % 9}")
+    var expected = List<Text>()
+    for load in loads {
+      rows = run_command("--slots 120 --csv --trials 2 --seed 5 --load {load}").stdout
+      expected.append(rows.lines()[1..].map(row => "{row}"))
+    }
+
+    all = run_command("--slots 120 --csv --trials 4 --seed 4 --loads {loads.join(",")}").stdout
+    expect all.lines().size == 1 + 20 * 4 * 3
+    expect all.lines().filter(row => row.split(',').get(1) is some("5" | "6")).join("\n")
+      == expected.join("\n")
+  })
+}
+
+test "--help explains a study's options, and gives the defaults that are used" with scenarios {
+  with_tool(() => {
+    help = run_command("--help").stdout.lines().map(line => "{line.trim()}")
+    for (option, words) in [
+      ("--trials N", "2 to 1000"),
+      ("--loads LIST", "1 to 20"),
+      ("--csv", "rows"),
+    ] {
+      expect help.any(line => line.starts_with(option) and line.contains(words))
+    }
+
+    for (option, value) in [("--load", "0.25"), ("--chart-from", "0"), ("--chart-slots", "640")] {
+      expect help.any(
+        line => line.starts_with("{option} N") and line.contains("({value} by default)")
+      )
+      expect run_command("--slots 700 {option} {value}") == run_command("--slots 700")
+    }
   })
 }

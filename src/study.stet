@@ -45,10 +45,12 @@ pub data Score {
   radios_off: i128?,  // added up over the slots, if the method holds a belief
 }
 
+pub data Results { plan: Plan, trials: List<Trial> }
+
 // Each race already shares its work among the cores, so they take turns.
-pub fn run(plan: Plan) -> List<Trial> {
-  claim result.size == plan.trials
-  claim every at in 0..result.size { result[at].seed == plan.first_seed + at }
+pub fn run(plan: Plan) -> Results {
+  claim identical(result.plan, plan) and result.trials.size == plan.trials
+  claim every at in 0..plan.trials { result.trials[at].seed == plan.first_seed + at }
 
   var trials = List<Trial>()
   for at in 0..plan.trials {
@@ -56,7 +58,7 @@ pub fn run(plan: Plan) -> List<Trial> {
     trials.push(Trial.new(course.seed, race.run(course, rule.all(plan.retry))))
   }
 
-  trials
+  Results { plan, trials }
 }
 
 fn Trial.new(seed: Int, race: Race) -> Trial {

@@ -17,7 +17,7 @@ test "each trial is the plain version's race for its seed" (
 ) {
   pattern = Pattern { radios: Int(radios) + 1, load, rush, rush_every: 70 }
   plan = Plan { pattern, slots: 200, retry: u32(retry) + 1, first_seed: seed, trials: 3 }
-  trials = run(plan)
+  trials = run(plan).trials
   expect trials.map(trial => trial.seed - seed) == [0, 1, 2]
   for trial in trials {
     for at, expected in plain.run(pattern, plan.retry, trial.seed, plan.slots, []) {
@@ -39,6 +39,6 @@ test "a trial is the same as a charted race, whose blocks and legs are cut elsew
   pattern = Pattern { radios: 12, load: 0.02, rush: 100, rush_every: 40 }
   slots = 12_031
   charted = Course { pattern, seed: 2, slots, sampled: chart.slots_to_sample(0, each(640, slots)) }
-  expect run(Plan { pattern, slots, retry: 8, first_seed: 1, trials: 2 })[1]
+  expect run(Plan { pattern, slots, retry: 8, first_seed: 1, trials: 2 }).trials[1]
     == Trial.new(2, race.run(charted, rule.all(8)))
 }

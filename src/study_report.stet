@@ -4,12 +4,14 @@ import ./interval { Interval }
 import ./report { counted }
 import ./rule
 import ./student { Thousandths }
-import ./study { Method, Plan, Trial }
+import ./study { Method, Plan, Results, Trial }
 import ./summary { Subject }
 
-pub fn text(plan: Plan, trials: [Trial]) -> Text {
+// The plans differ only in their loads.
+pub fn text(by_load: [Results]) -> Text {
+  plan = by_load[0].plan
   t = student.point(plan.trials - 1)
-  [introduction(plan, t), section(plan, trials, t)].join("\n")
+  introduction(plan, t) + by_load.map(results => "\n" + section(results, t)).join("")
 }
 
 fn introduction(plan: Plan, t: Thousandths) -> Text {
@@ -22,7 +24,8 @@ fn introduction(plan: Plan, t: Thousandths) -> Text {
     """
 }
 
-fn section(plan: Plan, trials: [Trial], t: Thousandths) -> Text {
+fn section(results: Results, t: Thousandths) -> Text {
+  Results { plan, trials } = results
   messages = counted(trials.sum(trial => trial.arrived), "message")
   titles = rule.all(plan.retry).map(each => each.title())
   [
