@@ -69,6 +69,64 @@ But it takes newcomers to join at a steady rate, so a rush surprises it. With no
 in `./crowd --radios 50 --load 0 --rush 100 --rush-every 150`, the range holds in only about 65% of
 slots, and messages wait longer than under tree splitting.
 
+## Studies
+One run can teach the wrong lesson. At `--slots 10000`, tree splitting has the shorter wait on five
+of seeds 1 to 10, and Bayesian on the others. A study repeats the race, and says which differences
+are real:
+
+    ./crowd --trials 10 --slots 10000
+
+    100 radios, 10,000 slots, and a rush at 50% of the radios every 1,000 slots.
+    10 trials, with seeds 1 to 10. Each ± gives a 95% interval, with t = 2.262.
+
+    Load 0.25: every method faced the same 29,808 messages in all.
+
+    Method          Work done             Delivered  Backlog  Radios off
+    Fixed 1 in 20   █████░░░░░░░░░░░░░░░      7,272   22,536        67.6
+    Tree splitting  ████████████████████     29,782       26           -
+    Bayesian        ████████████████████     29,808        0         2.8
+
+    Per trial                 Delivered           Mean wait  Shorter wait
+    Fixed 1 in 20       727.20 ± 187.97   3,296.41 ± 514.90
+    Tree splitting     2,978.20 ± 40.65        47.96 ± 5.06
+    Bayesian           2,980.80 ± 40.84        46.78 ± 3.52
+    Bayesian - fixed  2,253.60 ± 207.79  -3,249.63 ± 514.78  Bayesian
+    Bayesian - tree         2.60 ± 4.76        -1.18 ± 2.65  can't tell
+
+| Option | What it does |
+|-|-|
+| `--trials N` | Runs 2 to 1000 races, with seeds counting up from `--seed`. A study has no charts, so it refuses `--chart-from` and `--chart-slots` |
+| `--loads 0.1,0.25,0.36` | Repeats those seeds at each of 1 to 20 loads, in the order given, repeats included. It takes the place of `--load`, and needs `--trials` |
+| `--csv` | Prints only the trials' rows, for a spreadsheet. It needs `--trials` |
+
+Each load has two tables. The first pools its trials: Delivered and Backlog are totals, and Radios
+off is the average over all their slots. The second gives a trial's mean ± margin.
+
+- The margin is t × s / √N. Here s is the sample standard deviation, dividing by N − 1, and t is
+  Student's 97.5% point for N − 1 degrees of freedom, rounded to three decimals as it's printed.
+- Each trial counts equally, and its mean wait enters as its CSV row gives it. Differences are taken
+  seed by seed. Exact halves are rounded away from zero.
+- "Shorter wait" names a winner only if the printed difference is further from 0 than its printed
+  margin.
+
+**The intervals are approximate.** They take the trials' results to be roughly normal, and waits can
+be far from that. At `--slots 10000 --load 0.3`, ten trials' interval held the fixed rule's long-run
+wait in only 87% of 600 studies.
+
+Students can check every ± figure from the rows, which go by load, then seed, then method:
+
+    ./crowd --trials 2 --slots 3000 --load 0.5 --rush 0 --seed -1 --csv
+
+    load,seed,method,arrived,delivered,backlog,mean_wait,radios_off
+    0.5,-1,fixed,1506,215,1291,1188.553,66.487
+    0.5,-1,tree,1506,1067,439,420.297,
+    0.5,-1,bayesian,1506,1072,434,431.688,6.458
+    0.5,0,fixed,1492,223,1269,1180.410,67.043
+    0.5,0,tree,1492,1028,464,485.372,
+    0.5,0,bayesian,1492,1133,359,371.397,6.617
+
+`mean_wait` is empty if nothing arrived, and `radios_off` is empty for `tree`, which holds no belief.
+
 ## Speed
 Ten million slots take about 0.3 s with the default traffic, and 0.7 to 0.9 s under a steady load near
 the limit or an overload, in about 3 MB. That's on four cores with AVX-512. With only AVX2 it takes
@@ -79,6 +137,8 @@ about a quarter longer, and on one core about two and a half times as long. The 
   at the whole crowd and at later slots to save work, but that never changes what a radio does.
 - The Bayesian rule is the slowest. When there are rushes, its race is cut into legs that are played
   at once, and joined only where their states match exactly (src/relay.stet).
+
+A study runs its races in turn, each on those same cores, and prints when the last is over.
 
 The plain version, which plays one slot at a time, is kept for the tests in src/plain/.
 
@@ -111,9 +171,18 @@ A coin's chance of one in n is proved to be that share of the 2^32 possible flip
 every n that's allowed, that's between the chance asked for and 1.0003 times it. That the flips are
 evenly spread is only tested.
 
-The proofs are about calls that return, and they stop at a block's edges. The ideal run takes the
-coins' hash, the tables of crowds, odds and chances, and the starting belief from the real code, so
-nothing is proved of whether those are the right ones.
+For a study:
+
+- A load has as many trials as its plan says, numbered from the first seed. A trial's scores are
+  those of the race that it's made from, with each mean wait rounded to the nearest thousandth.
+- In every trial and every pooled total, arrivals equal deliveries plus backlog.
+- Given a list of values and t, the mean and the margin are the exact ones, rounded to hundredths
+  with halves away from zero. An interval counts as clear of 0 just when its mean is further from 0
+  than its margin. Choosing the values and t, and naming the winner, are only tested.
+
+The proofs are about calls that return, and those about a race stop at a block's edges. The ideal
+run takes the coins' hash, the tables of crowds, odds and chances, and the starting belief from the
+real code, so nothing is proved of whether those are the right ones.
 
 ## What's checked at run time
 The proofs don't follow blocks from core to core, so a run stops with an error rather than print a
@@ -139,4 +208,10 @@ Indexes and overflow are checked too, where the compiler can't rule them out.
 - The coins, the Poisson arrivals, the length of a splitting round and each method's greatest
   throughput agree with theory.
 - A report either charts every slot of its stretch, or gives the true distance between its columns.
-- The options, the choice of slots to chart, and the drawing and printing of the samples and scores.
+- A study's trial is the single run with its seed and load, whatever else is in the study, on one to
+  four cores.
+- A study's totals, ± figures and verdicts are what its CSV rows give, with differences paired by
+  seed.
+- Each t, for 2 to 1000 trials, agrees with the area under Student's density.
+- The options, the choice of slots to chart, and the drawing and printing of the samples, scores
+  and studies.
