@@ -1,7 +1,11 @@
 # Notes
 
 ## Open questions about the spec
-None.
+- What becomes of messages that are still queued when a warm-up ends? The ticket doesn't say, and
+  none of its cases has any. They're left out of the scores, even if they get through later, and a
+  radio sends them before its newer ones. Counting their deliveries would break rule 4, and counting
+  them as arrivals too would break rule 2, since each method has its own number of them. The price
+  is that an overloaded method can spend every scored slot on them, and show 0 delivered.
 
 ## Rules that must always hold
 1. No radio peeks. It decides from its own queue, its own coin flips and the public outcomes.
@@ -19,6 +23,8 @@ None.
 10. Every ± figure is what a student gets from the CSV rows by the study's rules, and each
     difference pairs methods that faced the same arrivals.
 11. In every row and every total of a study, arrivals equal deliveries plus backlog.
+12. A warm-up changes only what's scored. What the radios do and what the charts show stay the same.
+    Rules 2, 4, 9 and 11 hold of the scored messages too.
 
 ## Other rules
 - Beliefs and charts count waiting radios. The account of arrivals, deliveries and backlog counts
@@ -32,10 +38,17 @@ None.
   long as README.md says that they aren't proved.
 - Slots are numbered from 0. A message can be sent in the slot in which it arrives, and has then
   waited 0 slots. The mean wait includes the messages that are still queued, for their time so far.
-- A queue has no limit. Each message of the trickle goes to a radio that's chosen evenly at random.
+- A queue has no limit, and its oldest message goes first. Each message of the trickle goes to a
+  radio that's chosen evenly at random.
+- A message is scored just when it arrives in a scored slot, which is any slot after the warm-up.
+  Its wait includes its time behind the warm-up's messages.
+- "Radios off" and "Truth in its 90% range" count every waiting radio, even one that holds only the
+  warm-up's messages.
+- Headings describe the whole race, so they mention rushes even if all were in the warm-up.
 - A radio that gets through under tree splitting sends its next message in the next round.
 - A chart's column is one slot, and not an average. It shows the crowd and the belief as the radios
-  decided, after that slot's arrivals and before its outcome. The scores cover every slot.
+  decided, after that slot's arrivals and before its outcome. The scores cover every slot after the
+  warm-up, charted or not.
 - A chart stops where the run does. Its scale fits the truth and the estimate, and a range that goes
   higher is cut off. Marks go in the nearest row, so `⊗` means close, and not always equal.
 - The distance between columns is the slots charted, divided by 64 and rounded up. Only slots that
@@ -55,5 +68,5 @@ None.
   without `--trials`, and `--chart-from` or `--chart-slots` with it.
 - A study's figures are exact until they're rounded to the nearest, with halves away from zero. A
   difference's mean is rounded by itself, and isn't one printed mean minus another. None is -0.00.
-- If any trial at a load has no messages, all of that load's waits and verdicts are "-".
+- If any trial at a load has no messages to score, all of that load's waits and verdicts are "-".
 - A study's seeds have no thousands commas, and nor does any number in its CSV rows.
