@@ -22,16 +22,28 @@ pub type Channel {
   pub readonly queues: List<Int>,  // how many messages each radio holds
   pub readonly arrived: Int = 0,
   pub readonly delivered: Int = 0,
+
+  // The messages that arrived in the warm-up, once that's over. Those that are still queued are its
+  // leftovers. A radio sends its oldest message first, so they're at the front of their queues.
+  pub readonly unscored: Int = 0,
+  pub readonly leftovers: List<Int>,  // by radio
+  pub readonly leftover_count: Int = 0,
 }
   // No message is lost or made up.
   claim @arrived == @delivered + @queues.sum()
   claim every queue in @queues { queue >= 0 }
 
+  // Each of the warm-up's messages is either in a queue or among the deliveries.
+  claim @leftovers.size == @queues.size and @leftover_count == @leftovers.sum()
+  claim every radio in 0..@queues.size { 0 <= @leftovers[radio] <= @queues[radio] }
+  claim 0 <= @unscored - @leftover_count <= @delivered
+
 pub fn Channel.new(radios: RadioCount) -> Channel {
   claim result.queues.size == radios and result.arrived == 0 and result.delivered == 0
   claim every queue in result.queues { queue == 0 }
+  claim result.unscored == 0
 
-  Channel { queues: List.filled(radios, 0) }
+  Channel { queues: List.filled(radios, 0), leftovers: List.filled(radios, 0) }
 }
 
 // Returns how many messages are still queued.
@@ -39,6 +51,34 @@ pub fn Channel.backlog(self) -> Int {
   claim result == @queues.sum()
 
   @arrived - @delivered
+}
+
+// Leaves every message so far out of the scores.
+pub fn Channel.end_warm_up(edit self) {
+  claim @queues == old @queues and @arrived == old @arrived and @delivered == old @delivered
+  claim @unscored == @arrived and @leftovers == @queues
+
+  @unscored = @arrived
+  @leftovers = @queues
+  @leftover_count = @backlog()
+}
+
+// What has become of the messages that are scored.
+pub data Account { arrived: Int, delivered: Int, backlog: Int }
+
+pub fn Channel.scored(self) -> Account {
+  claim result.arrived == @arrived - @unscored
+  claim result.backlog == @queues.sum() - @leftovers.sum()
+  claim result.arrived == result.delivered + result.backlog
+
+  // A method is never credited with more than it was given, or than it got through.
+  claim 0 <= result.delivered <= min(result.arrived, @delivered)
+
+  Account {
+    arrived: @arrived - @unscored,
+    delivered: @delivered - (@unscored - @leftover_count),
+    backlog: @backlog() - @leftover_count,
+  }
 }
 
 // Adds a message to a radio's queue, and returns whether it had none.
@@ -65,6 +105,16 @@ pub inline fn Channel.deliver(edit self, radio: Radio) -> Bool {
   claim @queues.size == old @queues.size
   claim every other in 0..@queues.size {
     @queues[other] == (old @queues)[other] - Int(other == radio)
+  }
+
+  claim every other in 0..@queues.size {
+    @leftovers[other] == max((old @leftovers)[other] - Int(other == radio), 0)
+  }
+
+  if @leftover_count > 0 {
+    taken = Int(@leftovers[radio] > 0)
+    @leftovers[radio] -= taken
+    @leftover_count -= taken
   }
 
   had = @queues[radio]

@@ -15,3 +15,21 @@ test "a radio waits from its first message until its last is through" {
   expect not channel.deliver(0)
   expect channel.deliver(0)
 }
+
+test "a radio's leftovers go before its scored messages, and don't hold up another radio's" {
+  var channel = Channel.new(2)
+  for radio in [u16(0), 0, 1] { _ = channel.arrive(radio) }
+  _ = channel.deliver(1)
+  channel.end_warm_up()
+  expect channel.scored() == Account { arrived: 0, delivered: 0, backlog: 0 }
+
+  for radio in [u16(0), 1] { _ = channel.arrive(radio) }
+  _ = channel.deliver(1)
+  expect channel.scored() == Account { arrived: 2, delivered: 1, backlog: 1 }
+
+  for _ in 0..2 { _ = channel.deliver(0) }
+  expect channel.scored() == Account { arrived: 2, delivered: 1, backlog: 1 }
+
+  expect channel.deliver(0)
+  expect channel.scored() == Account { arrived: 2, delivered: 2, backlog: 0 }
+}
