@@ -94,11 +94,11 @@ simd fn play_full(
         crowd.admit_through(edit channel, block.arrivals, edit tally.message, slot)
       }
 
+      tally.delivery_slots += slot * Int(channel.is_next_scored(radio))
       spec before = channel
       if channel.deliver(radio) { crowd.remove_if(true, radio) }
       prove channel.queues == before.queues.with_item_at(radio, before.queues[radio] - 1)
       proof progress.has_delivered(before, channel, block.arrivals, tally.message, radio)
-      tally.delivery_slots += slot
     }
 
     belief.move_on(weighed, outcome)
@@ -159,9 +159,9 @@ simd fn play_busy(
     if senders.count == 1 {
       spec before = channel
       radio = crowd.radios[senders.place]
+      tally.delivery_slots += tally.slot * Int(channel.is_next_scored(radio))
       crowd.deliver(edit channel, radio)
       proof progress.has_delivered(before, channel, block.arrivals, tally.message, radio)
-      tally.delivery_slots += tally.slot
     }
 
     tally.slot += 1

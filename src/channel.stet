@@ -81,6 +81,14 @@ pub fn Channel.scored(self) -> Account {
   }
 }
 
+// Whether the message at the front of a radio's queue is scored.
+pub inline fn Channel.is_next_scored(self, radio: Radio) -> Bool {
+  require radio < @queues.size
+  claim result == (@leftovers[radio] == 0)
+
+  @leftover_count == 0 or @leftovers[radio] == 0
+}
+
 // Adds a message to a radio's queue, and returns whether it had none.
 pub inline fn Channel.arrive(edit self, radio: Radio) -> Bool {
   require radio < @queues.size

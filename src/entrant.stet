@@ -12,7 +12,7 @@ pub type Entrant {
   pub readonly rule: Rule,
   pub readonly channel: Channel,
   pub readonly slot: Int = 0,           // the next to be played
-  pub readonly slots_waited: i128 = 0,  // by all messages, including those that are still queued
+  pub readonly slots_waited: i128 = 0,  // by scored messages, including those still queued
   pub readonly accuracy: Accuracy = Accuracy {},
   pub readonly samples: List<Sample> = [],
 }
@@ -30,7 +30,7 @@ pub spec fn Sample.shows(self, played: Ideal) -> Bool {
     and @outcome == ideal.heard(played.sending(0))
 }
 
-// How a rule's guesses compared with the truth, added up over the slots.
+// How a rule's guesses compared with the truth, added up over the scored slots.
 pub data Accuracy { radios_off: i128 = 0, slots_in_range: Int = 0 }
 
 pub fn Entrant.new(take rule: Rule, radios: RadioCount) -> Entrant {
@@ -40,10 +40,11 @@ pub fn Entrant.new(take rule: Rule, radios: RadioCount) -> Entrant {
 }
 
 // Plays a block, and takes a sample of its first slot if asked to. A message can be sent in the
-// slot in which it arrives.
-pub fn Entrant.play(edit self, block: Block, is_sampled: Bool = false) {
+// slot in which it arrives. The race's first `warm_up` slots aren't scored.
+pub fn Entrant.play(edit self, block: Block, is_sampled: Bool = false, warm_up: Int = 0) {
   spec wanted = Ideal { rule: old @rule, start: Run.of(old @channel), block }
   require block.radios == @channel.queues.size and block.first_slot == @slot
+  require warm_up <= @slot or warm_up >= @slot + block.slots
   claim @slot == old @slot + block.slots
 
   // No radio peeks: the block comes out as it would among separate radios.
@@ -62,10 +63,15 @@ pub fn Entrant.play(edit self, block: Block, is_sampled: Bool = false) {
   claim @channel.arrived == old @channel.arrived + block.messages().size
   claim old @channel.delivered <= @channel.delivered <= old @channel.delivered + block.slots
 
-  // The scores are those of the real beliefs, the real crowd and the real waits, in every slot.
-  claim @accuracy.radios_off == old @accuracy.radios_off + wanted.scores().0
-  claim @accuracy.slots_in_range == old @accuracy.slots_in_range + wanted.scores().1
-  claim @slots_waited == old @slots_waited + wanted.slots_waited(block.slots)
+  // The scores are those of the real beliefs, the real crowd and the real waits, in every slot
+  // after the warm-up.
+  claim if block.first_slot >= warm_up {
+    @accuracy.radios_off == old @accuracy.radios_off + wanted.scores().0
+      and @accuracy.slots_in_range == old @accuracy.slots_in_range + wanted.scores().1
+      and @slots_waited == old @slots_waited + wanted.slots_waited(block.slots)
+  } else {
+    @accuracy == old @accuracy and @slots_waited == old @slots_waited
+  }
 
   // A sample shows the real belief, the real crowd and what's really heard.
   claim if is_sampled {
@@ -78,9 +84,13 @@ pub fn Entrant.play(edit self, block: Block, is_sampled: Bool = false) {
   if is_sampled { @samples.push(@sample(block)) }
   tally = @rule.play(edit @channel, block)
   @slot += block.slots
+  if block.first_slot < warm_up {
+    if @slot == warm_up { @channel.end_warm_up() }
+    return
+  }
 
   // A message waits from its arrival or the block's start, to its delivery or the block's end.
-  ends = tally.delivery_slots + i128(@channel.backlog()) * block.slots
+  ends = tally.delivery_slots + i128(@channel.scored().backlog) * block.slots
   @slots_waited += ends - block.arrival_slots
   @accuracy.radios_off += tally.radios_off
   @accuracy.slots_in_range += tally.slots_in_range
@@ -121,7 +131,9 @@ fn Entrant.sample(self, block: Block) -> Sample {
 
 // Whether it has played every slot that this traffic has dealt, and counted every message.
 pub fn Entrant.has_faced(self, traffic: Traffic) -> Bool {
-  @slot == traffic.slot and @channel.arrived == traffic.arrived
+  @slot == traffic.slot
+    and @channel.arrived == traffic.arrived
+    and @channel.unscored == traffic.unscored
 }
 
 // Whether it would now play faster if blocks had their flips ranked.
@@ -136,7 +148,9 @@ pub fn Entrant.bayes_from(traffic: Traffic) -> Entrant {
 
   belief = Belief.new(traffic.slot, min(traffic.arrived, traffic.slot))
   var entrant = Entrant.new(:bayes(Bayes.new(belief)), traffic.pattern.radios)
-  entrant.channel.pass_through(traffic.arrived)
+  entrant.channel.pass_through(traffic.unscored)
+  entrant.channel.end_warm_up()
+  entrant.channel.pass_through(traffic.arrived - traffic.unscored)
   entrant.slot = traffic.slot
   entrant
 }
@@ -153,14 +167,23 @@ pub type Checkpoint {
   claim @slots_waited == @entrant.slots_waited and @accuracy == @entrant.accuracy
 
 // All that its future depends on, apart from the traffic. Only queues with messages are listed.
-data State { belief: Gist, queues: List<(Size, Int)>, radios: Size, arrived: Int }
+data State {
+  belief: Gist,
+  queues: List<(Size, Int)>,
+  leftovers: List<(Size, Int)>,
+  radios: Size,
+  arrived: Int,
+  unscored: Int,
+}
 
 spec fn State.is_of(self, entrant: Entrant) -> Bool {
   entrant.rule is :bayes(bayes)
     and @belief.mind() == bayes.belief.mind()
     and @radios == entrant.channel.queues.size
     and @arrived == entrant.channel.arrived
+    and @unscored == entrant.channel.unscored
     and lists_queues(@queues, entrant.channel.queues)
+    and lists_queues(@leftovers, entrant.channel.leftovers)
 }
 
 spec fn lists_queues(listed: [(Size, Int)], queues: [Int]) -> Bool {
@@ -201,17 +224,26 @@ fn Entrant.state(self) -> State {
   claim result.is_of(self)
 
   :bayes(bayes) = @rule else panic("only the Bayesian rule is played in legs")
-  var queues = List<(Size, Int)>()
-  for radio, queue in @channel.queues {
-    if queue > 0 { queues.push((radio, queue)) }
-  }
-
   State {
     belief: bayes.belief.gist(),
-    queues,
+    queues: list_queues(@channel.queues),
+    leftovers: list_queues(@channel.leftovers),
     radios: @channel.queues.size,
     arrived: @channel.arrived,
+    unscored: @channel.unscored,
   }
+}
+
+fn list_queues(queues: [Int]) -> List<(Size, Int)> {
+  proved require every queue in queues { queue >= 0 }
+  claim lists_queues(result, queues)
+
+  var listed = List<(Size, Int)>()
+  for radio, queue in queues {
+    if queue > 0 { listed.push((radio, queue)) }
+  }
+
+  listed
 }
 
 // Catches up with an entrant that has played on from the checkpoint that this one is at.

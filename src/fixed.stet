@@ -83,10 +83,10 @@ simd fn Fixed.play_jammed(
       if senders.count != 1 { continue }
 
       radio = @crowd.radios[senders.place]
+      tally.delivery_slots += slot * Int(channel.is_next_scored(radio))
       spec before = channel
       @crowd.deliver(edit channel, radio)
       proof progress.has_delivered(before, channel, block.arrivals, tally.message, radio)
-      tally.delivery_slots += slot
       prove @is_level(race, channel, block, tally)
       if channel.queues[radio] == 0 { return }
     }
@@ -223,9 +223,9 @@ simd fn Fixed.play_windows(
       spec done_before = done[..done_count]
       to_play &= -2 << lane
       slot = start + lane
-      tally.delivery_slots += slot
       place = Int(sums[lane] % sends)
       radio = @crowd.radios[place]
+      tally.delivery_slots += slot * Int(channel.is_next_scored(radio))
       is_done = channel.deliver(radio)
       done[done_count] = radio
       done_count += Int(is_done)

@@ -64,7 +64,8 @@ pub fn Job.run(edit self, course: Course) {
       course.deal(edit traffic.value, edit dealt)
       if ranks_flips { dealt.rank_flips() }
     })
-    :play(_, entrant, block) => entrant.value.play(block.value, course.is_sampled(block.value))
+    :play(_, entrant, block) =>
+      entrant.value.play(block.value, course.is_sampled(block.value), course.warm_up)
   }
 }
 

@@ -11,11 +11,15 @@ import ./traffic { Traffic }
 pub type Race {
   pub readonly entrants: List<Box<Entrant>>,
   pub readonly slots: Int,
-  pub readonly arrived: Int,
+  pub readonly warm_up: Int,
+  pub readonly arrived: Int,  // after the warm-up
 }
-  // The arrivals that the report prints are each method's deliveries plus its backlog.
+  // The arrivals that the report prints are each method's deliveries plus its backlog, apart from
+  // the warm-up's messages.
   claim every entrant in @entrants {
-    entrant.slot == @slots and @arrived == entrant.channel.delivered + entrant.channel.queues.sum()
+    entrant.slot == @slots
+      and @arrived + entrant.channel.unscored
+        == entrant.channel.delivered + entrant.channel.queues.sum()
   }
 
 // A proof doesn't follow the jobs from core to core, so this checks that none went astray.
@@ -24,7 +28,8 @@ fn Race.new(course: Course, traffic: Traffic, take entrants: List<Box<Entrant>>)
   require entrants.all(entrant => entrant.has_faced(traffic))
   require entrants.all(entrant => entrant.samples.map(sample => sample.slot) == course.sampled)
 
-  Race { entrants, slots: traffic.slot, arrived: traffic.arrived }
+  arrived = traffic.arrived - traffic.unscored
+  Race { entrants, slots: traffic.slot, warm_up: course.warm_up, arrived }
 }
 
 // Shorter races are over before threads would have started.

@@ -1,6 +1,7 @@
 import random
 import ./bayes { Bayes }
 import ./belief { Range }
+import ./channel { Account }
 import ./coins { Odds, max_odds }
 import ./rule { Guess }
 import ./entrant { Sample }
@@ -65,12 +66,16 @@ fn compare_with_plain(pattern: Pattern, retry: Odds, seed: Int, slots: Int) {
 }
 
 fn expect_plain_result(course: Course, retry: Odds, race: Race) {
-  Course { pattern, seed, slots, sampled } = course
-  for at, expected in plain.run(pattern, retry, seed, slots, sampled) {
+  Course { pattern, seed, slots, warm_up, sampled } = course
+  for at, expected in plain.run(pattern, retry, seed, slots, sampled, warm_up) {
     entrant = race.entrants[at]
     expect (race.arrived, race.slots) == (expected.arrived, slots)
-    expect entrant.channel.arrived == expected.arrived
-    expect entrant.channel.delivered == expected.delivered
+    expect entrant.channel.scored() == Account {
+      arrived: expected.arrived,
+      delivered: expected.delivered,
+      backlog: expected.backlog,
+    }
+
     expect entrant.channel.queues == expected.queues
     expect entrant.slots_waited == expected.slots_waited
     expect entrant.accuracy == expected.accuracy
@@ -191,4 +196,76 @@ test "so does a race that chooses a relay itself, and doesn't divide evenly into
 test "a flood of messages comes out as the plain version's does" {
   pattern = Pattern { radios: 150, load: 0.3, rush: each(10, 100), rush_every: each(1, 7) }
   compare_with_plain(pattern, 100, 1, 300)
+}
+
+test "a rush is scored if it comes in the first scored slot, and not if it's one earlier" {
+  course = Course { pattern: one_rush(2), seed: 1, slots: 200, warm_up: 100 }
+  scored = run(course, [:fixed(Fixed(1))]).entrants[0]
+  expect scored.channel.scored() == Account { arrived: 2, delivered: 0, backlog: 2 }
+  expect (scored.slots_waited, scored.accuracy.radios_off) == (200, 100)
+
+  // The two radios are still waiting, so they count against the guess.
+  left_out = run(Course { ..course, warm_up: 101 }, [:fixed(Fixed(1))]).entrants[0]
+  expect left_out.channel.scored() == Account { arrived: 0, delivered: 0, backlog: 0 }
+  expect (left_out.slots_waited, left_out.accuracy.radios_off) == (0, 99)
+}
+
+test "a warm-up changes nothing that the radios do, and the scores are the plain version's" (
+  radios: u8,
+  load: Load,
+  rush: Percent,
+  rush_gap: u8,
+  retry: u8,
+  seed: Int,
+  warm_up: u8,
+) {
+  pattern = Pattern { radios: Int(radios) + 1, load, rush, rush_every: Int(rush_gap) + 1 }
+  (whole, odds) = (sampled_course(pattern, seed, 500), u32(retry) + 1)
+  course = Course { ..whole, warm_up }
+  race = run(course, rule.all(odds))
+  expect_plain_result(course, odds, race)
+  for at, expected in run(whole, rule.all(odds)).entrants {
+    entrant = race.entrants[at]
+    expect entrant.channel.queues == expected.channel.queues
+    expect entrant.channel.delivered == expected.channel.delivered
+    expect entrant.samples == expected.samples
+  }
+}
+
+// In the overloads, some radios run out of leftovers long before others. The second jams the fixed
+// rule, and has every radio waiting under the Bayesian one.
+test "so are those of a long race, wherever in a block its warm-up ends" {
+  set_time_limit(120s)
+  (radios, load, rush, retry) = each((100, 0.25, 50, 50), (20, 0.6, 0, 6), (3, 1.0, 0, 3))
+  pattern = Pattern { radios, load, rush, rush_every: 1000 }
+  course = Course { pattern, seed: 1, slots: 9000, warm_up: each(1, 1101, 4096, 4097, 8999) }
+  expect_plain_result(course, Odds(retry), run(course, rule.all(Odds(retry))))
+}
+
+// Each warm-up ends in a rush's wake: in the first leg, just after another starts, or in the last.
+test "so are those of a relay whose legs meet" {
+  set_time_limit(120s)
+  warm_up = each(410, 10_010, 31_910)
+  var rng = random.new(warm_up)
+  pattern = Pattern { radios: 60, load: 0.05, rush: 100, rush_every: 300 }
+  sampled = List.filled_by(64, at => 500 * at)
+  course = Course { pattern, seed: 1, slots: 32_000, warm_up, sampled }
+  finished = run_shuffled(course, 30, relay.leg_ends(course.slots), edit rng)
+  expect finished.relay is some(legs) and legs.meetings().size >= 2
+  expect_plain_result(course, 30, finished.result(course))
+}
+
+test "so are those of a generated relay, one of whose legs starts at or by the warm-up's end" (
+  radios: u8,
+  load: Load,
+  rush: Percent,
+  seed: Int,
+) {
+  var rng = random.new(seed)
+  pattern = Pattern { radios: radios % 40 + 1, load, rush, rush_every: 70 }
+  warm_up = 1 + rng.below(249)
+  sampled = Set.of(List.filled_by(12, _ => rng.below(250))).keys().sorted()
+  course = Course { pattern, seed, slots: 250, warm_up, sampled }
+  leg_ends = (List.filled_by(3, _ => rng.below(251)) + [warm_up - 1 + rng.below(3), 250]).sorted()
+  expect_plain_result(course, 8, run_shuffled(course, 8, leg_ends, edit rng).result(course))
 }

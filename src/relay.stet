@@ -117,7 +117,7 @@ fn Relay.is_ready(self, at: Size) -> Bool {
 pub fn Job.run(edit self, course: Course) {
   if @runner.traffic.slot == course.slots { return }
   course.deal(edit @runner.traffic.value, edit @block.value)
-  @runner.entrant.value.play(@block.value, course.is_sampled(@block.value))
+  @runner.entrant.value.play(@block.value, course.is_sampled(@block.value), course.warm_up)
 }
 
 pub fn Relay.finish(edit self, take job: Job) {

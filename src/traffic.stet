@@ -166,8 +166,9 @@ pub fn Block.messages(self) -> [Arrival] { @arrivals[..@arrivals.size - 1] }
 
 // A copy goes on to deal the same blocks as the original.
 pub type Traffic {
-  pub readonly slot: Int = 0,     // the next one to be dealt
-  pub readonly arrived: Int = 0,  // before that slot
+  pub readonly slot: Int = 0,      // the next one to be dealt
+  pub readonly arrived: Int = 0,   // before that slot
+  pub readonly unscored: Int = 0,  // those that arrived in the warm-up, once that's over
   pub readonly pattern: Pattern,
   poisson: Poisson,
   arrival_draws: Draws,
@@ -183,6 +184,8 @@ pub fn Traffic.new(pattern: Pattern, seed: Int) -> Traffic {
     key_draws: Draws.new(random.stream(seed, 1)),
   }
 }
+
+pub fn Traffic.end_warm_up(edit self) { @unscored = @arrived }
 
 // Refills a block with the next slots. There's at least one, and all are before `end`.
 pub fn Traffic.deal(edit self, edit block: Block, end: Int) {

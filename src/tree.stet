@@ -291,6 +291,7 @@ inline fn Tree.play_parts(
 
   start = @members.size
   salts = row(k => coins.salt(@members.radios[start + k]))
+  scored = scored_lanes(channel, @members.radios[start..start + lanes])
   end = min(tally.slot + parts_stride, block.slots)
   @parts.grow_to(@part_count + parts_stride + 1, 0)
   edit parts = @parts[..]
@@ -318,7 +319,7 @@ inline fn Tree.play_parts(
 
     alone = if collides { 0 } else { part }
     through |= alone
-    delivery_slots += if alone == 0 { 0 } else { slot }
+    delivery_slots += if alone & scored == 0 { 0 } else { slot }
 
     (heads, popped) = (part & ~tails, u32(parts[count - 1]))
     parts[count] = u16(part & tails)
@@ -349,6 +350,15 @@ inline fn Tree.play_parts(
     proof progress.has_delivered(before, channel, block.arrivals, tally.message, radio)
     through &= through - 1
   }
+}
+
+// Returns a bit for each of these radios whose next message is scored.
+inline fn scored_lanes(channel: Channel, radios: [Radio]) -> u32 {
+  if channel.leftover_count == 0 { return (1 << lanes) - 1 }
+
+  var scored: u32 = 0
+  for k in 0..lanes { scored |= u32(channel.leftovers[radios[k]] == 0) << k }
+  scored
 }
 
 // Returns how many flipped tails. It always swaps, since a branch on a coin can't be predicted.

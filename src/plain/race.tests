@@ -1,4 +1,5 @@
 // The race as it was before it was tuned: every method plays each slot in turn, on one core.
+// Each message is kept with the slot in which it arrived, which says whether it's scored.
 import random
 import ../channel { Outcome, Radio }
 import ../coins { Odds }
@@ -14,18 +15,32 @@ type Rule = fixed(Odds) | tree(List<List<Radio>>) | bayes(Belief)
 pub type Entrant {
   rule: Rule,
   waiting: List<Radio> = [],
+  warm_up: Int,
+  messages: List<Deque<Int>>,  // each radio's, oldest first
   pub readonly queues: List<Int>,
+  pub readonly samples: List<Sample> = [],
+
+  // These leave out the warm-up.
   pub readonly arrived: Int = 0,
   pub readonly delivered: Int = 0,
+  pub readonly backlog: Int = 0,
   pub readonly slots_waited: i128 = 0,
   pub readonly accuracy: Accuracy = Accuracy {},
-  pub readonly samples: List<Sample> = [],
 }
 
 // Returns how a fixed chance, tree splitting and the Bayesian rule did, in that order.
-pub fn run(pattern: Pattern, retry: Odds, seed: Int, slots: Int, sampled: [Int]) -> List<Entrant> {
+pub fn run(
+  pattern: Pattern,
+  retry: Odds,
+  seed: Int,
+  slots: Int,
+  sampled: [Int],
+  warm_up: Int = 0,
+) -> List<Entrant> {
   rules: List<Rule> = [:fixed(retry), :tree([]), :bayes(Belief.new())]
-  var entrants = rules.map(rule => Entrant { rule, queues: List.filled(pattern.radios, 0) })
+  messages = List.filled(pattern.radios, Deque<Int>())
+  queues = List.filled(pattern.radios, 0)
+  var entrants = rules.map(rule => Entrant { rule, warm_up, messages, queues })
   var traffic = Traffic.new(pattern, random.stream(seed, 0)), coin_rng = random.stream(seed, 1)
   var arrivals = List<Radio>()
   for slot in 0..slots {
@@ -38,7 +53,18 @@ pub fn run(pattern: Pattern, retry: Odds, seed: Int, slots: Int, sampled: [Int])
     }
   }
 
+  for edit entrant in entrants { entrant.score_backlog(slots) }
   entrants
+}
+
+fn Entrant.score_backlog(edit self, end: Int) {
+  for queue in @messages {
+    for arrival in queue {
+      if arrival < @warm_up { continue }
+      @backlog += 1
+      @slots_waited += end - arrival
+    }
+  }
 }
 
 pub fn comes_up(key: u32, radio: Radio, one_in: Odds) -> Bool {
@@ -52,7 +78,8 @@ fn Entrant.play_slot(edit self, slot: Int, arrivals: [Radio], key: u32) -> Sampl
   for radio in arrivals {
     if @queues[radio] == 0 { @waiting.push(radio) }
     @queues[radio] += 1
-    @arrived += 1
+    @messages[radio].push_back(slot)
+    @arrived += Int(slot >= @warm_up)
   }
 
   truth = @waiting.size
@@ -60,15 +87,19 @@ fn Entrant.play_slot(edit self, slot: Int, arrivals: [Radio], key: u32) -> Sampl
   senders = @rule.senders(@waiting, key)
   if senders is [radio] {
     @queues[radio] -= 1
-    @delivered += 1
+    arrival = @messages[radio].pop_front() else panic("a sender has a message")
+    if arrival >= @warm_up {
+      @delivered += 1
+      @slots_waited += slot - arrival
+    }
+
     if @queues[radio] == 0 { @waiting.retain(other => other != radio) }
   }
 
   outcome = Outcome.all[min(senders.size, 2)]
   @rule.hear(outcome, senders, key)
 
-  @slots_waited += @arrived - @delivered
-  if guess is some(made) {
+  if slot >= @warm_up and guess is some(made) {
     @accuracy.radios_off += (made.estimate - truth).abs()
     @accuracy.slots_in_range += Int(made.range is some(range) and range.low <= truth <= range.high)
   }
