@@ -20,7 +20,9 @@ import ./traffic { Load, Pattern, Percent, SlotCount }
 // compares ways for them to take turns, on identical arrivals.
 data Options {
   slots: SlotCount = 1_000_000,  // how many slots to run
-  radios: RadioCount = 100,      // how many radios share them
+  // leave the first N of those slots, and their messages, out of the scores; less than --slots
+  warm_up: SlotNumber = 0,
+  radios: RadioCount = 100,  // how many radios share them
   // messages that trickle in per slot, on average, from 0 to 1 (0.25 by default)
   load: Load?,
   rush: Percent = 50,            // each radio's percent chance of getting a message in a rush
@@ -36,6 +38,7 @@ data Options {
   csv: Bool,         // print only a study's trials, as rows for a spreadsheet
 }
   where (chart_from else 0) < slots, "--chart-from must be less than --slots",
+    warm_up < slots, "--warm-up must be less than --slots",
     loads is none or load is none, "--loads can't be used with --load",
     trials is not none or loads is none, "--loads needs --trials",
     trials is not none or not csv, "--csv needs --trials",
@@ -59,20 +62,21 @@ fn run(options: Options) -> Text {
 }
 
 fn run_race(options: Options) -> Text {
+  Options { slots, warm_up, seed, .. } = options
   pattern = options.pattern()
   chart_from = options.chart_from else 0
-  charted = min(options.chart_slots else 640, options.slots - chart_from)
+  charted = min(options.chart_slots else 640, slots - chart_from)
   sampled = chart.slots_to_sample(chart_from, charted)
-  course = Course { pattern, seed: options.seed, slots: options.slots, sampled }
+  course = Course { pattern, seed, slots, warm_up, sampled }
   report.text(pattern, race.run(course, rule.all(Odds(options.retry))))
 }
 
 fn run_study(options: Options, trials: TrialCount) -> Text {
-  Options { slots, retry, seed, .. } = options
+  Options { slots, warm_up, retry, seed, .. } = options
   loads: List<Load> = options.loads?.items else [options.pattern().load]
   results = loads.map(load => {
     pattern = Pattern { ..options.pattern(), load }
-    study.run(Plan { pattern, slots, retry: Odds(retry), first_seed: seed, trials })
+    study.run(Plan { pattern, slots, warm_up, retry: Odds(retry), first_seed: seed, trials })
   })
 
   if options.csv { study_csv.text(results) } else { study_report.text(results) }

@@ -15,6 +15,12 @@ const study_of_last_seeds: [u8] = embed "../test/study-of-last-seeds.txt"
 const study_of_3_loads: [u8] = embed "../test/study-of-3-loads.txt"
 const study_without_waits: [u8] = embed "../test/study-without-waits.txt"
 const study_rows: [u8] = embed "../test/study-rows.csv"
+const warm_up_of_1000: [u8] = embed "../test/warm-up-of-1000.txt"
+const warm_up_of_1: [u8] = embed "../test/warm-up-of-1.txt"
+const warm_up_without_messages: [u8] = embed "../test/warm-up-without-messages.txt"
+const warm_up_study: [u8] = embed "../test/warm-up-study.txt"
+const warm_up_rows: [u8] = embed "../test/warm-up-rows.csv"
+const warm_up_of_0: [u8] = embed "../test/warm-up-of-0.txt"
 
 fn with_tool(scene: fn()) { scenarios.run(main, autostart: false, scene) }
 
@@ -371,5 +377,45 @@ test "--help explains a study's options, and gives the defaults that are used" w
       )
       expect run_command("--slots 700 {option} {value}") == run_command("--slots 700")
     }
+  })
+}
+
+test "a warm-up has the ticket's wording and figures" with scenarios {
+  (options, expected) = each(
+    ("--slots 3000 --radios 20 --load 0.1 --retry 8 --warm-up 1000 --seed 2", warm_up_of_1000),
+    ("--slots 40 --radios 5 --load 0.3 --retry 3 --warm-up 1", warm_up_of_1),
+    ("--slots 600 --radios 10 --load 0 --warm-up 599", warm_up_without_messages),
+    (
+      "--trials 3 --slots 2500 --radios 20 --load 0.1 --retry 8 --warm-up 1000 --seed 14",
+      warm_up_study,
+    ),
+    (
+      "--trials 2 --slots 1500 --radios 10 --loads 0.05,0.15 --retry 4 --warm-up 500 --csv --seed 5",
+      warm_up_rows,
+    ),
+    ("--trials 2 --slots 500 --warm-up 0", warm_up_of_0),
+  )
+
+  with_tool(() => {
+    expect run_command(options) == CommandResult { stdout: expected.utf8_lossy() }
+  })
+}
+
+test "a warm-up that isn't a whole number below --slots is refused by name" with scenarios {
+  mode = each("", "--trials 2", "--trials 2 --csv")
+  warm_up = each("1000", "1001", "-1", "1.5", "many", "", "9223372036854775808")
+  with_tool(() => {
+    result = run_command("{mode} --slots 1000 --warm-up {warm_up}")
+    expect result.exit_code == 2 and result.stdout == ""
+    expect result.stderr.starts_with("crowd: --warm-up")
+  })
+}
+
+test "--help explains the warm-up, and one of 0 changes nothing" with scenarios {
+  options = each("--slots 1", "--slots 700", "--slots 700 --trials 2 --csv")
+  with_tool(() => {
+    help = run_command("--help").stdout.lines().map(line => "{line.trim()}")
+    expect help.any(line => line.starts_with("--warm-up N") and line.contains("out of the scores"))
+    expect run_command("{options} --warm-up 0") == run_command(options)
   })
 }

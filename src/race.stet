@@ -32,6 +32,8 @@ fn Race.new(course: Course, traffic: Traffic, take entrants: List<Box<Entrant>>)
   Race { entrants, slots: traffic.slot, warm_up: course.warm_up, arrived }
 }
 
+pub fn Race.scored_slots(self) -> Int { @slots - @warm_up }
+
 // Shorter races are over before threads would have started.
 const min_slots_for_threads = 10_000
 const max_threads = 4

@@ -15,9 +15,18 @@ fn introduction(pattern: Pattern, race: Race) -> Text {
   """
     {counted(pattern.radios, "radio")}, {counted(race.slots, "slot")}.
     A trickle of {pattern.load} {messages} a slot, and {rushes(pattern, race.slots)}.
-    Every method faced the same {counted(race.arrived, "message")}.
+    {warm_up_line(race.warm_up)}Every method faced the same {counted(race.arrived, "message")}.
 
     """
+}
+
+// This is a whole line, or nothing.
+pub fn warm_up_line(warm_up: Int) -> Text {
+  if warm_up == 0 {
+    ""
+  } else {
+    "The scores leave out a warm-up of {counted(warm_up, "slot")}.\n"
+  }
 }
 
 pub fn rushes(pattern: Pattern, slots: Int) -> Text {
@@ -41,13 +50,13 @@ fn charts(race: Race) -> Text {
 fn scoreboard(race: Race) -> Text {
   var rows: List<List<Text>> = [["Method", "Work done", "Delivered", "Backlog", "Mean wait"]]
   for entrant in race.entrants {
-    channel = entrant.channel
+    scored = entrant.channel.scored()
     rows.push([
       entrant.rule.title(),
-      bar(channel.delivered, channel.arrived),
-      channel.delivered.with_commas(),
-      channel.backlog().with_commas(),
-      mean(entrant.slots_waited, channel.arrived),
+      bar(scored.delivered, scored.arrived),
+      scored.delivered.with_commas(),
+      scored.backlog.with_commas(),
+      mean(entrant.slots_waited, scored.arrived),
     ])
   }
 
@@ -58,10 +67,10 @@ fn accuracy_table(race: Race) -> Text {
   var rows: List<List<Text>> = [["Belief", "Radios off, on average", "Truth in its 90% range"]]
   for entrant in race.entrants {
     guess = entrant.rule.guess() else continue
-    in_range = mean(100 * i128(entrant.accuracy.slots_in_range), race.slots)
+    in_range = mean(100 * i128(entrant.accuracy.slots_in_range), race.scored_slots())
     rows.push([
       entrant.rule.title(),
-      mean(entrant.accuracy.radios_off, race.slots),
+      mean(entrant.accuracy.radios_off, race.scored_slots()),
       if guess.range is none { "-" } else { "{in_range}% of slots" },
     ])
   }

@@ -14,10 +14,13 @@ pub type TrialCount = Int where 2 <= it <= 1000
 pub data Plan {
   pattern: Pattern,
   slots: SlotCount,
+  warm_up: Int = 0,  // in each trial
   retry: Odds,
   first_seed: Int,
   trials: TrialCount,
-} where has_seeds(first_seed, trials)
+} where 0 <= warm_up < slots and has_seeds(first_seed, trials)
+
+pub fn Plan.scored_slots(self) -> Int { @slots - @warm_up }
 
 // Whether the last seed fits in an Int.
 pub fn has_seeds(first_seed: Int, trials: TrialCount) -> Bool {
@@ -42,7 +45,7 @@ pub data Score {
   delivered: Int,
   backlog: Int,
   mean_wait: Thousandths?,
-  radios_off: i128?,  // added up over the slots, if the method holds a belief
+  radios_off: i128?,  // added up over the scored slots, if the method holds a belief
 }
 
 pub data Results { plan: Plan, trials: List<Trial> }
@@ -52,9 +55,10 @@ pub fn run(plan: Plan) -> Results {
   claim identical(result.plan, plan) and result.trials.size == plan.trials
   claim every at in 0..plan.trials { result.trials[at].seed == plan.first_seed + at }
 
+  Plan { pattern, slots, warm_up, .. } = plan
   var trials = List<Trial>()
   for at in 0..plan.trials {
-    course = Course { pattern: plan.pattern, seed: plan.first_seed + at, slots: plan.slots }
+    course = Course { pattern, seed: plan.first_seed + at, slots, warm_up }
     trials.push(Trial.new(course.seed, race.run(course, rule.all(plan.retry))))
   }
 
@@ -75,26 +79,23 @@ pub fn Trial.score(self, method: Method) -> Score { @scores[Int(method)] }
 fn Score.new(entrant: Entrant) -> Score {
   claim result.is_of(entrant)
 
-  channel = entrant.channel
+  scored = entrant.channel.scored()
   Score {
-    delivered: channel.delivered,
-    backlog: channel.backlog(),
-    mean_wait: if channel.arrived == 0 {
-      none
-    } else {
-      mean(entrant.slots_waited, channel.arrived)
-    },
+    delivered: scored.delivered,
+    backlog: scored.backlog,
+    mean_wait: if scored.arrived == 0 { none } else { mean(entrant.slots_waited, scored.arrived) },
     radios_off: if entrant.rule.guess() is none { none } else { entrant.accuracy.radios_off },
   }
 }
 
 spec fn Score.is_of(self, entrant: Entrant) -> Bool {
   channel = entrant.channel
-  @delivered == channel.delivered
-    and @backlog == channel.queues.sum()
+  arrived = channel.arrived - channel.unscored
+  @delivered == channel.delivered - (channel.unscored - channel.leftovers.sum())
+    and @backlog == channel.queues.sum() - channel.leftovers.sum()
     and match @mean_wait {
-      some(wait) => is_nearest(wait.units, 1000 * entrant.slots_waited, channel.arrived)
-      none => channel.arrived == 0
+      some(wait) => is_nearest(wait.units, 1000 * entrant.slots_waited, arrived)
+      none => arrived == 0
     }
     and match @radios_off {
       some(total) => total == entrant.accuracy.radios_off and entrant.rule is not :tree(_)

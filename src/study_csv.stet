@@ -12,7 +12,7 @@ fn rows(results: Results) -> Text {
     for method in Method.all {
       score = trial.score(method)
       wait = score.mean_wait?.text() else ""
-      radios_off = score.radios_off.map(off => study.mean(off, plan.slots).text()) else ""
+      radios_off = score.radios_off.map(off => study.mean(off, plan.scored_slots()).text()) else ""
       lines.add("{plan.pattern.load},{trial.seed},{method.name},")
       lines.add("{trial.arrived},{score.delivered},{score.backlog},{wait},{radios_off}\n")
     }

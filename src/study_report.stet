@@ -20,7 +20,7 @@ fn introduction(plan: Plan, t: Thousandths) -> Text {
   """
     {size}, and {report.rushes(plan.pattern, plan.slots)}.
     {counted(plan.trials, "trial")}, with {seeds}. Each ± gives a 95% interval, with t = {t}.
-
+    {report.warm_up_line(plan.warm_up)}
     """
 }
 
@@ -30,7 +30,7 @@ fn section(results: Results, t: Thousandths) -> Text {
   titles = rule.all(plan.retry).map(each => each.title())
   [
     "Load {plan.pattern.load}: every method faced the same {messages} in all.\n",
-    pooled_table(trials, titles, plan.slots),
+    pooled_table(trials, titles, plan.scored_slots()),
     per_trial_table(trials, titles, t),
   ].join("\n")
 }

@@ -30,7 +30,7 @@ pub fn deliveries(trials: [Trial], subject: Subject, t: Thousandths) -> Interval
   interval.of(values(trials, subject, score => Thousandths(score.delivered)), t)
 }
 
-// This is none if any trial had no messages, and so no mean wait.
+// This is none if any trial had no messages to score, and so no mean wait.
 pub fn waits(trials: [Trial], subject: Subject, t: Thousandths) -> Interval? {
   claim (result is none) == trials.any(trial => trial.arrived == 0)
 
