@@ -76,12 +76,14 @@ fn expect_plain_report(
   seed: Int,
   chart_from: Int,
   chart_slots: Int,
+  warm_up: Int,
 ) {
   slots = 300
   Pattern { radios, load, rush, rush_every } = pattern
   printed = run_command(
     "--slots {slots} --radios {radios} --load {load} --rush {rush} --rush-every {rush_every} "
-      + "--retry {retry} --seed {seed} --chart-from {chart_from} --chart-slots {chart_slots}"
+      + "--retry {retry} --seed {seed} --chart-from {chart_from} --chart-slots {chart_slots} "
+      + "--warm-up {warm_up}"
   ).stdout
 
   // A chart has the least step that fits its window into 64 columns.
@@ -91,14 +93,14 @@ fn expect_plain_report(
   for slot in chart_from..end by step { sampled.push(slot) }
 
   titles: List<Text> = ["Fixed 1 in {retry}", "Tree splitting", "Bayesian"]
-  for at, expected in plain.run(pattern, retry, seed, slots, sampled) {
+  for at, expected in plain.run(pattern, retry, seed, slots, sampled, warm_up) {
     (arrived, delivered) = (expected.arrived, expected.delivered)
     expect printed.contains("Every method faced the same {arrived.with_commas()} message")
 
     row = table_row(printed, "Method", titles[at])
     filled = row[0].count("█")
     expect 2 * (filled * arrived - 20 * delivered).abs() <= arrived
-    expect row[1] == "{delivered}" and row[2] == "{expected.queues.sum()}"
+    expect row[1] == "{delivered}" and row[2] == "{expected.backlog}"
     expect_mean(row[3], expected.slots_waited, arrived)
 
     remark = if at == 1 { ", which holds no belief" } else { "" }
@@ -106,9 +108,13 @@ fn expect_plain_report(
     if at == 1 { continue }
 
     scores = table_row(printed, "Belief", titles[at])
-    expect_mean(scores[0], expected.accuracy.radios_off, slots)
+    expect_mean(scores[0], expected.accuracy.radios_off, slots - warm_up)
     if at == 2 {
-      expect_mean(scores[1].trim_suffix("%"), 100 * i128(expected.accuracy.slots_in_range), slots)
+      expect_mean(
+        scores[1].trim_suffix("%"),
+        100 * i128(expected.accuracy.slots_in_range),
+        slots - warm_up,
+      )
     }
   }
 }
@@ -117,7 +123,7 @@ test "a report prints the plain version's numbers, and charts its slots" with sc
   (radios, load, rush) = each((60, 0.25, 50), (30, 1.0, 100), (5, 0.0, 0))
   (chart_from, chart_slots) = each((0, 640), (90, 64), (40, 129))
   pattern = Pattern { radios, load, rush, rush_every: 150 }
-  with_tool(() => expect_plain_report(pattern, 7, 3, chart_from, chart_slots))
+  with_tool(() => expect_plain_report(pattern, 7, 3, chart_from, chart_slots, each(0, 105, 299)))
 }
 
 test "so does a report of a generated race" (
@@ -128,11 +134,14 @@ test "so does a report of a generated race" (
   seed: u32,
   chart_from: u8,
   extra_slots: u8,
+  warm_up: u8,
 ) with scenarios {
   pattern = Pattern { radios: Int(radios) + 1, load: F64(load) / 100.0, rush, rush_every: 120 }
-  with_tool(
-    () => expect_plain_report(pattern, u32(retry) + 1, seed, chart_from, Int(extra_slots) + 1)
-  )
+  with_tool(() => {
+    for left_out in [0, warm_up] {
+      expect_plain_report(pattern, u32(retry) + 1, seed, chart_from, Int(extra_slots) + 1, left_out)
+    }
+  })
 }
 
 // A chart's slots are read from its own axis, as a student would read them.
@@ -417,5 +426,13 @@ test "--help explains the warm-up, and one of 0 changes nothing" with scenarios 
     help = run_command("--help").stdout.lines().map(line => "{line.trim()}")
     expect help.any(line => line.starts_with("--warm-up N") and line.contains("out of the scores"))
     expect run_command("{options} --warm-up 0") == run_command(options)
+  })
+}
+
+test "a study of several loads mentions its warm-up once, under its seeds" with scenarios {
+  with_tool(() => {
+    printed = run_command("--trials 2 --slots 50 --loads 0.1,0.2 --warm-up 1").stdout
+    expect printed.lines()[2] == "The scores leave out a warm-up of 1 slot."
+    expect printed.count("warm-up") == 1
   })
 }

@@ -73,7 +73,8 @@ fn printed_cells(line: Str) -> List<Text> {
 }
 
 fn expect_tables_from_rows(options: Str) {
-  lines = run_command(options).stdout.lines().map(line => "{line}")
+  printed = run_command(options).stdout
+  lines = printed.lines().filter(line => not line.contains("warm-up")).map(line => "{line}")
   rows = run_command("{options} --csv").stdout.lines()[1..].map(line => read_row(line))
   for row in rows {
     expect row.arrived == row.delivered + row.backlog
@@ -113,4 +114,10 @@ test "a student gets every total, ± figure and verdict from the rows" (
 test "so does one whose trials have thousands of messages, or only sometimes any" with scenarios {
   options = each("--trials 3 --slots 5000 --load 1", "--trials 4 --slots 20 --load 0.05")
   scenarios.run(crowd.main, autostart: false, () => expect_tables_from_rows(options))
+}
+
+// The first warm-up leaves a backlog, and the second leaves only some trials with messages.
+test "so does one with a warm-up" with scenarios {
+  options = each("--slots 900 --warm-up 110", "--slots 120 --warm-up 101 --load 0.05")
+  scenarios.run(crowd.main, autostart: false, () => expect_tables_from_rows("--trials 4 {options}"))
 }

@@ -21,6 +21,8 @@ expect_delivered() {
 check_accounts
 check_accounts --radios 1 --load 1
 check_accounts --radios 1000 --load 1 --rush 100 --rush-every 100
+check_accounts --warm-up 999999
+check_accounts --radios 1000 --load 1 --rush 100 --rush-every 100 --warm-up 1000
 
 # With more messages than anyone can carry, theory says what share of the slots succeed: 1/e = 0.368
 # if the radios know the crowd's size, ln(2)/2 = 0.347 by tree splitting, and with 100 radios that
@@ -55,6 +57,18 @@ for cores in 1 2 3 4; do
   export STET_CORES=$cores
   expect_report 1912553452 15,625 --chart-slots 1000000
   expect_report 3635395910 6,250 --radios 24 --slots 400000 --chart-slots 400000
+done
+
+# Each warm-up ends just after a rush, in a different leg of the relay.
+charts() { sed -n '/^Radios waiting/,/^Method /p' | sed '$d'; }
+"$PROGRAM" --chart-slots 1000000 | charts > whole
+for warm_up in 110 400110 990110; do
+  for cores in 1 4; do
+    STET_CORES=$cores "$PROGRAM" --chart-slots 1000000 --warm-up $warm_up > report-$cores
+  done
+
+  cmp report-1 report-4
+  charts < report-4 | cmp whole -
 done
 
 # A report that was lost mustn't look like a success.
