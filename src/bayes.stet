@@ -213,6 +213,7 @@ simd fn play_calm(
     invariant race.before(slot) == BayesRun {
       run: Run {
         queues: channel.queues,
+        leftovers: channel.leftovers,
         delivered: channel.delivered + message - tally.message,
         delivery_slots: tally.delivery_slots + delivery_slots,
       },

@@ -58,9 +58,9 @@ pub fn Channel.end_warm_up(edit self) {
   claim @queues == old @queues and @arrived == old @arrived and @delivered == old @delivered
   claim @unscored == @arrived and @leftovers == @queues
 
-  @unscored = @arrived
-  @leftovers = @queues
   @leftover_count = @backlog()
+  @leftovers = @queues
+  @unscored = @arrived
 }
 
 // What has become of the messages that are scored.

@@ -110,6 +110,7 @@ pub inline fn Crowd.admit_through(
 pub inline fn Crowd.deliver(edit self, edit channel: Channel, radio: Radio) {
   claim channel.arrived == old channel.arrived and channel.delivered == old channel.delivered + 1
   claim channel.queues == (old channel.queues).with_item_at(radio, (old channel.queues)[radio] - 1)
+  claim progress.has_taken(old channel.leftovers, channel.leftovers, radio)
   claim if (old self).lists(old channel.queues) { @lists(channel.queues) }
 
   @remove_if(channel.deliver(radio), radio)

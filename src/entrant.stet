@@ -59,6 +59,17 @@ pub fn Entrant.play(edit self, block: Block, is_sampled: Bool = false, warm_up: 
         - wanted.successes(radio, block.slots)
   }
 
+  // The messages that are left out are those that have come by the warm-up's end, and they're the
+  // first that their radios get through.
+  claim if @slot == warm_up and block.slots > 0 {
+    @channel.unscored == @channel.arrived and @channel.leftovers == @channel.queues
+  } else {
+    @channel.unscored == old @channel.unscored and every radio in 0..block.radios {
+      @channel.leftovers[radio]
+        == max((old @channel.leftovers)[radio] - wanted.successes(radio, block.slots), 0)
+    }
+  }
+
   // Every message is accounted for, and at most one gets through in a slot.
   claim @channel.arrived == old @channel.arrived + block.messages().size
   claim old @channel.delivered <= @channel.delivered <= old @channel.delivered + block.slots

@@ -9,13 +9,16 @@ import ./traffic { Block }
 // How things stand between two slots of a block.
 pub spec data Run {
   queues: List<Int>,
+  leftovers: List<Int>,  // how many at the front of each queue arrived in the warm-up
   delivered: Int,
-  delivery_slots: Int = 0,  // the sum of the block's slots in which a message got through
+  delivery_slots: Int = 0,  // the sum of the block's slots in which a scored message got through
 }
 
 pub spec fn Run.of(channel: Channel) -> Run {
-  Run { queues: channel.queues, delivered: channel.delivered }
+  Run { queues: channel.queues, leftovers: channel.leftovers, delivered: channel.delivered }
 }
+
+pub spec fn Run.scored_backlog(self) -> Int { @queues.sum() - @leftovers.sum() }
 
 // How many messages a radio gets in a slot. This is the same whatever the method.
 pub spec fn arriving(block: Block, slot: Int, radio: Int) -> Int {
@@ -44,25 +47,33 @@ pub spec fn heard(sending: [Bool]) -> Outcome {
   if senders(sending) == 0 { :empty } else if senders(sending) == 1 { :success } else { :collision }
 }
 
-// A message gets through just when it's alone in its slot, and it leaves its own radio's queue.
+// A message gets through just when it's alone in its slot, and it leaves the front of its own
+// radio's queue.
 pub spec fn Run.after(self, block: Block, slot: Int, sending: [Bool]) -> Run {
   opaque
 
-  claim result.queues.size == @queues.size
+  claim result.queues.size == @queues.size and result.leftovers.size == @leftovers.size
 
   held = @held(block, slot)
   if senders(sending) != 1 { return Run { ..self, queues: held } }
 
+  is_leftover = any radio in 0..@leftovers.size {
+    sending.get(radio) == true and @leftovers[radio] > 0
+  }
+
   Run {
     queues: range_list(0, held.size).map(radio => held[radio] - Int(sending.get(radio) == true)),
+    leftovers: range_list(0, @leftovers.size)
+      .map(radio => max(@leftovers[radio] - Int(sending.get(radio) == true), 0)),
     delivered: @delivered + 1,
-    delivery_slots: @delivery_slots + slot,
+    delivery_slots: @delivery_slots + if is_leftover { 0 } else { slot },
   }
 }
 
 // Whether a method that has played a whole block has ended up here.
 pub spec fn Run.is_reached(self, channel: Channel, tally: Tally) -> Bool {
   @queues == channel.queues
+    and @leftovers == channel.leftovers
     and @delivered == channel.delivered
     and @delivery_slots == tally.delivery_slots
 }

@@ -89,11 +89,11 @@ pub spec fn Ideal.successes(self, radio: Int, slots: Int) -> Int {
   @successes(radio, slots - 1) + Int(is_alone)
 }
 
-// Each message that's still queued after a slot has waited for that slot.
+// Each scored message that's still queued after a slot has waited for that slot.
 pub spec fn Ideal.slots_waited(self, slots: Int) -> Int {
   decreases slots
 
-  if slots <= 0 { 0 } else { @slots_waited(slots - 1) + @before(slots).queues.sum() }
+  if slots <= 0 { 0 } else { @slots_waited(slots - 1) + @before(slots).scored_backlog() }
 }
 
 // The block's scores: how many radios off the guesses were, and how often the range held the truth.

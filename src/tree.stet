@@ -13,7 +13,7 @@ import ./coins { Coins }
 import ./crowd { CrowdSize }
 import ./ideal { Round, Run, TreeRace, is_heads, key_of }
 import ./proofs/groups { is_group, part_of, times }
-import ./proofs/progress { Net, ideal_net, is_at, is_behind, net }
+import ./proofs/progress { Net, has_leftover, ideal_net, is_at, is_behind, net }
 import ./rows { lanes, row }
 import ./tally { Tally }
 import ./traffic { Block }
@@ -204,6 +204,7 @@ inline fn play_calm(
   while alone + 1 < arrivals.size and arrivals[alone].slot != arrivals[alone + 1].slot {
     invariant run == Run {
       queues: channel.queues,
+      leftovers: channel.leftovers,
       delivered: channel.delivered + alone,
       delivery_slots: tally.delivery_slots,
     }
@@ -314,7 +315,7 @@ inline fn Tree.play_parts(
     proof if collides {
       small.collides(slot, parts, count, part, through, tails)
     } else {
-      small.pops(slot, parts, count, part, through, u16.wrap(part & tails))
+      small.pops(slot, parts, count, part, through, u16.wrap(part & tails), scored)
     }
 
     alone = if collides { 0 } else { part }
@@ -354,10 +355,19 @@ inline fn Tree.play_parts(
 
 // Returns a bit for each of these radios whose next message is scored.
 inline fn scored_lanes(channel: Channel, radios: [Radio]) -> u32 {
+  claim marks_scored(result, radios, channel.leftovers)
+
   if channel.leftover_count == 0 { return (1 << lanes) - 1 }
 
   var scored: u32 = 0
-  for k in 0..lanes { scored |= u32(channel.leftovers[radios[k]] == 0) << k }
+  for k in 0..lanes {
+    invariant every lane in 0..lanes {
+      has_bit32(scored, lane) == (lane < k and not has_leftover(channel.leftovers, radios[lane]))
+    }
+
+    scored |= u32(channel.leftovers[radios[k]] == 0) << k
+  }
+
   scored
 }
 

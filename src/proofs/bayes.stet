@@ -39,11 +39,12 @@ proof fn plays_slot(race: BayesRace, slot: Int) {
   claim next.mind == last.mind.after(ideal.heard(sending))
   claim next.radios_off == last.radios_off + (waiting(held) - last.mind.estimate()).abs()
   claim next.slots_in_range == last.slots_in_range + Int(last.mind.finds_likely(waiting(held)))
-  claim next.run.delivery_slots
-    == last.run.delivery_slots + if ideal.senders(sending) == 1 { slot } else { 0 }
-  claim if ideal.senders(sending) != 1 { later == now }
+  spec added = next.run.delivery_slots - last.run.delivery_slots
+  claim if ideal.senders(sending) != 1 { later == now and added == 0 }
   claim every radio in 0..sending.size {
-    if ideal.senders(sending) == 1 and sending[radio] { later == now.sent(radio) }
+    if ideal.senders(sending) == 1 and sending[radio] {
+      later == now.sent(radio) and added == progress.scored_slot(now.leftovers, radio, slot)
+    }
   }
 
   progress.run_holds(last.run, race.block, slot)
@@ -89,6 +90,7 @@ proof fn stays_calm(race: BayesRace, slot: Int, next: Int) {
   spec last = race.before(slot)
 
   require last.run.queues.size == race.block.radios, every queue in last.run.queues { queue == 0 }
+  require progress.are_empty(last.run.leftovers)
   require 0 <= slot < race.block.slots and is_at(race.block, next, slot) and last.mind.one_in() == 1
 
   spec arrives = Int(race.block.arrivals[next].slot == slot)

@@ -37,14 +37,16 @@ proof fn plays_slot(race: FixedRace, slot: Int) {
   spec later = ideal_net(race.before(slot + 1), race.block, slot + 1)
   spec sent = sending(race, now.held(race.block, slot), slot)
   claim race.truth(slot) == waiting(now.held(race.block, slot))
-  claim race.before(slot + 1).delivery_slots
-    == race.before(slot).delivery_slots + if ideal.senders(sent) == 1 { slot } else { 0 }
-  claim if ideal.senders(sent) != 1 { later == now }
+  spec added = race.before(slot + 1).delivery_slots - race.before(slot).delivery_slots
+  claim if ideal.senders(sent) != 1 { later == now and added == 0 }
   claim every radio in 0..sent.size {
-    if ideal.senders(sent) == 1 and sent[radio] { later == now.sent(radio) }
+    if ideal.senders(sent) == 1 and sent[radio] {
+      later == now.sent(radio) and added == progress.scored_slot(now.leftovers, radio, slot)
+    }
   }
 
   progress.run_holds(race.before(slot), race.block, slot)
+  progress.takes_slot(race.before(slot), race.block, slot, sent)
 }
 
 // Slots in which nobody gets through leave the net as it is.

@@ -5,7 +5,7 @@ import ../ideal { Run, arriving, retrying, senders, waiting }
 import ../traffic { Arrival, Block }
 
 // Each queue less the block's messages that it has been given, which only a delivery changes.
-pub spec data Net { queues: List<Int>, delivered: Int }
+pub spec data Net { queues: List<Int>, leftovers: List<Int>, delivered: Int }
 
 pub spec fn arrived_before(block: Block, slot: Int, radio: Int) -> Int {
   block.arrivals.count(message => message.slot < slot and message.radio == radio)
@@ -21,6 +21,7 @@ pub spec fn net(channel: Channel, arrivals: [Arrival], next: Int) -> Net {
 
   require 0 <= next <= arrivals.size
   claim result.queues.size == channel.queues.size and result.delivered == channel.delivered
+  claim result.leftovers == channel.leftovers
   claim every radio in 0..channel.queues.size {
     result.queues[radio] == channel.queues[radio] - messages_of(arrivals[..next], radio)
   }
@@ -28,6 +29,7 @@ pub spec fn net(channel: Channel, arrivals: [Arrival], next: Int) -> Net {
   Net {
     queues: range_list(0, channel.queues.size)
       .map(radio => channel.queues[radio] - messages_of(arrivals[..next], radio)),
+    leftovers: channel.leftovers,
     delivered: channel.delivered,
   }
 }
@@ -37,6 +39,7 @@ pub spec fn ideal_net(run: Run, block: Block, slot: Int) -> Net {
   opaque
 
   claim result.queues.size == run.queues.size and result.delivered == run.delivered
+  claim result.leftovers == run.leftovers
   claim every radio in 0..run.queues.size {
     result.queues[radio] == run.queues[radio] - arrived_before(block, slot, radio)
   }
@@ -44,6 +47,7 @@ pub spec fn ideal_net(run: Run, block: Block, slot: Int) -> Net {
   Net {
     queues: range_list(0, run.queues.size)
       .map(radio => run.queues[radio] - arrived_before(block, slot, radio)),
+    leftovers: run.leftovers,
     delivered: run.delivered,
   }
 }
@@ -68,10 +72,34 @@ pub spec fn Net.sent(self, sender: Int) -> Net {
     result.queues[radio] == @queues[radio] - Int(radio == sender)
   }
 
+  claim has_taken(@leftovers, result.leftovers, sender)
+
   Net {
     queues: range_list(0, @queues.size).map(radio => @queues[radio] - Int(radio == sender)),
+    leftovers: range_list(0, @leftovers.size)
+      .map(radio => max(@leftovers[radio] - Int(radio == sender), 0)),
     delivered: @delivered + 1,
   }
+}
+
+// The sender has one leftover fewer, if it had any.
+pub spec fn has_taken(before: [Int], after: [Int], sender: Int) -> Bool {
+  after.size == before.size and every radio in 0..before.size {
+    after[radio] == max(before[radio] - Int(radio == sender), 0)
+  }
+}
+
+pub spec fn has_leftover(leftovers: [Int], radio: Int) -> Bool {
+  0 <= radio < leftovers.size and leftovers[radio] > 0
+}
+
+// What a radio's delivery adds to the sum of the scored messages' slots.
+pub spec fn scored_slot(leftovers: [Int], sender: Int, slot: Int) -> Int {
+  if has_leftover(leftovers, sender) { 0 } else { slot }
+}
+
+pub spec fn are_empty(queues: [Int]) -> Bool {
+  every queue in queues { queue == 0 }
 }
 
 // No message that has been queued arrives in this slot or later.
@@ -108,6 +136,7 @@ pub proof fn ends_level(channel: Channel, block: Block, next: Int, run: Run) {
   require is_at(block, next, block.slots) or next == block.arrivals.size - 1
   require net(channel, block.arrivals, next) == ideal_net(run, block, block.slots)
   claim channel.queues == run.queues and channel.delivered == run.delivered
+  claim channel.leftovers == run.leftovers
   claim next == block.arrivals.size - 1
 }
 
@@ -133,15 +162,18 @@ pub proof fn run_holds(run: Run, block: Block, slot: Int) {
 
 pub proof fn takes_slot(run: Run, block: Block, slot: Int, sending: [Bool]) {
   spec later = run.after(block, slot, sending)
-  claim later.delivery_slots == run.delivery_slots + if senders(sending) == 1 { slot } else { 0 }
   claim if senders(sending) != 1 {
     ideal_net(later, block, slot + 1) == ideal_net(run, block, slot)
+      and later.delivery_slots == run.delivery_slots
   }
 
   claim every radio in 0..sending.size {
     if senders(sending) == 1 and sending[radio] {
       ideal_net(later, block, slot + 1) == ideal_net(run, block, slot).sent(radio)
+        and later.delivery_slots == run.delivery_slots + scored_slot(run.leftovers, radio, slot)
     }
+  } by {
+    if sending[radio] { is_alone(sending, radio) }
   }
 }
 
@@ -154,6 +186,7 @@ pub proof fn is_alone(sending: [Bool], sender: Int) {
 pub proof fn has_queued(before: Channel, after: Channel, arrivals: [Arrival], next: Int) {
   require 0 <= next < arrivals.size
   require after.queues.size == before.queues.size and after.delivered == before.delivered
+  require after.leftovers == before.leftovers
   require every radio in 0..after.queues.size {
     after.queues[radio] == before.queues[radio] + Int(radio == arrivals[next].radio)
   }
@@ -170,6 +203,7 @@ pub proof fn has_delivered(
 ) {
   require 0 <= next <= arrivals.size
   require after.queues.size == before.queues.size and after.delivered == before.delivered + 1
+  require has_taken(before.leftovers, after.leftovers, sender)
   require every radio in 0..after.queues.size {
     after.queues[radio] == before.queues[radio] - Int(radio == sender)
   }
@@ -189,7 +223,9 @@ pub proof fn more_radios_send_more(fewer: [Int], more: [Int], key: u32, limit: u
 pub proof fn is_same_net(channel: Channel, block: Block, next: Int, run: Run, slot: Int) {
   require is_at(block, next, slot)
   claim (net(channel, block.arrivals, next) == ideal_net(run, block, slot))
-    == (channel.queues == run.queues and channel.delivered == run.delivered)
+    == (channel.queues == run.queues
+      and channel.leftovers == run.leftovers
+      and channel.delivered == run.delivered)
 
   prove every radio in 0..run.queues.size {
     messages_of(block.arrivals[..next], radio) == arrived_before(block, slot, radio)
@@ -200,7 +236,7 @@ pub proof fn is_same_net(channel: Channel, block: Block, next: Int, run: Run, sl
 
 // If nobody is waiting, and all who have a message send it, one that arrives alone gets through.
 pub proof fn passes_through(run: Run, block: Block, slot: Int, next: Int, sending: [Bool]) {
-  require run.queues.size == block.radios, every queue in run.queues { queue == 0 }
+  require run.queues.size == block.radios, are_empty(run.queues), are_empty(run.leftovers)
   require slot < block.slots and is_at(block, next, slot)
 
   spec arrives = Int(block.arrivals[next].slot == slot)

@@ -12,10 +12,12 @@ pub proof fn Ideal.begins(self) {
   claim if @rule is :bayes(bayes) { @bayes_race(bayes).before(0).mind == bayes.belief.mind() }
 }
 
-spec fn Ideal.is_valid(self) -> Bool {
+pub spec fn Ideal.is_valid(self) -> Bool {
   @rule.lists(@start.queues)
     and @start.queues.size == @block.radios
     and @start.delivery_slots == 0
+    and @start.leftovers.size == @block.radios
+    and (every left in @start.leftovers { left >= 0 })
     and every queue in @start.queues { queue >= 0 }
 }
 
@@ -30,6 +32,8 @@ proof fn Ideal.stays_valid(self, slot: Int) {
   decreases slot
   require @is_valid() and slot >= 0
   claim every queue in @before(slot).queues { queue >= 0 }
+  claim @before(slot).leftovers.size == @block.radios
+  claim every left in @before(slot).leftovers { left >= 0 }
   claim if @rule is :tree(tree) {
     have_messages(@tree_race(tree).before(slot).round, @before(slot).queues)
   }
@@ -65,10 +69,12 @@ proof fn adds_arrivals(run: Run, block: Block, slot: Int, radios: Int) {
 proof fn changes_backlog(run: Run, block: Block, slot: Int, sending: [Bool]) {
   spec later = run.after(block, slot, sending)
   spec through = later.delivered - run.delivered
+  spec scored = through - (run.leftovers.sum() - later.leftovers.sum())
 
   require run.queues.size == block.radios and are_held(sending, run.held(block, slot))
+  require run.leftovers.size == block.radios, every left in run.leftovers { left >= 0 }
 
-  claim 0 <= through <= 1 and later.delivery_slots == run.delivery_slots + through * slot
+  claim 0 <= scored <= through <= 1 and later.delivery_slots == run.delivery_slots + scored * slot
   claim later.queues.sum() + through
     == run.queues.sum() + block.arrivals.count(message => message.slot == slot)
 
@@ -77,6 +83,7 @@ proof fn changes_backlog(run: Run, block: Block, slot: Int, sending: [Bool]) {
     progress.is_alone(sending, sender)
     prove later.queues
       == run.held(block, slot).with_item_at(sender, run.held(block, slot)[sender] - 1)
+    prove later.leftovers == run.leftovers.with_item_at(sender, max(run.leftovers[sender] - 1, 0))
   }
 }
 
@@ -100,7 +107,7 @@ proof fn Ideal.adds_up(self, slots: Int) {
   spec end = @before(slots)
   claim 0 <= end.delivered - @start.delivered <= slots
   claim @slots_waited(slots)
-    == end.delivery_slots + end.queues.sum() * slots - slots_before(@block.arrivals, slots)
+    == end.delivery_slots + end.scored_backlog() * slots - slots_before(@block.arrivals, slots)
 
   if slots == 0 {} else {
     @adds_up(slots - 1)
@@ -111,38 +118,83 @@ proof fn Ideal.adds_up(self, slots: Int) {
   }
 }
 
+proof fn changes_queue(run: Run, block: Block, slot: Int, sending: [Bool], radio: Int) {
+  require 0 <= radio < run.queues.size == run.leftovers.size and run.leftovers[radio] >= 0
+
+  spec later = run.after(block, slot, sending)
+  spec sent = Int(
+    radio < sending.size and every other in 0..sending.size { sending[other] == (other == radio) }
+  )
+  claim later.queues[radio] == run.queues[radio] + ideal.arriving(block, slot, radio) - sent
+  claim later.leftovers[radio] == max(run.leftovers[radio] - sent, 0)
+
+  if sending.get(radio) == true { progress.is_alone(sending, radio) }
+}
+
 proof fn Ideal.counts_radio(self, slots: Int, radio: Int) {
   decreases slots
   require 0 <= radio < @start.queues.size and slots >= 0
+  require @start.leftovers.size == @start.queues.size and @start.leftovers[radio] >= 0
+  claim @before(slots).leftovers.size == @start.leftovers.size
+    and @before(slots).leftovers[radio]
+      == max(@start.leftovers[radio] - @successes(radio, slots), 0)
   claim @before(slots).queues[radio] + @successes(radio, slots)
     == @start.queues[radio] + progress.arrived_before(@block, slots, radio)
 
   if slots == 0 {} else {
     @counts_radio(slots - 1, radio)
     @takes_step(slots - 1)
+    changes_queue(@before(slots - 1), @block, slots - 1, @sending(slots - 1), radio)
     progress.one_more_slot(@block, slots - 1, radio)
   }
 }
 
 pub proof fn Ideal.ends(self) {
-  require @rule.lists(@start.queues)
-    and @start.queues.size == @block.radios
-    and @start.delivery_slots == 0
-  require every queue in @start.queues { queue >= 0 }
+  require @is_valid()
 
   spec end = @before(@block.slots)
   claim 0 <= end.delivered - @start.delivered <= @block.slots
   claim @slots_waited(@block.slots)
-    == end.delivery_slots + end.queues.sum() * @block.slots - @block.arrival_slots
+    == end.delivery_slots + end.scored_backlog() * @block.slots - @block.arrival_slots
   claim every radio in 0..@block.radios {
     end.queues[radio] + @successes(radio, @block.slots)
-      == @start.queues[radio] + @block.messages().count(message => message.radio == radio)
+        == @start.queues[radio] + @block.messages().count(message => message.radio == radio)
+      and end.leftovers.get(radio)
+        == max(@start.leftovers[radio] - @successes(radio, @block.slots), 0)
   } by {
     @counts_radio(@block.slots, radio)
     progress.counts_agree(@block, @block.arrivals.size - 1, @block.slots, radio)
   }
 
   @adds_up(@block.slots)
+}
+
+// A warm-up changes only what's scored. Whichever messages are left out, the same radios wait and
+// send in every slot, and they end up with the same round or belief.
+pub proof fn Ideal.ignores_warm_up(self, leftovers: List<Int>, slot: Int) {
+  decreases slot
+  require slot >= 0
+
+  spec other = Ideal { ..self, start: Run { ..@start, leftovers } }
+  claim other.before(slot).queues == @before(slot).queues
+  claim other.before(slot).delivered == @before(slot).delivered
+  claim other.held(slot) == @held(slot) and other.sending(slot) == @sending(slot)
+  claim if @rule is :tree(tree) {
+    other.tree_race(tree).before(slot).round == @tree_race(tree).before(slot).round
+  }
+
+  claim if @rule is :bayes(bayes) {
+    other.bayes_race(bayes).before(slot).mind == @bayes_race(bayes).before(slot).mind
+  }
+
+  if slot == 0 {
+    @begins()
+    other.begins()
+  } else {
+    @ignores_warm_up(leftovers, slot - 1)
+    @takes_step(slot - 1)
+    other.takes_step(slot - 1)
+  }
 }
 
 proof fn counts_retrying(waiting: [Radio], held: [Int], key: u32, one_in: Odds) {

@@ -93,8 +93,14 @@ spec fn all_sent(net: Net, radios: [Radio]) -> Net {
     result.queues[radio] == net.queues[radio] - times(radios, radio)
   }
 
+  claim result.leftovers.size == net.leftovers.size and every radio in 0..net.leftovers.size {
+    result.leftovers[radio] == max(net.leftovers[radio] - times(radios, radio), 0)
+  }
+
   Net {
     queues: range_list(0, net.queues.size).map(radio => net.queues[radio] - times(radios, radio)),
+    leftovers: range_list(0, net.leftovers.size)
+      .map(radio => max(net.leftovers[radio] - times(radios, radio), 0)),
     delivered: net.delivered + radios.size,
   }
 }
@@ -116,7 +122,13 @@ proof fn plays_slot(race: TreeRace, slot: Int, group: [Radio]) {
   )
   claim is_proper(later.round) and round_at(race, slot + 1, later.round.groups) == later.round
   claim later.run.delivery_slots
-    == race.before(slot).run.delivery_slots + if group.size == 1 { slot } else { 0 }
+    == race.before(slot).run.delivery_slots
+      + if group.size == 1 {
+        progress.scored_slot(net_before(race, slot).leftovers, group[0], slot)
+      } else {
+        0
+      }
+
   claim net_before(race, slot + 1)
     == if group.size == 1 {
       all_sent(net_before(race, slot), group)
@@ -176,6 +188,13 @@ proof fn splits_stack(
     round,
     key,
   )
+}
+
+// The mask has a bit for each radio of the row that has no leftovers.
+spec fn marks_scored(mask: u32, row: [Radio], leftovers: [Int]) -> Bool {
+  every k in 0..lanes {
+    k >= row.size or has_bit32(mask, k) != has_leftover(leftovers, row[k])
+  }
 }
 
 // How a small group stands while it's split. Its highest part is kept apart from the others.
@@ -248,10 +267,12 @@ proof fn Splitting.pops(
   part: u32,
   through: u32,
   junk: u16,
+  scored: u32,
 ) {
   require @is_at(slot, parts, count, part, through)
     and 0 < count < parts.size
     and part & (part -% 1) == 0
+  require marks_scored(scored, @row, @net.leftovers)
   claim @is_at(
     slot + 1,
     parts.with_item_at(count, junk),
@@ -261,11 +282,20 @@ proof fn Splitting.pops(
   )
   claim @race.before(slot + 1).round.groups == @below + count - 1
   claim @race.before(slot + 1).run.delivery_slots
-    == @race.before(slot).run.delivery_slots + if part == 0 { 0 } else { slot }
+    == @race.before(slot).run.delivery_slots + if part & scored == 0 { 0 } else { slot }
 
   groups.has_size(@row, part)
   plays_slot(@race, slot, part_of(@row, part))
   groups.joins_parts(@row, through, part)
+  if part != 0 {
+    lane = part.trailing_zeros()
+    groups.takes_lowest(@row, part)
+    groups.has_size(@row, 0)
+    prove part_of(@row, part)[0] == @row[lane]
+    prove times(part_of(@row, through), @row[lane]) == 0
+    prove (part & scored != 0) == has_bit32(scored, lane) by bits
+  }
+
   prove net_before(@race, slot + 1) == all_sent(@net, part_of(@row, through | part))
 }
 
@@ -276,7 +306,8 @@ spec fn is_calm(race: TreeRace, slot: Int, run: Run) -> Bool {
     and is_proper(race.before(slot).round)
     and race.before(slot).round.groups == 0
     and run.queues.size == race.block.radios
-    and every queue in run.queues { queue == 0 }
+    and progress.are_empty(run.queues)
+    and progress.are_empty(run.leftovers)
 }
 
 proof fn stays_calm(race: TreeRace, slot: Int, next: Int, run: Run) {

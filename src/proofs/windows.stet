@@ -386,12 +386,15 @@ proof fn Window.plays_success(
 
   require channel.queues.size == channel_before.queues.size
     and channel.delivered == channel_before.delivered + 1
+    and progress.has_taken(channel_before.leftovers, channel.leftovers, radio)
   require every other in 0..channel.queues.size {
     channel.queues[other] == channel_before.queues[other] - Int(other == radio)
   }
 
   require tally.message == tally_before.message
-    and tally.delivery_slots == tally_before.delivery_slots + @start + lane
+    and tally.delivery_slots
+      == tally_before.delivery_slots
+        + progress.scored_slot(channel_before.leftovers, radio, @start + lane)
   require radio < channel.queues.size and @is_quiet(radio, channel.queues[radio], lane, quiet_until)
   require every k in 0..lanes {
     marks[k]
