@@ -127,8 +127,6 @@ proof fn changes_queue(run: Run, block: Block, slot: Int, sending: [Bool], radio
   )
   claim later.queues[radio] == run.queues[radio] + ideal.arriving(block, slot, radio) - sent
   claim later.leftovers[radio] == max(run.leftovers[radio] - sent, 0)
-
-  if sending.get(radio) == true { progress.is_alone(sending, radio) }
 }
 
 proof fn Ideal.counts_radio(self, slots: Int, radio: Int) {
@@ -145,7 +143,6 @@ proof fn Ideal.counts_radio(self, slots: Int, radio: Int) {
     @counts_radio(slots - 1, radio)
     @takes_step(slots - 1)
     changes_queue(@before(slots - 1), @block, slots - 1, @sending(slots - 1), radio)
-    progress.one_more_slot(@block, slots - 1, radio)
   }
 }
 
