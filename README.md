@@ -100,7 +100,7 @@ are real:
 | `--csv` | Prints only the trials' rows, for a spreadsheet. It needs `--trials` |
 
 Each load has two tables. The first pools its trials: Delivered and Backlog are totals, and Radios
-off is the average over all their slots. The second gives a trial's mean ± margin.
+off is the average over all their scored slots. The second gives a trial's mean ± margin.
 
 - The margin is t × s / √N. Here s is the sample standard deviation, dividing by N − 1, and t is
   Student's 97.5% point for N − 1 degrees of freedom, rounded to three decimals as it's printed.
@@ -125,12 +125,36 @@ Students can check every ± figure from the rows, which go by load, then seed, t
     0.5,0,tree,1492,1028,464,485.372,
     0.5,0,bayesian,1492,1133,359,371.397,6.617
 
-`mean_wait` is empty if nothing arrived, and `radios_off` is empty for `tree`, which holds no belief.
+`mean_wait` is empty if there are no messages to score, and `radios_off` is empty for `tree`, which
+holds no belief.
+
+## Warm-ups
+Every race starts on a silent channel, which flatters a short one. `--warm-up N` leaves the first N
+slots out of the scores, in reports, in each trial of a study and in `--csv` rows:
+
+    ./crowd --slots 3000 --warm-up 1000
+
+That plays slots 0 to 999 as usual, and scores slots 1000 to 2999. N is 0 by default, and has to be
+less than `--slots`. The radios do just what they would without it. The charts are the same too, and
+the headings still describe the whole race, with one more line:
+
+    The scores leave out a warm-up of 1,000 slots.
+
+- The count of messages, Work done, Delivered, Backlog and Mean wait cover the messages that
+  **arrive** in the scored slots. So every method still faces the same ones, and they still equal its
+  deliveries plus its backlog.
+- A message from the warm-up is never scored, even if it gets through later. But a radio sends its
+  oldest message first, so scored messages wait behind it.
+- Radios off and Truth in its 90% range are averaged over the scored slots.
+
+So a method that has fallen far behind can show nothing delivered. In `./crowd --warm-up 500000`, the
+fixed rule spends the whole second half on messages from the first.
 
 ## Speed
 Ten million slots take about 0.3 s with the default traffic, and 0.7 to 0.9 s under a steady load near
 the limit or an overload, in about 3 MB. That's on four cores with AVX-512. With only AVX2 it takes
 about a quarter longer, and on one core about two and a half times as long. The report is the same.
+A warm-up makes little difference to the time.
 
 - Arrivals and coins are dealt in blocks, which the methods play on different cores (src/pack.stet).
 - Each method has its own vector loop (src/fixed.stet, src/tree.stet and src/bayes.stet). These look
@@ -157,15 +181,21 @@ method's fast loops are proved to play any block of slots just as that does. The
   queues, and no queue is ever negative. A radio is listed as waiting just when it holds a message.
 - **Samples and scores are true.** A sample has the real number of radios waiting, the belief that
   they acted on and what they heard. The waits, the radios off and the slots in range are the ideal
-  run's sums over every slot. The 90% range is the same one, whether it's charted or scored.
+  run's sums over every slot after the warm-up. The 90% range is the same one, whether it's charted
+  or scored.
+- **A warm-up changes only what's scored.** Whichever messages are left out, an ideal run has the
+  same queues, senders and beliefs in every slot.
+- **Just the warm-up's messages are left out.** They're those that have arrived when it ends, and
+  the first that each radio gets through. Only the others' waits are added up. Those others always
+  equal their own deliveries plus backlog, and no more of them are delivered than arrived.
 
 And for the Bayesian rule:
 
 - The vector code gives exact arithmetic's weights, so no wrapping spoils them. No weight is ever 0,
   and the estimate is always their mean, to the nearest radio.
 - A relay's leg matches another's checkpoint only if they have the same slot, queues, counts and
-  belief. A leg starts with an exact copy of the traffic that it's shown, and has always counted as
-  many arrivals as its copy has.
+  belief, with as many of the warm-up's messages in each queue. A leg starts with an exact copy of
+  the traffic that it's shown, and has always counted as many arrivals as its copy has.
 
 A coin's chance of one in n is proved to be that share of the 2^32 possible flips, rounded up. For
 every n that's allowed, that's between the chance asked for and 1.0003 times it. That the flips are
@@ -191,7 +221,8 @@ report in which one of these is false:
 - Each method plays its blocks in turn, with none skipped or repeated.
 - A relay's leg is only joined to a checkpoint that it matches.
 - At the end, each method has played all the slots and sampled the charted ones, and its deliveries
-  plus its backlog are the arrivals that the report prints.
+  plus its backlog are the arrivals that the report prints, once the warm-up's are left out.
+- No block runs across the end of the warm-up.
 
 Indexes and overflow are checked too, where the compiler can't rule them out.
 
@@ -201,6 +232,8 @@ Indexes and overflow are checked too, where the compiler can't rule them out.
 - A join takes the scores and samples of the leg that left the checkpoint, from there on.
 - A whole race's queues, scores and charted slots are the plain version's, in whatever order the
   cores finish their jobs, and whether or not a relay's legs meet. So a report can be repeated.
+- With a warm-up, a whole race has the same queues and charts as without. Its scores are the plain
+  version's, which keeps each message's slot of arrival, and averages are over the scored slots.
 - All three methods agree with separate radios, which are written without the ideal run, and are
   given only their own queue, their own coin and the outcomes.
 - The table of chances is the binomial one. The integer belief agrees with a floating-point filter on
@@ -208,8 +241,8 @@ Indexes and overflow are checked too, where the compiler can't rule them out.
 - The coins, the Poisson arrivals, the length of a splitting round and each method's greatest
   throughput agree with theory.
 - A report either charts every slot of its stretch, or gives the true distance between its columns.
-- A study's trial is the single run with its seed and load, whatever else is in the study, on one to
-  four cores.
+- A study's trial is the single run with its seed, load and warm-up, whatever else is in the study,
+  on one to four cores.
 - A study's totals, ± figures and verdicts are what its CSV rows give, with differences paired by
   seed.
 - Each t, for 2 to 1000 trials, agrees with the area under Student's density.
