@@ -167,59 +167,71 @@ A study runs its races in turn, each on those same cores, and prints when the la
 The plain version, which plays one slot at a time, is kept for the tests in src/plain/.
 
 ## What's proved
-src/ideal.stet and src/ideal_belief.stet describe an *ideal run*: one slot at a time, in exact
-arithmetic, with each radio deciding from its own queue, its own coin and the outcomes so far. Each
-method's fast loops are proved to play any block of slots just as that does. The claims are on
-`Entrant.play` in src/entrant.stet, and the lemmas are in src/proofs/. For all three methods:
+The program plays a race in *blocks* of up to 4,096 slots. Each method's fast loops are proved to play
+any block just as an *ideal run* does. That goes one slot at a time, and each radio decides from its
+own queue, its own coin and the outcomes so far.
 
-- **No radio peeks.** After a block, every queue, the belief and the state of the splitting round are
-  the ideal run's, although the loops look at the whole crowd and at later slots.
-- **A message gets through just when it's alone.** A queue loses one message for each slot in which
-  its radio sends and no other does, and none otherwise. So at most one gets through in a slot.
-- **A block is fair.** Each queue gains just the block's messages for its radio, in their own slots.
-- **No message is lost or made up.** Arrivals always equal deliveries plus the messages in the
-  queues, and no queue is ever negative. A radio is listed as waiting just when it holds a message.
-- **Samples and scores are true.** A sample has the real number of radios waiting, the belief that
-  they acted on and what they heard. The waits, the radios off and the slots in range are the ideal
-  run's sums over every slot after the warm-up. The 90% range is the same one, whether it's charted
-  or scored.
-- **A warm-up changes only what's scored.** Whichever messages are left out, an ideal run has the
-  same queues, senders and beliefs in every slot.
-- **Just the warm-up's messages are left out.** They're those that have arrived when it ends, and
-  the first that each radio gets through. Only the others' waits are added up. Those others always
-  equal their own deliveries plus backlog, and no more of them are delivered than arrived.
+**The proofs about a race cover one block at a time.** That the blocks add up to the right race, and
+that the report prints it correctly, is checked at run time or only tested, as the next two sections
+say.
 
-And for the Bayesian rule:
+For all three methods:
 
-- The vector code gives exact arithmetic's weights, so no wrapping spoils them. No weight is ever 0,
-  and the estimate is always their mean, to the nearest radio.
-- A relay's leg matches another's checkpoint only if they have the same slot, queues, counts and
-  belief, with as many of the warm-up's messages in each queue. A leg starts with an exact copy of
-  the traffic that it's shown, and has always counted as many arrivals as its copy has.
+- **No radio peeks.** The queues, the belief and the splitting come out as in the ideal run, although
+  the loops look at the whole crowd and at later slots.
+- **A message gets through just when it's alone in its slot.**
+- **A method gets just the messages in its block,** each at its own radio and in its own slot. That
+  every method is handed the same blocks is only tested.
+- **No message is lost or made up.** Arrivals always equal deliveries plus backlog, and no queue is
+  ever negative.
+- **What's recorded for a chart is true.** That's the number of radios waiting in a slot, what they
+  believed and what they heard.
+- **The totals behind the scores are true.** The waits, the radios off and the slots in range are
+  added up over just the slots after the warm-up, with the same 90% range as the charts. Turning the
+  totals into averages for a report is only tested.
+- **Just the warm-up's messages are left out.** They're those that have arrived when it ends, and a
+  radio sends them first. Only the others' waits are added up, and those others always equal their
+  own deliveries plus backlog.
+- **Leaving messages out doesn't change what the radios do.** A warm-up also changes where blocks
+  end. That the arrivals and coins stay the same wherever they end is only tested.
 
-A coin's chance of one in n is proved to be that share of the 2^32 possible flips, rounded up. For
-every n that's allowed, that's between the chance asked for and 1.0003 times it. That the flips are
-evenly spread is only tested.
+For the Bayesian rule:
+
+- The fast code gives the same weights as the ideal run, so no overflow spoils them. Both round to
+  whole numbers, and how close that comes to Bayes' rule without rounding is only tested.
+- No weight is ever 0, and the estimate is always their mean, to the nearest radio.
+- When its race is cut into legs, each starts from an exact copy of the source of arrivals and coins.
+  Two legs count as matching only if they have the same slot, queues, counts and belief, with as many
+  of the warm-up's messages in each queue.
+
+A coin's chance of one in n is that share of the 2^32 possible flips, rounded up. For every n that's
+allowed, that's between the chance asked for and 1.0003 times it. That the flips are evenly spread is
+only tested.
 
 For a study:
 
-- A load has as many trials as its plan says, numbered from the first seed. A trial's scores are
-  those of the race that it's made from, with each mean wait rounded to the nearest thousandth.
-- In every trial and every pooled total, arrivals equal deliveries plus backlog.
+- A load has as many trials as were planned, numbered from the first seed. A trial's scores are those
+  of its race, with each mean wait rounded to the nearest thousandth. That the race has the right
+  seed and options is only tested.
+- In every trial and every pooled total, arrivals equal deliveries plus backlog. This relies on a
+  check, at the end of every race, that all the methods counted the same number of arrivals.
 - Given a list of values and t, the mean and the margin are the exact ones, rounded to hundredths
   with halves away from zero. An interval counts as clear of 0 just when its mean is further from 0
   than its margin. Choosing the values and t, and naming the winner, are only tested.
 
-The proofs are about calls that return, and those about a race stop at a block's edges. The ideal
-run takes the coins' hash, the tables of crowds, odds and chances, and the starting belief from the
-real code, so nothing is proved of whether those are the right ones.
+No proof says that a run finishes, or never stops with an error. Nor does one say that the coins'
+hash, the tables of crowds, odds and chances, or the starting belief are the right ones, since the
+ideal run takes them from the real code.
+
+The ideal run is in src/ideal.stet and src/ideal_belief.stet. The main claims are on `Entrant.play` in
+src/entrant.stet, and the lemmas are in src/proofs/.
 
 ## What's checked at run time
 The proofs don't follow blocks from core to core, so a run stops with an error rather than print a
 report in which one of these is false:
 
 - Each method plays its blocks in turn, with none skipped or repeated.
-- A relay's leg is only joined to a checkpoint that it matches.
+- Two legs of the Bayesian rule's race are only joined where they match.
 - At the end, each method has played all the slots and sampled the charted ones, and its deliveries
   plus its backlog are the arrivals that the report prints, once the warm-up's are left out.
 - No block runs across the end of the warm-up.
@@ -227,11 +239,11 @@ report in which one of these is false:
 Indexes and overflow are checked too, where the compiler can't rule them out.
 
 ## What's only tested
-- The methods are handed the same blocks. The relay deals its own from copies of the traffic, and
-  only their count of messages is checked at run time.
-- A join takes the scores and samples of the leg that left the checkpoint, from there on.
+- The methods are handed the same blocks. The Bayesian rule's legs deal their own, and only their
+  count of messages is checked at run time.
+- Where two legs are joined, the scores and charted slots from there on are the later leg's.
 - A whole race's queues, scores and charted slots are the plain version's, in whatever order the
-  cores finish their jobs, and whether or not a relay's legs meet. So a report can be repeated.
+  cores finish their jobs, and whether or not the legs meet. So a report can be repeated.
 - With a warm-up, a whole race has the same queues and charts as without. Its scores are the plain
   version's, which keeps each message's slot of arrival, and averages are over the scored slots.
 - All three methods agree with separate radios, which are written without the ideal run, and are
@@ -246,5 +258,5 @@ Indexes and overflow are checked too, where the compiler can't rule them out.
 - A study's totals, ± figures and verdicts are what its CSV rows give, with differences paired by
   seed.
 - Each t, for 2 to 1000 trials, agrees with the area under Student's density.
-- The options, the choice of slots to chart, and the drawing and printing of the samples, scores
+- The options, the choice of slots to chart, and the drawing and printing of the charts, scores
   and studies.
