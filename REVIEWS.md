@@ -42,3 +42,54 @@ These follow the rules in README.md and NOTES.md, but could mislead a class. The
 4. **A study prints "95% interval" even where it's far from that.** At `--slots 10000 --load 0.3`, ten
    trials' interval held the fixed rule's mean wait in 87% of 600 studies. README.md warns of it, but
    a student who has only the printout isn't told.
+
+## 2027-01-08, at 9607720 (the same code, where the review above didn't look)
+**No bug found in the program.** One sentence of README.md promises too much, which is item 1 below.
+
+### What was tried
+- **A model that shares no recipe with the program.** It has its own random numbers, independent
+  coins and a floating-point belief over every size of crowd. In 1,000 races at each of 16 settings,
+  the arrivals and the fixed and tree methods' scores agreed within chance. The Bayesian rule's mean
+  deliveries were within 1.2%, and its waits within 4% or within chance. Item 2 has its Radios off.
+- **Whether coins are independent.** Over all 2^32 keys, for over 900 of the 999 distances between two
+  radios' numbers, both send within 0.2% of as often as they should, at odds of 2 and of 20.
+- **Whether trials are independent.** Two runs of 20,000 consecutive seeds, one across 0, had no
+  repeated race and no correlation beyond chance. At `--slots 1000 --load 0.3 --rush 20`, ten trials'
+  interval held the mean of Bayesian minus tree's wait in 96% of 4,000 studies.
+- **Other machines.** 200 random reports were the same without AVX-512, under valgrind. A study was
+  the same with 30 copies running at once, with four threads on one core, and when suspended for 40 s.
+- **Output.** A reader that waited over five minutes, a non-blocking pipe and a terminal all got every
+  byte. A file cut off by a size limit gave exit code 1 and a message. Ctrl-C stops a race at once.
+- **Time and size.** Of 1,083 random settings at 2 million slots, none failed or took over 5.2 s. A
+  race of 4.4 billion slots and as many messages, charted across slot 2^32, added up, and the fixed
+  and tree methods' throughputs were theory's. Studies were faster than their races run one by one.
+- The 90% range in races of 64 to 100,000 slots, README.md's build from a fresh clone, and the 24
+  given cases.
+
+### For the owner to decide
+The four items above are still open. These are new, and the worst is first.
+
+1. **README.md says that under a steady load the range "holds the truth in more than 90% of slots".
+   In a short overload it doesn't,** even with no rushes. The belief trails below the growing crowd.
+   These are all at `--rush 0`, over seeds 1 to 200:
+
+   | Options | Seed 1 | Mean | Seeds at 90% or less |
+   |-|-|-|-|
+   | `--load 1 --slots 200` | 78.5% | 64.7% | 196 |
+   | `--load 1 --slots 640 --radios 1000` | 78.4% | 76.5% | 192 |
+   | `--load 1 --slots 640` | 93.3% | 87.9% | 143 |
+   | `--load 1 --slots 2000 --radios 1000` | 92.6% | 91.2% | 71 |
+   | `--load 1 --slots 10000 --radios 1000` | 97.1% | 97.7% | 0 |
+
+   Slots 0 to 639 are what a report charts by default, so a class can see this in a long race too. It
+   isn't counted as a bug, since NOTES.md has the rule learn the load from successes alone, and likes
+   a range that's too sure as a lesson. But README.md names only rushes as a cause. Should it warn of
+   overloads too?
+2. **With a large crowd, the Bayesian rule's Radios off depends a lot on its 64 steps.** At
+   `--load 1 --rush 0 --slots 10000` it averages 9.7, where the model with a weight for every size
+   of crowd gets 6.3. At `--radios 1000 --slots 5000` and that load, it's 41 against the model's 78.
+   README.md does call the belief an approximation, but a student who codes Bayes' rule to check this
+   column won't come close.
+3. **Very long odds draw a jammed channel as an empty one.** At `--retry 3000 --chart-slots 64000`,
+   the belief sets the scale at 250 radios a row, so every `×` is in the row marked 0, even with all
+   100 radios waiting. It follows NOTES.md's rule of the nearest row.
