@@ -21,6 +21,11 @@ const warm_up_without_messages: [u8] = embed "../test/warm-up-without-messages.t
 const warm_up_study: [u8] = embed "../test/warm-up-study.txt"
 const warm_up_rows: [u8] = embed "../test/warm-up-rows.csv"
 const warm_up_of_0: [u8] = embed "../test/warm-up-of-0.txt"
+const left_by_overload: [u8] = embed "../test/left-by-overload.txt"
+const left_by_rush: [u8] = embed "../test/left-by-rush.txt"
+const left_in_relay: [u8] = embed "../test/left-in-relay.txt"
+const left_in_study: [u8] = embed "../test/left-in-study.txt"
+const left_out_of_rows: [u8] = embed "../test/left-out-of-rows.csv"
 
 fn with_tool(scene: fn()) { scenarios.run(main, autostart: false, scene) }
 
@@ -434,5 +439,23 @@ test "a study of several loads mentions its warm-up once, under its seeds" with 
     printed = run_command("--trials 2 --slots 50 --loads 0.1,0.2 --warm-up 1").stdout
     expect printed.lines()[2] == "The scores leave out a warm-up of 1 slot."
     expect printed.count("warm-up") == 1
+  })
+}
+
+test "what a warm-up leaves queued has a table of its own, but no place in the rows"
+    with scenarios {
+  (options, expected) = each(
+    ("--load 1 --rush 0 --slots 3000 --warm-up 2000", left_by_overload),
+    ("--slots 600 --radios 10 --load 0 --warm-up 101", left_by_rush),
+    ("--slots 400000 --radios 40 --rush-every 400 --load 0.2 --warm-up 200110", left_in_relay),
+    (
+      "--trials 3 --slots 2000 --radios 20 --rush 0 --loads 0.5,0.01,0 --retry 8 --warm-up 500",
+      left_in_study,
+    ),
+    ("--trials 2 --slots 3000 --load 1 --rush 0 --warm-up 2000 --csv", left_out_of_rows),
+  )
+
+  with_tool(() => {
+    expect run_command(options) == CommandResult { stdout: expected.utf8_lossy() }
   })
 }
