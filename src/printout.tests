@@ -1,0 +1,68 @@
+// These tests ask whether a printout tells a class the whole story, from its text alone.
+import server/scenarios { run_command }
+import ./main as crowd
+import ./traffic { Percent }
+
+fn with_tool(scene: fn()) { scenarios.run(crowd.main, autostart: false, scene) }
+
+// Returns a report as one section, or a study as one for each load.
+fn sections(options: Str) -> List<Text> {
+  result = run_command(options)
+  expect result.exit_code == 0
+  parts: List<Text> = result.stdout.split_text("\nLoad ").map(section => "{section}")
+  if parts.size == 1 { parts } else { copy parts[1..] }
+}
+
+fn cells(line: Str) -> List<Text> {
+  line.split_text("  ").filter(cell => not cell.is_blank()).map(cell => "{cell.trim()}")
+}
+
+// Returns each method's figure in the first column that has this heading, if any does.
+fn column(section: Str, heading: Str) -> List<Int>? {
+  lines = section.lines()
+  top = try lines.find_where(line => cells(line).has(heading))
+  at = try cells(lines[top]).find(heading)
+  lines[top + 1..top + 4].map(
+    line => cells(line)[at].replace(",", "").to_int() else panic("the figure is an integer")
+  )
+}
+
+fn score(section: Str, heading: Str) -> List<Int> {
+  column(section, heading) else panic("every section has its scores")
+}
+
+// The truth comes from races that have no warm-up: the whole one, and one that stops where it ends.
+fn expect_all_work_shown(options: Str, slots: Int, warm_up: Int) {
+  whole = sections("{options} --slots {slots}")
+  stopped = sections("{options} --slots {warm_up}")
+  for at, section in sections("{options} --slots {slots} --warm-up {warm_up}") {
+    since = column(section, "Delivered since") else [0, 0, 0]
+    for method, delivered in score(section, "Delivered") {
+      expect delivered + since[method]
+        == score(whole[at], "Delivered")[method] - score(stopped[at], "Delivered")[method]
+    }
+
+    left = score(stopped[at], "Backlog")
+    expect column(section, "Queued as it ended") == if left.sum() > 0 { left } else { none }
+    expect not whole[at].contains("warm-up")
+  }
+}
+
+type FewSlots = Int where 1 <= it <= 150
+
+data Lesson { radios: u8, load: Percent, rush: Percent, retry: u8, seed: i32, is_study: Bool }
+
+// A study's second load is light, so that its sections are likely to differ.
+fn Lesson.options(self) -> Text {
+  load = F64(@load) / 100.0
+  "--radios {Int(@radios) + 1} --rush {@rush} --retry {Int(@retry) + 1} --seed {@seed} "
+    + if @is_study { "--trials 2 --loads {load},0.01" } else { "--load {load}" }
+}
+
+test "a printout shows all that a warm-up left queued, and all that got through after it" (
+  lesson: Lesson,
+  warm_up: FewSlots,
+  scored_slots: FewSlots,
+) with scenarios {
+  with_tool(() => expect_all_work_shown(lesson.options(), warm_up + scored_slots, warm_up))
+}
