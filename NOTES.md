@@ -1,11 +1,7 @@
 # Notes
 
 ## Open questions about the spec
-- What becomes of messages that are still queued when a warm-up ends? The ticket doesn't say, and
-  none of its cases has any. They're left out of the scores, even if they get through later, and a
-  radio sends them before its newer ones. Counting their deliveries would break rule 4, and counting
-  them as arrivals too would break rule 2, since each method has its own number of them. The price
-  is that an overloaded method can spend every scored slot on them, and show 0 delivered.
+None.
 
 ## Rules that must always hold
 1. No radio peeks. It decides from its own queue, its own coin flips and the public outcomes.
@@ -25,6 +21,10 @@
 11. In every row and every total of a study, arrivals equal deliveries plus backlog.
 12. A warm-up changes only what's scored. What the radios do and what the charts show stay the same.
     Rules 2, 4, 9 and 11 hold of the scored messages too.
+13. A method's Delivered plus its "Delivered since" is exactly the number of messages that it got
+    through in the scored slots.
+14. "Queued as it ended" is exactly the Backlog of the same race with no warm-up, stopped where the
+    warm-up ends.
 
 ## Other rules
 - Beliefs and charts count waiting radios. The account of arrivals, deliveries and backlog counts

@@ -99,7 +99,7 @@ are real:
 | `--loads 0.1,0.25,0.36` | Repeats those seeds at each of 1 to 20 loads, in the order given, repeats included. It takes the place of `--load`, and needs `--trials` |
 | `--csv` | Prints only the trials' rows, for a spreadsheet. It needs `--trials` |
 
-Each load has two tables. The first pools its trials: Delivered and Backlog are totals, and Radios
+Each load has two main tables. The first pools its trials: Delivered and Backlog are totals, and Radios
 off is the average over all their scored slots. The second gives a trial's mean ± margin.
 
 - The margin is t × s / √N. Here s is the sample standard deviation, dividing by N − 1, and t is
@@ -147,8 +147,18 @@ the headings still describe the whole race, with one more line:
   oldest message first, so scored messages wait behind it.
 - Radios off and Truth in its 90% range are averaged over the scored slots.
 
-So a method that has fallen far behind can show nothing delivered. In `./crowd --warm-up 500000`, the
-fixed rule spends the whole second half on messages from the first.
+So a method that has fallen far behind can show nothing delivered. If the warm-up leaves any method
+with messages queued, a table after "Work done" shows what became of them. In
+`./crowd --load 1 --rush 0 --warm-up 500000`, every method's Delivered is 0, since it spends the whole
+second half on messages from the first:
+
+    Left from the warm-up  Queued as it ended  Delivered since
+    Fixed 1 in 20                     485,188           15,336
+    Tree splitting                    327,238          173,594
+    Bayesian                          317,936          183,146
+
+Delivered plus "Delivered since" is all that a method got through in the scored slots. In a study,
+each load that needs the table has its own, with totals over its trials. `--csv` leaves it out.
 
 ## Speed
 Ten million slots take about 0.3 s with the default traffic, and 0.7 to 0.9 s under a steady load near

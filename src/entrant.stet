@@ -13,6 +13,7 @@ pub type Entrant {
   pub readonly channel: Channel,
   pub readonly slot: Int = 0,           // the next to be played
   pub readonly slots_waited: i128 = 0,  // by scored messages, including those still queued
+  pub readonly left_queued: Int = 0,    // the backlog as the warm-up ended, once it has
   pub readonly accuracy: Accuracy = Accuracy {},
   pub readonly samples: List<Sample> = [],
 }
@@ -32,6 +33,13 @@ pub spec fn Sample.shows(self, played: Ideal) -> Bool {
 
 // How a rule's guesses compared with the truth, added up over the scored slots.
 pub data Accuracy { radios_off: i128 = 0, slots_in_range: Int = 0 }
+
+// The warm-up's messages that were still queued as it ended, and how many of them are now through.
+pub data Leftovers { queued: Int = 0, delivered: Int = 0 }
+
+pub fn Entrant.leftovers(self) -> Leftovers {
+  Leftovers { queued: @left_queued, delivered: @left_queued - @channel.leftover_count }
+}
 
 pub fn Entrant.new(take rule: Rule, radios: RadioCount) -> Entrant {
   require rule.is_idle()
@@ -96,7 +104,11 @@ pub fn Entrant.play(edit self, block: Block, is_sampled: Bool = false, warm_up: 
   tally = @rule.play(edit @channel, block)
   @slot += block.slots
   if block.first_slot < warm_up {
-    if @slot == warm_up { @channel.end_warm_up() }
+    if @slot == warm_up {
+      @channel.end_warm_up()
+      @left_queued = @channel.backlog()
+    }
+
     return
   }
 
@@ -171,6 +183,7 @@ pub type Checkpoint {
   pub readonly slot: Int,
   state: State,
   slots_waited: i128,
+  left_queued: Int,
   accuracy: Accuracy,
   pub readonly entrant: ProofOnly<Entrant>,
 }
@@ -220,6 +233,7 @@ pub fn Entrant.checkpoint(self) -> Checkpoint {
     slot: @slot,
     state: @state(),
     slots_waited: @slots_waited,
+    left_queued: @left_queued,
     accuracy: @accuracy,
     entrant: proof_only(self),
   }
@@ -276,5 +290,9 @@ pub fn Entrant.skip_to(edit self, later: Entrant, checkpoint: Checkpoint) {
   @slots_waited += later.slots_waited - checkpoint.slots_waited
   @accuracy.radios_off += later.accuracy.radios_off - checkpoint.accuracy.radios_off
   @accuracy.slots_in_range += later.accuracy.slots_in_range - checkpoint.accuracy.slots_in_range
+
+  // The other's count only matters if the warm-up has ended since the checkpoint. Any that it made
+  // before then came from its guess at the queues.
+  @left_queued += later.left_queued - checkpoint.left_queued
   @samples.append(later.samples.filter(sample => sample.slot >= checkpoint.slot))
 }

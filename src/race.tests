@@ -76,6 +76,7 @@ fn expect_plain_result(course: Course, retry: Odds, race: Race) {
       backlog: expected.backlog,
     }
 
+    expect entrant.leftovers() == expected.leftovers
     expect entrant.channel.queues == expected.queues
     expect entrant.slots_waited == expected.slots_waited
     expect entrant.accuracy == expected.accuracy

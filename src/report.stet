@@ -1,13 +1,21 @@
 // Puts a finished race into words and tables.
 import unicode
 import ./chart
+import ./entrant { Leftovers }
 import ./race { Race }
 import ./traffic { Pattern, first_rush }
 
 const bar_width = 20
 
 pub fn text(pattern: Pattern, race: Race) -> Text {
-  [introduction(pattern, race), charts(race), scoreboard(race), accuracy_table(race)].join("\n")
+  titles = race.entrants.map(entrant => entrant.rule.title())
+  leftovers = race.entrants.map(entrant => entrant.leftovers())
+  [
+    introduction(pattern, race),
+    charts(race),
+    scoreboard(race) + leftovers_table(titles, leftovers),
+    accuracy_table(race),
+  ].join("\n")
 }
 
 fn introduction(pattern: Pattern, race: Race) -> Text {
@@ -61,6 +69,18 @@ fn scoreboard(race: Race) -> Text {
   }
 
   unicode.format_table(rows, [:left, :left, :right, :right, :right])
+}
+
+// This is a blank line and a table with a row for each method, or nothing.
+pub fn leftovers_table(titles: [Text], leftovers: [Leftovers]) -> Text {
+  if leftovers.all(left => left.queued == 0) { return "" }
+
+  var rows: List<List<Text>> = [["Left from the warm-up", "Queued as it ended", "Delivered since"]]
+  for at, left in leftovers {
+    rows.push([titles[at], left.queued.with_commas(), left.delivered.with_commas()])
+  }
+
+  "\n" + unicode.format_table(rows, [:left, :right, :right])
 }
 
 fn accuracy_table(race: Race) -> Text {

@@ -1,7 +1,7 @@
 // Repeats a race with one seed after another, and keeps each one's scores.
 import ./coins { Odds }
 import ./course { Course }
-import ./entrant { Entrant }
+import ./entrant { Entrant, Leftovers }
 import ./interval { is_nearest }
 import ./race { Race }
 import ./rule
@@ -46,6 +46,7 @@ pub data Score {
   backlog: Int,
   mean_wait: Thousandths?,
   radios_off: i128?,  // added up over the scored slots, if the method holds a belief
+  leftovers: Leftovers,
 }
 
 pub data Results { plan: Plan, trials: List<Trial> }
@@ -85,6 +86,7 @@ fn Score.new(entrant: Entrant) -> Score {
     backlog: scored.backlog,
     mean_wait: if scored.arrived == 0 { none } else { mean(entrant.slots_waited, scored.arrived) },
     radios_off: if entrant.rule.guess() is none { none } else { entrant.accuracy.radios_off },
+    leftovers: entrant.leftovers(),
   }
 }
 

@@ -83,15 +83,16 @@ fn expect_tables_from_rows(options: Str) {
 
   names: List<Text> = ["fixed", "tree", "bayesian"]
   by_method = names.map(name => rows.filter(row => row.method == name))
+  per_trial = lines.find_where(line => line.starts_with("Per trial")) else panic("it's printed")
   for at, own in by_method {
     expect lines[3].contains("the same {own.sum(row => row.arrived).with_commas()} message")
     expect printed_cells(lines[6 + at])[1..3]
       == [own.sum(row => row.delivered).with_commas(), own.sum(row => row.backlog).with_commas()]
-    expect printed_cells(lines[11 + at]) == expected_cells(own, [])
+    expect printed_cells(lines[per_trial + 1 + at]) == expected_cells(own, [])
   }
 
   for at in 0..2 {
-    expect printed_cells(lines[14 + at]) == expected_cells(by_method[2], by_method[at])
+    expect printed_cells(lines[per_trial + 4 + at]) == expected_cells(by_method[2], by_method[at])
   }
 }
 

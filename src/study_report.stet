@@ -5,7 +5,7 @@ import ./report { counted }
 import ./rule
 import ./student { Thousandths }
 import ./study { Method, Plan, Results, Trial }
-import ./summary { Subject }
+import ./summary { Subject, Total }
 
 // The plans differ only in their loads.
 pub fn text(by_load: [Results]) -> Text {
@@ -28,23 +28,24 @@ fn section(results: Results, t: Thousandths) -> Text {
   Results { plan, trials } = results
   messages = counted(trials.sum(trial => trial.arrived), "message")
   titles = rule.all(plan.retry).map(each => each.title())
+  totals = Method.all.map(method => summary.total(trials, method))
   [
     "Load {plan.pattern.load}: every method faced the same {messages} in all.\n",
-    pooled_table(trials, titles, plan.scored_slots()),
+    pooled_table(totals, titles, trials.size * plan.scored_slots())
+      + report.leftovers_table(titles, totals.map(total => total.leftovers)),
     per_trial_table(trials, titles, t),
   ].join("\n")
 }
 
-fn pooled_table(trials: [Trial], titles: [Text], slots: Int) -> Text {
+fn pooled_table(totals: [Total], titles: [Text], slots: Int) -> Text {
   var rows: List<List<Text>> = [["Method", "Work done", "Delivered", "Backlog", "Radios off"]]
-  for method in Method.all {
-    total = summary.total(trials, method)
+  for at, total in totals {
     rows.push([
-      titles[Int(method)],
+      titles[at],
       report.bar(total.delivered, total.arrived),
       total.delivered.with_commas(),
       total.backlog.with_commas(),
-      total.radios_off.map(off => report.mean(off, trials.size * slots)) else "-",
+      total.radios_off.map(off => report.mean(off, slots)) else "-",
     ])
   }
 

@@ -1,10 +1,17 @@
 // What a load's trials add up to.
+import ./entrant { Leftovers }
 import ./interval { Interval }
 import ./student { Thousandths }
 import ./study { Method, Score, Trial }
 
 // One method's trials, pooled.
-pub data Total { arrived: Int = 0, delivered: Int = 0, backlog: Int = 0, radios_off: i128? = none }
+pub data Total {
+  arrived: Int = 0,
+  delivered: Int = 0,
+  backlog: Int = 0,
+  radios_off: i128? = none,
+  leftovers: Leftovers = Leftovers {},
+}
 
 pub fn total(trials: [Trial], method: Method) -> Total {
   claim result.arrived == result.delivered + result.backlog
@@ -17,6 +24,8 @@ pub fn total(trials: [Trial], method: Method) -> Total {
     sum.arrived += trial.arrived
     sum.delivered += score.delivered
     sum.backlog += score.backlog
+    sum.leftovers.queued += score.leftovers.queued
+    sum.leftovers.delivered += score.leftovers.delivered
     if score.radios_off is some(off) { sum.radios_off = (sum.radios_off else 0) + off }
   }
 

@@ -3,7 +3,7 @@
 import random
 import ../channel { Outcome, Radio }
 import ../coins { Odds }
-import ../entrant { Accuracy, Sample }
+import ../entrant { Accuracy, Leftovers, Sample }
 import ../rule { Guess }
 import ../traffic { Pattern }
 import ./belief as plain_belief { Belief }
@@ -19,6 +19,7 @@ pub type Entrant {
   messages: List<Deque<Int>>,  // each radio's, oldest first
   pub readonly queues: List<Int>,
   pub readonly samples: List<Sample> = [],
+  pub readonly leftovers: Leftovers = Leftovers {},
 
   // These leave out the warm-up.
   pub readonly arrived: Int = 0,
@@ -75,6 +76,7 @@ pub fn comes_up(key: u32, radio: Radio, one_in: Odds) -> Bool {
 }
 
 fn Entrant.play_slot(edit self, slot: Int, arrivals: [Radio], key: u32) -> Sample {
+  if slot == @warm_up { @leftovers.queued = @messages.sum(queue => queue.size) }
   for radio in arrivals {
     if @queues[radio] == 0 { @waiting.push(radio) }
     @queues[radio] += 1
@@ -91,6 +93,8 @@ fn Entrant.play_slot(edit self, slot: Int, arrivals: [Radio], key: u32) -> Sampl
     if arrival >= @warm_up {
       @delivered += 1
       @slots_waited += slot - arrival
+    } else if slot >= @warm_up {
+      @leftovers.delivered += 1
     }
 
     if @queues[radio] == 0 { @waiting.retain(other => other != radio) }
