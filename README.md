@@ -202,6 +202,9 @@ For all three methods:
 - **Just the warm-up's messages are left out.** They're those that have arrived when it ends, and a
   radio sends them first. Only the others' waits are added up, and those others always equal their
   own deliveries plus backlog.
+- **No work after a warm-up is hidden.** "Queued as it ended" is the backlog after its last slot.
+  Delivered and "Delivered since" are 0 then, and in each later block they gain just as many messages
+  between them as get through. Carrying those figures from leg to leg is only tested.
 - **Leaving messages out doesn't change what the radios do.** A warm-up also changes where blocks
   end. That the arrivals and coins stay the same wherever they end is only tested.
 
@@ -225,6 +228,7 @@ For a study:
   seed and options is only tested.
 - In every trial and every pooled total, arrivals equal deliveries plus backlog. This relies on a
   check, at the end of every race, that all the methods counted the same number of arrivals.
+- The pooled "Queued as it ended" and "Delivered since" are the sums of the trials' own.
 - Given a list of values and t, the mean and the margin are the exact ones, rounded to hundredths
   with halves away from zero. An interval counts as clear of 0 just when its mean is further from 0
   than its margin. Choosing the values and t, and naming the winner, are only tested.
@@ -256,6 +260,8 @@ Indexes and overflow are checked too, where the compiler can't rule them out.
   cores finish their jobs, and whether or not the legs meet. So a report can be repeated.
 - With a warm-up, a whole race has the same queues and charts as without. Its scores are the plain
   version's, which keeps each message's slot of arrival, and averages are over the scored slots.
+- A printed "Queued as it ended" is the Backlog of a race that stops where the warm-up ends, and
+  Delivered plus "Delivered since" is what the whole race delivers beyond that one.
 - All three methods agree with separate radios, which are written without the ideal run, and are
   given only their own queue, their own coin and the outcomes.
 - The table of chances is the binomial one. The integer belief agrees with a floating-point filter on

@@ -41,6 +41,9 @@ pub fn Entrant.leftovers(self) -> Leftovers {
   Leftovers { queued: @left_queued, delivered: @left_queued - @channel.leftover_count }
 }
 
+// Its Delivered plus its "Delivered since".
+spec fn Entrant.work_shown(self) -> Int { @channel.scored().delivered + @leftovers().delivered }
+
 pub fn Entrant.new(take rule: Rule, radios: RadioCount) -> Entrant {
   require rule.is_idle()
 
@@ -76,6 +79,15 @@ pub fn Entrant.play(edit self, block: Block, is_sampled: Bool = false, warm_up: 
       @channel.leftovers[radio]
         == max((old @channel.leftovers)[radio] - wanted.successes(radio, block.slots), 0)
     }
+  }
+
+  // What's left from the warm-up is the backlog as it ends. From then on, each message that gets
+  // through counts just once: as a scored one, or as one of those.
+  claim if @slot == warm_up and block.slots > 0 {
+    @leftovers() == Leftovers { queued: @channel.backlog() } and @channel.scored().delivered == 0
+  } else {
+    @leftovers().queued == (old self).leftovers().queued
+      and @work_shown() - (old self).work_shown() == @channel.delivered - old @channel.delivered
   }
 
   // Every message is accounted for, and at most one gets through in a slot.
@@ -189,6 +201,7 @@ pub type Checkpoint {
 }
   claim @state.is_of(@entrant) and @slot == @entrant.slot
   claim @slots_waited == @entrant.slots_waited and @accuracy == @entrant.accuracy
+  claim @left_queued == @entrant.left_queued
 
 // All that its future depends on, apart from the traffic. Only queues with messages are listed.
 data State {
@@ -283,6 +296,7 @@ pub fn Entrant.skip_to(edit self, later: Entrant, checkpoint: Checkpoint) {
     == later.accuracy.radios_off - then.accuracy.radios_off
   claim @accuracy.slots_in_range - old @accuracy.slots_in_range
     == later.accuracy.slots_in_range - then.accuracy.slots_in_range
+  claim @left_queued - old @left_queued == later.left_queued - then.left_queued
 
   @slot = later.slot
   @rule = later.rule

@@ -95,6 +95,8 @@ spec fn Score.is_of(self, entrant: Entrant) -> Bool {
   arrived = channel.arrived - channel.unscored
   @delivered == channel.delivered - (channel.unscored - channel.leftovers.sum())
     and @backlog == channel.queues.sum() - channel.leftovers.sum()
+    and @leftovers.queued == entrant.left_queued
+    and @leftovers.delivered == entrant.left_queued - channel.leftovers.sum()
     and match @mean_wait {
       some(wait) => is_nearest(wait.units, 1000 * entrant.slots_waited, arrived)
       none => arrived == 0

@@ -17,6 +17,8 @@ pub fn total(trials: [Trial], method: Method) -> Total {
   claim result.arrived == result.delivered + result.backlog
   claim result.arrived == trials.sum(trial => trial.arrived)
   claim result.delivered == trials.sum(trial => trial.score(method).delivered)
+  claim result.leftovers.queued == trials.sum(trial => trial.score(method).leftovers.queued)
+  claim result.leftovers.delivered == trials.sum(trial => trial.score(method).leftovers.delivered)
 
   var sum = Total {}
   for trial in trials {
