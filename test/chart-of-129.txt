@@ -46,6 +46,7 @@ Method          Work done             Delivered  Backlog  Mean wait
 Fixed 1 in 20   ████████████████░░░░        241       53      206.6
 Tree splitting  ████████████████████        293        1       45.0
 Bayesian        ████████████████████        289        5       33.8
+A method with a backlog has messages still waiting, so its mean wait is a lower bound.
 
 Belief         Radios off, on average  Truth in its 90% range
 Fixed 1 in 20                    22.9                       -

@@ -61,6 +61,7 @@ Method          Work done             Delivered  Backlog  Mean wait
 Fixed 1 in 20   ██████░░░░░░░░░░░░░░         29       64       65.8
 Tree splitting  ██████████░░░░░░░░░░         48       45       49.3
 Bayesian        ███████████░░░░░░░░░         51       42       50.4
+A method with a backlog has messages still waiting, so its mean wait is a lower bound.
 
 Belief         Radios off, on average  Truth in its 90% range
 Fixed 1 in 20                    24.5                       -

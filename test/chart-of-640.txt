@@ -58,6 +58,7 @@ Method          Work done             Delivered  Backlog  Mean wait
 Fixed 1 in 20   ████████████░░░░░░░░        360      235      337.5
 Tree splitting  ████████████████████        595        0       45.6
 Bayesian        ████████████████████        594        1       35.2
+A method with a backlog has messages still waiting, so its mean wait is a lower bound.
 
 Belief         Radios off, on average  Truth in its 90% range
 Fixed 1 in 20                    35.5                       -

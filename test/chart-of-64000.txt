@@ -56,6 +56,7 @@ Method          Work done             Delivered  Backlog  Mean wait
 Fixed 1 in 20   ███░░░░░░░░░░░░░░░░░      2,409   16,822   27,750.2
 Tree splitting  ████████████████████     19,231        0       49.7
 Bayesian        ████████████████████     19,231        0       48.6
+A method with a backlog has messages still waiting, so its mean wait is a lower bound.
 
 Belief         Radios off, on average  Truth in its 90% range
 Fixed 1 in 20                    78.6                       -

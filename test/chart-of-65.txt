@@ -40,6 +40,7 @@ Method          Work done             Delivered  Backlog  Mean wait
 Fixed 1 in 20   ███████████████░░░░░          8        3        9.9
 Tree splitting  ████████████████████         11        0        0.3
 Bayesian        ████████████████████         11        0        0.5
+A method with a backlog has messages still waiting, so its mean wait is a lower bound.
 
 Belief         Radios off, on average  Truth in its 90% range
 Fixed 1 in 20                    18.2                       -

@@ -61,6 +61,7 @@ Method          Work done             Delivered  Backlog  Mean wait
 Fixed 1 in 20   ░░░░░░░░░░░░░░░░░░░░          0    1,070      504.6
 Tree splitting  ░░░░░░░░░░░░░░░░░░░░          0    1,070      504.6
 Bayesian        ░░░░░░░░░░░░░░░░░░░░          2    1,068      504.0
+A method with a backlog has messages still waiting, so its mean wait is a lower bound.
 
 Left from the warm-up  Queued as it ended  Delivered since
 Fixed 1 in 20                       1,894               29

@@ -55,6 +55,7 @@ Method          Work done             Delivered  Backlog  Mean wait
 Fixed 1 in 20   ████████████████████     50,158        2       39.2
 Tree splitting  ████████████████████     50,160        0       15.9
 Bayesian        ████████████████████     50,160        0       18.5
+A method with a backlog has messages still waiting, so its mean wait is a lower bound.
 
 Left from the warm-up  Queued as it ended  Delivered since
 Fixed 1 in 20                          32               32

@@ -20,6 +20,7 @@ Tree splitting    473.67 ± 82.93   318.18 ± 93.25
 Bayesian          484.00 ± 47.59  304.10 ± 122.78
 Bayesian - fixed  282.00 ± 34.42  -271.87 ± 53.04  Bayesian
 Bayesian - tree    10.33 ± 62.13  -14.08 ± 104.57  can't tell
+A method with a backlog has messages still waiting, so its mean wait is a lower bound.
 
 Load 0.01: every method faced the same 42 messages in all.
 

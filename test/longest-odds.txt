@@ -45,6 +45,7 @@ Method              Work done             Delivered  Backlog  Mean wait
 Fixed 1 in 1000000  ░░░░░░░░░░░░░░░░░░░░          0       10       34.3
 Tree splitting      ████████████████████         10        0        0.3
 Bayesian            ████████████████████         10        0        0.5
+A method with a backlog has messages still waiting, so its mean wait is a lower bound.
 
 Belief              Radios off, on average  Truth in its 90% range
 Fixed 1 in 1000000               999,994.6                       -

@@ -14,3 +14,4 @@ Tree splitting     2,978.20 ± 40.65        47.96 ± 5.06
 Bayesian           2,980.80 ± 40.84        46.78 ± 3.52
 Bayesian - fixed  2,253.60 ± 207.79  -3,249.63 ± 514.78  Bayesian
 Bayesian - tree         2.60 ± 4.76        -1.18 ± 2.65  can't tell
+A method with a backlog has messages still waiting, so its mean wait is a lower bound.

@@ -14,3 +14,4 @@ Tree splitting    62.20 ± 0.46  12.17 ± 0.58
 Bayesian          61.56 ± 0.43  12.84 ± 0.58
 Bayesian - fixed  -5.18 ± 0.45   2.91 ± 0.43  fixed
 Bayesian - tree   -0.64 ± 0.48   0.68 ± 0.46  tree
+A method with a backlog has messages still waiting, so its mean wait is a lower bound.

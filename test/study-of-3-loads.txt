@@ -14,6 +14,7 @@ Tree splitting     6,959.00 ± 85.64       427.02 ± 193.84
 Bayesian           7,212.00 ± 92.14         68.50 ± 32.94
 Bayesian - fixed  5,761.00 ± 917.41  -7,021.42 ± 2,077.20  Bayesian
 Bayesian - tree      253.00 ± 68.83      -358.52 ± 162.64  Bayesian
+A method with a backlog has messages still waiting, so its mean wait is a lower bound.
 
 Load 0.1: every method faced the same 10,025 messages in all.
 
@@ -28,6 +29,7 @@ Tree splitting    2,005.00 ± 45.83    0.45 ± 0.12
 Bayesian          2,005.00 ± 45.83    0.43 ± 0.07
 Bayesian - fixed       1.80 ± 1.84  -21.46 ± 0.94  Bayesian
 Bayesian - tree        0.00 ± 0.00   -0.02 ± 0.08  can't tell
+A method with a backlog has messages still waiting, so its mean wait is a lower bound.
 
 Load 1: every method faced the same 99,745 messages in all.
 
@@ -42,3 +44,4 @@ Tree splitting     6,936.40 ± 56.61   6,535.37 ± 67.83
 Bayesian          7,318.80 ± 116.24   6,347.68 ± 77.74
 Bayesian - fixed  6,651.00 ± 130.50  -3,305.69 ± 94.76  Bayesian
 Bayesian - tree      382.40 ± 87.29    -187.69 ± 40.90  Bayesian
+A method with a backlog has messages still waiting, so its mean wait is a lower bound.

@@ -14,3 +14,4 @@ Tree splitting     159.00 ± 25.41   95.96 ± 212.42
 Bayesian          156.50 ± 158.83  100.80 ± 401.38
 Bayesian - fixed    90.50 ± 19.06   -98.38 ± 92.70  Bayesian
 Bayesian - tree    -2.50 ± 133.41    4.83 ± 188.96  can't tell
+A method with a backlog has messages still waiting, so its mean wait is a lower bound.

@@ -14,6 +14,7 @@ Tree splitting    1.00 ± 2.25          -
 Bayesian          1.00 ± 2.25          -
 Bayesian - fixed  0.75 ± 1.52          -  -
 Bayesian - tree   0.00 ± 0.00          -  -
+A method with a backlog has messages still waiting, so its mean wait is a lower bound.
 
 Load 0: every method faced the same 0 messages in all.
 

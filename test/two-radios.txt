@@ -34,6 +34,7 @@ Method          Work done             Delivered  Backlog  Mean wait
 Fixed 1 in 1    ░░░░░░░░░░░░░░░░░░░░          0        2       18.0
 Tree splitting  ████████████████████          2        0        1.5
 Bayesian        ████████████████████          2        0        1.5
+A method with a backlog has messages still waiting, so its mean wait is a lower bound.
 
 Belief        Radios off, on average  Truth in its 90% range
 Fixed 1 in 1                     1.0                       -

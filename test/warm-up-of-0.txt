@@ -14,3 +14,4 @@ Tree splitting     154.00 ± 12.71   72.04 ± 20.93
 Bayesian           166.00 ± 25.41   62.55 ± 75.52
 Bayesian - fixed   60.50 ± 171.53  -85.81 ± 35.39  Bayesian
 Bayesian - tree     12.00 ± 12.71   -9.49 ± 54.59  can't tell
+A method with a backlog has messages still waiting, so its mean wait is a lower bound.

@@ -37,6 +37,7 @@ Method          Work done             Delivered  Backlog  Mean wait
 Fixed 1 in 3    ██████████████████░░          7        1        6.6
 Tree splitting  ████████████████████          8        0        0.4
 Bayesian        ████████████████████          8        0        0.4
+A method with a backlog has messages still waiting, so its mean wait is a lower bound.
 
 Belief        Radios off, on average  Truth in its 90% range
 Fixed 1 in 3                     1.7                       -

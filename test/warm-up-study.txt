@@ -15,3 +15,4 @@ Tree splitting    172.00 ± 31.03   3.23 ± 3.87
 Bayesian          172.00 ± 31.03   4.20 ± 5.40
 Bayesian - fixed     0.33 ± 1.43  -6.52 ± 2.61  Bayesian
 Bayesian - tree      0.00 ± 0.00   0.98 ± 2.60  can't tell
+A method with a backlog has messages still waiting, so its mean wait is a lower bound.
