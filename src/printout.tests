@@ -66,3 +66,43 @@ test "a printout shows all that a warm-up left queued, and all that got through 
 ) with scenarios {
   with_tool(() => expect_all_work_shown(lesson.options(), warm_up + scored_slots, warm_up))
 }
+
+fn expect_cut_off_waits_marked(options: Str) {
+  warning = "A method with a backlog has messages still waiting, so its mean wait is a lower bound."
+  for section in sections(options) {
+    is_cut_off = score(section, "Backlog").any(backlog => backlog > 0)
+    expect section.count(warning) == Int(is_cut_off)
+    for paragraph in section.split_text("\n\n") {
+      lines = paragraph.lines()
+      expect (lines.last() == warning) == (is_cut_off and cells(lines[0]).has("Mean wait"))
+    }
+  }
+}
+
+test "a table of waits has a warning under it just when a scored message is still waiting" (
+  lesson: Lesson,
+  warm_up: FewSlots,
+  scored_slots: FewSlots,
+) with scenarios {
+  options = "{lesson.options()} --slots {warm_up + scored_slots}"
+  with_tool(() => {
+    for left_out in [0, Int(warm_up)] {
+      expect_cut_off_waits_marked("{options} --warm-up {left_out}")
+    }
+  })
+}
+
+// The first two leave only the warm-up's messages queued. Then only tree splitting has a backlog,
+// only the Bayesian rule, and only the fixed rule in some of its trials.
+test "so it does whichever method or trial has the backlog, and not for a warm-up's"
+    with scenarios {
+  options = each(
+    "--load 0 --slots 110 --warm-up 101",
+    "--load 0 --slots 110 --warm-up 101 --trials 2",
+    "--load 0 --radios 3 --rush 100 --retry 2 --slots 105 --seed 3",
+    "--load 0 --radios 3 --rush 100 --retry 2 --slots 106 --seed 4",
+    "--load 0.05 --slots 20 --trials 4",
+  )
+
+  with_tool(() => expect_cut_off_waits_marked(options))
+}
