@@ -39,13 +39,15 @@ In slot 100, half of the 100 radios get a message at once. The report ends like 
     Fixed 1 in 20   ██░░░░░░░░░░░░░░░░░░     31,403  268,338  447,428.3
     Tree splitting  ████████████████████    299,741        0       48.3
     Bayesian        ████████████████████    299,741        0       46.6
+    A method with a backlog has messages still waiting, so its mean wait is a lower bound.
 
     Belief         Radios off, on average  Truth in its 90% range
     Fixed 1 in 20                    79.9                       -
     Bayesian                          2.7          95.5% of slots
 
 `×` is how many radios are really waiting, `○` is the belief, `⊗` is both, and `░` is the belief's
-90% range. Each chart has its own scale. Waits are in slots.
+90% range. Each chart has its own scale. Waits are in slots. A message that's still queued counts for
+its wait so far, so the line about a lower bound is printed whenever a Backlog is over 0.
 
 A column is one real slot, and a chart has at most 64. So a longer stretch skips slots, and can even
 miss every rush. The report then says so, above its charts:
@@ -92,6 +94,7 @@ are real:
     Bayesian           2,980.80 ± 40.84        46.78 ± 3.52
     Bayesian - fixed  2,253.60 ± 207.79  -3,249.63 ± 514.78  Bayesian
     Bayesian - tree         2.60 ± 4.76        -1.18 ± 2.65  can't tell
+    A method with a backlog has messages still waiting, so its mean wait is a lower bound.
 
 | Option | What it does |
 |-|-|
@@ -108,6 +111,7 @@ off is the average over all their scored slots. The second gives a trial's mean 
   seed by seed. Exact halves are rounded away from zero.
 - "Shorter wait" names a winner only if the printed difference is further from 0 than its printed
   margin.
+- The line about a lower bound goes by that load's own Backlog figures.
 
 **The intervals are approximate.** They take the trials' results to be roughly normal, and waits can
 be far from that. At `--slots 10000 --load 0.3`, ten trials' interval held the fixed rule's long-run

@@ -68,7 +68,17 @@ fn scoreboard(race: Race) -> Text {
     ])
   }
 
-  unicode.format_table(rows, [:left, :left, :right, :right, :right])
+  backlogs = race.entrants.map(entrant => entrant.channel.scored().backlog)
+  unicode.format_table(rows, [:left, :left, :right, :right, :right]) + backlog_line(backlogs)
+}
+
+// This goes under a table of mean waits. It's a whole line, or nothing.
+pub fn backlog_line(backlogs: [Int]) -> Text {
+  if backlogs.any(backlog => backlog > 0) {
+    "A method with a backlog has messages still waiting, so its mean wait is a lower bound.\n"
+  } else {
+    ""
+  }
 }
 
 // This is a blank line and a table with a row for each method, or nothing.

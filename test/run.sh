@@ -34,14 +34,19 @@ expect_delivered Bayesian 364000 371000
 
 # Only a built program has threads and real vectors. These are the checksums of reports whose charts
 # and scores came from the untuned program, which played every slot in turn on one core.
-# They leave out the sixth line, which has to give $2 as the distance between columns.
+# They leave out the sixth line, which has to give $2 as the distance between columns, and the
+# warning under the scores, which has to be there just when a method has a backlog.
+warning="A method with a backlog has messages still waiting, so its mean wait is a lower bound."
 expect_report() {
   expected=$1
   caption="Each column is one slot in every $2, so a peak can fall between columns."
   shift 2
   "$PROGRAM" "$@" > report
+  due=$(grep -A 3 '^Method ' report | awk -v line="$warning" '
+    NR > 1 && $(NF - 1) != "0" { print line; exit }')
   [ "$(sed -n 6p report)" = "$caption" ] &&
-    [ "$(sed 6d report | cksum | awk '{ print $1 }')" = "$expected" ] ||
+    [ "$(grep -A 4 '^Method ' report | tail -n 1)" = "$due" ] &&
+    [ "$(sed 6d report | grep -v -x -F "$warning" | cksum | awk '{ print $1 }')" = "$expected" ] ||
     { echo "the report has changed for: $*"; cat report; exit 1; }
 }
 
