@@ -32,8 +32,8 @@ None.
 - The Bayesian rule is told neither the load nor the number of radios. It learns the load from the
   successes that it hears.
 - There are 1,000 radios at most.
-- The Bayesian rule doesn't expect rushes. A range that's too sure because its model is wrong makes a
-  good lesson, so README.md has to keep its warning.
+- The Bayesian rule expects neither rushes nor a growing crowd. A range that's too sure because its
+  model is wrong makes a good lesson, so README.md has to keep its warnings of both.
 - Tests and checks at run time are enough for the jobs across cores and the relay's messages, so
   long as README.md says that they aren't proved.
 - Slots are numbered from 0. A message can be sent in the slot in which it arrives, and has then

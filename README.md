@@ -65,11 +65,29 @@ miss every rush. The report then says so, above its charts:
 takes 1 to 1000000, since the coins can't give much longer odds accurately.
 
 The belief is an approximation. It has 64 integer weights, for crowds of 0 to 18 and then in steps of
-about a tenth, and a radio sends at the odds of the step that's nearest its estimate. Under a steady
-load its range holds the truth in more than 90% of slots, partly because it's made of whole steps.
-But it takes newcomers to join at a steady rate, so a rush surprises it. With nothing but rushes, as
-in `./crowd --radios 50 --load 0 --rush 100 --rush-every 150`, the range holds in only about 65% of
-slots, and messages wait longer than under tree splitting.
+about a tenth, and a radio sends at the odds of the step that's nearest its estimate.
+
+**The 90% range can be trusted in a long race with no rushes, at a load that the rule can carry,**
+which is up to about 0.36. Over 10,000 slots or more, it then held the truth in over 90% of slots in
+every race that we tried, partly because it's made of whole steps. A short race can fall well below
+that by chance. And two things make the range too sure:
+
+- **Rushes.** The belief takes newcomers to join at a steady rate, so a rush surprises it. With
+  nothing but rushes, as in `./crowd --radios 50 --load 0 --rush 100 --rush-every 150`, the range
+  holds in only about 65% of slots, and messages wait longer than under tree splitting.
+- **A growing crowd.** The belief learns that rate from the successes that it hears. In an overload,
+  radios join faster than that, so it trails below the crowd while that's growing quickly. A long
+  race's score hides this, but the first 640 slots are the ones that are charted by default.
+
+Here's how often the range holds the truth at `--rush 0`, over seeds 1 to 200:
+
+| Options | On average | At worst |
+|-|-|-|
+| `--load 0.36 --slots 10000` | 95.2% | 92.9% |
+| `--load 0.36 --slots 200` | 93.4% | 61.0% |
+| `--load 0.5 --slots 200` | 86.8% | 51.0% |
+| `--load 1 --slots 200` | 64.7% | 26.0% |
+| `--load 1 --slots 640` | 87.9% | 75.9% |
 
 ## Studies
 One run can teach the wrong lesson. At `--slots 10000`, tree splitting has the shorter wait on five
@@ -269,7 +287,7 @@ Indexes and overflow are checked too, where the compiler can't rule them out.
 - All three methods agree with separate radios, which are written without the ideal run, and are
   given only their own queue, their own coin and the outcomes.
 - The table of chances is the binomial one. The integer belief agrees with a floating-point filter on
-  small crowds, and its 90% range holds about as often as it should under a steady load.
+  small crowds, and its 90% range holds as often as the table under "Running it" says.
 - The coins, the Poisson arrivals, the length of a splitting round and each method's greatest
   throughput agree with theory.
 - A report either charts every slot of its stretch, or gives the true distance between its columns.

@@ -6,6 +6,7 @@ import ./coins { Odds, max_odds }
 import ./rule { Guess }
 import ./entrant { Sample }
 import ./plain/race as plain
+import ./report
 import ./traffic { Load, Pattern, Percent }
 import ./fixed { Fixed }
 
@@ -41,10 +42,30 @@ test "a guess is scored against the crowd that it faced" {
     == 100 * 1 + 10 * 2
 }
 
-test "under a steady load, the Bayesian 90% range is about as good as its word" {
+test "in a long race at a load that it can carry, the Bayesian 90% range is about as good as its word" {
   pattern = Pattern { radios: 1000, load: 0.33, rush: 0, rush_every: 1000 }
   accuracy = play(pattern, [:bayes(Bayes.new())], 10_000).entrants[0].accuracy
   expect 9000 <= accuracy.slots_in_range <= 9800
+}
+
+test "the range holds as often as README.md's table says, which is less while the crowd grows" {
+  set_time_limit(120s)
+  (load, slots, average, worst) = each(
+    (0.36, 10_000, "95.2", "92.9"),
+    (0.36, 200, "93.4", "61.0"),
+    (0.5, 200, "86.8", "51.0"),
+    (1.0, 200, "64.7", "26.0"),
+    (1.0, 640, "87.9", "75.9"),
+  )
+
+  pattern = Pattern { radios: 100, load, rush: 0, rush_every: 1000 }
+  in_range = List.filled_by(200, at => {
+    race = run(Course { pattern, seed: at + 1, slots }, [:bayes(Bayes.new())])
+    race.entrants[0].accuracy.slots_in_range
+  })
+
+  expect report.mean(100 * in_range.sum(), 200 * slots) == average
+  expect in_range.min() is some(least) and report.mean(100 * least, slots) == worst
 }
 
 test "a sample shows the crowd and the belief as the radios decided, and before they heard" {
