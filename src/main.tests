@@ -26,6 +26,9 @@ const left_by_rush: [u8] = embed "../test/left-by-rush.txt"
 const left_in_relay: [u8] = embed "../test/left-in-relay.txt"
 const left_in_study: [u8] = embed "../test/left-in-study.txt"
 const left_out_of_rows: [u8] = embed "../test/left-out-of-rows.csv"
+const jammed_crowd: [u8] = embed "../test/jammed-crowd.txt"
+const jammed_radio: [u8] = embed "../test/jammed-radio.txt"
+const odds_of_ten_times: [u8] = embed "../test/odds-of-ten-times.txt"
 
 fn with_tool(scene: fn()) { scenarios.run(main, autostart: false, scene) }
 
@@ -44,6 +47,18 @@ test "a chart of more than 64 slots says that it skips some" with scenarios {
     ("--slots 1000 --chart-from 871", chart_of_129),
     ("--slots 2000", chart_of_640),
     ("--slots 64000 --chart-slots 64000", chart_of_64000),
+  )
+
+  with_tool(() => {
+    expect run_command(options) == CommandResult { stdout: expected.utf8_lossy() }
+  })
+}
+
+test "a fixed belief of more than ten times the radios is left off its chart" with scenarios {
+  (options, expected) = each(
+    ("--retry 1001 --slots 6400 --chart-slots 6400", jammed_crowd),
+    ("--radios 1 --retry 11 --slots 64 --load 0.1", jammed_radio),
+    ("--radios 2 --slots 64", odds_of_ten_times),
   )
 
   with_tool(() => {

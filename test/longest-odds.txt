@@ -5,23 +5,21 @@ Every method faced the same 10 messages.
 Radios waiting:   × truth   ○ belief   ⊗ both   ░ the belief's 90% range
 Heard: . empty   + success   ! collision
 
-Fixed 1 in 1000000
-1,000,008 ┤○○○○○○○○○○○○○○○○○○○○○○○○○○○○○○○○○○○○○○○○○○○○○○○○○○○○○○○○○○○○○○○○
-  916,674 ┤
-  833,340 ┤
-  750,006 ┤
-  666,672 ┤
-  583,338 ┤
-  500,004 ┤
-  416,670 ┤
-  333,336 ┤
-  250,002 ┤
-  166,668 ┤
-   83,334 ┤
-        0 ┤××××××××××××××××××××××××××××××××××××××××××××××××××××××××××××××××
-          └┬───────────────┬───────────────┬───────────────┬───────────────
-    heard  ................................................................
-     slot  0               16              32              48
+Fixed 1 in 1000000, whose belief is above the chart
+   10 ┤                                                             ×××
+    9 ┤                                                 ××××××××××××
+    8 ┤                                           ××××××
+    7 ┤                                  ×××××××××
+    6 ┤                          ××××××××
+    5 ┤
+    4 ┤                      ××××
+    3 ┤                ××××××
+    2 ┤               ×
+    1 ┤     ××××××××××
+    0 ┤×××××
+      └┬───────────────┬───────────────┬───────────────┬───────────────
+heard  ................................................................
+ slot  0               16              32              48
 
 Tree splitting, which holds no belief
     2 ┤                          ××
