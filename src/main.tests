@@ -123,8 +123,13 @@ fn expect_plain_report(
     expect row[1] == "{delivered}" and row[2] == "{expected.backlog}"
     expect_mean(row[3], expected.slots_waited, arrived)
 
-    remark = if at == 1 { ", which holds no belief" } else { "" }
-    expect printed.contains("\n{titles[at]}{remark}\n{chart.draw(expected.samples)}\n")
+    var remark = if at == 1 { ", which holds no belief" } else { "" }, drawn = copy expected.samples
+    if at == 0 and retry > 10 * radios {
+      remark = ", whose belief is above the chart"
+      for edit sample in drawn { sample.guess = none }
+    }
+
+    expect printed.contains("\n{titles[at]}{remark}\n{chart.draw(drawn)}\n")
     if at == 1 { continue }
 
     scores = table_row(printed, "Belief", titles[at])

@@ -1,5 +1,7 @@
 // These tests ask whether a printout tells a class the whole story, from its text alone.
 import server/scenarios { run_command }
+import ./channel { RadioCount }
+import ./coins { Odds, max_odds }
 import ./main as crowd
 import ./traffic { Percent }
 
@@ -105,4 +107,34 @@ test "so it does whichever method or trial has the backlog, and not for a warm-u
   )
 
   with_tool(() => expect_cut_off_waits_marked(options))
+}
+
+// Every radio is waiting in the chart's first column. Its mark mustn't be in the bottom row, and a
+// belief has to be either drawn or said to be higher than any row.
+fn expect_jam_shown(radios: Int, retry: Int) {
+  printed = run_command("--radios {radios} --retry {retry} --rush 100 --slots 120 --chart-from 100")
+  chart = printed.stdout.split_text("\n\n").get(2) else panic("the fixed rule's chart is first")
+  rows = chart.lines().filter_map(line => {
+    (label, marks) = line.cut_text(" ┤")
+    (try label.trim().replace(",", "").to_int(), try marks)
+  })
+
+  expect rows.any(
+    ((label, marks)) => label > 0 and (marks.starts_with("×") or marks.starts_with("⊗"))
+  )
+  if chart.contains("○") or chart.contains("⊗") {
+    expect chart.lines()[0] == "Fixed 1 in {retry}"
+  } else {
+    expect chart.lines()[0] == "Fixed 1 in {retry}, whose belief is above the chart"
+    expect rows.all(((label, _)) => label < retry)
+  }
+}
+
+test "no fixed odds draw a jammed channel as an empty one" (radios: RadioCount, retry: Odds)
+    with scenarios {
+  with_tool(() => {
+    for odds in [Int(retry), 10 * radios, 10 * radios + 1, max_odds] {
+      expect_jam_shown(radios, odds)
+    }
+  })
 }
