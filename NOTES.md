@@ -1,7 +1,10 @@
 # Notes
 
 ## Open questions about the spec
-None.
+- Should a wild Bayesian estimate be cut off at the top of its chart? Just after a rush it can be 30
+  times the radios, and then it flattens the truth as long fixed odds would. At `--radios 20 --rush 100
+  --seed 3 --slots 200 --chart-from 95 --chart-slots 64`, every `×` is in the row marked 0. It's
+  rare, and is left as it is, since the owner has only asked to change the fixed rule's chart.
 
 ## Rules that must always hold
 1. No radio peeks. It decides from its own queue, its own coin flips and the public outcomes.
@@ -49,8 +52,9 @@ None.
 - A chart's column is one slot, and not an average. It shows the crowd and the belief as the radios
   decided, after that slot's arrivals and before its outcome. The scores cover every slot after the
   warm-up, charted or not.
-- A chart stops where the run does. Its scale fits the truth and the estimate, and a range that goes
-  higher is cut off. Marks go in the nearest row, so `⊗` means close, and not always equal.
+- A chart stops where the run does. Its scale fits the truth and any estimate that's drawn, and a
+  range that goes higher is cut off. Marks go in the nearest row, so `⊗` means close, and not always
+  equal.
 - The distance between columns is the slots charted, divided by 64 and rounded up. Only slots that
   the run reaches count. If it's over 1, it's given once, directly under "Radios waiting:".
 - A tick has no slot number if the one before needs its room, as it does from a trillion on.

@@ -62,7 +62,9 @@ miss every rush. The report then says so, above its charts:
 | `./crowd --load 1` | The limits: 0.347 messages a slot by splitting, and nearly 1/e by estimating |
 
 `./crowd --help` lists every option. The same options always print the same report. `--retry`
-takes 1 to 1000000, since the coins can't give much longer odds accurately.
+takes 1 to 1000000, since the coins can't give much longer odds accurately. When it's more than ten
+times `--radios`, the fixed rule's chart is drawn from the truth alone, and its title ends "whose
+belief is above the chart".
 
 The belief is an approximation. It has 64 integer weights, for crowds of 0 to 18 and then in steps of
 about a tenth, and a radio sends at the odds of the step that's nearest its estimate.
@@ -291,6 +293,7 @@ Indexes and overflow are checked too, where the compiler can't rule them out.
 - The coins, the Poisson arrivals, the length of a splitting round and each method's greatest
   throughput agree with theory.
 - A report either charts every slot of its stretch, or gives the true distance between its columns.
+- With every radio waiting, the fixed rule's chart has its mark above the bottom row, at any odds.
 - A study's trial is the single run with its seed, load and warm-up, whatever else is in the study,
   on one to four cores.
 - A study's totals, ± figures and verdicts are what its CSV rows give, with differences paired by

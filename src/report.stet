@@ -1,18 +1,21 @@
 // Puts a finished race into words and tables.
 import unicode
 import ./chart
-import ./entrant { Leftovers }
+import ./entrant { Entrant, Leftovers, Sample }
 import ./race { Race }
 import ./traffic { Pattern, first_rush }
 
 const bar_width = 20
+
+// A fixed belief of more than this many times the radios would flatten its chart's truth.
+const max_charted_ratio = 10
 
 pub fn text(pattern: Pattern, race: Race) -> Text {
   titles = race.entrants.map(entrant => entrant.rule.title())
   leftovers = race.entrants.map(entrant => entrant.leftovers())
   [
     introduction(pattern, race),
-    charts(race),
+    charts(race, pattern.radios),
     scoreboard(race) + leftovers_table(titles, leftovers),
     accuracy_table(race),
   ].join("\n")
@@ -45,14 +48,21 @@ pub fn rushes(pattern: Pattern, slots: Int) -> Text {
   }
 }
 
-fn charts(race: Race) -> Text {
+fn charts(race: Race, radios: Int) -> Text {
   var text = "Radios waiting:   {chart.legend}\n{chart.caption(race.entrants[0].samples)}\n"
-  for entrant in race.entrants {
-    remark = if entrant.rule.guess() is none { ", which holds no belief" } else { "" }
-    text.add("\n{entrant.rule.title()}{remark}\n{chart.draw(entrant.samples)}")
+  for entrant in race.entrants { text.add("\n{titled_chart(entrant.value, radios)}") }
+  text
+}
+
+fn titled_chart(entrant: Entrant, radios: Int) -> Text {
+  title = entrant.rule.title()
+  if entrant.rule is :fixed(fixed) and fixed.one_in > max_charted_ratio * radios {
+    truths = entrant.samples.map(sample => Sample { ..sample, guess: none })
+    return "{title}, whose belief is above the chart\n{chart.draw(truths)}"
   }
 
-  text
+  remark = if entrant.rule.guess() is none { ", which holds no belief" } else { "" }
+  "{title}{remark}\n{chart.draw(entrant.samples)}"
 }
 
 fn scoreboard(race: Race) -> Text {
