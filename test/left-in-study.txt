@@ -1,5 +1,5 @@
 20 radios, 2,000 slots, and no rushes.
-3 trials, with seeds 1 to 3. Each ± gives a 95% interval, with t = 4.303.
+3 trials, with seeds 1 to 3. Each ± gives an approximate 95% interval, with t = 4.303.
 The scores leave out a warm-up of 500 slots.
 
 Load 0.5: every method faced the same 2,270 messages in all.

@@ -1,5 +1,5 @@
 2 radios, 150 slots, and no rushes.
-1,000 trials, with seeds 1 to 1000. Each ± gives a 95% interval, with t = 1.962.
+1,000 trials, with seeds 1 to 1000. Each ± gives an approximate 95% interval, with t = 1.962.
 
 Load 0.5: every method faced the same 74,744 messages in all.
 

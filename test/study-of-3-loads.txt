@@ -1,5 +1,5 @@
 100 radios, 20,000 slots, and no rushes.
-5 trials, with seeds 1 to 5. Each ± gives a 95% interval, with t = 2.776.
+5 trials, with seeds 1 to 5. Each ± gives an approximate 95% interval, with t = 2.776.
 
 Load 0.36: every method faced the same 36,189 messages in all.
 

@@ -1,5 +1,5 @@
 100 radios, 500 slots, and a rush at 50% of the radios every 1,000 slots.
-2 trials, with seeds 9223372036854775806 to 9223372036854775807. Each ± gives a 95% interval, with t = 12.706.
+2 trials, with seeds 9223372036854775806 to 9223372036854775807. Each ± gives an approximate 95% interval, with t = 12.706.
 
 Load 0.25: every method faced the same 377 messages in all.
 

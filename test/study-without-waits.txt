@@ -1,5 +1,5 @@
 100 radios, 20 slots, and no rushes.
-4 trials, with seeds 1 to 4. Each ± gives a 95% interval, with t = 3.182.
+4 trials, with seeds 1 to 4. Each ± gives an approximate 95% interval, with t = 3.182.
 
 Load 0.05: every method faced the same 4 messages in all.
 

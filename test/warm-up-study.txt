@@ -1,5 +1,5 @@
 20 radios, 2,500 slots, and a rush at 50% of the radios every 1,000 slots.
-3 trials, with seeds 14 to 16. Each ± gives a 95% interval, with t = 4.303.
+3 trials, with seeds 14 to 16. Each ± gives an approximate 95% interval, with t = 4.303.
 The scores leave out a warm-up of 1,000 slots.
 
 Load 0.1: every method faced the same 516 messages in all.
