@@ -138,3 +138,15 @@ test "no fixed odds draw a jammed channel as an empty one" (radios: RadioCount, 
     }
   })
 }
+
+test "a printout never gives a ± before it has said that they're approximate" (
+  lesson: Lesson,
+  slots: FewSlots,
+) with scenarios {
+  with_tool(() => {
+    printed = run_command("{lesson.options()} --slots {slots}").stdout
+    first = printed.lines().first_where(line => line.contains("±"))
+    expect (first is some(line) and line.contains("approximate 95% interval")) == lesson.is_study
+    expect printed.count("95% interval") == Int(lesson.is_study)
+  })
+}
