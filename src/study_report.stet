@@ -17,9 +17,10 @@ pub fn text(by_load: [Results]) -> Text {
 fn introduction(plan: Plan, t: Thousandths) -> Text {
   size = "{counted(plan.pattern.radios, "radio")}, {counted(plan.slots, "slot")}"
   seeds = "seeds {plan.first_seed} to {plan.first_seed + (plan.trials - 1)}"
+  margins = "Each ± gives an approximate 95% interval, with t = {t}"
   """
     {size}, and {report.rushes(plan.pattern, plan.slots)}.
-    {counted(plan.trials, "trial")}, with {seeds}. Each ± gives a 95% interval, with t = {t}.
+    {counted(plan.trials, "trial")}, with {seeds}. {margins}.
     {report.warm_up_line(plan.warm_up)}
     """
 }
