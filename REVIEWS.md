@@ -1,4 +1,6 @@
 # Reviews
+Each review describes the program as it was then. The owner has since decided all seven items below,
+and README.md and NOTES.md say what holds today.
 
 ## 2027-01-08, at 2ec84e9 (after `--warm-up`)
 **No bug found.**
