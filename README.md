@@ -66,6 +66,9 @@ takes 1 to 1000000, since the coins can't give much longer odds accurately. When
 times `--radios`, the fixed rule's chart is drawn from the truth alone, and its title ends "whose
 belief is above the chart".
 
+A wild Bayesian estimate stays on its chart and sets the scale, since it's what the radios believed
+and acted on. Just after a rush, that can flatten the truth into the bottom row.
+
 The belief is an approximation. It has 64 integer weights, for crowds of 0 to 18 and then in steps of
 about a tenth, and a radio sends at the odds of the step that's nearest its estimate.
 
