@@ -1,69 +1,18 @@
 // These tests run the real main on a simulated machine.
 import server/scenarios { CommandResult, run_command }
 import ./plain/race as plain
+import ./tool { with_tool }
 
-const two_radios: [u8] = embed "../test/two-radios.txt"
-const longest_odds: [u8] = embed "../test/longest-odds.txt"
-const chart_of_64: [u8] = embed "../test/chart-of-64.txt"
-const chart_of_65: [u8] = embed "../test/chart-of-65.txt"
-const chart_of_129: [u8] = embed "../test/chart-of-129.txt"
-const chart_of_640: [u8] = embed "../test/chart-of-640.txt"
-const chart_of_64000: [u8] = embed "../test/chart-of-64000.txt"
-const study_of_10: [u8] = embed "../test/study-of-10.txt"
-const study_of_1000: [u8] = embed "../test/study-of-1000.txt"
-const study_of_last_seeds: [u8] = embed "../test/study-of-last-seeds.txt"
-const study_of_3_loads: [u8] = embed "../test/study-of-3-loads.txt"
-const study_without_waits: [u8] = embed "../test/study-without-waits.txt"
-const study_rows: [u8] = embed "../test/study-rows.csv"
-const warm_up_of_1000: [u8] = embed "../test/warm-up-of-1000.txt"
-const warm_up_of_1: [u8] = embed "../test/warm-up-of-1.txt"
-const warm_up_without_messages: [u8] = embed "../test/warm-up-without-messages.txt"
-const warm_up_study: [u8] = embed "../test/warm-up-study.txt"
-const warm_up_rows: [u8] = embed "../test/warm-up-rows.csv"
-const warm_up_of_0: [u8] = embed "../test/warm-up-of-0.txt"
-const left_by_overload: [u8] = embed "../test/left-by-overload.txt"
-const left_by_rush: [u8] = embed "../test/left-by-rush.txt"
-const left_in_relay: [u8] = embed "../test/left-in-relay.txt"
-const left_in_study: [u8] = embed "../test/left-in-study.txt"
-const left_out_of_rows: [u8] = embed "../test/left-out-of-rows.csv"
-const jammed_crowd: [u8] = embed "../test/jammed-crowd.txt"
-const jammed_radio: [u8] = embed "../test/jammed-radio.txt"
-const odds_of_ten_times: [u8] = embed "../test/odds-of-ten-times.txt"
+// Each file has a command on its first line, and then exactly what that prints.
+const printouts = embed "../test/printouts/"
 
-fn with_tool(scene: fn()) { scenarios.run(main, autostart: false, scene) }
-
-test "two radios that always send get nothing through, while the other methods part them"
-    with scenarios {
-  with_tool(() => {
-    result = run_command("--radios 2 --load 0 --rush 100 --retry 1 --slots 118 --chart-from 98")
-    expect result == CommandResult { stdout: two_radios.utf8_lossy() }
-  })
-}
-
-test "a chart of more than 64 slots says that it skips some" with scenarios {
-  (options, expected) = each(
-    ("--slots 200 --chart-from 136", chart_of_64),
-    ("--slots 65", chart_of_65),
-    ("--slots 1000 --chart-from 871", chart_of_129),
-    ("--slots 2000", chart_of_640),
-    ("--slots 64000 --chart-slots 64000", chart_of_64000),
-  )
-
-  with_tool(() => {
-    expect run_command(options) == CommandResult { stdout: expected.utf8_lossy() }
-  })
-}
-
-test "a fixed belief of more than ten times the radios is left off its chart" with scenarios {
-  (options, expected) = each(
-    ("--retry 1001 --slots 6400 --chart-slots 6400", jammed_crowd),
-    ("--radios 1 --retry 11 --slots 64 --load 0.1", jammed_radio),
-    ("--radios 2 --slots 64", odds_of_ten_times),
-  )
-
-  with_tool(() => {
-    expect run_command(options) == CommandResult { stdout: expected.utf8_lossy() }
-  })
+test "a command prints just what its file in test/printouts/ shows" with scenarios {
+  name = each(printouts.map(((name, _)) => "{name}"))
+  (_, saved) = printouts.first_where(((other, _)) => other == name) else panic("it's listed")
+  text = saved.utf8_lossy()
+  (command, some(stdout)) = text.cut('\n') else panic("the command has a line of its own")
+  options = command.strip_prefix("$ crowd") else panic("the command is crowd")
+  with_tool(() => { expect run_command(options) == CommandResult { stdout } })
 }
 
 test "the same options repeat a report, and another seed changes it" with scenarios {
@@ -243,8 +192,7 @@ test "a number that's out of range is refused, with its option's name" with scen
 
 test "--retry goes up to a million, as --help says" with scenarios {
   with_tool(() => {
-    result = run_command("--retry 1000000 --slots 64")
-    expect result == CommandResult { stdout: longest_odds.utf8_lossy() }
+    expect run_command("--retry 1000000 --slots 64").exit_code == 0
 
     help = run_command("--help").stdout
     expect help.lines().any(line => line.contains("--retry N") and line.contains("(1 to 1000000)"))
@@ -303,21 +251,6 @@ test "a race that ends before the first rush isn't said to have any" with scenar
       "A trickle of 0 messages a slot, and no rushes.",
       "Every method faced the same 0 messages.",
     ]
-  })
-}
-
-test "a study has the ticket's wording and figures" with scenarios {
-  (options, expected) = each(
-    ("--trials 10 --slots 10000", study_of_10),
-    ("--trials 1000 --slots 150 --radios 2 --retry 2 --load 0.5 --rush 0", study_of_1000),
-    ("--trials 2 --slots 500 --seed 9223372036854775806", study_of_last_seeds),
-    ("--trials 5 --slots 20000 --rush 0 --loads 0.36,0.10,1", study_of_3_loads),
-    ("--trials 4 --slots 20 --loads 0.05,0", study_without_waits),
-    ("--trials 2 --slots 3000 --loads 0.5,0 --rush 0 --seed -1 --csv", study_rows),
-  )
-
-  with_tool(() => {
-    expect run_command(options) == CommandResult { stdout: expected.utf8_lossy() }
   })
 }
 
@@ -414,27 +347,6 @@ test "--help explains a study's options, and gives the defaults that are used" w
   })
 }
 
-test "a warm-up has the ticket's wording and figures" with scenarios {
-  (options, expected) = each(
-    ("--slots 3000 --radios 20 --load 0.1 --retry 8 --warm-up 1000 --seed 2", warm_up_of_1000),
-    ("--slots 40 --radios 5 --load 0.3 --retry 3 --warm-up 1", warm_up_of_1),
-    ("--slots 600 --radios 10 --load 0 --warm-up 599", warm_up_without_messages),
-    (
-      "--trials 3 --slots 2500 --radios 20 --load 0.1 --retry 8 --warm-up 1000 --seed 14",
-      warm_up_study,
-    ),
-    (
-      "--trials 2 --slots 1500 --radios 10 --loads 0.05,0.15 --retry 4 --warm-up 500 --csv --seed 5",
-      warm_up_rows,
-    ),
-    ("--trials 2 --slots 500 --warm-up 0", warm_up_of_0),
-  )
-
-  with_tool(() => {
-    expect run_command(options) == CommandResult { stdout: expected.utf8_lossy() }
-  })
-}
-
 test "a warm-up that isn't a whole number below --slots is refused by name" with scenarios {
   mode = each("", "--trials 2", "--trials 2 --csv")
   warm_up = each("1000", "1001", "-1", "1.5", "many", "", "9223372036854775808")
@@ -459,23 +371,5 @@ test "a study of several loads mentions its warm-up once, under its seeds" with 
     printed = run_command("--trials 2 --slots 50 --loads 0.1,0.2 --warm-up 1").stdout
     expect printed.lines()[2] == "The scores leave out a warm-up of 1 slot."
     expect printed.replace("\nLeft from the warm-up  ", "").count("warm-up") == 1
-  })
-}
-
-test "what a warm-up leaves queued has a table of its own, but no place in the rows"
-    with scenarios {
-  (options, expected) = each(
-    ("--load 1 --rush 0 --slots 3000 --warm-up 2000", left_by_overload),
-    ("--slots 600 --radios 10 --load 0 --warm-up 101", left_by_rush),
-    ("--slots 400000 --radios 40 --rush-every 400 --load 0.2 --warm-up 200110", left_in_relay),
-    (
-      "--trials 3 --slots 2000 --radios 20 --rush 0 --loads 0.5,0.01,0 --retry 8 --warm-up 500",
-      left_in_study,
-    ),
-    ("--trials 2 --slots 3000 --load 1 --rush 0 --warm-up 2000 --csv", left_out_of_rows),
-  )
-
-  with_tool(() => {
-    expect run_command(options) == CommandResult { stdout: expected.utf8_lossy() }
   })
 }

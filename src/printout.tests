@@ -2,10 +2,8 @@
 import server/scenarios { run_command }
 import ./channel { RadioCount }
 import ./coins { Odds, max_odds }
-import ./main as crowd
+import ./tool { with_tool }
 import ./traffic { Percent }
-
-fn with_tool(scene: fn()) { scenarios.run(crowd.main, autostart: false, scene) }
 
 // Returns a report as one section, or a study as one for each load.
 fn sections(options: Str) -> List<Text> {

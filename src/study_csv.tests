@@ -1,7 +1,7 @@
 // These tests check a study's tables against its rows, as a student would.
 import server/scenarios { run_command }
-import ./main as crowd
 import ./student
+import ./tool { with_tool }
 import ./traffic { Percent }
 
 // The wait is in thousandths.
@@ -109,16 +109,16 @@ test "a student gets every total, ± figure and verdict from the rows" (
 ) with scenarios {
   options = "--trials {trials} --slots {Int(slots) + 1} --radios {Int(radios) + 1} "
     + "--load {F64(load) / 100.0} --rush {rush} --retry {Int(retry) + 1} --seed {seed}"
-  scenarios.run(crowd.main, autostart: false, () => expect_tables_from_rows(options))
+  with_tool(() => expect_tables_from_rows(options))
 }
 
 test "so does one whose trials have thousands of messages, or only sometimes any" with scenarios {
   options = each("--trials 3 --slots 5000 --load 1", "--trials 4 --slots 20 --load 0.05")
-  scenarios.run(crowd.main, autostart: false, () => expect_tables_from_rows(options))
+  with_tool(() => expect_tables_from_rows(options))
 }
 
 // The first warm-up leaves a backlog, and the second leaves only some trials with messages.
 test "so does one with a warm-up" with scenarios {
   options = each("--slots 900 --warm-up 110", "--slots 120 --warm-up 101 --load 0.05")
-  scenarios.run(crowd.main, autostart: false, () => expect_tables_from_rows("--trials 4 {options}"))
+  with_tool(() => expect_tables_from_rows("--trials 4 {options}"))
 }

@@ -1,3 +1,4 @@
+$ crowd --trials 3 --slots 2500 --radios 20 --load 0.1 --retry 8 --warm-up 1000 --seed 14
 20 radios, 2,500 slots, and a rush at 50% of the radios every 1,000 slots.
 3 trials, with seeds 14 to 16. Each ± gives an approximate 95% interval, with t = 4.303.
 The scores leave out a warm-up of 1,000 slots.

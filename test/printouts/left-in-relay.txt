@@ -1,3 +1,4 @@
+$ crowd --slots 400000 --radios 40 --rush-every 400 --load 0.2 --warm-up 200110
 40 radios, 400,000 slots.
 A trickle of 0.2 messages a slot, and a rush at 50% of the radios every 400 slots.
 The scores leave out a warm-up of 200,110 slots.

@@ -1,3 +1,4 @@
+$ crowd --trials 2 --slots 3000 --load 1 --rush 0 --warm-up 2000 --csv
 load,seed,method,arrived,delivered,backlog,mean_wait,radios_off
 1,1,fixed,1070,0,1070,504.591,80.000
 1,1,tree,1070,0,1070,504.591,

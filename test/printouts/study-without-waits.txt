@@ -1,3 +1,4 @@
+$ crowd --trials 4 --slots 20 --loads 0.05,0
 100 radios, 20 slots, and no rushes.
 4 trials, with seeds 1 to 4. Each ± gives an approximate 95% interval, with t = 3.182.
 

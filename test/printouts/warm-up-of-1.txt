@@ -1,3 +1,4 @@
+$ crowd --slots 40 --radios 5 --load 0.3 --retry 3 --warm-up 1
 5 radios, 40 slots.
 A trickle of 0.3 messages a slot, and no rushes.
 The scores leave out a warm-up of 1 slot.

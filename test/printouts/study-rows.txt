@@ -1,3 +1,4 @@
+$ crowd --trials 2 --slots 3000 --loads 0.5,0 --rush 0 --seed -1 --csv
 load,seed,method,arrived,delivered,backlog,mean_wait,radios_off
 0.5,-1,fixed,1506,215,1291,1188.553,66.487
 0.5,-1,tree,1506,1067,439,420.297,

@@ -1,3 +1,4 @@
+$ crowd --slots 200 --chart-from 136
 100 radios, 200 slots.
 A trickle of 0.25 messages a slot, and a rush at 50% of the radios every 1,000 slots.
 Every method faced the same 93 messages.

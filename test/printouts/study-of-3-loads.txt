@@ -1,3 +1,4 @@
+$ crowd --trials 5 --slots 20000 --rush 0 --loads 0.36,0.10,1
 100 radios, 20,000 slots, and no rushes.
 5 trials, with seeds 1 to 5. Each ± gives an approximate 95% interval, with t = 2.776.
 

@@ -1,6 +1,7 @@
+$ crowd --slots 600 --radios 10 --load 0 --warm-up 599
 10 radios, 600 slots.
 A trickle of 0 messages a slot, and a rush at 50% of the radios every 1,000 slots.
-The scores leave out a warm-up of 101 slots.
+The scores leave out a warm-up of 599 slots.
 Every method faced the same 0 messages.
 
 Radios waiting:   × truth   ○ belief   ⊗ both   ░ the belief's 90% range
@@ -56,11 +57,6 @@ Fixed 1 in 20   -                  0        0          -
 Tree splitting  -                  0        0          -
 Bayesian        -                  0        0          -
 
-Left from the warm-up  Queued as it ended  Delivered since
-Fixed 1 in 20                           8                8
-Tree splitting                          8                8
-Bayesian                                8                8
-
 Belief         Radios off, on average  Truth in its 90% range
-Fixed 1 in 20                    19.4                       -
-Bayesian                          0.2          99.0% of slots
+Fixed 1 in 20                    20.0                       -
+Bayesian                          0.0         100.0% of slots

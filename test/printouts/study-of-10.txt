@@ -1,3 +1,4 @@
+$ crowd --trials 10 --slots 10000
 100 radios, 10,000 slots, and a rush at 50% of the radios every 1,000 slots.
 10 trials, with seeds 1 to 10. Each ± gives an approximate 95% interval, with t = 2.262.
 

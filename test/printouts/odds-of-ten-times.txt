@@ -1,3 +1,4 @@
+$ crowd --radios 2 --slots 64
 2 radios, 64 slots.
 A trickle of 0.25 messages a slot, and no rushes.
 Every method faced the same 10 messages.

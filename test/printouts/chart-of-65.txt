@@ -1,3 +1,4 @@
+$ crowd --slots 65
 100 radios, 65 slots.
 A trickle of 0.25 messages a slot, and no rushes.
 Every method faced the same 11 messages.

@@ -1,3 +1,4 @@
+$ crowd --radios 2 --load 0 --rush 100 --retry 1 --slots 118 --chart-from 98
 2 radios, 118 slots.
 A trickle of 0 messages a slot, and a rush at 100% of the radios every 1,000 slots.
 Every method faced the same 2 messages.

@@ -1,3 +1,4 @@
+$ crowd --slots 64000 --chart-slots 64000
 100 radios, 64,000 slots.
 A trickle of 0.25 messages a slot, and a rush at 50% of the radios every 1,000 slots.
 Every method faced the same 19,231 messages.

@@ -1,3 +1,4 @@
+$ crowd --trials 2 --slots 1500 --radios 10 --loads 0.05,0.15 --retry 4 --warm-up 500 --csv --seed 5
 load,seed,method,arrived,delivered,backlog,mean_wait,radios_off
 0.05,5,fixed,54,54,0,4.074,3.744
 0.05,5,tree,54,54,0,1.204,

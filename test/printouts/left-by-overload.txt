@@ -1,3 +1,4 @@
+$ crowd --load 1 --rush 0 --slots 3000 --warm-up 2000
 100 radios, 3,000 slots.
 A trickle of 1 message a slot, and no rushes.
 The scores leave out a warm-up of 2,000 slots.

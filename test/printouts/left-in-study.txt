@@ -1,3 +1,4 @@
+$ crowd --trials 3 --slots 2000 --radios 20 --rush 0 --loads 0.5,0.01,0 --retry 8 --warm-up 500
 20 radios, 2,000 slots, and no rushes.
 3 trials, with seeds 1 to 3. Each ± gives an approximate 95% interval, with t = 4.303.
 The scores leave out a warm-up of 500 slots.

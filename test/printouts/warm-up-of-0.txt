@@ -1,3 +1,4 @@
+$ crowd --trials 2 --slots 500 --warm-up 0
 100 radios, 500 slots, and a rush at 50% of the radios every 1,000 slots.
 2 trials, with seeds 1 to 2. Each ± gives an approximate 95% interval, with t = 12.706.
 

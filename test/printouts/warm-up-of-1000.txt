@@ -1,3 +1,4 @@
+$ crowd --slots 3000 --radios 20 --load 0.1 --retry 8 --warm-up 1000 --seed 2
 20 radios, 3,000 slots.
 A trickle of 0.1 messages a slot, and a rush at 50% of the radios every 1,000 slots.
 The scores leave out a warm-up of 1,000 slots.

@@ -1,3 +1,4 @@
+$ crowd --trials 1000 --slots 150 --radios 2 --retry 2 --load 0.5 --rush 0
 2 radios, 150 slots, and no rushes.
 1,000 trials, with seeds 1 to 1000. Each ± gives an approximate 95% interval, with t = 1.962.
 

@@ -1,3 +1,4 @@
+$ crowd --radios 1 --retry 11 --slots 64 --load 0.1
 1 radio, 64 slots.
 A trickle of 0.1 messages a slot, and no rushes.
 Every method faced the same 5 messages.

@@ -1,3 +1,4 @@
+$ crowd --retry 1001 --slots 6400 --chart-slots 6400
 100 radios, 6,400 slots.
 A trickle of 0.25 messages a slot, and a rush at 50% of the radios every 1,000 slots.
 Every method faced the same 2,005 messages.

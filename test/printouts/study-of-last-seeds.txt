@@ -1,3 +1,4 @@
+$ crowd --trials 2 --slots 500 --seed 9223372036854775806
 100 radios, 500 slots, and a rush at 50% of the radios every 1,000 slots.
 2 trials, with seeds 9223372036854775806 to 9223372036854775807. Each ± gives an approximate 95% interval, with t = 12.706.
 
