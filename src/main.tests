@@ -279,6 +279,18 @@ test "a study's options are refused by name, even at their default values" with 
   })
 }
 
+test "a refusal names both of the options that don't go together" with scenarios {
+  (options, reason) = each(
+    ("--slots 640 --chart-from 640", "--chart-from must be less than --slots"),
+    ("--slots 500 --csv", "--csv needs --trials"),
+  )
+
+  with_tool(() => {
+    stderr = "crowd: {reason} (see --help)\n"
+    expect run_command(options) == CommandResult { exit_code: 2, stderr }
+  })
+}
+
 test "an item of --loads is read, printed and refused as --load is" with scenarios {
   item = each(
     "0.10",
