@@ -1,6 +1,7 @@
 // These tests run the real main on a simulated machine.
 import server/scenarios { CommandResult, run_command }
 import ./plain/race as plain
+import ./printed_table { table_with }
 import ./tool { with_tool }
 
 // Each file has a command on its first line, and then exactly what that prints.
@@ -23,18 +24,11 @@ test "the same options repeat a report, and another seed changes it" with scenar
   })
 }
 
-// Returns the words after a method's title, in a table that begins with this heading.
-fn table_row(report: Str, heading: Str, title: Str) -> List<Text> {
-  rows = report.cut_text("\n{heading} ").1 else panic("the report has the table")
-  row = rows.cut_text("\n{title} ").1 else panic("the table has the method")
-  row.lines()[0].words().map(word => word.replace(",", ""))
-}
-
 fn expect_mean(printed: Str, total: i128, count: Int) {
   if count == 0 {
     expect printed == "-"
   } else {
-    expect printed.to_float() is some(mean)
+    expect printed.replace(",", "").to_float() is some(mean)
       and (mean - F64(Int(total)) / F64(count)).abs() < 0.050_001
   }
 }
@@ -62,15 +56,16 @@ fn expect_plain_report(
   for slot in chart_from..end by step { sampled.push(slot) }
 
   titles: List<Text> = ["Fixed 1 in {retry}", "Tree splitting", "Bayesian"]
+  (scores, beliefs) = (table_with(printed, "Method"), table_with(printed, "Belief"))
   for at, expected in plain.run(pattern, retry, seed, slots, sampled, warm_up) {
     (arrived, delivered) = (expected.arrived, expected.delivered)
     expect printed.contains("Every method faced the same {arrived.with_commas()} message")
 
-    row = table_row(printed, "Method", titles[at])
-    filled = row[0].count("█")
+    filled = scores.cell(titles[at], "Work done").count("█")
     expect 2 * (filled * arrived - 20 * delivered).abs() <= arrived
-    expect row[1] == "{delivered}" and row[2] == "{expected.backlog}"
-    expect_mean(row[3], expected.slots_waited, arrived)
+    expect scores.cell(titles[at], "Delivered") == delivered.with_commas()
+    expect scores.cell(titles[at], "Backlog") == expected.backlog.with_commas()
+    expect_mean(scores.cell(titles[at], "Mean wait"), expected.slots_waited, arrived)
 
     var remark = if at == 1 { ", which holds no belief" } else { "" }, drawn = copy expected.samples
     if at == 0 and retry > 10 * radios {
@@ -81,11 +76,11 @@ fn expect_plain_report(
     expect printed.contains("\n{titles[at]}{remark}\n{chart.draw(drawn)}\n")
     if at == 1 { continue }
 
-    scores = table_row(printed, "Belief", titles[at])
-    expect_mean(scores[0], expected.accuracy.radios_off, slots - warm_up)
+    radios_off = beliefs.cell(titles[at], "Radios off, on average")
+    expect_mean(radios_off, expected.accuracy.radios_off, slots - warm_up)
     if at == 2 {
       expect_mean(
-        scores[1].trim_suffix("%"),
+        beliefs.cell(titles[at], "Truth in its 90% range").trim_suffix("% of slots"),
         100 * i128(expected.accuracy.slots_in_range),
         slots - warm_up,
       )

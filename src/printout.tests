@@ -2,6 +2,7 @@
 import server/scenarios { run_command }
 import ./channel { RadioCount }
 import ./coins { Odds, max_odds }
+import ./printed_table { find_table, table_with }
 import ./tool { with_tool }
 import ./traffic { Percent }
 
@@ -13,22 +14,9 @@ fn sections(options: Str) -> List<Text> {
   if parts.size == 1 { parts } else { copy parts[1..] }
 }
 
-fn cells(line: Str) -> List<Text> {
-  line.split_text("  ").filter(cell => not cell.is_blank()).map(cell => "{cell.trim()}")
-}
-
-// Returns each method's figure in the first column that has this heading, if any does.
-fn column(section: Str, heading: Str) -> List<Int>? {
-  lines = section.lines()
-  top = try lines.find_where(line => cells(line).has(heading))
-  at = try cells(lines[top]).find(heading)
-  lines[top + 1..top + 4].map(
-    line => cells(line)[at].replace(",", "").to_int() else panic("the figure is an integer")
-  )
-}
-
+// Returns each method's figure in a column of the "Work done" table.
 fn score(section: Str, heading: Str) -> List<Int> {
-  column(section, heading) else panic("every section has its scores")
+  table_with(section, "Work done").integers(heading)
 }
 
 // The truth comes from races that have no warm-up: the whole one, and one that stops where it ends.
@@ -36,14 +24,15 @@ fn expect_all_work_shown(options: Str, slots: Int, warm_up: Int) {
   whole = sections("{options} --slots {slots}")
   stopped = sections("{options} --slots {warm_up}")
   for at, section in sections("{options} --slots {slots} --warm-up {warm_up}") {
-    since = column(section, "Delivered since") else [0, 0, 0]
+    shown = find_table(section, "Left from the warm-up")
+    since = shown?.integers("Delivered since") else [0, 0, 0]
     for method, delivered in score(section, "Delivered") {
       expect delivered + since[method]
         == score(whole[at], "Delivered")[method] - score(stopped[at], "Delivered")[method]
     }
 
     left = score(stopped[at], "Backlog")
-    expect column(section, "Queued as it ended") == if left.sum() > 0 { left } else { none }
+    expect shown?.integers("Queued as it ended") == if left.sum() > 0 { left } else { none }
     expect not whole[at].contains("warm-up")
   }
 }
@@ -72,10 +61,7 @@ fn expect_cut_off_waits_marked(options: Str) {
   for section in sections(options) {
     is_cut_off = score(section, "Backlog").any(backlog => backlog > 0)
     expect section.count(warning) == Int(is_cut_off)
-    for paragraph in section.split_text("\n\n") {
-      lines = paragraph.lines()
-      expect (lines.last() == warning) == (is_cut_off and cells(lines[0]).has("Mean wait"))
-    }
+    expect table_with(section, "Mean wait").notes == List.filled(Int(is_cut_off), "{warning}")
   }
 }
 

@@ -1,5 +1,6 @@
 // These tests check a study's tables against its rows, as a student would.
 import server/scenarios { run_command }
+import ./printed_table { table_with }
 import ./student
 import ./tool { with_tool }
 import ./traffic { Percent }
@@ -39,7 +40,7 @@ fn figure(hundredths: Int) -> Text {
   "{if hundredths < 0 { "-" } else { "" }}{(size / 100).with_commas()}.{(size % 100).zero_pad(2)}"
 }
 
-// The cells of a line about one method, or about it minus a rival.
+// The cells after the title, in a line about one method or about it minus a rival.
 fn expected_cells(own: [Row], rival: [Row]) -> List<Text> {
   var deliveries = own.map(row => 1000 * row.delivered), waits = own.filter_map(row => row.wait)
   has_waits = waits.size == own.size
@@ -65,16 +66,8 @@ fn expected_cells(own: [Row], rival: [Row]) -> List<Text> {
   cells
 }
 
-// Returns a table line's cells, after its title.
-fn printed_cells(line: Str) -> List<Text> {
-  cells: List<Text> =
-    line.split_text("  ").filter(cell => not cell.is_blank()).map(cell => "{cell.trim()}")
-  copy cells[1..]
-}
-
 fn expect_tables_from_rows(options: Str) {
   printed = run_command(options).stdout
-  lines = printed.lines().filter(line => not line.contains("warm-up")).map(line => "{line}")
   rows = run_command("{options} --csv").stdout.lines()[1..].map(line => read_row(line))
   for row in rows {
     expect row.arrived == row.delivered + row.backlog
@@ -83,17 +76,20 @@ fn expect_tables_from_rows(options: Str) {
 
   names: List<Text> = ["fixed", "tree", "bayesian"]
   by_method = names.map(name => rows.filter(row => row.method == name))
-  per_trial = lines.find_where(line => line.starts_with("Per trial")) else panic("it's printed")
-  for at, own in by_method {
-    expect lines[3].contains("the same {own.sum(row => row.arrived).with_commas()} message")
-    expect printed_cells(lines[6 + at])[1..3]
-      == [own.sum(row => row.delivered).with_commas(), own.sum(row => row.backlog).with_commas()]
-    expect printed_cells(lines[per_trial + 1 + at]) == expected_cells(own, [])
+  load_line = printed.split_text("\n\n")[1]
+  for own in by_method {
+    expect load_line.contains("the same {own.sum(row => row.arrived).with_commas()} message")
   }
 
-  for at in 0..2 {
-    expect printed_cells(lines[per_trial + 4 + at]) == expected_cells(by_method[2], by_method[at])
-  }
+  pooled = table_with(printed, "Work done")
+  expect pooled.column("Delivered")
+    == by_method.map(own => own.sum(row => row.delivered).with_commas())
+  expect pooled.column("Backlog") == by_method.map(own => own.sum(row => row.backlog).with_commas())
+
+  methods = by_method.map(own => expected_cells(own, []))
+  differences = by_method[..2].map(rival => expected_cells(by_method[2], rival))
+  expect table_with(printed, "Per trial").rows.map(cells => copy cells[1..])
+    == methods + differences
 }
 
 type FewTrials = Int where 2 <= it <= 8
