@@ -32,36 +32,21 @@ expect_delivered Fixed 30500 32000
 expect_delivered Tree 345000 350000
 expect_delivered Bayesian 364000 371000
 
-# Only a built program has threads and real vectors. These are the checksums of reports whose charts
-# and scores came from the untuned program, which played every slot in turn on one core.
-# They leave out the sixth line, which has to give $2 as the distance between columns, and the
-# warning under the scores, which has to be there just when a method has a backlog.
-warning="A method with a backlog has messages still waiting, so its mean wait is a lower bound."
-expect_report() {
-  expected=$1
-  caption="Each column is one slot in every $2, so a peak can fall between columns."
-  shift 2
-  "$PROGRAM" "$@" > report
-  due=$(grep -A 3 '^Method ' report | awk -v line="$warning" '
-    NR > 1 && $(NF - 1) != "0" { print line; exit }')
-  [ "$(sed -n 6p report)" = "$caption" ] &&
-    [ "$(grep -A 4 '^Method ' report | tail -n 1)" = "$due" ] &&
-    [ "$(sed 6d report | grep -v -x -F "$warning" | cksum | awk '{ print $1 }')" = "$expected" ] ||
-    { echo "the report has changed for: $*"; cat report; exit 1; }
+# A saved printout has a command on its first line, and then exactly what that prints.
+expect_printout() {
+  "$PROGRAM" $(sed -n '1s/^\$ crowd//p' "$1") > report
+  sed 1d "$1" | diff - report || { echo "the program doesn't print $1"; exit 1; }
 }
 
-expect_report 1838803482 10 --slots 10000000
-expect_report 547697937 10 --slots 10000000 --retry 50
-expect_report 2848640992 10 --slots 10000000 --radios 30 --load 0.3
-expect_report 3463953948 156,250 --slots 10000000 --load 0.36 --rush 0 --chart-slots 10000000
-expect_report 1869120532 10 --slots 10000000 --load 1
-expect_report 2251593473 10 --slots 10000000 --radios 1000 --rush 5
+# Only a built program has threads and real vectors. The long printouts' charts and scores came from
+# the untuned program, which played every slot in turn on one core.
+tests=$(dirname "$0")
+for saved in "$tests"/printouts/* "$tests"/long-printouts/*; do expect_printout "$saved"; done
 
-# The first relay's legs soon meet, and the second's seldom do.
 for cores in 1 2 3 4; do
   export STET_CORES=$cores
-  expect_report 1912553452 15,625 --chart-slots 1000000
-  expect_report 3635395910 6,250 --radios 24 --slots 400000 --chart-slots 400000
+  expect_printout "$tests/long-printouts/legs-soon-meet.txt"
+  expect_printout "$tests/long-printouts/legs-seldom-meet.txt"
 done
 
 # Each warm-up ends just after a rush, in a different leg of the relay.
