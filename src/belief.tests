@@ -156,7 +156,7 @@ test "after any run of outcomes, the belief is the plain version's" (runs: List<
 }
 
 // The quick estimate is furthest from the exact one when the crowd is large.
-test "so it is while it follows a crowd of any size" {
+test "the belief is the plain version's while it follows a crowd of any size" {
   crowd = each(3, 30, 100, 400, 1000, 1600)
   var rng = random.new(crowd), belief = Belief.new(), expected = plain.Belief.new()
   for _ in 0..10_000 {
@@ -169,7 +169,10 @@ test "so it is while it follows a crowd of any size" {
   }
 }
 
-test "so it is during a calm" (start: List<Outcome>, runs: List<(Bool, u8)>) {
+test "the belief is the plain version's during a calm" (
+  start: List<Outcome>,
+  runs: List<(Bool, u8)>,
+) {
   var belief = Belief.new(), expected = plain.Belief.new()
   for outcome in start.first_items(20) { hear_both(edit belief, edit expected, outcome) }
   while not belief.always_sends() { hear_both(edit belief, edit expected, :empty) }

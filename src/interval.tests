@@ -10,7 +10,9 @@ test "a mean that's exactly between two figures goes away from zero" {
 }
 
 // 12.706 × 12.5 is 158.825.
-test "so does a margin" { expect printed([144, 169]) == "156.50 ± 158.83" }
+test "a margin that's exactly between two figures goes away from zero" {
+  expect printed([144, 169]) == "156.50 ± 158.83"
+}
 
 test "a mean that's just below zero has no minus sign" {
   expect printed([-0.004, -0.004]) == "0.00 ± 0.00"

@@ -95,7 +95,7 @@ test "a report prints the plain version's numbers, and charts its slots" with sc
   with_tool(() => expect_plain_report(pattern, 7, 3, chart_from, chart_slots, each(0, 105, 299)))
 }
 
-test "so does a report of a generated race" (
+test "a generated race's report prints the plain version's numbers, and charts its slots" (
   radios: u8,
   load: Percent,
   rush: Percent,
@@ -152,7 +152,7 @@ test "every report charts each slot and what was heard, or gives its columns' tr
   with_tool(() => expect_true_spacing(chart_from + slots_left, chart_from, chart_slots))
 }
 
-test "so does one where the distance changes, whether the chart or the run ends first"
+test "a chart's spacing is true where it changes, whether the chart or the run ends first"
     with scenarios {
   charted = each(1, 2, 64, 65, 128, 129)
   with_tool(() => {
@@ -194,7 +194,7 @@ test "--retry goes up to a million, as --help says" with scenarios {
   })
 }
 
-test "any other integer is refused with that range, even one that doesn't fit in 64 bits"
+test "an integer outside --retry's range is refused with that range, even if it's over 64 bits"
     with scenarios {
   retry = each(
     "1000001",

@@ -107,10 +107,10 @@ test "a race plays out as lone radios would" (
   compare(Pattern { radios, load, rush, rush_every: 15 }, Odds(retry), seed, 130, each(1, 45))
 }
 
-test "so does a race with a large crowd" {
+test "a race with a large crowd plays out as lone radios would" {
   compare(Pattern { radios: 70, load: 0.2, rush: 60, rush_every: 300 }, 20, 1, 700, each(1, 350))
 }
 
-test "so does an overloaded race, in which the fixed rule jams" {
+test "an overloaded race, in which the fixed rule jams, plays out as lone radios would" {
   compare(Pattern { radios: 20, load: 1.0, rush: 60, rush_every: 300 }, 6, 1, 600, each(1, 100))
 }

@@ -80,7 +80,7 @@ test "a table of waits has a warning under it just when a scored message is stil
 
 // The first two leave only the warm-up's messages queued. Then only tree splitting has a backlog,
 // only the Bayesian rule, and only the fixed rule in some of its trials.
-test "so it does whichever method or trial has the backlog, and not for a warm-up's"
+test "a table of waits warns of any method's or trial's backlog, and not of a warm-up's"
     with scenarios {
   options = each(
     "--load 0 --slots 110 --warm-up 101",

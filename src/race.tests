@@ -119,7 +119,7 @@ test "a lesson's races come out as the plain version's do" {
   compare_with_plain(Pattern { radios, load, rush, rush_every: 1000 }, Odds(retry), 1, 20_000)
 }
 
-test "so do races at the limits of the options" {
+test "races at the limits of the options come out as the plain version's do" {
   set_time_limit(120s)
   pattern = Pattern {
     radios: each(1, 1000),
@@ -131,7 +131,7 @@ test "so do races at the limits of the options" {
   compare_with_plain(pattern, each(1, u32(max_odds)), -1, 400)
 }
 
-test "so do generated races" (
+test "generated races come out as the plain version's do" (
   radios: u8,
   load: Load,
   rush: Percent,
@@ -178,7 +178,7 @@ test "a crowd that keeps filling and emptying comes out as the plain version's d
 }
 
 // Without rushes the legs can't meet. Some of these are empty, or shorter than a block.
-test "so does a relay whose legs meet late or never" {
+test "a relay whose legs meet late or never comes out as the plain version's race does" {
   set_time_limit(120s)
   (load, rush) = each((0.0, 0), (0.3, 0), (0.25, 50), (1.0, 100))
   var rng = random.new(each(1, 2, 3))
@@ -188,7 +188,7 @@ test "so does a relay whose legs meet late or never" {
   expect_plain_result(course, 8, run_shuffled(course, 8, leg_ends, edit rng).result(course))
 }
 
-test "so does a relay whose legs meet, as they do after a few large rushes" {
+test "a relay whose legs meet after a few large rushes comes out as the plain version's race does" {
   set_time_limit(120s)
   seed = each(1, 2)
   var rng = random.new(seed)
@@ -199,7 +199,12 @@ test "so does a relay whose legs meet, as they do after a few large rushes" {
   expect_plain_result(course, 30, finished.result(course))
 }
 
-test "so does a generated relay" (radios: u8, load: Load, rush: Percent, seed: Int) {
+test "a generated relay comes out as the plain version's race does" (
+  radios: u8,
+  load: Load,
+  rush: Percent,
+  seed: Int,
+) {
   var rng = random.new(seed)
   pattern = Pattern { radios: radios % 40 + 1, load, rush, rush_every: 70 }
   sampled = Set.of(List.filled_by(12, _ => rng.below(250))).keys().sorted()
@@ -208,7 +213,7 @@ test "so does a generated relay" (radios: u8, load: Load, rush: Percent, seed: I
   expect_plain_result(course, 8, run_shuffled(course, 8, leg_ends, edit rng).result(course))
 }
 
-test "so does a race that chooses a relay itself, and doesn't divide evenly into legs" {
+test "a race that chooses a relay itself, with uneven legs, comes out as the plain version's does" {
   pattern = Pattern { radios: 12, load: 0.02, rush: 100, rush_every: 40 }
   course = sampled_course(pattern, 1, 12_031)
   expect relay.suits(course)
@@ -256,7 +261,7 @@ test "a warm-up changes nothing that the radios do, and the scores are the plain
 
 // In the overloads, some radios run out of leftovers long before others. The second jams the fixed
 // rule, and has every radio waiting under the Bayesian one.
-test "so are those of a long race, wherever in a block its warm-up ends" {
+test "a long race's scores are the plain version's, wherever in a block its warm-up ends" {
   set_time_limit(120s)
   (radios, load, rush, retry) = each((100, 0.25, 50, 50), (20, 0.6, 0, 6), (3, 1.0, 0, 3))
   pattern = Pattern { radios, load, rush, rush_every: 1000 }
@@ -265,7 +270,7 @@ test "so are those of a long race, wherever in a block its warm-up ends" {
 }
 
 // Each warm-up ends in a rush's wake: in the first leg, just after another starts, or in the last.
-test "so are those of a relay whose legs meet" {
+test "after a warm-up, the scores of a relay whose legs meet are the plain version's" {
   set_time_limit(120s)
   warm_up = each(410, 10_010, 31_910)
   var rng = random.new(warm_up)
@@ -277,7 +282,7 @@ test "so are those of a relay whose legs meet" {
   expect_plain_result(course, 30, finished.result(course))
 }
 
-test "so are those of a generated relay, one of whose legs starts at or by the warm-up's end" (
+test "a generated relay's scores are the plain version's if a leg starts at or by the warm-up's end" (
   radios: u8,
   load: Load,
   rush: Percent,

@@ -108,13 +108,14 @@ test "a student gets every total, ± figure and verdict from the rows" (
   with_tool(() => expect_tables_from_rows(options))
 }
 
-test "so does one whose trials have thousands of messages, or only sometimes any" with scenarios {
+test "a study's figures come from its rows if trials have thousands of messages, or sometimes none"
+    with scenarios {
   options = each("--trials 3 --slots 5000 --load 1", "--trials 4 --slots 20 --load 0.05")
   with_tool(() => expect_tables_from_rows(options))
 }
 
 // The first warm-up leaves a backlog, and the second leaves only some trials with messages.
-test "so does one with a warm-up" with scenarios {
+test "a study's figures come from its rows after a warm-up" with scenarios {
   options = each("--slots 900 --warm-up 110", "--slots 120 --warm-up 101 --load 0.05")
   with_tool(() => expect_tables_from_rows("--trials 4 {options}"))
 }
