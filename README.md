@@ -275,7 +275,7 @@ report in which one of these is false:
 - Two legs of the Bayesian rule's race are only joined where they match.
 - At the end, each method has played all the slots and sampled the charted ones, and its deliveries
   plus its backlog are the arrivals that the report prints, once the warm-up's are left out.
-- No block runs across the end of the warm-up.
+- No block runs across the end of the warm-up, and nothing is scored or left out before then.
 
 Indexes and overflow are checked too, where the compiler can't rule them out.
 

@@ -23,9 +23,12 @@ pub type Channel {
   pub readonly arrived: Int = 0,
   pub readonly delivered: Int = 0,
 
-  // The messages that arrived in the warm-up, once that's over. Those that are still queued are its
-  // leftovers. A radio sends its oldest message first, so they're at the front of their queues.
+  // How many messages arrived in the warm-up, once that's over. This is the method's own count, and
+  // `Entrant.has_faced` checks it against the traffic's.
   pub readonly unscored: Int = 0,
+
+  // Those of them that are still queued are the leftovers. A radio sends its oldest message first,
+  // so they're at the front of their queues. Keeping their sum lets the loops skip the list.
   pub readonly leftovers: List<Int>,  // by radio
   pub readonly leftover_count: Int = 0,
 }

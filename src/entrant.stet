@@ -6,15 +6,14 @@ import ./coins { Coins }
 import ./ideal { Run }
 import ./proofs/listing
 import ./rule { Guess, Ideal, Rule }
+import ./scorecard { Scorecard }
 import ./traffic { Block, Traffic }
 
 pub type Entrant {
   pub readonly rule: Rule,
   pub readonly channel: Channel,
-  pub readonly slot: Int = 0,           // the next to be played
-  pub readonly slots_waited: i128 = 0,  // by scored messages, including those still queued
-  pub readonly left_queued: Int = 0,    // the backlog as the warm-up ended, once it has
-  pub readonly accuracy: Accuracy = Accuracy {},
+  pub readonly slot: Int = 0,  // the next to be played
+  pub readonly scorecard: Scorecard = Scorecard {},
   pub readonly samples: List<Sample> = [],
 }
   // A radio is listed as waiting just when it holds a message.
@@ -31,18 +30,17 @@ pub spec fn Sample.shows(self, played: Ideal) -> Bool {
     and @outcome == ideal.heard(played.sending(0))
 }
 
-// How a rule's guesses compared with the truth, added up over the scored slots.
-pub data Accuracy { radios_off: i128 = 0, slots_in_range: Int = 0 }
+// What the warm-up left to the scored slots: "Queued as it ended" and "Delivered since".
+pub data Carryover { queued: Int = 0, delivered: Int = 0 }
 
-// The warm-up's messages that were still queued as it ended, and how many of them are now through.
-pub data Leftovers { queued: Int = 0, delivered: Int = 0 }
-
-pub fn Entrant.leftovers(self) -> Leftovers {
-  Leftovers { queued: @left_queued, delivered: @left_queued - @channel.leftover_count }
+// Each message that the warm-up left is either through by now, or still one of the leftovers.
+pub fn Entrant.carryover(self) -> Carryover {
+  delivered = @scorecard.leftovers_delivered
+  Carryover { queued: delivered + @channel.leftover_count, delivered }
 }
 
 // Its Delivered plus its "Delivered since".
-spec fn Entrant.work_shown(self) -> Int { @channel.scored().delivered + @leftovers().delivered }
+spec fn Entrant.work_shown(self) -> Int { @channel.scored().delivered + @carryover().delivered }
 
 pub fn Entrant.new(take rule: Rule, radios: RadioCount) -> Entrant {
   require rule.is_idle()
@@ -56,6 +54,7 @@ pub fn Entrant.play(edit self, block: Block, is_sampled: Bool = false, warm_up: 
   spec wanted = Ideal { rule: old @rule, start: Run.of(old @channel), block }
   require block.radios == @channel.queues.size and block.first_slot == @slot
   require warm_up <= @slot or warm_up >= @slot + block.slots
+  require warm_up <= @slot or (@channel.unscored == 0 and @scorecard == Scorecard {})
   claim @slot == old @slot + block.slots
 
   // No radio peeks: the block comes out as it would among separate radios.
@@ -84,9 +83,9 @@ pub fn Entrant.play(edit self, block: Block, is_sampled: Bool = false, warm_up: 
   // What's left from the warm-up is the backlog as it ends. From then on, each message that gets
   // through counts just once: as a scored one, or as one of those.
   claim if @slot == warm_up and block.slots > 0 {
-    @leftovers() == Leftovers { queued: @channel.backlog() } and @channel.scored().delivered == 0
+    @carryover() == Carryover { queued: @channel.backlog() } and @channel.scored().delivered == 0
   } else {
-    @leftovers().queued == (old self).leftovers().queued
+    @carryover().queued == (old self).carryover().queued
       and @work_shown() - (old self).work_shown() == @channel.delivered - old @channel.delivered
   }
 
@@ -97,11 +96,11 @@ pub fn Entrant.play(edit self, block: Block, is_sampled: Bool = false, warm_up: 
   // The scores are those of the real beliefs, the real crowd and the real waits, in every slot
   // after the warm-up.
   claim if block.first_slot >= warm_up {
-    @accuracy.radios_off == old @accuracy.radios_off + wanted.scores().0
-      and @accuracy.slots_in_range == old @accuracy.slots_in_range + wanted.scores().1
-      and @slots_waited == old @slots_waited + wanted.slots_waited(block.slots)
+    @scorecard.radios_off == old @scorecard.radios_off + wanted.scores().0
+      and @scorecard.slots_in_range == old @scorecard.slots_in_range + wanted.scores().1
+      and @scorecard.slots_waited == old @scorecard.slots_waited + wanted.slots_waited(block.slots)
   } else {
-    @accuracy == old @accuracy and @slots_waited == old @slots_waited
+    @scorecard == old @scorecard
   }
 
   // A sample shows the real belief, the real crowd and what's really heard.
@@ -113,22 +112,22 @@ pub fn Entrant.play(edit self, block: Block, is_sampled: Bool = false, warm_up: 
 
   proof wanted.ends()
   if is_sampled { @samples.push(@sample(block)) }
+  had_leftovers = @channel.leftover_count
   tally = @rule.play(edit @channel, block)
   @slot += block.slots
   if block.first_slot < warm_up {
-    if @slot == warm_up {
-      @channel.end_warm_up()
-      @left_queued = @channel.backlog()
-    }
-
+    prove every left in @channel.leftovers { left >= 0 }
+    prove @channel.leftover_count == 0 and had_leftovers == 0
+    if @slot == warm_up { @channel.end_warm_up() }
     return
   }
 
   // A message waits from its arrival or the block's start, to its delivery or the block's end.
   ends = tally.delivery_slots + i128(@channel.scored().backlog) * block.slots
-  @slots_waited += ends - block.arrival_slots
-  @accuracy.radios_off += tally.radios_off
-  @accuracy.slots_in_range += tally.slots_in_range
+  @scorecard.slots_waited += ends - block.arrival_slots
+  @scorecard.radios_off += tally.radios_off
+  @scorecard.slots_in_range += tally.slots_in_range
+  @scorecard.leftovers_delivered += had_leftovers - @channel.leftover_count
 }
 
 // Works out a block's first slot, without playing it.
@@ -194,14 +193,10 @@ pub fn Entrant.bayes_from(traffic: Traffic) -> Entrant {
 pub type Checkpoint {
   pub readonly slot: Int,
   state: State,
-  slots_waited: i128,
-  left_queued: Int,
-  accuracy: Accuracy,
+  scorecard: Scorecard,
   pub readonly entrant: ProofOnly<Entrant>,
 }
-  claim @state.is_of(@entrant) and @slot == @entrant.slot
-  claim @slots_waited == @entrant.slots_waited and @accuracy == @entrant.accuracy
-  claim @left_queued == @entrant.left_queued
+  claim @state.is_of(@entrant) and @slot == @entrant.slot and @scorecard == @entrant.scorecard
 
 // All that its future depends on, apart from the traffic. Only queues with messages are listed.
 data State {
@@ -242,14 +237,7 @@ pub spec fn Entrant.has_same_future(self, other: Entrant) -> Bool {
 pub fn Entrant.checkpoint(self) -> Checkpoint {
   claim identical(result.entrant, self)
 
-  Checkpoint {
-    slot: @slot,
-    state: @state(),
-    slots_waited: @slots_waited,
-    left_queued: @left_queued,
-    accuracy: @accuracy,
-    entrant: proof_only(self),
-  }
+  Checkpoint { slot: @slot, state: @state(), scorecard: @scorecard, entrant: proof_only(self) }
 }
 
 pub fn Entrant.is_at(self, checkpoint: Checkpoint) -> Bool {
@@ -291,22 +279,11 @@ pub fn Entrant.skip_to(edit self, later: Entrant, checkpoint: Checkpoint) {
   claim @slot == later.slot and @channel == later.channel and identical(@rule, later.rule)
 
   // Only what the other has played since then is scored.
-  claim @slots_waited - old @slots_waited == later.slots_waited - then.slots_waited
-  claim @accuracy.radios_off - old @accuracy.radios_off
-    == later.accuracy.radios_off - then.accuracy.radios_off
-  claim @accuracy.slots_in_range - old @accuracy.slots_in_range
-    == later.accuracy.slots_in_range - then.accuracy.slots_in_range
-  claim @left_queued - old @left_queued == later.left_queued - then.left_queued
+  claim @scorecard.gains_since(old @scorecard) == later.scorecard.gains_since(then.scorecard)
 
   @slot = later.slot
   @rule = later.rule
   @channel = later.channel
-  @slots_waited += later.slots_waited - checkpoint.slots_waited
-  @accuracy.radios_off += later.accuracy.radios_off - checkpoint.accuracy.radios_off
-  @accuracy.slots_in_range += later.accuracy.slots_in_range - checkpoint.accuracy.slots_in_range
-
-  // The other's count only matters if the warm-up has ended since the checkpoint. Any that it made
-  // before then came from its guess at the queues.
-  @left_queued += later.left_queued - checkpoint.left_queued
+  @scorecard.add_gains(from: checkpoint.scorecard, to: later.scorecard)
   @samples.append(later.samples.filter(sample => sample.slot >= checkpoint.slot))
 }

@@ -77,11 +77,11 @@ fn expect_plain_report(
     if at == 1 { continue }
 
     radios_off = beliefs.cell(titles[at], "Radios off, on average")
-    expect_mean(radios_off, expected.accuracy.radios_off, slots - warm_up)
+    expect_mean(radios_off, expected.radios_off, slots - warm_up)
     if at == 2 {
       expect_mean(
         beliefs.cell(titles[at], "Truth in its 90% range").trim_suffix("% of slots"),
-        100 * i128(expected.accuracy.slots_in_range),
+        100 * i128(expected.slots_in_range),
         slots - warm_up,
       )
     }

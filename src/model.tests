@@ -90,7 +90,7 @@ fn compare(pattern: Pattern, retry: Odds, seed: Int, slots: Int, block_slots: In
     for at, edit entrant in entrants {
       entrant.play(block)
       expect entrant.channel.queues == crowds[at].map(radio => radio.queue)
-      expect entrant.slots_waited == waits[at]
+      expect entrant.scorecard.slots_waited == waits[at]
     }
   }
 }

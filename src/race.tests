@@ -20,12 +20,12 @@ fn one_rush(radios: Int) -> Pattern {
 
 test "a lone radio that always sends never waits" {
   entrant = play(one_rush(1), [:fixed(Fixed(1))], 200).entrants[0]
-  expect (entrant.channel.delivered, entrant.slots_waited) == (1, 0)
+  expect (entrant.channel.delivered, entrant.scorecard.slots_waited) == (1, 0)
 }
 
 test "two radios that always send collide for ever" {
   entrant = play(one_rush(2), [:fixed(Fixed(1))], 200).entrants[0]
-  expect (entrant.channel.delivered, entrant.slots_waited) == (0, 200)
+  expect (entrant.channel.delivered, entrant.scorecard.slots_waited) == (0, 200)
 }
 
 test "a method's run doesn't depend on its competitors" {
@@ -33,19 +33,19 @@ test "a method's run doesn't depend on its competitors" {
   alone = play(pattern, [:fixed(Fixed(10))], 1000).entrants[0]
   beside = play(pattern, [:fixed(Fixed(2)), :fixed(Fixed(10))], 1000).entrants[1]
   expect alone.channel.queues == beside.channel.queues
-  expect alone.slots_waited == beside.slots_waited
+  expect alone.scorecard.slots_waited == beside.scorecard.slots_waited
 }
 
 test "a guess is scored against the crowd that it faced" {
   // Nobody waits in slots 0 to 99, and then 3 radios collide in each of 10 slots.
-  expect play(one_rush(3), [:fixed(Fixed(1))], 110).entrants[0].accuracy.radios_off
+  expect play(one_rush(3), [:fixed(Fixed(1))], 110).entrants[0].scorecard.radios_off
     == 100 * 1 + 10 * 2
 }
 
 test "in a long race at a load that it can carry, the Bayesian 90% range is about as good as its word" {
   pattern = Pattern { radios: 1000, load: 0.33, rush: 0, rush_every: 1000 }
-  accuracy = play(pattern, [:bayes(Bayes.new())], 10_000).entrants[0].accuracy
-  expect 9000 <= accuracy.slots_in_range <= 9800
+  scorecard = play(pattern, [:bayes(Bayes.new())], 10_000).entrants[0].scorecard
+  expect 9000 <= scorecard.slots_in_range <= 9800
 }
 
 test "the range holds as often as README.md's table says, which is less while the crowd grows" {
@@ -61,7 +61,7 @@ test "the range holds as often as README.md's table says, which is less while th
   pattern = Pattern { radios: 100, load, rush: 0, rush_every: 1000 }
   in_range = List.filled_by(200, at => {
     race = run(Course { pattern, seed: at + 1, slots }, [:bayes(Bayes.new())])
-    race.entrants[0].accuracy.slots_in_range
+    race.entrants[0].scorecard.slots_in_range
   })
 
   expect report.mean(100 * in_range.sum(), 200 * slots) == average
@@ -97,10 +97,11 @@ fn expect_plain_result(course: Course, retry: Odds, race: Race) {
       backlog: expected.backlog,
     }
 
-    expect entrant.leftovers() == expected.leftovers
+    expect entrant.carryover() == expected.carryover
     expect entrant.channel.queues == expected.queues
-    expect entrant.slots_waited == expected.slots_waited
-    expect entrant.accuracy == expected.accuracy
+    expect entrant.scorecard.slots_waited == expected.slots_waited
+    expect entrant.scorecard.radios_off == expected.radios_off
+    expect entrant.scorecard.slots_in_range == expected.slots_in_range
     expect entrant.samples == expected.samples
   }
 }
@@ -229,12 +230,12 @@ test "a rush is scored if it comes in the first scored slot, and not if it's one
   course = Course { pattern: one_rush(2), seed: 1, slots: 200, warm_up: 100 }
   scored = run(course, [:fixed(Fixed(1))]).entrants[0]
   expect scored.channel.scored() == Account { arrived: 2, delivered: 0, backlog: 2 }
-  expect (scored.slots_waited, scored.accuracy.radios_off) == (200, 100)
+  expect (scored.scorecard.slots_waited, scored.scorecard.radios_off) == (200, 100)
 
   // The two radios are still waiting, so they count against the guess.
   left_out = run(Course { ..course, warm_up: 101 }, [:fixed(Fixed(1))]).entrants[0]
   expect left_out.channel.scored() == Account { arrived: 0, delivered: 0, backlog: 0 }
-  expect (left_out.slots_waited, left_out.accuracy.radios_off) == (0, 99)
+  expect (left_out.scorecard.slots_waited, left_out.scorecard.radios_off) == (0, 99)
 }
 
 test "a warm-up changes nothing that the radios do, and the scores are the plain version's" (

@@ -1,7 +1,7 @@
 // Puts a finished race into words and tables.
 import unicode
 import ./chart
-import ./entrant { Entrant, Leftovers, Sample }
+import ./entrant { Entrant, Carryover, Sample }
 import ./race { Race }
 import ./traffic { Pattern, first_rush }
 
@@ -12,11 +12,11 @@ const max_charted_ratio = 10
 
 pub fn text(pattern: Pattern, race: Race) -> Text {
   titles = race.entrants.map(entrant => entrant.rule.title())
-  leftovers = race.entrants.map(entrant => entrant.leftovers())
+  carryovers = race.entrants.map(entrant => entrant.carryover())
   [
     introduction(pattern, race),
     charts(race, pattern.radios),
-    scoreboard(race) + leftovers_table(titles, leftovers),
+    scoreboard(race) + carryover_table(titles, carryovers),
     accuracy_table(race),
   ].join("\n")
 }
@@ -74,7 +74,7 @@ fn scoreboard(race: Race) -> Text {
       bar(scored.delivered, scored.arrived),
       scored.delivered.with_commas(),
       scored.backlog.with_commas(),
-      mean(entrant.slots_waited, scored.arrived),
+      mean(entrant.scorecard.slots_waited, scored.arrived),
     ])
   }
 
@@ -92,11 +92,11 @@ pub fn backlog_line(backlogs: [Int]) -> Text {
 }
 
 // This is a blank line and a table with a row for each method, or nothing.
-pub fn leftovers_table(titles: [Text], leftovers: [Leftovers]) -> Text {
-  if leftovers.all(left => left.queued == 0) { return "" }
+pub fn carryover_table(titles: [Text], carryovers: [Carryover]) -> Text {
+  if carryovers.all(left => left.queued == 0) { return "" }
 
   var rows: List<List<Text>> = [["Left from the warm-up", "Queued as it ended", "Delivered since"]]
-  for at, left in leftovers {
+  for at, left in carryovers {
     rows.push([titles[at], left.queued.with_commas(), left.delivered.with_commas()])
   }
 
@@ -107,10 +107,10 @@ fn accuracy_table(race: Race) -> Text {
   var rows: List<List<Text>> = [["Belief", "Radios off, on average", "Truth in its 90% range"]]
   for entrant in race.entrants {
     guess = entrant.rule.guess() else continue
-    in_range = mean(100 * i128(entrant.accuracy.slots_in_range), race.scored_slots())
+    in_range = mean(100 * i128(entrant.scorecard.slots_in_range), race.scored_slots())
     rows.push([
       entrant.rule.title(),
-      mean(entrant.accuracy.radios_off, race.scored_slots()),
+      mean(entrant.scorecard.radios_off, race.scored_slots()),
       if guess.range is none { "-" } else { "{in_range}% of slots" },
     ])
   }

@@ -1,10 +1,11 @@
 // Repeats a race with one seed after another, and keeps each one's scores.
 import ./coins { Odds }
 import ./course { Course }
-import ./entrant { Entrant, Leftovers }
+import ./entrant { Entrant, Carryover }
 import ./interval { is_nearest }
 import ./race { Race }
 import ./rule
+import ./scorecard { Scorecard }
 import ./student { Thousandths }
 import ./traffic { Load, Pattern, SlotCount }
 
@@ -46,7 +47,7 @@ pub data Score {
   backlog: Int,
   mean_wait: Thousandths?,
   radios_off: i128?,  // added up over the scored slots, if the method holds a belief
-  leftovers: Leftovers,
+  carryover: Carryover,
 }
 
 pub data Results { plan: Plan, trials: List<Trial> }
@@ -81,12 +82,13 @@ fn Score.new(entrant: Entrant) -> Score {
   claim result.is_of(entrant)
 
   scored = entrant.channel.scored()
+  Scorecard { slots_waited, radios_off, .. } = entrant.scorecard
   Score {
     delivered: scored.delivered,
     backlog: scored.backlog,
-    mean_wait: if scored.arrived == 0 { none } else { mean(entrant.slots_waited, scored.arrived) },
-    radios_off: if entrant.rule.guess() is none { none } else { entrant.accuracy.radios_off },
-    leftovers: entrant.leftovers(),
+    mean_wait: if scored.arrived == 0 { none } else { mean(slots_waited, scored.arrived) },
+    radios_off: if entrant.rule.guess() is none { none } else { radios_off },
+    carryover: entrant.carryover(),
   }
 }
 
@@ -95,14 +97,14 @@ spec fn Score.is_of(self, entrant: Entrant) -> Bool {
   arrived = channel.arrived - channel.unscored
   @delivered == channel.delivered - (channel.unscored - channel.leftovers.sum())
     and @backlog == channel.queues.sum() - channel.leftovers.sum()
-    and @leftovers.queued == entrant.left_queued
-    and @leftovers.delivered == entrant.left_queued - channel.leftovers.sum()
+    and @carryover.queued == entrant.scorecard.leftovers_delivered + channel.leftovers.sum()
+    and @carryover.delivered == entrant.scorecard.leftovers_delivered
     and match @mean_wait {
-      some(wait) => is_nearest(wait.units, 1000 * entrant.slots_waited, arrived)
+      some(wait) => is_nearest(wait.units, 1000 * entrant.scorecard.slots_waited, arrived)
       none => arrived == 0
     }
     and match @radios_off {
-      some(total) => total == entrant.accuracy.radios_off and entrant.rule is not :tree(_)
+      some(total) => total == entrant.scorecard.radios_off and entrant.rule is not :tree(_)
       none => entrant.rule is :tree(_)
     }
 }

@@ -27,8 +27,8 @@ test "each trial is the plain version's race for its seed" (
       score = trial.score(method)
       expect trial.arrived == expected.arrived
       expect (score.delivered, score.backlog) == (expected.delivered, expected.backlog)
-      expect score.leftovers == expected.leftovers
-      expect score.radios_off == if method is :tree { none } else { expected.accuracy.radios_off }
+      expect score.carryover == expected.carryover
+      expect score.radios_off == if method is :tree { none } else { expected.radios_off }
       expect match score.mean_wait {
         some(wait) => 2 * (i128(wait.units) * trial.arrived - 1000 * expected.slots_waited).abs()
           <= trial.arrived

@@ -33,7 +33,7 @@ fn section(results: Results, t: Thousandths) -> Text {
   [
     "Load {plan.pattern.load}: every method faced the same {messages} in all.\n",
     pooled_table(totals, titles, trials.size * plan.scored_slots())
-      + report.leftovers_table(titles, totals.map(total => total.leftovers)),
+      + report.carryover_table(titles, totals.map(total => total.carryover)),
     per_trial_table(trials, titles, t) + report.backlog_line(totals.map(total => total.backlog)),
   ].join("\n")
 }

@@ -1,5 +1,5 @@
 // What a load's trials add up to.
-import ./entrant { Leftovers }
+import ./entrant { Carryover }
 import ./interval { Interval }
 import ./student { Thousandths }
 import ./study { Method, Score, Trial }
@@ -10,15 +10,15 @@ pub data Total {
   delivered: Int = 0,
   backlog: Int = 0,
   radios_off: i128? = none,
-  leftovers: Leftovers = Leftovers {},
+  carryover: Carryover = Carryover {},
 }
 
 pub fn total(trials: [Trial], method: Method) -> Total {
   claim result.arrived == result.delivered + result.backlog
   claim result.arrived == trials.sum(trial => trial.arrived)
   claim result.delivered == trials.sum(trial => trial.score(method).delivered)
-  claim result.leftovers.queued == trials.sum(trial => trial.score(method).leftovers.queued)
-  claim result.leftovers.delivered == trials.sum(trial => trial.score(method).leftovers.delivered)
+  claim result.carryover.queued == trials.sum(trial => trial.score(method).carryover.queued)
+  claim result.carryover.delivered == trials.sum(trial => trial.score(method).carryover.delivered)
 
   var sum = Total {}
   for trial in trials {
@@ -26,8 +26,8 @@ pub fn total(trials: [Trial], method: Method) -> Total {
     sum.arrived += trial.arrived
     sum.delivered += score.delivered
     sum.backlog += score.backlog
-    sum.leftovers.queued += score.leftovers.queued
-    sum.leftovers.delivered += score.leftovers.delivered
+    sum.carryover.queued += score.carryover.queued
+    sum.carryover.delivered += score.carryover.delivered
     if score.radios_off is some(off) { sum.radios_off = (sum.radios_off else 0) + off }
   }
 

@@ -166,9 +166,14 @@ pub fn Block.messages(self) -> [Arrival] { @arrivals[..@arrivals.size - 1] }
 
 // A copy goes on to deal the same blocks as the original.
 pub type Traffic {
-  pub readonly slot: Int = 0,      // the next one to be dealt
-  pub readonly arrived: Int = 0,   // before that slot
-  pub readonly unscored: Int = 0,  // those that arrived in the warm-up, once that's over
+  pub readonly slot: Int = 0,     // the next one to be dealt
+  pub readonly arrived: Int = 0,  // before that slot
+
+  // How many messages arrived in the warm-up, once that's over. Each channel counts those that it
+  // got, but this count depends on no method. So the channels are checked against it, and a leg of
+  // the relay that starts after the warm-up begins from it.
+  pub readonly unscored: Int = 0,
+
   pub readonly pattern: Pattern,
   poisson: Poisson,
   arrival_draws: Draws,

@@ -3,7 +3,7 @@
 import random
 import ../channel { Outcome, Radio }
 import ../coins { Odds }
-import ../entrant { Accuracy, Leftovers, Sample }
+import ../entrant { Carryover, Sample }
 import ../rule { Guess }
 import ../traffic { Pattern }
 import ./belief as plain_belief { Belief }
@@ -19,14 +19,15 @@ pub type Entrant {
   messages: List<Deque<Int>>,  // each radio's, oldest first
   pub readonly queues: List<Int>,
   pub readonly samples: List<Sample> = [],
-  pub readonly leftovers: Leftovers = Leftovers {},
+  pub readonly carryover: Carryover = Carryover {},
 
   // These leave out the warm-up.
   pub readonly arrived: Int = 0,
   pub readonly delivered: Int = 0,
   pub readonly backlog: Int = 0,
   pub readonly slots_waited: i128 = 0,
-  pub readonly accuracy: Accuracy = Accuracy {},
+  pub readonly radios_off: i128 = 0,
+  pub readonly slots_in_range: Int = 0,
 }
 
 // Returns how a fixed chance, tree splitting and the Bayesian rule did, in that order.
@@ -76,7 +77,7 @@ pub fn comes_up(key: u32, radio: Radio, one_in: Odds) -> Bool {
 }
 
 fn Entrant.play_slot(edit self, slot: Int, arrivals: [Radio], key: u32) -> Sample {
-  if slot == @warm_up { @leftovers.queued = @messages.sum(queue => queue.size) }
+  if slot == @warm_up { @carryover.queued = @messages.sum(queue => queue.size) }
   for radio in arrivals {
     if @queues[radio] == 0 { @waiting.push(radio) }
     @queues[radio] += 1
@@ -94,7 +95,7 @@ fn Entrant.play_slot(edit self, slot: Int, arrivals: [Radio], key: u32) -> Sampl
       @delivered += 1
       @slots_waited += slot - arrival
     } else if slot >= @warm_up {
-      @leftovers.delivered += 1
+      @carryover.delivered += 1
     }
 
     if @queues[radio] == 0 { @waiting.retain(other => other != radio) }
@@ -104,8 +105,8 @@ fn Entrant.play_slot(edit self, slot: Int, arrivals: [Radio], key: u32) -> Sampl
   @rule.hear(outcome, senders, key)
 
   if slot >= @warm_up and guess is some(made) {
-    @accuracy.radios_off += (made.estimate - truth).abs()
-    @accuracy.slots_in_range += Int(made.range is some(range) and range.low <= truth <= range.high)
+    @radios_off += (made.estimate - truth).abs()
+    @slots_in_range += Int(made.range is some(range) and range.low <= truth <= range.high)
   }
 
   Sample { slot, truth, guess, outcome }
