@@ -44,7 +44,7 @@ data Leg {
 }
 
 type Runner { traffic: Box<Traffic>, entrant: Box<Entrant> }
-  claim @entrant.has_faced(@traffic.value)
+  claim @entrant.has_faced(@traffic.value) and @entrant.rule is :bayes(_)
 
 // A leg that met no checkpoint has played to the end of the race.
 data Finish { entrant: Box<Entrant>, met: Meeting? }
@@ -155,6 +155,8 @@ fn Relay.meeting(self, at: Size, slot: Int, entrant: Entrant) -> Meeting? {
 pub fn Relay.result(self) -> Box<Entrant> {
   var joined = copy @finish_of(0).entrant
   for met in @meetings() {
+    // allow(slow-guard): No proof follows the legs from core to core, so `skip_to` compares their
+    // queues again. That's one pass over the radios for each meeting, of which a race has a few.
     joined.value.skip_to(
       @finish_of(met.leg).entrant.value,
       @legs[met.leg].checkpoints[met.checkpoint].value,
