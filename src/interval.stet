@@ -1,5 +1,6 @@
 // A mean and its 95% margin. The arithmetic is exact, since floats can round a half the wrong way.
 import big { Integer }
+import ./rounding { is_nearest, nearest }
 import ./student { Thousandths }
 
 pub type Hundredths = Decimal(2)
@@ -44,20 +45,7 @@ spec fn scatter(values: [Thousandths]) -> Int {
   values.size * values.sum(value => value.units * value.units) - total * total
 }
 
-// Whether this is top / bottom to the nearest integer, with a half going away from zero.
-pub spec fn is_nearest(rounded: Int, top: Int, bottom: Int) -> Bool {
-  twice_error = 2 * (rounded * bottom - top)
-  if top >= 0 { -bottom < twice_error <= bottom } else { -bottom <= twice_error < bottom }
-}
-
-pub fn nearest(top: i128, bottom: Int) -> Int {
-  require bottom >= 1
-  claim is_nearest(result, top, bottom)
-
-  Int(top.div_round(bottom, :half_up) else never)
-}
-
-// The same for the square root of top / bottom.
+// Whether this is the square root of top / bottom to the nearest integer, with a half going up.
 spec fn is_nearest_root(root: Int, top: Int, bottom: Int) -> Bool {
   (root == 0 or root > 0 and reaches(root, top, bottom)) and not reaches(root + 1, top, bottom)
 }

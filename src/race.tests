@@ -6,7 +6,7 @@ import ./coins { Odds, max_odds }
 import ./rule { Guess }
 import ./entrant { Sample }
 import ./plain/race as plain
-import ./report
+import ./layout
 import ./traffic { Load, Pattern, Percent }
 import ./fixed { Fixed }
 
@@ -64,8 +64,8 @@ test "the range holds as often as README.md's table says, which is less while th
     race.entrants[0].scorecard.slots_in_range
   })
 
-  expect report.mean(100 * in_range.sum(), 200 * slots) == average
-  expect in_range.min() is some(least) and report.mean(100 * least, slots) == worst
+  expect layout.mean(100 * in_range.sum(), 200 * slots) == average
+  expect in_range.min() is some(least) and layout.mean(100 * least, slots) == worst
 }
 
 test "a sample shows the crowd and the belief as the radios decided, and before they heard" {

@@ -1,11 +1,10 @@
 // Puts a finished race into words and tables.
 import unicode
 import ./chart
-import ./entrant { Entrant, Carryover, Sample }
+import ./entrant { Entrant, Sample }
+import ./layout { counted, mean }
 import ./race { Race }
-import ./traffic { Pattern, first_rush }
-
-const bar_width = 20
+import ./traffic { Pattern }
 
 // A fixed belief of more than this many times the radios would flatten its chart's truth.
 const max_charted_ratio = 10
@@ -13,45 +12,28 @@ const max_charted_ratio = 10
 pub fn text(pattern: Pattern, race: Race) -> Text {
   titles = race.entrants.map(entrant => entrant.rule.title())
   carryovers = race.entrants.map(entrant => entrant.carryover())
-  [
+  layout.paragraphs([
     introduction(pattern, race),
-    charts(race, pattern.radios),
-    scoreboard(race) + carryover_table(titles, carryovers),
+    chart_key(race),
+    layout.paragraphs(race.entrants.map(entrant => titled_chart(entrant.value, pattern.radios))),
+    scoreboard(race),
+    layout.carryover_table(titles, carryovers),
     accuracy_table(race),
-  ].join("\n")
+  ])
 }
 
 fn introduction(pattern: Pattern, race: Race) -> Text {
   messages = if pattern.load == 1.0 { "message" } else { "messages" }
-  """
-    {counted(pattern.radios, "radio")}, {counted(race.slots, "slot")}.
-    A trickle of {pattern.load} {messages} a slot, and {rushes(pattern, race.slots)}.
-    {warm_up_line(race.warm_up)}Every method faced the same {counted(race.arrived, "message")}.
-
-    """
+  layout.paragraph([
+    "{counted(pattern.radios, "radio")}, {counted(race.slots, "slot")}.",
+    "A trickle of {pattern.load} {messages} a slot, and {layout.rushes(pattern, race.slots)}.",
+    layout.warm_up_line(race.warm_up),
+    "Every method faced the same {counted(race.arrived, "message")}.",
+  ])
 }
 
-// This is a whole line, or nothing.
-pub fn warm_up_line(warm_up: Int) -> Text {
-  if warm_up == 0 {
-    ""
-  } else {
-    "The scores leave out a warm-up of {counted(warm_up, "slot")}.\n"
-  }
-}
-
-pub fn rushes(pattern: Pattern, slots: Int) -> Text {
-  if pattern.rush == 0 or slots <= first_rush {
-    "no rushes"
-  } else {
-    "a rush at {pattern.rush}% of the radios every {counted(pattern.rush_every, "slot")}"
-  }
-}
-
-fn charts(race: Race, radios: Int) -> Text {
-  var text = "Radios waiting:   {chart.legend}\n{chart.caption(race.entrants[0].samples)}\n"
-  for entrant in race.entrants { text.add("\n{titled_chart(entrant.value, radios)}") }
-  text
+fn chart_key(race: Race) -> Text {
+  layout.paragraph(["Radios waiting:   {chart.legend}", chart.caption(race.entrants[0].samples)])
 }
 
 fn titled_chart(entrant: Entrant, radios: Int) -> Text {
@@ -71,7 +53,7 @@ fn scoreboard(race: Race) -> Text {
     scored = entrant.channel.scored()
     rows.push([
       entrant.rule.title(),
-      bar(scored.delivered, scored.arrived),
+      layout.bar(scored.delivered, scored.arrived),
       scored.delivered.with_commas(),
       scored.backlog.with_commas(),
       mean(entrant.scorecard.slots_waited, scored.arrived),
@@ -79,28 +61,10 @@ fn scoreboard(race: Race) -> Text {
   }
 
   backlogs = race.entrants.map(entrant => entrant.channel.scored().backlog)
-  unicode.format_table(rows, [:left, :left, :right, :right, :right]) + backlog_line(backlogs)
-}
-
-// This goes under a table of mean waits. It's a whole line, or nothing.
-pub fn backlog_line(backlogs: [Int]) -> Text {
-  if backlogs.any(backlog => backlog > 0) {
-    "A method with a backlog has messages still waiting, so its mean wait is a lower bound.\n"
-  } else {
-    ""
-  }
-}
-
-// This is a blank line and a table with a row for each method, or nothing.
-pub fn carryover_table(titles: [Text], carryovers: [Carryover]) -> Text {
-  if carryovers.all(left => left.queued == 0) { return "" }
-
-  var rows: List<List<Text>> = [["Left from the warm-up", "Queued as it ended", "Delivered since"]]
-  for at, left in carryovers {
-    rows.push([titles[at], left.queued.with_commas(), left.delivered.with_commas()])
-  }
-
-  "\n" + unicode.format_table(rows, [:left, :right, :right])
+  layout.paragraph([
+    unicode.format_table(rows, [:left, :left, :right, :right, :right]),
+    layout.backlog_line(backlogs),
+  ])
 }
 
 fn accuracy_table(race: Race) -> Text {
@@ -116,22 +80,4 @@ fn accuracy_table(race: Race) -> Text {
   }
 
   unicode.format_table(rows, [:left, :right, :right])
-}
-
-// Draws the share of the messages that were delivered, to the nearest cell.
-pub fn bar(part: Int, whole: Int) -> Text {
-  if whole == 0 { return "-" }
-  filled = (2 * bar_width * part + whole) / (2 * whole)
-  "█".repeat(filled) + "░".repeat(bar_width - filled)
-}
-
-// Rounds to one decimal place.
-pub fn mean(total: i128, count: Int) -> Text {
-  if count == 0 { return "-" }
-  tenths = Int((20 * total + count) / (2 * i128(count)))
-  "{(tenths / 10).with_commas()}.{tenths % 10}"
-}
-
-pub fn counted(count: Int, noun: Str) -> Text {
-  "{count.with_commas()} {noun}{if count == 1 { "" } else { "s" }}"
 }

@@ -1,18 +1,6 @@
 import ./course { Course }
 import ./plain/race as plain
 
-expect bar(0, 7) == "░░░░░░░░░░░░░░░░░░░░"
-expect bar(1, 3) == "███████░░░░░░░░░░░░░"
-expect bar(7, 7) == "████████████████████"
-expect bar(0, 0) == "-"
-
-expect mean(2, 3) == "0.7"
-expect mean(24_999, 25) == "1,000.0"
-expect mean(0, 0) == "-"
-
-expect counted(1, "slot") == "1 slot"
-expect counted(1200, "slot") == "1,200 slots"
-
 test "the heading gives the traffic that the race had" (pattern: Pattern) {
   slots = each(2, 100, 101, 150)
   heading = introduction(pattern, race.run(Course { pattern, seed: 1, slots }, []))

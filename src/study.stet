@@ -2,8 +2,8 @@
 import ./coins { Odds }
 import ./course { Course }
 import ./entrant { Entrant, Carryover }
-import ./interval { is_nearest }
 import ./race { Race }
+import ./rounding { is_nearest, to_thousandths }
 import ./rule
 import ./scorecard { Scorecard }
 import ./student { Thousandths }
@@ -86,7 +86,11 @@ fn Score.new(entrant: Entrant) -> Score {
   Score {
     delivered: scored.delivered,
     backlog: scored.backlog,
-    mean_wait: if scored.arrived == 0 { none } else { mean(slots_waited, scored.arrived) },
+    mean_wait: if scored.arrived == 0 {
+      none
+    } else {
+      to_thousandths(slots_waited, scored.arrived)
+    },
     radios_off: if entrant.rule.guess() is none { none } else { radios_off },
     carryover: entrant.carryover(),
   }
@@ -107,11 +111,4 @@ spec fn Score.is_of(self, entrant: Entrant) -> Bool {
       some(total) => total == entrant.scorecard.radios_off and entrant.rule is not :tree(_)
       none => entrant.rule is :tree(_)
     }
-}
-
-pub fn mean(total: i128, count: Int) -> Thousandths {
-  require count >= 1
-  claim is_nearest(result.units, 1000 * total, count)
-
-  Thousandths.units(interval.nearest(1000 * total, count))
 }

@@ -2,9 +2,6 @@ import ./chart
 import ./plain/race as plain
 import ./traffic { Percent }
 
-expect mean(1, 16) == 0.063
-expect mean(2, 3) == 0.667
-
 expect has_seeds(Int.max_value() - 1, 2) and not has_seeds(Int.max_value() - 1, 3)
 expect has_seeds(Int.min_value(), 1000)
 

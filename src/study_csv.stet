@@ -1,4 +1,5 @@
 // A study's trials as rows for a spreadsheet. No field can hold a comma or a quote.
+import ./rounding { to_thousandths }
 import ./study { Method, Results }
 
 const header = "load,seed,method,arrived,delivered,backlog,mean_wait,radios_off\n"
@@ -12,7 +13,8 @@ fn rows(results: Results) -> Text {
     for method in Method.all {
       score = trial.score(method)
       wait = score.mean_wait?.text() else ""
-      radios_off = score.radios_off.map(off => study.mean(off, plan.scored_slots()).text()) else ""
+      radios_off =
+        score.radios_off.map(off => to_thousandths(off, plan.scored_slots()).text()) else ""
       lines.add("{plan.pattern.load},{trial.seed},{method.name},")
       lines.add("{trial.arrived},{score.delivered},{score.backlog},{wait},{radios_off}\n")
     }

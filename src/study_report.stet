@@ -1,7 +1,7 @@
 // Puts a study into words and tables.
 import unicode
 import ./interval { Interval }
-import ./report { counted }
+import ./layout { counted }
 import ./rule
 import ./student { Thousandths }
 import ./study { Method, Plan, Results, Trial }
@@ -11,18 +11,21 @@ import ./summary { Subject, Total }
 pub fn text(by_load: [Results]) -> Text {
   plan = by_load[0].plan
   t = student.point(plan.trials - 1)
-  introduction(plan, t) + by_load.map(results => "\n" + section(results, t)).join("")
+  layout.paragraphs([
+    introduction(plan, t),
+    layout.paragraphs(by_load.map(results => section(results, t))),
+  ])
 }
 
 fn introduction(plan: Plan, t: Thousandths) -> Text {
   size = "{counted(plan.pattern.radios, "radio")}, {counted(plan.slots, "slot")}"
   seeds = "seeds {plan.first_seed} to {plan.first_seed + (plan.trials - 1)}"
   margins = "Each ± gives an approximate 95% interval, with t = {t}"
-  """
-    {size}, and {report.rushes(plan.pattern, plan.slots)}.
-    {counted(plan.trials, "trial")}, with {seeds}. {margins}.
-    {report.warm_up_line(plan.warm_up)}
-    """
+  layout.paragraph([
+    "{size}, and {layout.rushes(plan.pattern, plan.slots)}.",
+    "{counted(plan.trials, "trial")}, with {seeds}. {margins}.",
+    layout.warm_up_line(plan.warm_up),
+  ])
 }
 
 fn section(results: Results, t: Thousandths) -> Text {
@@ -30,12 +33,15 @@ fn section(results: Results, t: Thousandths) -> Text {
   messages = counted(trials.sum(trial => trial.arrived), "message")
   titles = rule.all(plan.retry).map(each => each.title())
   totals = Method.all.map(method => summary.total(trials, method))
-  [
-    "Load {plan.pattern.load}: every method faced the same {messages} in all.\n",
-    pooled_table(totals, titles, trials.size * plan.scored_slots())
-      + report.carryover_table(titles, totals.map(total => total.carryover)),
-    per_trial_table(trials, titles, t) + report.backlog_line(totals.map(total => total.backlog)),
-  ].join("\n")
+  layout.paragraphs([
+    "Load {plan.pattern.load}: every method faced the same {messages} in all.",
+    pooled_table(totals, titles, trials.size * plan.scored_slots()),
+    layout.carryover_table(titles, totals.map(total => total.carryover)),
+    layout.paragraph([
+      per_trial_table(trials, titles, t),
+      layout.backlog_line(totals.map(total => total.backlog)),
+    ]),
+  ])
 }
 
 fn pooled_table(totals: [Total], titles: [Text], slots: Int) -> Text {
@@ -43,10 +49,10 @@ fn pooled_table(totals: [Total], titles: [Text], slots: Int) -> Text {
   for at, total in totals {
     rows.push([
       titles[at],
-      report.bar(total.delivered, total.arrived),
+      layout.bar(total.delivered, total.arrived),
       total.delivered.with_commas(),
       total.backlog.with_commas(),
-      total.radios_off.map(off => report.mean(off, slots)) else "-",
+      total.radios_off.map(off => layout.mean(off, slots)) else "-",
     ])
   }
 
