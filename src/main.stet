@@ -68,7 +68,8 @@ fn run_race(options: Options) -> Text {
   charted = min(options.chart_slots else 640, slots - chart_from)
   sampled = chart.slots_to_sample(chart_from, charted)
   course = Course { pattern, seed, slots, warm_up, sampled }
-  report.text(pattern, race.run(course, rule.all(Odds(options.retry))))
+  retry = Odds(options.retry)
+  report.text(pattern, race.run(course, rule.all(retry)), rule.titles(retry))
 }
 
 fn run_study(options: Options, trials: TrialCount) -> Text {

@@ -9,16 +9,15 @@ import ./traffic { Pattern }
 // A fixed belief of more than this many times the radios would flatten its chart's truth.
 const max_charted_ratio = 10
 
-pub fn text(pattern: Pattern, race: Race) -> Text {
-  titles = race.entrants.map(entrant => entrant.rule.title())
+// There's a title for each of the race's entrants.
+pub fn text(pattern: Pattern, race: Race, titles: [Text]) -> Text {
   carryovers = race.entrants.map(entrant => entrant.carryover())
   layout.paragraphs([
     introduction(pattern, race),
-    chart_key(race),
-    layout.paragraphs(race.entrants.map(entrant => titled_chart(entrant.value, pattern.radios))),
-    scoreboard(race),
+    charts(race, titles, pattern.radios),
+    scoreboard(race, titles),
     layout.carryover_table(titles, carryovers),
-    accuracy_table(race),
+    accuracy_table(race, titles),
   ])
 }
 
@@ -32,12 +31,14 @@ fn introduction(pattern: Pattern, race: Race) -> Text {
   ])
 }
 
-fn chart_key(race: Race) -> Text {
-  layout.paragraph(["Radios waiting:   {chart.legend}", chart.caption(race.entrants[0].samples)])
+fn charts(race: Race, titles: [Text], radios: Int) -> Text {
+  caption = chart.caption(race.entrants[0].samples)
+  var pieces: List<Text?> = [layout.paragraph(["Radios waiting:   {chart.legend}", caption])]
+  for at, entrant in race.entrants { pieces.push(titled_chart(titles[at], entrant.value, radios)) }
+  layout.paragraphs(pieces)
 }
 
-fn titled_chart(entrant: Entrant, radios: Int) -> Text {
-  title = entrant.rule.title()
+fn titled_chart(title: Str, entrant: Entrant, radios: Int) -> Text {
   if entrant.rule is :fixed(fixed) and fixed.one_in > max_charted_ratio * radios {
     truths = entrant.samples.map(sample => Sample { ..sample, guess: none })
     return "{title}, whose belief is above the chart\n{chart.draw(truths)}"
@@ -47,12 +48,12 @@ fn titled_chart(entrant: Entrant, radios: Int) -> Text {
   "{title}{remark}\n{chart.draw(entrant.samples)}"
 }
 
-fn scoreboard(race: Race) -> Text {
+fn scoreboard(race: Race, titles: [Text]) -> Text {
   var rows: List<List<Text>> = [["Method", "Work done", "Delivered", "Backlog", "Mean wait"]]
-  for entrant in race.entrants {
+  for at, entrant in race.entrants {
     scored = entrant.channel.scored()
     rows.push([
-      entrant.rule.title(),
+      titles[at],
       layout.bar(scored.delivered, scored.arrived),
       scored.delivered.with_commas(),
       scored.backlog.with_commas(),
@@ -67,13 +68,13 @@ fn scoreboard(race: Race) -> Text {
   ])
 }
 
-fn accuracy_table(race: Race) -> Text {
+fn accuracy_table(race: Race, titles: [Text]) -> Text {
   var rows: List<List<Text>> = [["Belief", "Radios off, on average", "Truth in its 90% range"]]
-  for entrant in race.entrants {
+  for at, entrant in race.entrants {
     guess = entrant.rule.guess() else continue
     in_range = mean(100 * i128(entrant.scorecard.slots_in_range), race.scored_slots())
     rows.push([
-      entrant.rule.title(),
+      titles[at],
       mean(entrant.scorecard.radios_off, race.scored_slots()),
       if guess.range is none { "-" } else { "{in_range}% of slots" },
     ])

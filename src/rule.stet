@@ -17,10 +17,29 @@ part proofs/rule
 
 pub type Rule = fixed(Fixed) | tree(Tree) | bayes(Bayes)
 
-// Returns the three methods, in the report's order.
-pub fn all(retry: Odds) -> List<Rule> {
-  [:fixed(Fixed.new(retry)), :tree(Tree.new()), :bayes(Bayes.new())]
+// A race's rules, its scores and every printout are in this order. The CSV rows use these names.
+pub type Method = fixed | tree | bayesian
+
+fn Method.rule(self, retry: Odds) -> Rule {
+  match self {
+    :fixed => :fixed(Fixed.new(retry))
+    :tree => :tree(Tree.new())
+    :bayesian => :bayes(Bayes.new())
+  }
 }
+
+fn Method.title(self, retry: Odds) -> Text {
+  match self {
+    :fixed => "Fixed 1 in {retry}"
+    :tree => "Tree splitting"
+    :bayesian => "Bayesian"
+  }
+}
+
+// Returns a new rule for each method.
+pub fn all(retry: Odds) -> List<Rule> { Method.all.map(method => method.rule(retry)) }
+
+pub fn titles(retry: Odds) -> List<Text> { Method.all.map(method => method.title(retry)) }
 
 // Whether it lists no radios, as at the start of a race.
 pub fn Rule.is_idle(self) -> Bool {
@@ -173,13 +192,5 @@ pub fn Rule.guess(self) -> Guess? {
     :fixed(fixed) => Guess { estimate: fixed.one_in }
     :tree(_) => none
     :bayes(bayes) => Guess { estimate: bayes.belief.estimate, range: bayes.belief.likely_range() }
-  }
-}
-
-pub fn Rule.title(self) -> Text {
-  match self {
-    :fixed(fixed) => "Fixed 1 in {fixed.one_in}"
-    :tree(_) => "Tree splitting"
-    :bayes(_) => "Bayesian"
   }
 }

@@ -4,7 +4,7 @@ import ./course { Course }
 import ./entrant { Entrant, Carryover }
 import ./race { Race }
 import ./rounding { is_nearest, to_thousandths }
-import ./rule
+import ./rule { Method }
 import ./scorecard { Scorecard }
 import ./student { Thousandths }
 import ./traffic { Load, Pattern, SlotCount }
@@ -29,9 +29,6 @@ pub fn has_seeds(first_seed: Int, trials: TrialCount) -> Bool {
 
   first_seed <= Int.max_value() - (trials - 1)
 }
-
-// These are in the order of `rule.all`.
-pub type Method = fixed | tree | bayesian
 
 // One race. It has a score for each method.
 pub type Trial {

@@ -1,6 +1,7 @@
 // A study's trials as rows for a spreadsheet. No field can hold a comma or a quote.
 import ./rounding { to_thousandths }
-import ./study { Method, Results }
+import ./rule { Method }
+import ./study { Results }
 
 const header = "load,seed,method,arrived,delivered,backlog,mean_wait,radios_off\n"
 

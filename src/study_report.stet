@@ -2,9 +2,9 @@
 import unicode
 import ./interval { Interval }
 import ./layout { counted }
-import ./rule
+import ./rule { Method }
 import ./student { Thousandths }
-import ./study { Method, Plan, Results, Trial }
+import ./study { Plan, Results, Trial }
 import ./summary { Subject, Total }
 
 // The plans differ only in their loads.
@@ -31,7 +31,7 @@ fn introduction(plan: Plan, t: Thousandths) -> Text {
 fn section(results: Results, t: Thousandths) -> Text {
   Results { plan, trials } = results
   messages = counted(trials.sum(trial => trial.arrived), "message")
-  titles = rule.all(plan.retry).map(each => each.title())
+  titles = rule.titles(plan.retry)
   totals = Method.all.map(method => summary.total(trials, method))
   layout.paragraphs([
     "Load {plan.pattern.load}: every method faced the same {messages} in all.",

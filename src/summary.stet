@@ -1,8 +1,9 @@
 // What a load's trials add up to.
 import ./entrant { Carryover }
 import ./interval { Interval }
+import ./rule { Method }
 import ./student { Thousandths }
-import ./study { Method, Score, Trial }
+import ./study { Score, Trial }
 
 // One method's trials, pooled.
 pub data Total {
