@@ -1,4 +1,5 @@
-// The belief as it was before it was tuned: a loop over the cells for each step, and exact sums.
+// The plain version of the belief, with a loop over the cells for each step, and exact sums. To see
+// Bayes' rule, start at `Belief.hear`.
 import ../belief { Range }
 import ../channel { Outcome }
 import ../coins { Odds }
