@@ -1,5 +1,5 @@
-// A plain version, in which each radio is on its own. Its methods are given nothing but its own
-// coin and the public outcome, so a race that always agrees with it can't be peeking.
+// Lone radios, each of which keeps its own state. A radio is given nothing but its own coin and the
+// public outcome, so a race that always agrees with them can't be peeking.
 import random
 import ./belief { Belief }
 import ./channel { Outcome, Radio }
@@ -9,15 +9,16 @@ import ./plain/traffic as plain
 import ./rule
 import ./traffic { Block, Load, Pattern, Percent, Traffic }
 
-type Mind = fixed(Odds) | tree(Place) | bayes(Belief)
+// All that one radio remembers, under each method.
+type Memory = fixed(Odds) | tree(Place) | bayes(Belief)
 
 // A radio's own count of the groups in the round, and of those ahead of it if it's taking part.
 data Place { groups: Int = 0, ahead: Int? = none }
 
-data LoneRadio { number: Radio, queue: Int = 0, mind: Mind }
+data LoneRadio { number: Radio, queue: Int = 0, memory: Memory }
 
 fn LoneRadio.sends(edit self, coins: Coins) -> Bool {
-  match edit @mind {
+  match edit @memory {
     :fixed(one_in) => @queue > 0 and coins.comes_up(@number, one_in)
     :bayes(belief) => @queue > 0 and coins.comes_up(@number, belief.one_in())
     :tree(place) => {
@@ -32,7 +33,7 @@ fn LoneRadio.sends(edit self, coins: Coins) -> Bool {
 
 fn LoneRadio.hear(edit self, has_sent: Bool, outcome: Outcome, coins: Coins) {
   if has_sent and outcome is :success { @queue -= 1 }
-  match edit @mind {
+  match edit @memory {
     :fixed(_) => {}
     :bayes(belief) => belief.hear(outcome)
     :tree(place) => {
@@ -65,16 +66,16 @@ fn play_slot(edit radios: List<LoneRadio>, arrivals: [Radio], coins: Coins) {
 
 fn compare(pattern: Pattern, retry: Odds, seed: Int, slots: Int, block_slots: Int) {
   rules = rule.all(retry)
-  minds: List<Mind> = [:fixed(retry), :tree(Place {}), :bayes(Belief.new())]
+  memories: List<Memory> = [:fixed(retry), :tree(Place {}), :bayes(Belief.new())]
   var entrants = rules.map(rule => Entrant.new(rule, pattern.radios))
-  var crowds = minds.map(mind => {
-    List.filled_by(pattern.radios, number => LoneRadio { number: Radio(number), mind })
+  var crowds = memories.map(memory => {
+    List.filled_by(pattern.radios, number => LoneRadio { number: Radio(number), memory })
   })
 
   var traffic = Traffic.new(pattern, seed), block = Block.new()
   var plain_traffic = plain.Traffic.new(pattern, random.stream(seed, 0))
   var coin_rng = random.stream(seed, 1)
-  var arrivals = List<Radio>(), waits = List.filled(minds.size, 0)
+  var arrivals = List<Radio>(), waits = List.filled(memories.size, 0)
   while traffic.slot < slots {
     traffic.deal(edit block, traffic.slot + block_slots)
     if pattern.radios > 1 { block.rank_flips() }

@@ -1,4 +1,4 @@
-// The race as it was before it was tuned: every method plays each slot in turn, on one core.
+// The plain version of the race: every method plays each slot in turn, on one core.
 // Each message is kept with the slot in which it arrived, which says whether it's scored.
 import random
 import ../channel { Outcome, Radio }

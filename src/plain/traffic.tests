@@ -1,4 +1,4 @@
-// The traffic as it was before it was tuned, a slot at a time.
+// The plain version of the traffic, a slot at a time.
 import random
 import ../channel { Radio }
 import ../traffic { Load, Pattern }

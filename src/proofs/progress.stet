@@ -1,7 +1,7 @@
 // Ties a fast loop to an ideal run. The loops queue messages earlier or later than they arrive, so
 // the two are compared with the block's messages taken out of both.
 import ../channel { Channel }
-import ../ideal { Run, arriving, retrying, senders, waiting }
+import ../ideal { Run, retrying, senders, waiting }
 import ../traffic { Arrival, Block }
 
 // Each queue less the block's messages that it has been given, which only a delivery changes.
@@ -121,11 +121,6 @@ pub proof fn counts_agree(block: Block, next: Int, slot: Int, radio: Int) {
 
   (queued, rest) = (block.arrivals[..next], block.arrivals[next..])
   prove every message in queued { message.slot < slot }
-}
-
-pub proof fn one_more_slot(block: Block, slot: Int, radio: Int) {
-  claim arrived_before(block, slot + 1, radio)
-    == arrived_before(block, slot, radio) + arriving(block, slot, radio)
 }
 
 pub proof fn starts_level(channel: Channel, block: Block) {

@@ -351,14 +351,6 @@ proof fn top_bit_decides(rough: u32) {
   claim (i32.wrap(rough) < 0) == (rough ^ (rough >> 16) > 0x7fff_ffff)
 }
 
-pub proof fn Tree.has_messages(self, queues: [Int]) {
-  require @lists(queues)
-  claim @round().groups >= 0 and @round().group_of.size == max_radios
-  claim every radio in 0..max_radios {
-    @round().group_of[radio] <= 0 or (radio < queues.size and queues[radio] > 0)
-  }
-}
-
 proof fn Tree.counts_next_group(self) {
   require @has_groups(@round())
 
