@@ -28,7 +28,8 @@ The race:
   waited 0 slots.
 - There are 1,000 radios at most, and a queue has no limit. Each message of the trickle goes to a
   radio that's chosen evenly at random.
-- The Bayesian rule is told neither the load nor the number of radios.
+- The Bayesian rule is told neither the load nor the number of radios. A range that's too sure
+  because its model is wrong makes a good lesson, so README.md has to keep its warnings of that.
 - A radio that gets through under tree splitting sends its next message in the next round.
 
 Charts:
@@ -37,6 +38,8 @@ Charts:
 - A chart stops where the run does. Its scale fits the truth and any estimate that's drawn, and a
   range that goes higher is cut off. Marks go in the nearest row, so `⊗` means close, and not always
   equal.
+- When `--retry` is more than ten times `--radios`, the fixed rule's chart is drawn from the truth
+  alone, and its title ends "whose belief is above the chart".
 - The distance between columns is the slots charted, divided by 64 and rounded up. Only slots that
   the run reaches count. If it's over 1, it's given once, directly under "Radios waiting:".
 - A tick has no slot number if the one before needs its room, as it does from a trillion on.
@@ -47,20 +50,30 @@ Headings and scores:
 - Arrivals, deliveries and backlog count messages, of which a radio can hold many. "Radios off" and
   "Truth in its 90% range" count every waiting radio, even one that holds only the warm-up's.
 - The scores cover every slot after the warm-up, charted or not.
+- A warm-up adds one line to the heading, which still describes the whole race. Its messages are
+  never scored, even if they get through later.
 - The "Work done" bar is the share of the arrivals that were delivered, to the nearest twentieth.
 
 Studies:
 - A study takes no longer than its races would, run one by one.
-- Its figures are exact until they're rounded. A difference's mean is rounded by itself, and isn't
-  one printed mean minus another. None is -0.00.
+- Its loads come in the order given, repeats included, and each has the same seeds. Each load has its
+  own tables, and its own figures decide whether it has the warm-up's table and the lower-bound line.
+- Its pooled counts are totals, and Radios off is the average over all the trials' scored slots.
+- In a ± figure, each trial counts equally, and its mean wait enters as its CSV row gives it.
+- Its figures are exact until they're rounded to the nearest, with halves away from zero. A
+  difference's mean is rounded by itself, and isn't one printed mean minus another. None is -0.00.
 - If any trial at a load has no messages to score, all of that load's waits and verdicts are "-".
-- Its seeds have no thousands commas, and nor does any number in its CSV rows.
+- CSV rows go by load, then seed, then method, and leave out the warm-up's table. `mean_wait` is empty
+  if there are no messages to score, and `radios_off` is empty for `tree`.
+- A study's seeds have no thousands commas, and nor does any number in its CSV rows.
 
 Options and exit codes:
 - A bad option exits with 2, prints nothing on standard output and is named. A report, a study or
   rows that can't be written exit with 1. A closed pipe ends the program quietly with 141.
 - If an option is given twice, only the last counts.
-- Any integer outside `--retry`'s range, however many digits it has, is refused with
+- A study has 2 to 1000 trials, at 1 to 20 loads. `--warm-up` has to be less than `--slots`.
+- `--retry` stops at a million, since the coins can't give much longer odds accurately. Any integer
+  outside its range, however many digits it has, is refused with
   "crowd: --retry must be 1 to 1000000 (see --help)".
 - Each item of `--loads` is read and printed as `--load` is, so it can't be empty or have spaces.
 - A study whose last seed would be too large for `--seed` is refused, by that name.
