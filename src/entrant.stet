@@ -116,6 +116,7 @@ pub fn Entrant.play(edit self, block: Block, is_sampled: Bool = false, warm_up: 
   tally = @rule.play(edit @channel, block)
   @slot += block.slots
   if block.first_slot < warm_up {
+    // There are no leftovers yet, so this block leaves the carryover as it was.
     prove every left in @channel.leftovers { left >= 0 }
     prove @channel.leftover_count == 0 and had_leftovers == 0
     if @slot == warm_up { @channel.end_warm_up() }
